@@ -1,0 +1,45 @@
+with Storage = SimulatedDisk.new()
+
+test "a power cut keeps what was synced, and sometimes tears the rest" {
+  written = List.filled(100, u8(7))
+  var torn = 0
+  for _ in 0..40 {
+    segment = Storage.list().size
+    Storage.create(segment, "head")
+    Storage.append(segment, 4, "synced")
+    Storage.sync(segment)
+    Storage.append(segment, 10, written)
+    Storage.cut_power()
+    expect Storage.read(segment, 0, 10) == "headsynced".bytes
+    if Storage.read(segment, 10, 100) != written { torn += 1 }
+  }
+
+  expect 0 < torn < 40
+}
+
+test "only the chosen call fails" {
+  Storage.fail_after(1)
+  Storage.create(1, "head")
+  expect Storage.sync(1) fails Error { .. }
+  expect Storage.sync(1) succeeds
+}
+
+test "a second writer can't overwrite the first" {
+  Storage.create(1, "head")
+  Storage.append(1, 4, "first")
+  expect Storage.append(1, 4, "second") fails Error { .. }
+  expect Storage.create(1, "other") fails Error { .. }
+  expect Storage.read(1, 0, 99) == "headfirst".bytes
+}
+
+test "it counts flushes, bytes and the segments that were read" {
+  Storage.create(1, "one")
+  Storage.create(2, "two")
+  Storage.append(2, 3, "!")
+  Storage.sync(2)
+  _ = Storage.read(2, 1, 99)
+  Storage.remove(1)
+  expect Storage.usage
+    == Usage { flushes: 3, bytes_written: 7, bytes_read: 3, segments_read: Set.of([2]) }
+  expect Storage.segments() == [2] and Storage.bytes_used() == 4
+}

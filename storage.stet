@@ -1,0 +1,42 @@
+// What the log needs from a disk: numbered files, called segments, that grow at the end.
+
+pub module
+
+pub type SegmentId = Size
+
+// A call that fails may have been done in whole, in part or not at all.
+pub data Error { message: Text }
+
+Error is Shown {
+  fn text(self) -> Text { "the disk failed: {@message}" }
+}
+
+// Whatever happens, a provider must leave bytes that are already durable as they are. A power cut
+// may lose or garble any of the others.
+pub port Storage {
+  // Returns the segments that exist, in any order.
+  list() -> List<SegmentId> fails Error
+
+  size(segment: SegmentId) -> Size fails Error
+
+  // Returns fewer than `size` bytes only if the segment ends first.
+  read(segment: SegmentId, at: Size, size: Size) -> List<u8> fails Error
+
+  // Makes a durable segment, and fails if it exists. It's atomic: after a crash or a failure, the
+  // segment is either absent or whole.
+  create(segment: SegmentId, bytes: [u8]) keeps fails Error
+
+  // Adds bytes that needn't be durable yet. It fails unless `at` is the segment's size, which stops
+  // a second writer from overwriting the first.
+  append(segment: SegmentId, at: Size, bytes: [u8]) keeps fails Error
+
+  // Makes the segment, and all that can be read from it, durable. That has to hold even if an
+  // earlier sync failed.
+  sync(segment: SegmentId) keeps fails Error
+
+  // Keeps the first `size` bytes, and then does what `sync` does.
+  truncate(segment: SegmentId, size: Size) keeps fails Error
+
+  // Succeeds if the segment is already gone. A power cut may bring it back.
+  remove(segment: SegmentId) keeps fails Error
+}
