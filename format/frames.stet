@@ -1,0 +1,106 @@
+// The layout of a segment: a preamble, and then frames, each of which is synced before the next one
+// is written. So only the last frame can be torn.
+//
+//     preamble   magic (8 bytes), salt (4)
+//     frame      head's CRC (4), kind (1), body's size (8), body's CRC (4), body
+//
+// A head's CRC also covers the salt, the segment's number and the frame's offset. The salt is
+// random, so a tenant can't write a record that looks like a frame.
+
+must only panic explicitly
+
+import crc
+import ../storage { SegmentId }
+
+const magic = "TENLOG1\n"
+const preamble_size = 12
+pub const head_size = 17
+
+// A segment holds a catalog, then any number of batches, and an index if it has been closed.
+pub table Kind | tag: u8 {
+  catalog      | 0xc1
+  batch        | 0xb2
+  index        | 0xd3
+}
+
+pub data Frame { kind: Kind, at: Size, body: [u8] }
+
+// `size` is where the last whole frame ends.
+pub data Contents { salt: u32, frames: List<Frame>, size: Size }
+
+pub data Damaged { segment: SegmentId }
+
+Damaged is Shown {
+  fn text(self) -> Text { "segment {@segment} is damaged" }
+}
+
+// Empties the buffer and leaves room for a head. Add the body, and then call `finish`.
+pub fn begin(edit frame: List<u8>) {
+  frame.clear()
+  frame.grow_by(head_size, 0)
+}
+
+// Fills in the head of a frame that will be written at the offset `at`.
+pub fn finish(edit frame: [u8], kind: Kind, salt: u32, segment: SegmentId, at: Size) {
+  require frame.size >= head_size
+
+  frame[4] = kind.tag
+  frame.store_le64(5, u64(frame.size - head_size))
+  frame.store_le32(13, crc.crc32c(0, frame[head_size..]))
+  frame.store_le32(0, head_crc(frame[4..head_size], salt, segment, at))
+}
+
+// Returns what a new segment starts with.
+pub fn opening(segment: SegmentId, salt: u32, catalog: [u8]) -> List<u8> {
+  var bytes = copy magic.bytes
+  bytes.put_le32(salt)
+  bytes.grow_by(head_size, 0)
+  bytes.extend(catalog)
+  finish(edit bytes[preamble_size..], :catalog, salt, segment, preamble_size)
+  bytes
+}
+
+// Splits a segment into frames, and leaves out a torn one at its end. A bad frame that has another
+// after it was once durable, so that's damage.
+pub fn scan(segment: SegmentId, bytes: [u8]) -> Contents fails Damaged {
+  if bytes.size < preamble_size or not bytes.starts_with(magic) { fail Damaged { segment } }
+  salt = bytes.load_le32(magic.size)
+
+  var frames = List<Frame>(), size: Size = preamble_size
+  while frame_at(bytes, salt, segment, size) is some(frame) {
+    decreases bytes.size - size
+
+    size += head_size + frame.body.size
+    frames.push(frame)
+  }
+
+  for at in size + 1..bytes.size {
+    if head_at(bytes, salt, segment, at) is not none { fail Damaged { segment } }
+  }
+
+  Contents { salt, frames, size }
+}
+
+fn frame_at(bytes: [u8], salt: u32, segment: SegmentId, at: Size) -> Frame? {
+  claim if result is some(frame) { at + head_size + frame.body.size <= bytes.size }
+
+  kind = try head_at(bytes, salt, segment, at)
+  rest = bytes[at + head_size..]
+  size = try Size.of(bytes.load_le64(at + 5))
+  body = try rest.slice(0, size)
+  if crc.crc32c(0, body) != bytes.load_le32(at + 13) { return none }
+  Frame { kind, at, body }
+}
+
+fn head_at(bytes: [u8], salt: u32, segment: SegmentId, at: Size) -> Kind? {
+  claim if result is not none { at + head_size <= bytes.size }
+
+  head = try bytes.slice(at, at + head_size)
+  kind = try Kind.all.first_where(kind => kind.tag == head[4])
+  if head.load_le32(0) == head_crc(head[4..], salt, segment, at) { kind } else { none }
+}
+
+fn head_crc(fields: [u8], salt: u32, segment: SegmentId, at: Size) -> u32 {
+  place = crc.crc32c(crc.crc32c(salt, u64(segment).le_bytes()), u64(at).le_bytes())
+  crc.crc32c(place, fields)
+}

@@ -1,0 +1,69 @@
+const salt: u32 = 0x1234_5678
+
+fn add_batch(edit segment: List<u8>, body: [u8]) {
+  var frame = List<u8>()
+  begin(edit frame)
+  frame.extend(body)
+  finish(edit frame, :batch, salt, 1, segment.size)
+  segment.extend(frame)
+}
+
+fn segment_with(bodies: [List<u8>]) -> List<u8> {
+  var segment = opening(1, salt, "catalog")
+  for body in bodies { add_batch(edit segment, body) }
+  segment
+}
+
+test "frames read back as they were written" (bodies: List<List<u8>>) {
+  segment = segment_with(bodies)
+  contents = scan(1, segment)
+  expect contents.size == segment.size and contents.salt == salt
+  expect contents.frames[0].kind == :catalog and contents.frames[0].body == "catalog".bytes
+  expect contents.frames[1..].map(frame => copy frame.body) == bodies
+}
+
+test "a last frame that's cut short or garbled is left out" {
+  whole = segment_with([[1, 2, 3]])
+  var segment = copy whole
+  add_batch(edit segment, "torn")
+  for at in whole.size..segment.size {
+    expect scan(1, segment[..at]).size == whole.size
+    segment[at] ^= 1
+    expect scan(1, segment).size == whole.size
+    segment[at] ^= 1
+  }
+}
+
+test "a bad byte in an earlier frame is damage, even if the last frame is torn" {
+  var segment = segment_with([[1, 2, 3]])
+  size = segment.size
+  add_batch(edit segment, "last")
+  for at in 0..size {
+    // With a wrong salt no frame is valid, and the caller finds no catalog.
+    is_salt = magic.size <= at < preamble_size
+    segment[at] ^= 1
+    for bytes in [segment[..], segment[..segment.size - 1]] {
+      if is_salt {
+        expect scan(1, bytes).frames.is_empty()
+      } else {
+        expect scan(1, bytes) fails Damaged { segment: 1 }
+      }
+    }
+
+    segment[at] ^= 1
+  }
+}
+
+test "a segment under another number has no valid frames" {
+  expect scan(2, segment_with([[1]])).frames.is_empty()
+}
+
+test "a frame that's forged inside a torn one isn't believed" {
+  var segment = segment_with([]), forged = List<u8>()
+  size = segment.size
+  begin(edit forged)
+  finish(edit forged, :batch, salt + 1, 1, size + head_size)
+  add_batch(edit segment, forged)
+  segment[size] ^= 1
+  expect scan(1, segment).size == size
+}
