@@ -1,0 +1,126 @@
+// The records that are waiting to be written, and how each batch is divided among their tenants.
+//
+// Tenants with records wait in one line. A batch first takes one record from each, in the line's
+// order, and only then gives out the room that's left. Those whose record didn't fit move up, ahead
+// of everyone who was served.
+
+import ../format/fields { Reader, TenantId, put_bytes }
+import ./ledger { Lsn }
+
+// The waiting records are `buffer[taken..]`, already encoded. `end` is the last one's LSN.
+type Queue { buffer: List<u8> = [], taken: Size = 0, end: Lsn = 0 }
+
+pub type Backlog { queues: Map<TenantId, Queue> = Map(), line: List<TenantId> = [] }
+
+// A tenant's part of a batch, which is the first `size` of its waiting bytes.
+data Share { tenant: TenantId, size: Size }
+
+data Plan { shares: List<Share>, left_out: List<TenantId> }
+
+// A request to grow the share at that index to `size`, by one record.
+data Bid { size: Size, index: Size }
+
+pub fn Backlog.new() -> Backlog { Backlog {} }
+
+// Says where a tenant's stream ended before the log was opened.
+pub fn Backlog.resume(edit self, tenant: TenantId, end: Lsn) { @queues[tenant] = Queue { end } }
+
+pub fn Backlog.is_empty(self) -> Bool { @line.is_empty() }
+
+// Returns the LSN of the tenant's latest record, whether or not it's still waiting.
+pub fn Backlog.end(self, tenant: TenantId) -> Lsn { @queues.get(tenant)?.end else 0 }
+
+pub fn Backlog.push(edit self, tenant: TenantId, record: [u8]) -> Lsn {
+  edit queue = @queues.get_or_insert_by(tenant, () => Queue {})
+  before = queue.buffer.size
+  if before == 0 { @line.push(tenant) }
+  put_bytes(edit queue.buffer, record)
+  queue.end += queue.buffer.size - before
+  queue.end
+}
+
+// Removes a batch of at most `limit` bytes, or of one record that's larger. It passes each tenant's
+// part to `write`, with the position in its stream where that starts.
+pub fn Backlog.take_batch(edit self, limit: Size, write: fn(TenantId, Lsn, [u8])) {
+  Plan { shares, left_out } = @plan(limit)
+  var unfinished = List<Share>()
+  for share in shares {
+    edit queue = @queues[share.tenant]
+    write(share.tenant, queue.end - queue.waiting().size, queue.waiting()[..share.size])
+    queue.drop_first(share.size, limit)
+    if not queue.buffer.is_empty() { unfinished.push(share) }
+  }
+
+  // Whoever got least goes first, so that the odd record doesn't always go to the same tenant.
+  unfinished.sort_by(share => share.size)
+  @line = left_out + unfinished.map(share => share.tenant)
+}
+
+fn Backlog.plan(self, limit: Size) -> Plan {
+  all = @line.map(tenant => Share { tenant, size: @queues[tenant].waiting().size })
+  if all.sum(share => share.size) <= limit { return Plan { shares: all, left_out: [] } }
+
+  firsts = @line.map(tenant => Share { tenant, size: record_size(@queues[tenant].waiting()) })
+  var plan = admit(firsts, limit)
+  top_up(edit plan.shares, plan.shares.map(share => @queues[share.tenant].waiting()), limit)
+  plan
+}
+
+// Takes each tenant's first record if it fits, in the line's order.
+fn admit(firsts: [Share], limit: Size) -> Plan {
+  var plan = Plan { shares: [], left_out: [] }, used = 0
+  for place, first in firsts {
+    if place == 0 or used + first.size <= limit {
+      plan.shares.push(first)
+      used += first.size
+    } else {
+      plan.left_out.push(first.tenant)
+    }
+  }
+
+  plan
+}
+
+// Gives out the rest of the batch a record at a time, always to the tenant whose share would then
+// be smallest.
+fn top_up(edit shares: [Share], waiting: [[u8]], limit: Size) {
+  var room = limit - shares.sum(share => share.size), bids = Heap<Bid>()
+  for index, share in shares {
+    if next_bid(waiting[index], share.size, index) is some(bid) { bids.push(bid, is_lower) }
+  }
+
+  while bids.pop(is_lower) is some(bid) {
+    edit share = shares[bid.index]
+    if bid.size - share.size > room { continue }
+    room -= bid.size - share.size
+    share.size = bid.size
+    if next_bid(waiting[bid.index], bid.size, bid.index) is some(next) { bids.push(next, is_lower) }
+  }
+}
+
+fn next_bid(waiting: [u8], size: Size, index: Size) -> Bid? {
+  if size == waiting.size { none } else { Bid { size: size + record_size(waiting[size..]), index } }
+}
+
+fn is_lower(a: Bid, b: Bid) -> Bool { (a.size, a.index) < (b.size, b.index) }
+
+// Returns the encoded size of the first record.
+fn record_size(records: [u8]) -> Size {
+  var reader = Reader.new(records)
+  _ = reader.bytes() catch _ { panic("a queue holds whole records") }
+  records.size - reader.rest.size
+}
+
+fn Queue.waiting(self) -> [u8] { @buffer[@taken..] }
+
+// An emptied buffer is kept for reuse, unless a burst made it larger than `max_kept`.
+fn Queue.drop_first(edit self, size: Size, max_kept: Size) {
+  @taken += size
+  if @taken == @buffer.size and @taken > max_kept {
+    @buffer = []
+    @taken = 0
+  } else if @taken >= @buffer.size - @taken {
+    @buffer.remove_range(0, @taken)
+    @taken = 0
+  }
+}
