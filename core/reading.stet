@@ -1,0 +1,44 @@
+// Reads a tenant's records back from the segments that its ledger names.
+
+import ../format/fields { Malformed, Reader, TenantId }
+import ../format/frames { Damaged }
+import ../format/index { Extent }
+import ../storage
+import ./ledger { Lsn, Span }
+import ./segments { Segments, read_block }
+
+// Visits each of the span's records that ends past `after`, in order.
+pub fn each_record<E>(
+  segments: Segments,
+  tenant: TenantId,
+  span: Span,
+  after: Lsn,
+  visit: fn(Lsn, [u8]) fails E,
+) fails E | Damaged | storage.Error {
+  from = max(after, span.start)
+  if from >= span.end { return }
+
+  damaged = Damaged { segment: span.segment }
+  extents = segments.extents(tenant, span.segment) catch Malformed(_) { fail damaged }
+  for extent in covering(extents, from, span.end) else fail damaged {
+    bytes = read_block(span.segment, extent.block)
+    var reader = Reader.new(bytes)
+    while reader.has_more() {
+      record = reader.bytes() catch _ { fail damaged }
+      lsn = extent.end() - reader.rest.size
+      if lsn > from { visit(lsn, record) }
+    }
+  }
+}
+
+// Picks the extents that hold the stream from `from` up to `to`, or returns none if they leave a
+// gap or overlap. The rest have been released or moved, or belong to another span.
+fn covering(extents: [Extent], from: Lsn, to: Lsn) -> List<Extent>? {
+  picked = extents.filter(extent => extent.end() > from and extent.start < to)
+  if (try picked.first()).start > from or (try picked.last()).end() != to { return none }
+  for i in 1..picked.size {
+    if picked[i].start != picked[i - 1].end() { return none }
+  }
+
+  picked
+}

@@ -1,0 +1,18 @@
+import tenantlog { Lsn, SharedLog, TenantId }
+
+pub fn drain(edit log: SharedLog) {
+  while log.has_waiting() { _ = log.flush() }
+}
+
+// Appends a record, and makes it durable.
+pub fn write(edit log: SharedLog, tenant: TenantId, record: Str) -> Lsn {
+  lsn = log.append(tenant, record)
+  drain(edit log)
+  lsn
+}
+
+pub fn recovered(log: SharedLog, tenant: TenantId, after: Lsn = 0) -> List<Text> {
+  var records = List<Text>()
+  log.recover(tenant, after, (_, record) => records.push(record.utf8_lossy()))
+  records
+}
