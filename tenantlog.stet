@@ -23,6 +23,8 @@ pub type Lsn = ledger.Lsn
 pub data Options {
   // The most that one batch takes of records. One that's larger gets a batch to itself.
   batch_size: Size = 1 << 20,
+  // A segment is closed when the next batch would take its batches past this size.
+  segment_size: Size = 16 << 20,
 }
 
 // A tenant's records are durable up to and including that LSN.
@@ -59,7 +61,7 @@ pub unique type SharedLog {
 // Opens the log on the current Storage, or starts one if that's empty.
 pub fn open(options: Options = Options {}) -> SharedLog fails Damaged | storage.Error
     uses Storage, Random {
-  segments = Segments.load()
+  segments = Segments.load(options.segment_size)
   var backlog = Backlog.new()
   for tenant, ledger in segments.catalog.ledgers { backlog.resume(tenant, ledger.durable) }
   SharedLog { options, segments, backlog }

@@ -1,12 +1,20 @@
 // What's durable in the log, and where. It's changed only by batches that have been synced, and in
 // the same way whether they were just written or are being replayed.
+//
+// Each segment starts with a copy of the catalog, so opening the log reads only the newest one.
 
 import ../format/entries { Entry }
-import ../format/fields { Malformed, TenantId }
+import ../format/fields { Malformed, Reader, TenantId, put_size }
+import ../format/index { Block }
 import ../storage { SegmentId }
 import ./ledger { Ledger, Lsn }
 
-pub type Catalog { pub readonly ledgers: Map<TenantId, Ledger> = Map() }
+pub type Catalog {
+  pub readonly ledgers: Map<TenantId, Ledger> = Map(),
+  pub readonly closed: Map<SegmentId, ClosedSegment> = Map(),
+}
+
+pub data ClosedSegment { directory: Block }
 
 pub fn Catalog.new() -> Catalog { Catalog {} }
 
@@ -22,4 +30,53 @@ pub fn Catalog.apply(edit self, segment: SegmentId, entry: Entry) fails Malforme
       ledger.extend(segment, end)
     }
   }
+}
+
+pub fn Catalog.close(edit self, segment: SegmentId, directory: Block) {
+  @closed[segment] = ClosedSegment { directory }
+}
+
+pub fn Catalog.encode(self) -> List<u8> {
+  var out = List<u8>()
+  put_size(edit out, @closed.size)
+  for id, segment in @closed {
+    put_size(edit out, id)
+    index.put_block(edit out, segment.directory)
+  }
+
+  for tenant, ledger in @ledgers {
+    put_size(edit out, tenant)
+    put_size(edit out, ledger.checkpoint)
+    put_size(edit out, ledger.copied)
+    put_size(edit out, ledger.spans.size)
+    for span in ledger.spans {
+      put_size(edit out, span.segment)
+      put_size(edit out, span.end - span.start)
+    }
+  }
+
+  out
+}
+
+pub fn Catalog.decode(bytes: [u8]) -> Catalog fails Malformed {
+  var reader = Reader.new(bytes), catalog = Catalog {}
+  for _ in 0..reader.size() {
+    id = reader.size()
+    catalog.closed[id] = ClosedSegment { directory: index.next_block(edit reader) }
+  }
+
+  while reader.has_more() {
+    tenant = reader.u32()
+    var ledger = Ledger.new(checkpoint: reader.size(), copied: reader.size())
+    for _ in 0..reader.size() {
+      segment = reader.size()
+      end = reader.offset_from(ledger.durable)
+      if end == ledger.durable or not catalog.closed.has(segment) { fail Malformed {} }
+      ledger.extend(segment, end)
+    }
+
+    catalog.ledgers[tenant] = ledger
+  }
+
+  catalog
 }

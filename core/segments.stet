@@ -7,47 +7,58 @@ import ../format/index { Block, Extent }
 import ../storage { SegmentId, Storage }
 import ./catalog { Catalog }
 
-pub unique type Segments { pub readonly catalog: Catalog, open: OpenSegment }
+pub unique type Segments { pub readonly catalog: Catalog, open: OpenSegment, max_size: Size }
 
-// `extents` is the segment's index so far, with each tenant's part already encoded.
-type OpenSegment { id: SegmentId, salt: u32, size: Size, extents: Map<TenantId, List<u8>> = Map() }
+type OpenSegment {
+  id: SegmentId,
+  salt: u32,
+  batches_start: Size,
+  size: Size,
+  // The segment's index so far, with each tenant's part already encoded.
+  extents: Map<TenantId, List<u8>> = Map(),
+}
 
 // Starts a log on an empty disk, or else replays the newest segment and cuts off its torn end.
-pub fn Segments.load() -> Segments {
-  id = Storage.list().max() else return Segments { catalog: Catalog.new(), open: create(1) }
+pub fn Segments.load(max_size: Size) -> Segments {
+  id = Storage.list().max() else {
+    catalog = Catalog.new()
+    return Segments { open: create(1, catalog), catalog, max_size }
+  }
 
   bytes = Storage.read(id, 0, Storage.size(id))
-  segments = replay(id, bytes) catch Malformed(_) { fail Damaged { segment: id } }
+  segments = replay(id, bytes, max_size) catch Malformed(_) { fail Damaged { segment: id } }
 
   // This also syncs. After a crash, the last batch may be readable and yet not durable.
   Storage.truncate(id, segments.open.size)
   segments
 }
 
-fn create(id: SegmentId) -> OpenSegment {
+fn create(id: SegmentId, catalog: Catalog) -> OpenSegment {
   salt = u32(Random.below(1 << 32))
-  bytes = frames.opening(id, salt, [])
+  bytes = frames.opening(id, salt, catalog.encode())
   Storage.create(id, bytes)
-  OpenSegment { id, salt, size: bytes.size }
+  OpenSegment { id, salt, batches_start: bytes.size, size: bytes.size }
 }
 
-fn replay(id: SegmentId, bytes: [u8]) -> Segments {
+fn replay(id: SegmentId, bytes: [u8], max_size: Size) -> Segments {
   contents = frames.scan(id, bytes)
   first = contents.frames.first() else fail Malformed {}
   if first.kind != :catalog { fail Malformed {} }
 
+  size = first.at + frames.head_size + first.body.size
   var segments = Segments {
-    catalog: Catalog.new(),
-    open: OpenSegment {
-      id,
-      salt: contents.salt,
-      size: first.at + frames.head_size + first.body.size,
-    },
+    catalog: Catalog.decode(first.body),
+    open: OpenSegment { id, salt: contents.salt, batches_start: size, size },
+    max_size,
   }
 
   for frame in contents.frames[1..] {
-    if frame.kind != :batch { fail Malformed {} }
-    segments.apply(frame.body)
+    match frame.kind {
+      :batch => segments.apply(frame.body)
+      // A crash came before the next segment was made, so this one stays open and loses its index.
+      :index => break
+      :catalog => fail Malformed {}
+    }
   }
 
   segments
@@ -55,8 +66,20 @@ fn replay(id: SegmentId, bytes: [u8]) -> Segments {
 
 // Makes a batch durable with one flush, and then applies it. `frames.begin` starts the frame.
 pub fn Segments.commit(edit self, edit frame: [u8]) {
+  used = @open.size - @open.batches_start
+  if used > 0 and used + frame.size > @max_size { @roll() }
   @write(edit frame, :batch)
   @apply(frame[frames.head_size..]) catch _ { panic("the log wrote a batch that it can't replay") }
+}
+
+// Closes the open segment, and starts the next. The index is durable before a catalog points to it.
+fn Segments.roll(edit self) {
+  var frame = List<u8>()
+  frames.begin(edit frame)
+  directory = index.put(edit frame, @open.size, @open.extents)
+  @write(edit frame, :index)
+  @catalog.close(@open.id, directory)
+  @open = create(@open.id + 1, @catalog)
 }
 
 fn Segments.write(self, edit frame: [u8], kind: frames.Kind) {
@@ -79,8 +102,12 @@ fn Segments.apply(edit self, body: [u8]) fails Malformed {
 }
 
 // Returns where a tenant's records are in a segment that holds some, in its stream's order.
-pub fn Segments.extents(self, tenant: TenantId, _segment: SegmentId) -> List<Extent> {
-  index.extents(@open.extents[tenant])
+pub fn Segments.extents(self, tenant: TenantId, segment: SegmentId) -> List<Extent> {
+  if segment == @open.id { return index.extents(@open.extents[tenant]) }
+
+  directory = read_block(segment, @catalog.closed[segment].directory)
+  block = index.find(directory, tenant) else fail Malformed {}
+  index.extents(read_block(segment, block))
 }
 
 pub fn read_block(segment: SegmentId, block: Block) -> List<u8> {

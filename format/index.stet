@@ -1,9 +1,9 @@
-// A segment's index, which says where each tenant's records are in it.
-
-must only panic explicitly
+// A segment's index, which says where each tenant's records are in it. It has a block of
+// extents for each tenant, and then a directory of those blocks. Recovering a tenant reads the
+// directory, its own block, and its own records.
 
 import crc
-import ./fields { Malformed, Reader, put_size }
+import ./fields { Malformed, Reader, TenantId, put_size }
 
 // Some bytes of a segment, with their CRC, so that they can be read and checked by themselves.
 pub data Block { at: Size, size: Size, crc: u32 }
@@ -41,4 +41,30 @@ pub fn extents(bytes: [u8]) -> List<Extent> fails Malformed {
 
   found.sort_by(extent => extent.start)
   found
+}
+
+// Adds an index to `out`, which will be written at the offset `at`, and returns its directory.
+pub fn put(edit out: List<u8>, at: Size, extents_by_tenant: Map<TenantId, List<u8>>) -> Block {
+  var directory = List<u8>()
+  for tenant, encoded in extents_by_tenant {
+    put_size(edit directory, tenant)
+    put_block(edit directory, Block.of(encoded, at + out.size))
+    out.extend(encoded)
+  }
+
+  block = Block.of(directory, at + out.size)
+  out.extend(directory)
+  block
+}
+
+// Returns the block that has a tenant's extents.
+pub fn find(directory: [u8], tenant: TenantId) -> Block? fails Malformed {
+  var reader = Reader.new(directory)
+  while reader.has_more() {
+    owner = reader.u32()
+    block = next_block(edit reader)
+    if owner == tenant { return block }
+  }
+
+  none
 }

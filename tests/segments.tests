@@ -1,0 +1,112 @@
+import tenantlog { Damaged, Options, SharedLog }
+import ../simulated_disk { SimulatedDisk, Usage }
+import ../storage { Storage }
+import ./helpers { drain, recovered, write }
+
+with Storage = SimulatedDisk.new()
+
+// Every batch gets a segment of its own.
+const tiny = Options { segment_size: 1 }
+
+// Tenant 1 has records in each of segments 1 to 6, and tenant 2 in segments 2 and 4.
+fn six_segments() -> SharedLog {
+  var log = tenantlog.open(tiny)
+  for segment in 1..=6 {
+    if segment == 2 or segment == 4 { _ = log.append(2, "quiet {segment}") }
+    _ = write(edit log, 1, "busy {segment}")
+  }
+
+  log
+}
+
+test "opening reads one segment, and recovery only those of its tenant" {
+  _ = six_segments()
+  expect Storage.segments() == [1, 2, 3, 4, 5, 6]
+
+  Storage.usage = Usage {}
+  log = tenantlog.open(tiny)
+  expect Storage.usage.segments_read == Set.of([6])
+
+  Storage.usage = Usage {}
+  expect recovered(log, 2) == ["quiet 2", "quiet 4"]
+  expect Storage.usage.segments_read == Set.of([2, 4])
+
+  Storage.usage = Usage {}
+  expect recovered(log, 2, after: 8) == ["quiet 4"]
+  expect Storage.usage.segments_read == Set.of([4])
+}
+
+test "recovery skips the other tenants' records in a segment that it reads" {
+  var log = tenantlog.open(tiny)
+  _ = log.append(2, "quiet")
+  _ = write(edit log, 1, "x".repeat(10_000))
+  _ = write(edit log, 1, "next segment")
+
+  Storage.usage = Usage {}
+  expect recovered(log, 2) == ["quiet"]
+  expect Storage.usage.bytes_read < 100
+}
+
+test "a segment is filled before it's closed" {
+  var log = tenantlog.open(Options { segment_size: 1000 })
+
+  // With its frame, each of these takes over 100 bytes and under 111.
+  for _ in 0..18 { _ = write(edit log, 1, "x".repeat(80)) }
+  expect Storage.segments() == [1, 2]
+}
+
+test "a failure at any step of closing a segment loses nothing" {
+  var log = tenantlog.open(tiny)
+  _ = write(edit log, 1, "a")
+  Storage.fail_after(each(0, 1, 2))
+  expect write(edit log, 1, "lost") fails storage.Error { .. }
+  if each(true, false) { Storage.cut_power() }
+
+  log = tenantlog.open(each(tiny, Options {}))
+  _ = write(edit log, 1, "b")
+  log = tenantlog.open(tiny)
+  _ = write(edit log, 1, "c")
+  expect recovered(tenantlog.open(), 1) == ["a", "b", "c"]
+}
+
+test "any bad byte in a closed segment is harmless, or is reported to a tenant that it concerns" {
+  var log = six_segments(), reports = 0
+  busy = recovered(log, 1)
+  for at in 0..Storage.size(3) {
+    Storage.damage(3, at)
+    expect recovered(log, 2) == ["quiet 2", "quiet 4"]
+
+    var seen = List<Text>()
+    log.recover(1, 0, (_, record) => seen.push(record.utf8_lossy())) catch Damaged(damage) {
+      expect damage.segment == 3 and seen == busy[..2]
+      reports += 1
+      seen = copy busy
+    }
+
+    expect seen == busy
+    Storage.damage(3, at)
+  }
+
+  expect reports > "busy 3".size
+}
+
+test "any bad byte before the newest segment's last batch stops the log from opening" {
+  var log = tenantlog.open()
+  _ = write(edit log, 1, "first")
+  size = Storage.size(1)
+  _ = write(edit log, 1, "second")
+  for at in 0..size {
+    Storage.damage(1, at)
+    expect tenantlog.open() fails Damaged { segment: 1 }
+    Storage.damage(1, at)
+  }
+
+  expect recovered(tenantlog.open(), 1) == ["first", "second"]
+}
+
+test "a missing segment is reported, and only to its tenants" {
+  log = six_segments()
+  Storage.remove(3)
+  expect recovered(log, 1) fails storage.Error { .. }
+  expect recovered(tenantlog.open(), 2) == ["quiet 2", "quiet 4"]
+}
