@@ -30,6 +30,16 @@ pub data Options {
 // A tenant's records are durable up to and including that LSN.
 pub data Ack { tenant: TenantId, durable: Lsn }
 
+// How far a tenant has come. Each is an LSN, and none is past the next.
+pub data Status {
+  checkpoint: Lsn,  // Records up to here are gone, or may go at any time.
+  durable: Lsn,
+  appended: Lsn,  // Less `durable`, this is how many of its bytes are waiting in memory.
+}
+
+// What one call of `reclaim` did.
+pub data Reclaimed { segments_deleted: Size }
+
 // A segment doesn't hold what was written to it.
 pub type Damaged = frames.Damaged
 
@@ -54,6 +64,7 @@ pub unique type SharedLog {
   options: Options,
   segments: Segments,
   backlog: Backlog,
+  checkpoints: Map<TenantId, Lsn> = Map(),  // those that are waiting to be written
   frame: List<u8> = [],  // The batch that's being built. It's kept here to reuse its memory.
   is_broken: Bool = false,
 }
@@ -73,8 +84,30 @@ pub fn SharedLog.append(edit self, tenant: TenantId, record: [u8]) -> Lsn fails 
   @backlog.push(tenant, record)
 }
 
+// Says that the tenant has durably saved the effect of its records up to and including that LSN, so
+// the log can let go of them. It's written by the next `flush` or `reclaim`. An LSN that an earlier
+// checkpoint covers changes nothing, and one that isn't durable yet is refused.
+pub fn SharedLog.checkpoint(edit self, tenant: TenantId, lsn: Lsn)
+    fails OutOfRange | NeedsReopening {
+  @check_usable()
+  status = @status(tenant)
+  if lsn > status.durable {
+    fail OutOfRange { tenant, lsn, low: 0, high: status.durable }
+  }
+
+  if lsn > (@checkpoints.get(tenant) else status.checkpoint) { @checkpoints[tenant] = lsn }
+}
+
+pub fn SharedLog.status(self, tenant: TenantId) -> Status {
+  Status {
+    checkpoint: @segments.catalog.checkpoint(tenant),
+    durable: @segments.catalog.durable(tenant),
+    appended: @backlog.end(tenant),
+  }
+}
+
 // Whether there's anything for `flush` to write.
-pub fn SharedLog.has_waiting(self) -> Bool { not @backlog.is_empty() }
+pub fn SharedLog.has_waiting(self) -> Bool { not (@backlog.is_empty() and @checkpoints.is_empty()) }
 
 // Writes one batch, and returns an Ack for each tenant that has records in it.
 pub fn SharedLog.flush(edit self) -> List<Ack> fails NeedsReopening | storage.Error
@@ -83,7 +116,7 @@ pub fn SharedLog.flush(edit self) -> List<Ack> fails NeedsReopening | storage.Er
   var acks = List<Ack>()
   if not @has_waiting() { return acks }
 
-  frames.begin(edit @frame)
+  @begin_batch()
   @backlog.take_batch(@options.batch_size, (tenant, position, bytes) => {
     entries.put(edit @frame, Entry { action: :add, tenant, position, bytes })
     acks.push(Ack { tenant, durable: position + bytes.size })
@@ -99,17 +132,41 @@ pub fn SharedLog.flush(edit self) -> List<Ack> fails NeedsReopening | storage.Er
 pub fn SharedLog.recover<E>(self, tenant: TenantId, after: Lsn, visit: fn(Lsn, [u8]) fails E)
     fails E | OutOfRange | Damaged | NeedsReopening | storage.Error uses Storage {
   @check_usable()
-  durable = @segments.catalog.durable(tenant)
-  if after > durable {
-    fail OutOfRange { tenant, lsn: after, low: 0, high: durable }
+
+  // Below this range, the tenant would silently miss records. Above it, LSNs would be used twice.
+  Status { checkpoint, durable, .. } = @status(tenant)
+  if not (checkpoint <= after <= durable) {
+    fail OutOfRange { tenant, lsn: after, low: checkpoint, high: durable }
   }
 
   ledger = @segments.catalog.ledgers.get(tenant) else return
   for span in ledger.spans { reading.each_record(@segments, tenant, span, after, visit) }
 }
 
+// Writes any waiting checkpoints, and deletes the segments that nobody needs.
+pub fn SharedLog.reclaim(edit self) -> Reclaimed fails NeedsReopening | storage.Error
+    uses Storage, Random {
+  @check_usable()
+  if not @checkpoints.is_empty() {
+    @begin_batch()
+    @commit()
+  }
+
+  Reclaimed { segments_deleted: @segments.delete_unneeded() }
+}
+
 fn SharedLog.check_usable(self) {
   if @is_broken { fail NeedsReopening {} }
+}
+
+// Starts a batch with the waiting checkpoints.
+fn SharedLog.begin_batch(edit self) {
+  frames.begin(edit @frame)
+  for tenant, position in @checkpoints {
+    entries.put(edit @frame, Entry { action: :release, tenant, position, bytes: [] })
+  }
+
+  @checkpoints.clear()
 }
 
 fn SharedLog.commit(edit self) {

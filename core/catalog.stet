@@ -18,6 +18,8 @@ pub data ClosedSegment { directory: Block }
 
 pub fn Catalog.new() -> Catalog { Catalog {} }
 
+pub fn Catalog.checkpoint(self, tenant: TenantId) -> Lsn { @ledgers.get(tenant)?.checkpoint else 0 }
+
 pub fn Catalog.durable(self, tenant: TenantId) -> Lsn { @ledgers.get(tenant)?.durable else 0 }
 
 // Applies an entry that's durable in that segment.
@@ -29,11 +31,50 @@ pub fn Catalog.apply(edit self, segment: SegmentId, entry: Entry) fails Malforme
       if entry.position != ledger.durable or entry.bytes.is_empty() { fail Malformed {} }
       ledger.extend(segment, end)
     }
+    :release => {
+      if not (ledger.checkpoint < entry.position <= ledger.durable) { fail Malformed {} }
+      ledger.release(entry.position)
+    }
   }
 }
 
+// Whether that segment is the home of any byte that a tenant hasn't released.
+pub spec fn Catalog.needs(self, segment: SegmentId) -> Bool {
+  any _, ledger in @ledgers {
+    any span in ledger.spans { span.segment == segment }
+  }
+}
+
+pub fn Catalog.needed_segments(self) -> Set<SegmentId> {
+  claim every segment: SegmentId { result.has(segment) == @needs(segment) }
+
+  var needed = Set<SegmentId>()
+  for _, ledger in @ledgers {
+    invariant every segment in needed { @needs(segment) }
+    invariant every tenant, done in @ledgers {
+      _rest.has(tenant) or every span in done.spans { needed.has(span.segment) }
+    }
+
+    add_segments(edit needed, ledger)
+  }
+
+  needed
+}
+
+fn add_segments(edit segments: Set<SegmentId>, ledger: Ledger) {
+  claim every segment: SegmentId {
+    segments.has(segment)
+      == ((old segments).has(segment) or any span in ledger.spans { span.segment == segment })
+  }
+
+  for span in ledger.spans { segments.add(span.segment) }
+}
+
+// Notes where a segment's index is, and forgets the segments that nobody needs.
 pub fn Catalog.close(edit self, segment: SegmentId, directory: Block) {
   @closed[segment] = ClosedSegment { directory }
+  needed = @needed_segments()
+  @closed.retain((id, _) => needed.has(id))
 }
 
 pub fn Catalog.encode(self) -> List<u8> {

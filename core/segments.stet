@@ -7,7 +7,13 @@ import ../format/index { Block, Extent }
 import ../storage { SegmentId, Storage }
 import ./catalog { Catalog }
 
-pub unique type Segments { pub readonly catalog: Catalog, open: OpenSegment, max_size: Size }
+pub unique type Segments {
+  pub readonly catalog: Catalog,
+  open: OpenSegment,
+  // The other segments on the disk, oldest first. A power cut may have brought back deleted ones.
+  older: List<SegmentId> = [],
+  max_size: Size,
+}
 
 type OpenSegment {
   id: SegmentId,
@@ -20,13 +26,15 @@ type OpenSegment {
 
 // Starts a log on an empty disk, or else replays the newest segment and cuts off its torn end.
 pub fn Segments.load(max_size: Size) -> Segments {
-  id = Storage.list().max() else {
+  var ids = Storage.list().sorted()
+  id = ids.pop() else {
     catalog = Catalog.new()
     return Segments { open: create(1, catalog), catalog, max_size }
   }
 
   bytes = Storage.read(id, 0, Storage.size(id))
-  segments = replay(id, bytes, max_size) catch Malformed(_) { fail Damaged { segment: id } }
+  var segments = replay(id, bytes, max_size) catch Malformed(_) { fail Damaged { segment: id } }
+  segments.older = ids
 
   // This also syncs. After a crash, the last batch may be readable and yet not durable.
   Storage.truncate(id, segments.open.size)
@@ -79,6 +87,7 @@ fn Segments.roll(edit self) {
   directory = index.put(edit frame, @open.size, @open.extents)
   @write(edit frame, :index)
   @catalog.close(@open.id, directory)
+  @older.push(@open.id)
   @open = create(@open.id + 1, @catalog)
 }
 
@@ -99,6 +108,29 @@ fn Segments.apply(edit self, body: [u8]) fails Malformed {
     edit extents = @open.extents.get_or_insert(entry.tenant, [])
     index.put_extent(edit extents, Extent { start: entry.position, block })
   }
+}
+
+// Deletes the closed segments that nobody needs, and returns how many there were.
+pub fn Segments.delete_unneeded(edit self) -> Size {
+  claim before Storage.remove(id) { id != old @open.id and not (old @catalog).needs(id) }
+  claim identical(@catalog, old @catalog)
+  claim if succeeds {
+    every id in old @older {
+      id == @open.id or @catalog.needs(id) or Storage.remove(id) returned _
+    }
+  }
+
+  var kept = @catalog.needed_segments()
+  kept.add(@open.id)
+  unneeded = @older.filter(id => not kept.has(id))
+  for done, id in unneeded {
+    invariant every removed in unneeded[..done] { Storage.remove(removed) returned _ }
+
+    Storage.remove(id)
+  }
+
+  @older.retain(id => kept.has(id))
+  unneeded.size
 }
 
 // Returns where a tenant's records are in a segment that holds some, in its stream's order.

@@ -1,0 +1,86 @@
+import tenantlog { Options, OutOfRange, Status }
+import ../simulated_disk { SimulatedDisk }
+import ../storage { Storage }
+import ./helpers { recovered, write }
+
+with Storage = SimulatedDisk.new()
+
+// Every batch gets a segment of its own.
+const tiny = Options { segment_size: 1 }
+
+test "a segment is deleted once the last of its tenants has checkpointed" {
+  var log = tenantlog.open(tiny)
+  one = log.append(1, "a")
+  two = write(edit log, 2, "b")
+  log.checkpoint(1, one)
+  expect log.reclaim().segments_deleted == 0 and Storage.segments() == [1, 2]
+  expect recovered(log, 2) == ["b"]
+
+  log.checkpoint(2, two)
+  expect log.reclaim().segments_deleted == 2 and Storage.segments() == [3]
+}
+
+test "a segment goes even if an older one has to stay" {
+  var log = tenantlog.open(tiny)
+  _ = write(edit log, 1, "quiet")
+  log.checkpoint(2, write(edit log, 2, "busy"))
+  _ = log.reclaim()
+  expect Storage.segments() == [1, 3]
+}
+
+test "a checkpoint in the middle of a batch keeps the records after it" {
+  var log = tenantlog.open(tiny)
+  first = log.append(1, "a")
+  _ = write(edit log, 1, "b")
+  log.checkpoint(1, first)
+  _ = log.reclaim()
+  log = tenantlog.open(tiny)
+  expect recovered(log, 1, first) == ["b"]
+  expect recovered(log, 1, 0) fails OutOfRange { tenant: 1, lsn: 0, low: 2, high: 4 }
+}
+
+test "a checkpoint can't pass what's durable, and never goes back" {
+  var log = tenantlog.open()
+  first = log.append(1, "a")
+  second = write(edit log, 1, "b")
+  queued = log.append(1, "c")
+  expect log.checkpoint(1, queued) fails OutOfRange { .. }
+  expect log.checkpoint(2, 1) fails OutOfRange { .. }
+
+  log.checkpoint(1, second)
+  log.checkpoint(1, first)
+  expect log.status(1) == Status { checkpoint: 0, durable: second, appended: queued }
+
+  _ = log.flush()
+  log.checkpoint(1, first)
+  expect not log.has_waiting()
+  expect log.status(1) == Status { checkpoint: second, durable: queued, appended: queued }
+}
+
+test "a tenant keeps its LSNs when all of its segments are gone" {
+  var log = tenantlog.open(tiny)
+  lsn = write(edit log, 1, "a")
+  log.checkpoint(1, lsn)
+  _ = write(edit log, 2, "b")
+  log.checkpoint(2, write(edit log, 2, "c"))
+  _ = log.reclaim()
+  expect Storage.segments() == [4]
+  expect tenantlog.open().status(1) == Status { checkpoint: lsn, durable: lsn, appended: lsn }
+}
+
+test "nothing is deleted for a checkpoint that couldn't be written" {
+  var log = tenantlog.open(tiny)
+  log.checkpoint(1, write(edit log, 1, "a"))
+  Storage.fail_after(each(0..5))
+  expect log.reclaim() fails storage.Error { .. }
+  expect Storage.segments().has(1)
+}
+
+test "a failed deletion is tried again, and the log carries on" {
+  var log = tenantlog.open(tiny)
+  log.checkpoint(1, write(edit log, 1, "a"))
+  _ = log.flush()
+  Storage.fail_after(0)
+  expect log.reclaim() fails storage.Error { .. }
+  expect log.reclaim().segments_deleted == 1 and Storage.segments() == [2]
+}
