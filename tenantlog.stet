@@ -5,6 +5,7 @@ pub module
 
 import ./core/backlog { Backlog }
 import ./core/ledger
+import ./core/pins { Pin }
 import ./core/reading
 import ./core/segments { Segments }
 import ./format/entries { Entry }
@@ -19,12 +20,17 @@ pub type TenantId = fields.TenantId
 // in the log. No record has the LSN 0, so it means "before the first".
 pub type Lsn = ledger.Lsn
 
+// At 0, a segment would be old as soon as it had been filled with copies.
+pub type Age = Size where it >= 1
+
 // All sizes are in bytes. They may differ each time that a log is opened.
 pub data Options {
   // The most that one batch takes of records. One that's larger gets a batch to itself.
   batch_size: Size = 1 << 20,
   // A segment is closed when the next batch would take its batches past this size.
   segment_size: Size = 16 << 20,
+  // A closed segment is old once this many bytes of new records have been logged after it.
+  max_age: Age = 64 << 20,
 }
 
 // A tenant's records are durable up to and including that LSN.
@@ -37,8 +43,20 @@ pub data Status {
   appended: Lsn,  // Less `durable`, this is how many of its bytes are waiting in memory.
 }
 
-// What one call of `reclaim` did.
-pub data Reclaimed { segments_deleted: Size }
+// What one call of `reclaim` did, and what it needs from the tenants.
+pub data Reclaimed {
+  segments_deleted: Size = 0,
+  bytes_copied: Size = 0,
+  requests: List<CheckpointRequest> = [],
+}
+
+// The tenant keeps an old segment alive until it checkpoints at `through` or later.
+pub data CheckpointRequest { tenant: TenantId, through: Lsn, reason: Reason }
+
+pub type Reason =
+  | cheaper  // A checkpoint costs less than copying.
+  // Its records couldn't be copied, for the reason given, so only a checkpoint can save them.
+  | unreadable(Text)
 
 // A segment doesn't hold what was written to it.
 pub type Damaged = frames.Damaged
@@ -114,8 +132,6 @@ pub fn SharedLog.flush(edit self) -> List<Ack> fails NeedsReopening | storage.Er
     uses Storage, Random {
   @check_usable()
   var acks = List<Ack>()
-  if not @has_waiting() { return acks }
-
   @begin_batch()
   @backlog.take_batch(@options.batch_size, (tenant, position, bytes) => {
     entries.put(edit @frame, Entry { action: :add, tenant, position, bytes })
@@ -143,16 +159,55 @@ pub fn SharedLog.recover<E>(self, tenant: TenantId, after: Lsn, visit: fn(Lsn, [
   for span in ledger.spans { reading.each_record(@segments, tenant, span, after, visit) }
 }
 
-// Writes any waiting checkpoints, and deletes the segments that nobody needs.
-pub fn SharedLog.reclaim(edit self) -> Reclaimed fails NeedsReopening | storage.Error
-    uses Storage, Random {
+// Frees disk space. It writes any waiting checkpoints, deals with each tenant that keeps an old
+// segment alive, and deletes the segments that nobody needs. `checkpoint_cost` says how many bytes
+// a tenant's checkpoint would write now, or none if it can't take one, so that it has to be copied.
+pub fn SharedLog.reclaim(edit self, checkpoint_cost: fn(TenantId) -> Size?) -> Reclaimed
+    fails NeedsReopening | storage.Error uses Storage, Random {
   @check_usable()
-  if not @checkpoints.is_empty() {
-    @begin_batch()
-    @commit()
+
+  // These go first, so that nothing they cover is copied or asked for.
+  @begin_batch()
+  @commit()
+
+  var reclaimed = Reclaimed {}
+  @begin_batch()
+  for pin in pins.find(@segments.catalog, @options.max_age) {
+    reason: Reason? = match pin.remedy(checkpoint_cost(pin.tenant)) {
+      :copy_forward => @copy_forward(pin, edit reclaimed.bytes_copied)
+      :ask_for_checkpoint => :cheaper
+    }
+
+    if reason is some(why) {
+      reclaimed.requests.push(CheckpointRequest {
+        tenant: pin.tenant,
+        through: pin.end(),
+        reason: why,
+      })
+    }
   }
 
-  Reclaimed { segments_deleted: @segments.delete_unneeded() }
+  @commit()
+  reclaimed.segments_deleted = @segments.delete_unneeded()
+  reclaimed
+}
+
+// Adds copies of the pin's spans to the batch, and starts another when it would outgrow a segment.
+// If a span can't be read it returns why, since one tenant's damage mustn't hold up the others.
+fn SharedLog.copy_forward(edit self, pin: Pin, edit bytes_copied: Size) -> Reason? {
+  for span in pin.spans {
+    bytes = reading.encoded(@segments, pin.tenant, span) catch e { return :unreadable("{e}") }
+    if @frame.size + bytes.size > @options.segment_size {
+      @commit()
+      @begin_batch()
+    }
+
+    position = span.end - bytes.size
+    entries.put(edit @frame, Entry { action: :move, tenant: pin.tenant, position, bytes })
+    bytes_copied += bytes.size
+  }
+
+  none
 }
 
 fn SharedLog.check_usable(self) {
@@ -169,7 +224,10 @@ fn SharedLog.begin_batch(edit self) {
   @checkpoints.clear()
 }
 
+// Writes the batch, unless it's empty.
 fn SharedLog.commit(edit self) {
+  if @frame.size == frames.head_size { return }
+
   @is_broken = true  // It stays set if the next line fails.
   @segments.commit(edit @frame)
   @is_broken = false

@@ -12,9 +12,11 @@ import ./ledger { Ledger, Lsn }
 pub type Catalog {
   pub readonly ledgers: Map<TenantId, Ledger> = Map(),
   pub readonly closed: Map<SegmentId, ClosedSegment> = Map(),
+  // The bytes of new records that have ever been logged, which is the clock that segments age by.
+  logged: Size = 0,
 }
 
-pub data ClosedSegment { directory: Block }
+pub data ClosedSegment { directory: Block, closed_at: Size }
 
 pub fn Catalog.new() -> Catalog { Catalog {} }
 
@@ -30,10 +32,17 @@ pub fn Catalog.apply(edit self, segment: SegmentId, entry: Entry) fails Malforme
     :add => {
       if entry.position != ledger.durable or entry.bytes.is_empty() { fail Malformed {} }
       ledger.extend(segment, end)
+      @logged += entry.bytes.size
     }
     :release => {
       if not (ledger.checkpoint < entry.position <= ledger.durable) { fail Malformed {} }
       ledger.release(entry.position)
+    }
+    :move => {
+      // The copy starts before its span if the checkpoint is in the middle of a record.
+      at = ledger.spans.find_where(span => span.end == end) else fail Malformed {}
+      if max(entry.position, ledger.checkpoint) != ledger.spans[at].start { fail Malformed {} }
+      ledger.relocate(at, segment)
     }
   }
 }
@@ -70,19 +79,26 @@ fn add_segments(edit segments: Set<SegmentId>, ledger: Ledger) {
   for span in ledger.spans { segments.add(span.segment) }
 }
 
+// Returns the closed segments after which at least `max_age` bytes of new records have been logged.
+pub fn Catalog.old_segments(self, max_age: Size) -> Set<SegmentId> {
+  Set.of(@closed.filter((_, segment) => @logged - segment.closed_at >= max_age).keys())
+}
+
 // Notes where a segment's index is, and forgets the segments that nobody needs.
 pub fn Catalog.close(edit self, segment: SegmentId, directory: Block) {
-  @closed[segment] = ClosedSegment { directory }
+  @closed[segment] = ClosedSegment { directory, closed_at: @logged }
   needed = @needed_segments()
   @closed.retain((id, _) => needed.has(id))
 }
 
 pub fn Catalog.encode(self) -> List<u8> {
   var out = List<u8>()
+  put_size(edit out, @logged)
   put_size(edit out, @closed.size)
   for id, segment in @closed {
     put_size(edit out, id)
     index.put_block(edit out, segment.directory)
+    put_size(edit out, segment.closed_at)
   }
 
   for tenant, ledger in @ledgers {
@@ -100,10 +116,11 @@ pub fn Catalog.encode(self) -> List<u8> {
 }
 
 pub fn Catalog.decode(bytes: [u8]) -> Catalog fails Malformed {
-  var reader = Reader.new(bytes), catalog = Catalog {}
+  var reader = Reader.new(bytes), catalog = Catalog { logged: reader.size() }
   for _ in 0..reader.size() {
     id = reader.size()
-    catalog.closed[id] = ClosedSegment { directory: index.next_block(edit reader) }
+    directory = index.next_block(edit reader)
+    catalog.closed[id] = ClosedSegment { directory, closed_at: reader.size() }
   }
 
   while reader.has_more() {

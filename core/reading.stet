@@ -1,6 +1,6 @@
 // Reads a tenant's records back from the segments that its ledger names.
 
-import ../format/fields { Malformed, Reader, TenantId }
+import ../format/fields { Malformed, Reader, TenantId, put_bytes }
 import ../format/frames { Damaged }
 import ../format/index { Extent }
 import ../storage
@@ -29,6 +29,14 @@ pub fn each_record<E>(
       if lsn > from { visit(lsn, record) }
     }
   }
+}
+
+// Returns the span's records, encoded as they are in a batch.
+pub fn encoded(segments: Segments, tenant: TenantId, span: Span) -> List<u8>
+    fails Damaged | storage.Error {
+  var bytes = List<u8>()
+  each_record(segments, tenant, span, span.start, (_, record) => put_bytes(edit bytes, record))
+  bytes
 }
 
 // Picks the extents that hold the stream from `from` up to `to`, or returns none if they leave a

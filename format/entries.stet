@@ -8,6 +8,7 @@ import ./fields { Malformed, Reader, TenantId, put_bytes, put_size }
 pub table Action | tag: Size {
   add            | 0  // The bytes are new records, which start at the position.
   release        | 1  // The position is a checkpoint, and there are no bytes.
+  move           | 2  // The bytes are a copy of one span's records, which start at the position.
 }
 
 pub data Entry { action: Action, tenant: TenantId, position: Size, bytes: [u8] }

@@ -13,18 +13,18 @@ test "a segment is deleted once the last of its tenants has checkpointed" {
   one = log.append(1, "a")
   two = write(edit log, 2, "b")
   log.checkpoint(1, one)
-  expect log.reclaim().segments_deleted == 0 and Storage.segments() == [1, 2]
+  expect log.reclaim(_ => none).segments_deleted == 0 and Storage.segments() == [1, 2]
   expect recovered(log, 2) == ["b"]
 
   log.checkpoint(2, two)
-  expect log.reclaim().segments_deleted == 2 and Storage.segments() == [3]
+  expect log.reclaim(_ => none).segments_deleted == 2 and Storage.segments() == [3]
 }
 
 test "a segment goes even if an older one has to stay" {
   var log = tenantlog.open(tiny)
   _ = write(edit log, 1, "quiet")
   log.checkpoint(2, write(edit log, 2, "busy"))
-  _ = log.reclaim()
+  _ = log.reclaim(_ => none)
   expect Storage.segments() == [1, 3]
 }
 
@@ -33,7 +33,7 @@ test "a checkpoint in the middle of a batch keeps the records after it" {
   first = log.append(1, "a")
   _ = write(edit log, 1, "b")
   log.checkpoint(1, first)
-  _ = log.reclaim()
+  _ = log.reclaim(_ => none)
   log = tenantlog.open(tiny)
   expect recovered(log, 1, first) == ["b"]
   expect recovered(log, 1, 0) fails OutOfRange { tenant: 1, lsn: 0, low: 2, high: 4 }
@@ -63,7 +63,7 @@ test "a tenant keeps its LSNs when all of its segments are gone" {
   log.checkpoint(1, lsn)
   _ = write(edit log, 2, "b")
   log.checkpoint(2, write(edit log, 2, "c"))
-  _ = log.reclaim()
+  _ = log.reclaim(_ => none)
   expect Storage.segments() == [4]
   expect tenantlog.open().status(1) == Status { checkpoint: lsn, durable: lsn, appended: lsn }
 }
@@ -72,7 +72,7 @@ test "nothing is deleted for a checkpoint that couldn't be written" {
   var log = tenantlog.open(tiny)
   log.checkpoint(1, write(edit log, 1, "a"))
   Storage.fail_after(each(0..5))
-  expect log.reclaim() fails storage.Error { .. }
+  expect log.reclaim(_ => none) fails storage.Error { .. }
   expect Storage.segments().has(1)
 }
 
@@ -81,6 +81,6 @@ test "a failed deletion is tried again, and the log carries on" {
   log.checkpoint(1, write(edit log, 1, "a"))
   _ = log.flush()
   Storage.fail_after(0)
-  expect log.reclaim() fails storage.Error { .. }
-  expect log.reclaim().segments_deleted == 1 and Storage.segments() == [2]
+  expect log.reclaim(_ => none) fails storage.Error { .. }
+  expect log.reclaim(_ => none).segments_deleted == 1 and Storage.segments() == [2]
 }

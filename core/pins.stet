@@ -1,0 +1,37 @@
+// Finds the tenants that keep old segments alive, and chooses what to do about each.
+
+import ../format/fields { TenantId }
+import ./catalog { Catalog }
+import ./ledger { Lsn, Span }
+
+// A tenant's spans in old segments, in its stream's order.
+pub data Pin { tenant: TenantId, spans: List<Span>, copied_before: Size } where spans.size > 0
+
+pub type Remedy = copy_forward | ask_for_checkpoint
+
+pub fn find(catalog: Catalog, max_age: Size) -> List<Pin> {
+  var pins = List<Pin>()
+  old_segments = catalog.old_segments(max_age)
+  if old_segments.is_empty() { return pins }
+
+  for tenant, ledger in catalog.ledgers {
+    spans = ledger.spans.filter(span => old_segments.has(span.segment))
+    if not spans.is_empty() {
+      pins.push(Pin { tenant, spans, copied_before: ledger.copied })
+    }
+  }
+
+  pins
+}
+
+// Returns the earliest checkpoint that would free the old segments.
+pub fn Pin.end(self) -> Lsn { @spans[@spans.size - 1].end }
+
+pub fn Pin.size(self) -> Int { @spans.sum(span => span.end - span.start) }
+
+// Earlier copies count, because copying only puts off a checkpoint. So between two checkpoints, a
+// tenant's copies never cost more than one of them would.
+pub fn Pin.remedy(self, checkpoint_cost: Size?) -> Remedy {
+  cost = checkpoint_cost else return :copy_forward
+  if @copied_before + @size() <= cost { :copy_forward } else { :ask_for_checkpoint }
+}

@@ -1,0 +1,126 @@
+import tenantlog { CheckpointRequest, Options, Reclaimed, SharedLog }
+import ../simulated_disk { SimulatedDisk }
+import ../storage { Storage }
+import ./helpers { recovered, write }
+
+with Storage = SimulatedDisk.new()
+
+// Every batch gets a segment of its own.
+const tiny = Options { segment_size: 1, max_age: 100 }
+const busy: u32 = 99
+
+// Has the busy tenant log that many bytes, and checkpoint them.
+fn pass(edit log: SharedLog, bytes: Int = 100) {
+  log.checkpoint(busy, write(edit log, busy, "x".repeat(bytes - 1)))
+  _ = log.flush()
+}
+
+// Each of these records takes 10 bytes.
+fn log_with_quiet_tenant() -> SharedLog {
+  var log = tenantlog.open(tiny)
+  _ = write(edit log, 1, "quiet one")
+  pass(edit log)
+  log
+}
+
+test "records that cost no more than a checkpoint are copied, and their segment is deleted" {
+  var log = log_with_quiet_tenant()
+  expect log.reclaim(_ => each(10, 1000, none))
+    == Reclaimed { segments_deleted: 3, bytes_copied: 10 }
+  expect Storage.segments() == [4]
+  expect recovered(log, 1) == ["quiet one"] and recovered(tenantlog.open(), 1) == ["quiet one"]
+}
+
+test "a cheaper checkpoint is asked for until it comes, and the segment stays till then" {
+  var log = log_with_quiet_tenant()
+  for _ in 0..2 {
+    reclaimed = log.reclaim(_ => 9)
+    expect reclaimed.requests == [CheckpointRequest { tenant: 1, through: 10, reason: :cheaper }]
+    expect reclaimed.bytes_copied == 0 and recovered(log, 1) == ["quiet one"]
+  }
+
+  log.checkpoint(1, 10)
+  expect log.reclaim(_ => 9).requests.is_empty() and not Storage.segments().has(1)
+}
+
+test "a segment that isn't old yet is left alone" {
+  var log = tenantlog.open(tiny)
+  _ = write(edit log, 1, "quiet one")
+  pass(edit log, 99)
+  reclaimed = log.reclaim(_ => each(0, 1000))
+  expect reclaimed.bytes_copied == 0 and reclaimed.requests.is_empty()
+
+  // Its age survives a restart.
+  log = tenantlog.open(tiny)
+  pass(edit log, 1)
+  expect log.reclaim(_ => 1000).bytes_copied == 10
+}
+
+test "copying stops when it would have cost more than a checkpoint, even across restarts" {
+  var log = log_with_quiet_tenant()
+  for _ in 0..3 {
+    expect log.reclaim(_ => 35).bytes_copied == 10
+    pass(edit log)
+    log = tenantlog.open(tiny)
+  }
+
+  expect log.reclaim(_ => 35).requests.size == 1
+
+  // A checkpoint starts the count again.
+  log.checkpoint(1, 10)
+  _ = write(edit log, 1, "quiet two")
+  pass(edit log)
+  expect log.reclaim(_ => 10).bytes_copied == 10
+}
+
+test "copies that land after newer records still come back first, and once" {
+  var log = log_with_quiet_tenant()
+  _ = write(edit log, 1, "quiet two")
+
+  // The power cut may bring back the segment that has the original.
+  for _ in 0..8 {
+    _ = log.reclaim(_ => none)
+    Storage.cut_power()
+    log = tenantlog.open(tiny)
+    expect recovered(log, 1) == ["quiet one", "quiet two"]
+    pass(edit log, 60)
+  }
+}
+
+test "only the records after the checkpoint are copied, even if it splits one" {
+  var log = tenantlog.open(tiny)
+  _ = log.append(1, "quiet one")
+  _ = write(edit log, 1, "quiet two")
+  checkpoint = each(10, 15)
+  log.checkpoint(1, checkpoint)
+  pass(edit log)
+  expect log.reclaim(_ => 10).bytes_copied == 10
+  expect recovered(tenantlog.open(), 1, checkpoint) == ["quiet two"]
+}
+
+test "hundreds of tenants are copied with one flush, and copies age nothing" {
+  var log = tenantlog.open(Options { segment_size: 5000, max_age: 100 })
+  for tenant in 100..400 { _ = log.append(u32(tenant), "quiet one") }
+  _ = log.flush()
+  for _ in 0..12 { pass(edit log) }
+  _ = write(edit log, busy, "")
+  log = tenantlog.open(Options { max_age: 100 })
+
+  flushes = Storage.usage.flushes
+  expect log.reclaim(_ => none).bytes_copied == 3000
+  expect log.reclaim(_ => none) == Reclaimed {}
+  expect Storage.usage.flushes == flushes + 1
+}
+
+test "a tenant whose records are damaged is asked for a checkpoint, and the others are copied" {
+  var log = tenantlog.open(tiny)
+  _ = log.append(1, "quiet one")
+  _ = write(edit log, 2, "quiet two")
+  pass(edit log)
+  Storage.damage(1, Storage.read(1, 0, 999).find_bytes("one") else panic("it's in segment 1"))
+
+  reclaimed = log.reclaim(_ => none)
+  reason: tenantlog.Reason = :unreadable("segment 1 is damaged")
+  expect reclaimed.requests == [CheckpointRequest { tenant: 1, through: 10, reason }]
+  expect reclaimed.bytes_copied == 10 and Storage.segments().has(1)
+}
