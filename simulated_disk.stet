@@ -11,6 +11,7 @@ import ./storage { Error, SegmentId, Storage }
 const sector_size = 16
 
 pub data Usage {
+  calls: Int = 0,
   flushes: Int = 0,
   bytes_written: Int = 0,
   bytes_read: Int = 0,
@@ -20,7 +21,7 @@ pub data Usage {
 // `durable_size` is none while the file's very existence isn't durable.
 type File { bytes: List<u8>, durable_size: Size? }
 
-pub type SimulatedDisk {
+pub shared type SimulatedDisk {
   files: Map<SegmentId, File> = Map(),
   last_removed: (SegmentId, File)? = none,
   calls_before_failure: Size? = none,
@@ -73,6 +74,7 @@ fn File.tear(edit self, edit rng: random.Rng) {
 
 // Counts a call, and says whether it's the one that has to fail.
 fn SimulatedDisk.is_due_to_fail(edit self) -> Bool {
+  @usage.calls += 1
   calls = @calls_before_failure else return false
   @calls_before_failure = Size.of(calls - 1)
   calls == 0

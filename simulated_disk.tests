@@ -32,7 +32,7 @@ test "a second writer can't overwrite the first" {
   expect Storage.read(1, 0, 99) == "headfirst".bytes
 }
 
-test "it counts flushes, bytes and the segments that were read" {
+test "it counts calls, flushes, bytes and the segments that were read" {
   Storage.create(1, "one")
   Storage.create(2, "two")
   Storage.append(2, 3, "!")
@@ -40,6 +40,6 @@ test "it counts flushes, bytes and the segments that were read" {
   _ = Storage.read(2, 1, 99)
   Storage.remove(1)
   expect Storage.usage
-    == Usage { flushes: 3, bytes_written: 7, bytes_read: 3, segments_read: Set.of([2]) }
+    == Usage { calls: 6, flushes: 3, bytes_written: 7, bytes_read: 3, segments_read: Set.of([2]) }
   expect Storage.segments() == [2] and Storage.bytes_used() == 4
 }
