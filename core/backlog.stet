@@ -85,6 +85,9 @@ fn admit(firsts: [Share], limit: Size) -> Plan {
 // be smallest.
 fn top_up(edit shares: [Share], waiting: [[u8]], limit: Size) {
   var room = limit - shares.sum(share => share.size), bids = Heap<Bid>()
+  if room <= 0 { return }
+
+  raise_level(edit shares, waiting, edit room)
   for index, share in shares {
     if next_bid(waiting[index], share.size, index) is some(bid) { bids.push(bid, is_lower) }
   }
@@ -95,6 +98,31 @@ fn top_up(edit shares: [Share], waiting: [[u8]], limit: Size) {
     room -= bid.size - share.size
     share.size = bid.size
     if next_bid(waiting[bid.index], bid.size, bid.index) is some(next) { bids.push(next, is_lower) }
+  }
+}
+
+// Does the bulk of `top_up` without a heap. It raises a level only as far as every share could
+// follow it, so each record that ends below the level fits, in whatever order they're taken. It
+// stops once a pass over the tenants gains less than a record for each.
+fn raise_level(edit shares: [Share], waiting: [[u8]], edit room: Int) {
+  var hungry = List.filled_by(shares.size, index => index), level = 0
+  loop {
+    hungry.retain(index => shares[index].size < waiting[index].size)
+    if hungry.is_empty() { return }
+
+    promised = hungry.sum(index => max(level - shares[index].size, 0))
+    level += (room - promised) / hungry.size
+    var records = 0
+    for index in hungry {
+      edit share = shares[index]
+      while next_bid(waiting[index], share.size, index) is some(bid) and bid.size <= level {
+        room -= bid.size - share.size
+        share.size = bid.size
+        records += 1
+      }
+    }
+
+    if records < hungry.size { return }
   }
 }
 
