@@ -9,8 +9,20 @@ import ./ledger { Lsn }
 
 // The waiting records are `buffer[taken..]`, already encoded. `end` is the last one's LSN.
 type Queue { buffer: List<u8> = [], taken: Size = 0, end: Lsn = 0 }
+  claim @taken < @buffer.size or (@taken == 0 and @buffer.size == 0)
 
 pub type Backlog { queues: Map<TenantId, Queue> = Map(), line: List<TenantId> = [] }
+  // Nobody who has records waiting is missing from the line.
+  claim every tenant, queue in @queues { queue.buffer.size == 0 or @line.has(tenant) }
+
+spec fn Backlog.bytes_waiting(self, tenant: TenantId) -> Int {
+  if @queues.get(tenant) is some(queue) { queue.size() } else { 0 }
+}
+
+// Whether the tenant stands ahead of that place in the line.
+spec fn is_ahead(line: [TenantId], tenant: TenantId, place: Int) -> Bool {
+  any earlier, other in line { earlier < place and other == tenant }
+}
 
 // A tenant's part of a batch, which is the first `size` of its waiting bytes.
 data Share { tenant: TenantId, size: Size }
@@ -31,6 +43,9 @@ pub fn Backlog.is_empty(self) -> Bool { @line.is_empty() }
 pub fn Backlog.end(self, tenant: TenantId) -> Lsn { @queues.get(tenant)?.end else 0 }
 
 pub fn Backlog.push(edit self, tenant: TenantId, record: [u8]) -> Lsn {
+  // Nobody pushes in.
+  claim @line == old @line or @line == old @line + [tenant]
+
   edit queue = @queues.get_or_insert_by(tenant, () => Queue {})
   before = queue.buffer.size
   if before == 0 { @line.push(tenant) }
@@ -42,11 +57,26 @@ pub fn Backlog.push(edit self, tenant: TenantId, record: [u8]) -> Lsn {
 // Removes a batch of at most `limit` bytes, or of one record that's larger. It passes each tenant's
 // part to `write`, with the position in its stream where that starts.
 pub fn Backlog.take_batch(edit self, limit: Size, write: fn(TenantId, Lsn, [u8])) {
+  // Each waiting tenant is served or moves up, so the one at place n waits for n batches at most.
+  claim every place, tenant in old @line {
+    (old self).bytes_waiting(tenant) == 0
+      or @bytes_waiting(tenant) < (old self).bytes_waiting(tenant)
+      or is_ahead(@line, tenant, place)
+  }
+
   Plan { shares, left_out } = @plan(limit)
   var unfinished = List<Share>()
-  for share in shares {
+  for done, share in shares {
+    invariant every tenant: TenantId { @queues.has(tenant) == (old @queues).has(tenant) }
+    invariant every tenant, queue in @queues { queue.size() <= (old @queues)[tenant].size() }
+    invariant every served in shares[..done] {
+      @queues.has(served.tenant)
+        and @queues[served.tenant].size() <= (old @queues)[served.tenant].size() - served.size
+        and (@queues[served.tenant].size() == 0 or unfinished.has(served))
+    }
+
     edit queue = @queues[share.tenant]
-    write(share.tenant, queue.end - queue.waiting().size, queue.waiting()[..share.size])
+    write(share.tenant, queue.end - queue.size(), queue.waiting()[..share.size])
     queue.drop_first(share.size, limit)
     if not queue.buffer.is_empty() { unfinished.push(share) }
   }
@@ -57,7 +87,13 @@ pub fn Backlog.take_batch(edit self, limit: Size, write: fn(TenantId, Lsn, [u8])
 }
 
 fn Backlog.plan(self, limit: Size) -> Plan {
-  all = @line.map(tenant => Share { tenant, size: @queues[tenant].waiting().size })
+  claim every place, tenant in @line {
+    is_ahead(result.left_out, tenant, place) or any share in result.shares {
+      share.tenant == tenant and (share.size > 0 or @bytes_waiting(tenant) == 0)
+    }
+  }
+
+  all = @line.map(tenant => Share { tenant, size: @queues[tenant].size() })
   if all.sum(share => share.size) <= limit { return Plan { shares: all, left_out: [] } }
 
   firsts = @line.map(tenant => Share { tenant, size: record_size(@queues[tenant].waiting()) })
@@ -68,8 +104,17 @@ fn Backlog.plan(self, limit: Size) -> Plan {
 
 // Takes each tenant's first record if it fits, in the line's order.
 fn admit(firsts: [Share], limit: Size) -> Plan {
+  claim every place, first in firsts {
+    result.shares.has(first) or is_ahead(result.left_out, first.tenant, place)
+  }
+
   var plan = Plan { shares: [], left_out: [] }, used = 0
   for place, first in firsts {
+    invariant place == 0 or plan.left_out.size < place
+    invariant every earlier in 0..place {
+      plan.shares.has(firsts[earlier]) or is_ahead(plan.left_out, firsts[earlier].tenant, earlier)
+    }
+
     if place == 0 or used + first.size <= limit {
       plan.shares.push(first)
       used += first.size
@@ -81,9 +126,17 @@ fn admit(firsts: [Share], limit: Size) -> Plan {
   plan
 }
 
+spec fn only_grew(before: [Share], after: [Share]) -> Bool {
+  after.size == before.size and every i, share in before {
+    after[i].tenant == share.tenant and after[i].size >= share.size
+  }
+}
+
 // Gives out the rest of the batch a record at a time, always to the tenant whose share would then
 // be smallest.
 fn top_up(edit shares: [Share], waiting: [[u8]], limit: Size) {
+  claim only_grew(old shares, shares)
+
   var room = limit - shares.sum(share => share.size), bids = Heap<Bid>()
   if room <= 0 { return }
 
@@ -93,9 +146,12 @@ fn top_up(edit shares: [Share], waiting: [[u8]], limit: Size) {
   }
 
   while bids.pop(is_lower) is some(bid) {
+    invariant only_grew(old shares, shares)
+
     edit share = shares[bid.index]
-    if bid.size - share.size > room { continue }
-    room -= bid.size - share.size
+    growth = Size(bid.size - share.size)
+    if growth > room { continue }
+    room -= growth
     share.size = bid.size
     if next_bid(waiting[bid.index], bid.size, bid.index) is some(next) { bids.push(next, is_lower) }
   }
@@ -105,6 +161,8 @@ fn top_up(edit shares: [Share], waiting: [[u8]], limit: Size) {
 // follow it, so each record that ends below the level fits, in whatever order they're taken. It
 // stops once a pass over the tenants gains less than a record for each.
 fn raise_level(edit shares: [Share], waiting: [[u8]], edit room: Int) {
+  claim only_grew(old shares, shares)
+
   var hungry = List.filled_by(shares.size, index => index), level = 0
   loop {
     hungry.retain(index => shares[index].size < waiting[index].size)
@@ -134,15 +192,22 @@ fn is_lower(a: Bid, b: Bid) -> Bool { (a.size, a.index) < (b.size, b.index) }
 
 // Returns the encoded size of the first record.
 fn record_size(records: [u8]) -> Size {
+  claim result > 0
+
   var reader = Reader.new(records)
   _ = reader.bytes() catch _ { panic("a queue holds whole records") }
   records.size - reader.rest.size
 }
 
+fn Queue.size(self) -> Int { @buffer.size - @taken }
+
 fn Queue.waiting(self) -> [u8] { @buffer[@taken..] }
 
 // An emptied buffer is kept for reuse, unless a burst made it larger than `max_kept`.
 fn Queue.drop_first(edit self, size: Size, max_kept: Size) {
+  require size <= @size()
+  claim @size() == old @size() - size
+
   @taken += size
   if @taken == @buffer.size and @taken > max_kept {
     @buffer = []

@@ -40,6 +40,8 @@ pub fn Reader.offset_from(edit self, start: Size) -> Size fails Malformed {
 }
 
 pub inline fn Reader.bytes(edit self) -> [u8] fails Malformed {
+  claim if succeeds { @rest.size < old @rest.size }
+
   size = @size()
   bytes = @rest.slice(0, size) else fail Malformed {}
   @rest = @rest[size..]
