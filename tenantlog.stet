@@ -13,6 +13,9 @@ import ./format/fields
 import ./format/frames
 import ./storage { Storage }
 
+// There's only one way to delete a segment, and it's proved to spare those that are needed.
+claim never uses Storage.remove except [Segments.delete_unneeded]
+
 // Any number will do. A tenant exists once it has appended a record.
 pub type TenantId = fields.TenantId
 

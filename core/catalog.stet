@@ -26,6 +26,23 @@ pub fn Catalog.durable(self, tenant: TenantId) -> Lsn { @ledgers.get(tenant)?.du
 
 // Applies an entry that's durable in that segment.
 pub fn Catalog.apply(edit self, segment: SegmentId, entry: Entry) fails Malformed {
+  // It can't affect another tenant.
+  claim every other: TenantId {
+    other == entry.tenant or identical(@ledgers.get(other), (old @ledgers).get(other))
+  }
+
+  // Only new records move the end of the stream, and only a checkpoint moves its start. So a copy
+  // neither adds a record nor loses one.
+  claim if succeeds {
+    @durable(entry.tenant)
+      == (old self).durable(entry.tenant) + if entry.action is :add { entry.bytes.size } else { 0 }
+  }
+
+  claim if succeeds {
+    @checkpoint(entry.tenant)
+      == if entry.action is :release { entry.position } else { (old self).checkpoint(entry.tenant) }
+  }
+
   end = Lsn.of(entry.position + entry.bytes.size) else fail Malformed {}
   edit ledger = @ledgers.get_or_insert_by(entry.tenant, () => Ledger.new())
   match entry.action {
@@ -79,8 +96,14 @@ fn add_segments(edit segments: Set<SegmentId>, ledger: Ledger) {
   for span in ledger.spans { segments.add(span.segment) }
 }
 
-// Returns the closed segments after which at least `max_age` bytes of new records have been logged.
+// A closed segment is old once `max_age` bytes of new records have been logged after it.
+pub spec fn Catalog.is_old(self, id: SegmentId, max_age: Int) -> Bool {
+  @closed.get(id) is some(segment) and segment.closed_at + max_age <= @logged
+}
+
 pub fn Catalog.old_segments(self, max_age: Size) -> Set<SegmentId> {
+  claim every id: SegmentId { result.has(id) == @is_old(id, max_age) }
+
   Set.of(@closed.filter((_, segment) => @logged - segment.closed_at >= max_age).keys())
 }
 

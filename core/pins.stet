@@ -10,6 +10,19 @@ pub data Pin { tenant: TenantId, spans: List<Span>, copied_before: Size } where 
 pub type Remedy = copy_forward | ask_for_checkpoint
 
 pub fn find(catalog: Catalog, max_age: Size) -> List<Pin> {
+  // Nobody who keeps an old segment alive is overlooked, and nobody else is bothered.
+  claim every tenant, ledger in catalog.ledgers {
+    every span in ledger.spans {
+      if catalog.is_old(span.segment, max_age) {
+        any pin in result { pin.tenant == tenant and pin.spans.has(span) }
+      }
+    }
+  }
+
+  claim every pin in result {
+    every span in pin.spans { catalog.is_old(span.segment, max_age) }
+  }
+
   var pins = List<Pin>()
   old_segments = catalog.old_segments(max_age)
   if old_segments.is_empty() { return pins }
@@ -32,6 +45,10 @@ pub fn Pin.size(self) -> Int { @spans.sum(span => span.end - span.start) }
 // Earlier copies count, because copying only puts off a checkpoint. So between two checkpoints, a
 // tenant's copies never cost more than one of them would.
 pub fn Pin.remedy(self, checkpoint_cost: Size?) -> Remedy {
+  claim (result is :ask_for_checkpoint)
+    == (checkpoint_cost is some(cost)
+      and cost < @copied_before + @spans.sum(span => span.end - span.start))
+
   cost = checkpoint_cost else return :copy_forward
   if @copied_before + @size() <= cost { :copy_forward } else { :ask_for_checkpoint }
 }

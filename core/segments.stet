@@ -74,6 +74,15 @@ fn replay(id: SegmentId, bytes: [u8], max_size: Size) -> Segments {
 
 // Makes a batch durable with one flush, and then applies it. `frames.begin` starts the frame.
 pub fn Segments.commit(edit self, edit frame: [u8]) {
+  // The catalog decides what's deleted, so it must never be ahead of the disk.
+  claim before Segments.apply(segments, _) {
+    last Storage.sync(id) returned _ and id == segments.open.id
+  }
+
+  claim if succeeds {
+    after Storage.append(id, _, _) returned _ { Storage.sync(id) returned _ }
+  }
+
   used = @open.size - @open.batches_start
   if used > 0 and used + frame.size > @max_size { @roll() }
   @write(edit frame, :batch)
