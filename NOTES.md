@@ -12,4 +12,4 @@
 4. A busy tenant can't keep me out of batch after batch.
 5. Recovering me reads only segments that hold records of mine.
 6. If I keep an old segment alive, my records are copied forward or I'm asked for a checkpoint, whichever is cheaper.
-7. If my records are damaged, I'm told, and never given wrong ones.
+7. If my records are damaged, I'm told, and never given wrong ones. The exception is the last batch of a log that wasn't closed, where damage can't be told from a write that was cut short.

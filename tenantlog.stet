@@ -195,6 +195,16 @@ pub fn SharedLog.reclaim(edit self, checkpoint_cost: fn(TenantId) -> Size?) -> R
   reclaimed
 }
 
+// Writes all that's waiting, and then an empty batch. Calling it is optional, but without it,
+// damage to the last batch would look like a write that a crash cut short, and that batch would be
+// dropped.
+pub fn SharedLog.close(take self) fails NeedsReopening | storage.Error uses Storage, Random {
+  @check_usable()
+  while @has_waiting() { _ = @flush() }
+  frames.begin(edit @frame)
+  @segments.commit(edit @frame)
+}
+
 // Adds copies of the pin's spans to the batch, and starts another when it would outgrow a segment.
 // If a span can't be read it returns why, since one tenant's damage mustn't hold up the others.
 fn SharedLog.copy_forward(edit self, pin: Pin, edit bytes_copied: Size) -> Reason? {

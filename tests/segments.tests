@@ -104,6 +104,17 @@ test "any bad byte before the newest segment's last batch stops the log from ope
   expect recovered(tenantlog.open(), 1) == ["first", "second"]
 }
 
+test "closing writes what's waiting, and damage to that is reported too" {
+  var log = tenantlog.open(Options { batch_size: 1 })
+  for record in ["first", "last"] { _ = log.append(1, record) }
+  log.close()
+  Storage.cut_power()
+  expect recovered(tenantlog.open(), 1) == ["first", "last"]
+
+  Storage.damage(1, Storage.read(1, 0, 999).find_bytes("last") else panic("it's in segment 1"))
+  expect tenantlog.open() fails Damaged { segment: 1 }
+}
+
 test "a missing segment is reported, and only to its tenants" {
   log = six_segments()
   Storage.remove(3)
