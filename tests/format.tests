@@ -1,0 +1,79 @@
+// What's on the disk has to stay readable, and nonsense there is refused even if its CRCs are
+// right.
+
+import codec
+import tenantlog { Damaged, Status }
+import ../format/frames
+import ../simulated_disk { SimulatedDisk }
+import ../storage { Storage }
+import ./helpers { recovered }
+
+with Storage = SimulatedDisk.new()
+
+// Segments 1 to 3 of a log with every kind of frame and entry. If a change can't read them, it
+// needs a new magic in format/frames.stet.
+const first_format: List<Text> = [
+  "54454e4c4f47310a38e049ecd7a6643ac10200000000000000d27761f100007ca24375b21700000000000000"
+    + "501db33e00010004036f6c640002000b057361766564046b6570748b53819cd3200000000000000000438523"
+    + "00340480c1edac0b003c0bb1ea8de90d0158088089af820102600897f7b8aa0f",
+  "54454e4c4f47310aeda03c12e31a6b92c11700000000000000eca925110f01016810dceaca9d0d0f01000001"
+    + "010402000001010b5ee3fabdb21400000000000000d0a93ba0010206000001040c0b61206e65776572206f6e"
+    + "653c3ee339d31c00000000000000cce0eb8e06490000044d0ceea8efb302026a04d7ebddb20d016e0887e8ceee06",
+  "54454e4c4f47310af68d226cb9ce5d7bc12200000000000000cc127d481b02016810dceaca9d0d0f027610a3"
+    + "b18dcd091b010000020104020c020600010105c8e66973b20800000000000000fbf1ea6b02010004036f6c64",
+]
+
+test "a log in the first format can be read" {
+  for at, hex in first_format {
+    Storage.create(at + 1, codec.from_hex(hex) else panic("it's hex"))
+  }
+
+  log = tenantlog.open()
+  expect recovered(log, 1) == ["old", "a newer one"]
+  expect recovered(log, 2, after: 6) == ["kept"]
+  expect log.status(2) == Status { checkpoint: 6, durable: 11, appended: 11 }
+}
+
+// Makes segment 9 from a catalog and one batch, with valid CRCs.
+fn forge(catalog: [u8], batch: [u8]) {
+  var bytes = frames.opening(9, 0, catalog), frame = List<u8>()
+  frames.begin(edit frame)
+  frame.extend(batch)
+  frames.finish(edit frame, :batch, 0, 9, bytes.size)
+  Storage.create(9, bytes + frame)
+}
+
+// Tenant 1 adds the record "a", which has the LSN 2.
+const first_entry: List<u8> = [0, 1, 0, 2, 1, 'a']
+
+const impossible_entries: List<List<u8>> = [
+  [0, 1, 0, 2, 1, 'b'],  // a record that repeats an LSN
+  [0, 1, 3, 2, 1, 'b'],  // one that leaves a gap
+  [1, 1, 3, 0],          // a checkpoint past the end
+  [2, 1, 2, 2, 1, 'b'],  // a copy of what was never written
+  [2, 1, 1, 1, 0],       // a copy of part of a span
+  [3, 1, 0, 0],          // an unknown action
+  [0, 1, 2, 9],          // an entry that's cut short
+]
+
+test "an entry that can't follow the ones before it is damage" {
+  forge([0, 0], first_entry + impossible_entries[each(0..impossible_entries.size)])
+  expect tenantlog.open() fails Damaged { segment: 9 }
+}
+
+type Small = u8 where it < 4
+
+test "no catalog or batch makes opening or recovery panic" (
+  catalog: List<Small>,
+  batch: List<Small>,
+) {
+  forge(if catalog.size % 2 == 0 { [0, 0] } else { catalog.map(n => u8(n)) }, batch.map(n => u8(n)))
+  log = tenantlog.open() catch Damaged(_) { return }
+  for tenant in 0..4 {
+    status = log.status(u32(tenant))
+    expect status.checkpoint <= status.durable
+    _ = recovered(log, u32(tenant), status.checkpoint) catch Damaged(_) | storage.Error(_) {
+      continue
+    }
+  }
+}
