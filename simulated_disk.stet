@@ -85,9 +85,9 @@ fn injected() -> Error { Error { message: "a simulated failure" } }
 fn missing(segment: SegmentId) -> Error { Error { message: "there's no segment {segment}" } }
 
 pub SimulatedDisk is Storage {
-  fn list(edit self) -> List<SegmentId> fails Error {
-    if @is_due_to_fail() { fail injected() }
-    @files.keys()
+  fn list(edit self) -> Storage.list {
+    if @is_due_to_fail() { return :failed(injected()) }
+    :ok(@files.keys())
   }
 
   fn size(edit self, segment: SegmentId) -> Size fails Error {
@@ -105,19 +105,23 @@ pub SimulatedDisk is Storage {
     copy bytes
   }
 
-  fn create(edit self, segment: SegmentId, bytes: [u8]) fails Error {
-    if @files.has(segment) { fail Error { message: "segment {segment} exists" } }
+  fn create(edit self, segment: SegmentId, bytes: [u8]) -> Storage.create {
+    if @files.has(segment) {
+      return :failed(Error { message: "segment {segment} exists" })
+    }
+
     if @is_due_to_fail() {
       if @rng.chance(0.5) {
         @files[segment] = File { bytes: copy bytes, durable_size: none }
       }
 
-      fail injected()
+      return :failed(injected())
     }
 
     @files[segment] = File { bytes: copy bytes, durable_size: bytes.size }
     @usage.bytes_written += bytes.size
     @usage.flushes += 1
+    :done
   }
 
   fn append(edit self, segment: SegmentId, at: Size, bytes: [u8]) fails Error {
@@ -136,36 +140,37 @@ pub SimulatedDisk is Storage {
     @usage.bytes_written += bytes.size
   }
 
-  fn sync(edit self, segment: SegmentId) fails Error {
+  fn sync(edit self, segment: SegmentId) -> Storage.sync {
     must_fail = @is_due_to_fail()
-    edit file = @files.get(segment) else fail missing(segment)
+    edit file = @files.get(segment) else return :failed(missing(segment))
     if must_fail {
       file.tear(edit @rng)
-      fail injected()
+      return :failed(injected())
     }
 
     file.durable_size = file.bytes.size
     @usage.flushes += 1
+    :done
   }
 
-  fn truncate(edit self, segment: SegmentId, size: Size) fails Error {
+  fn truncate(edit self, segment: SegmentId, size: Size) -> Storage.truncate {
     must_fail = @is_due_to_fail()
-    edit file = @files.get(segment) else fail missing(segment)
+    edit file = @files.get(segment) else return :failed(missing(segment))
     if not must_fail or @rng.chance(0.5) {
       file.bytes.truncate(size)
       file.durable_size = file.bytes.size
       @usage.flushes += 1
     }
 
-    if must_fail { fail injected() }
+    if must_fail { :failed(injected()) } else { :done }
   }
 
-  fn remove(edit self, segment: SegmentId) fails Error {
+  fn remove(edit self, segment: SegmentId) -> Storage.remove {
     must_fail = @is_due_to_fail()
     if not must_fail or @rng.chance(0.5) {
       if @files.swap_remove(segment) is some(file) { @last_removed = (segment, file) }
     }
 
-    if must_fail { fail injected() }
+    if must_fail { :failed(injected()) } else { :done }
   }
 }

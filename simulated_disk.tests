@@ -1,13 +1,15 @@
+import ./core/disk
+
 with Storage = SimulatedDisk.new()
 
 test "a power cut keeps what was synced, and sometimes tears the rest" {
   written = List.filled(100, u8(7))
   var torn = 0
   for _ in 0..40 {
-    segment = Storage.list().size
-    Storage.create(segment, "head")
+    segment = disk.list().size
+    disk.create(segment, "head")
     Storage.append(segment, 4, "synced")
-    Storage.sync(segment)
+    disk.sync(segment)
     Storage.append(segment, 10, written)
     Storage.cut_power()
     expect Storage.read(segment, 0, 10) == "headsynced".bytes
@@ -19,26 +21,26 @@ test "a power cut keeps what was synced, and sometimes tears the rest" {
 
 test "only the chosen call fails" {
   Storage.fail_after(1)
-  Storage.create(1, "head")
-  expect Storage.sync(1) fails Error { .. }
-  expect Storage.sync(1) succeeds
+  disk.create(1, "head")
+  expect disk.sync(1) fails Error { .. }
+  expect disk.sync(1) succeeds
 }
 
 test "a second writer can't overwrite the first" {
-  Storage.create(1, "head")
+  disk.create(1, "head")
   Storage.append(1, 4, "first")
   expect Storage.append(1, 4, "second") fails Error { .. }
-  expect Storage.create(1, "other") fails Error { .. }
+  expect disk.create(1, "other") fails Error { .. }
   expect Storage.read(1, 0, 99) == "headfirst".bytes
 }
 
 test "it counts calls, flushes, bytes and the segments that were read" {
-  Storage.create(1, "one")
-  Storage.create(2, "two")
+  disk.create(1, "one")
+  disk.create(2, "two")
   Storage.append(2, 3, "!")
-  Storage.sync(2)
+  disk.sync(2)
   _ = Storage.read(2, 1, 99)
-  Storage.remove(1)
+  disk.remove(1)
   expect Storage.usage
     == Usage { calls: 6, flushes: 3, bytes_written: 7, bytes_read: 3, segments_read: Set.of([2]) }
   expect Storage.segments() == [2] and Storage.bytes_used() == 4

@@ -15,7 +15,7 @@ Error is Shown {
 // may lose or garble any of the others.
 pub port Storage {
   // Returns the segments that exist, in any order.
-  list() -> List<SegmentId> fails Error
+  list() within forever -> ok(List<SegmentId>) | failed(Error)
 
   size(segment: SegmentId) -> Size fails Error
 
@@ -24,19 +24,20 @@ pub port Storage {
 
   // Makes a durable segment, and fails if it exists. It's atomic: after a crash or a failure, the
   // segment is either absent or whole.
-  create(segment: SegmentId, bytes: [u8]) keeps fails Error
+  create(segment: SegmentId, bytes: [u8]) keeps within forever -> done | failed(Error)
 
   // Adds bytes that needn't be durable yet. It fails unless `at` is the segment's size, which stops
   // a second writer from overwriting the first.
   append(segment: SegmentId, at: Size, bytes: [u8]) keeps fails Error
 
-  // Makes the segment, and all that can be read from it, durable. That has to hold even if an
-  // earlier sync failed.
-  sync(segment: SegmentId) keeps fails Error
+  // Makes what was appended durable. If this fails, the log's next change to the segment is
+  // `truncate`.
+  sync(segment: SegmentId) keeps within forever -> done | failed(Error)
 
-  // Keeps the first `size` bytes, and then does what `sync` does.
-  truncate(segment: SegmentId, size: Size) keeps fails Error
+  // Keeps the first `size` bytes, and makes the segment and all of those durable, even if an
+  // earlier sync failed. It's called once each time that the log is opened.
+  truncate(segment: SegmentId, size: Size) keeps within forever -> done | failed(Error)
 
   // Succeeds if the segment is already gone. A power cut may bring it back.
-  remove(segment: SegmentId) keeps fails Error
+  remove(segment: SegmentId) keeps within forever -> done | failed(Error)
 }

@@ -6,6 +6,7 @@ import ../format/frames { Damaged }
 import ../format/index { Block, Extent }
 import ../storage { SegmentId, Storage }
 import ./catalog { Catalog }
+import ./disk
 
 pub unique type Segments {
   pub readonly catalog: Catalog,
@@ -26,7 +27,7 @@ type OpenSegment {
 
 // Starts a log on an empty disk, or else replays the newest segment and cuts off its torn end.
 pub fn Segments.load(max_size: Size) -> Segments {
-  var ids = Storage.list().sorted()
+  var ids = disk.list().sorted()
   id = ids.pop() else {
     catalog = Catalog.new()
     return Segments { open: create(1, catalog), catalog, max_size }
@@ -37,14 +38,14 @@ pub fn Segments.load(max_size: Size) -> Segments {
   segments.older = ids
 
   // This also syncs. After a crash, the last batch may be readable and yet not durable.
-  Storage.truncate(id, segments.open.size)
+  disk.truncate(id, segments.open.size)
   segments
 }
 
 fn create(id: SegmentId, catalog: Catalog) -> OpenSegment {
   salt = u32(Random.below(1 << 32))
   bytes = frames.opening(id, salt, catalog.encode())
-  Storage.create(id, bytes)
+  disk.create(id, bytes)
   OpenSegment { id, salt, batches_start: bytes.size, size: bytes.size }
 }
 
@@ -76,11 +77,11 @@ fn replay(id: SegmentId, bytes: [u8], max_size: Size) -> Segments {
 pub fn Segments.commit(edit self, edit frame: [u8]) {
   // The catalog decides what's deleted, so it must never be ahead of the disk.
   claim before Segments.apply(segments, _) {
-    last Storage.sync(id) returned _ and id == segments.open.id
+    last Storage.sync(id) returned :done and id == segments.open.id
   }
 
   claim if succeeds {
-    after Storage.append(id, _, _) returned _ { Storage.sync(id) returned _ }
+    after Storage.append(id, _, _) returned _ { Storage.sync(id) returned :done }
   }
 
   used = @open.size - @open.batches_start
@@ -103,7 +104,7 @@ fn Segments.roll(edit self) {
 fn Segments.write(self, edit frame: [u8], kind: frames.Kind) {
   frames.finish(edit frame, kind, @open.salt, @open.id, @open.size)
   Storage.append(@open.id, @open.size, frame)
-  Storage.sync(@open.id)
+  disk.sync(@open.id)
 }
 
 // Takes in the body of the batch that comes next in the open segment.
@@ -125,7 +126,7 @@ pub fn Segments.delete_unneeded(edit self) -> Size {
   claim identical(@catalog, old @catalog)
   claim if succeeds {
     every id in old @older {
-      id == @open.id or @catalog.needs(id) or Storage.remove(id) returned _
+      id == @open.id or @catalog.needs(id) or Storage.remove(id) returned :done
     }
   }
 
@@ -133,9 +134,9 @@ pub fn Segments.delete_unneeded(edit self) -> Size {
   kept.add(@open.id)
   unneeded = @older.filter(id => not kept.has(id))
   for done, id in unneeded {
-    invariant every removed in unneeded[..done] { Storage.remove(removed) returned _ }
+    invariant every removed in unneeded[..done] { Storage.remove(removed) returned :done }
 
-    Storage.remove(id)
+    disk.remove(id)
   }
 
   @older.retain(id => kept.has(id))

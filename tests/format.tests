@@ -3,6 +3,7 @@
 
 import codec
 import tenantlog { Damaged, Status }
+import ../core/disk
 import ../format/frames
 import ../simulated_disk { SimulatedDisk }
 import ../storage { Storage }
@@ -25,7 +26,7 @@ const first_format: List<Text> = [
 
 test "a log in the first format can be read" {
   for at, hex in first_format {
-    Storage.create(at + 1, codec.from_hex(hex) else panic("it's hex"))
+    disk.create(at + 1, codec.from_hex(hex) else panic("it's hex"))
   }
 
   log = tenantlog.open()
@@ -40,7 +41,7 @@ fn forge(catalog: [u8], batch: [u8]) {
   frames.begin(edit frame)
   frame.extend(batch)
   frames.finish(edit frame, :batch, 0, 9, bytes.size)
-  Storage.create(9, bytes + frame)
+  disk.create(9, bytes + frame)
 }
 
 // Tenant 1 adds the record "a", which has the LSN 2.

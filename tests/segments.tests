@@ -1,4 +1,5 @@
 import tenantlog { Damaged, Options, SharedLog }
+import ../core/disk
 import ../simulated_disk { SimulatedDisk, Usage }
 import ../storage { Storage }
 import ./helpers { drain, recovered, write }
@@ -117,7 +118,7 @@ test "closing writes what's waiting, and damage to that is reported too" {
 
 test "a missing segment is reported, and only to its tenants" {
   log = six_segments()
-  Storage.remove(3)
+  disk.remove(3)
   expect recovered(log, 1) fails storage.Error { .. }
   expect recovered(tenantlog.open(), 2) == ["quiet 2", "quiet 4"]
 }

@@ -1,0 +1,119 @@
+// The log on a provider that keeps each segment in a file. It runs on std's fake disk, whose ways
+// of failing owe nothing to SimulatedDisk's.
+
+import io
+import sim
+import system { FakeDisk }
+import tenantlog { Options }
+import ../storage { Error, SegmentId, Storage }
+import ./helpers { recovered, write }
+
+type Files {}
+
+fn path(segment: SegmentId) -> Path { "log/{segment}" }
+
+fn failure(error: io.Error) -> Error { Error { message: "{error}" } }
+
+Files is Storage {
+  fn list(self) -> Storage.list {
+    names = io.list_names("log") catch e { return :failed(failure(e)) }
+    :ok(names.filter_map(name => Size.of(try name.to_int())))
+  }
+
+  fn size(self, segment: SegmentId) -> Size fails Error {
+    io.open(path(segment)).size() catch e { fail failure(e) }
+  }
+
+  fn read(self, segment: SegmentId, at: Size, size: Size) -> List<u8> fails Error {
+    {
+      file = io.open(path(segment))
+      file.read_exact(at, min(size, max(file.size() - at, 0))) else []
+    } catch e {
+      fail failure(e)
+    }
+  }
+
+  fn create(self, segment: SegmentId, bytes: [u8]) -> Storage.create {
+    io.save_new(path(segment), bytes) catch e { return :failed(failure(e)) }
+    :done
+  }
+
+  fn append(self, segment: SegmentId, at: Size, bytes: [u8]) fails Error {
+    if @size(segment) != at {
+      fail Error { message: "segment {segment} doesn't end at {at}" }
+    }
+
+    {
+      io.Folder.open_to_edit("log").open_to_write("{segment}", create: false).write_at(at, bytes)
+    } catch e {
+      fail failure(e)
+    }
+  }
+
+  fn sync(self, segment: SegmentId) -> Storage.sync {
+    io.sync(path(segment)) catch e { return :failed(failure(e)) }
+    :done
+  }
+
+  // After a failed sync, bytes can be readable that no later sync will save. A new file is safe.
+  fn truncate(self, segment: SegmentId, size: Size) -> Storage.truncate {
+    io.save(path(segment), io.read(path(segment))[..size]) catch e { return :failed(failure(e)) }
+    :done
+  }
+
+  fn remove(self, segment: SegmentId) -> Storage.remove {
+    io.remove(path(segment), durable: false) catch e { return :failed(failure(e)) }
+    :done
+  }
+}
+
+with Fs, Disk, FileInfo, FileControl = FakeDisk.new(), Storage = Files {}
+
+const options = Options { segment_size: 100, max_age: 100 }
+const max_changes = 100
+
+// Tenant 1 writes once in each of three sessions, and tenant 2 pushes its records into old
+// segments.
+fn work() -> List<Text> {
+  var acked = List<Text>()
+  for session in 0..3 {
+    {
+      var log = tenantlog.open(options)
+      _ = write(edit log, 1, "quiet {session}")
+      acked.push("quiet {session}")
+      log.checkpoint(2, write(edit log, 2, "x".repeat(100)))
+      _ = log.reclaim(_ => none)
+    } catch storage.Error(_) {}
+  }
+
+  acked
+}
+
+// A record whose write failed may be there or not.
+fn check(acked: [Text]) {
+  records = recovered(tenantlog.open(options), 1)
+  expect records.filter(record => acked.has(record)) == acked
+  expect records
+    == List.filled_by(3, session => "quiet {session}").filter(text => records.has(text))
+}
+
+test "acknowledged records survive failed and lost calls, and then a power cut" {
+  io.make_folders("log")
+  acked = simulate(work)
+  Disk.restart(Sim.below(9))
+  check(acked)
+}
+
+test "and a power cut that garbles any one write" {
+  io.make_folders("log")
+  Disk.garbles_torn_writes = true
+  Disk.power_loss_after = each(0..max_changes)
+  acked = work()
+  Disk.restart(each(0..3))
+  check(acked)
+}
+
+test "those power cuts cover the whole run" {
+  io.make_folders("log")
+  expect work().size == 3 and Disk.changes_tried <= max_changes
+}
