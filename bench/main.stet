@@ -12,9 +12,9 @@ const checkpoint_cost = 256 << 10
 // Of each tenant's records, the first `saved` are in its checkpoint, which is at `saved_lsn`.
 data Tenant { records: Int = 0, saved: Int = 0, saved_lsn: Lsn = 0 }
 
-data Load { name: Str, busy_tenants: Int, records_per_flush: Int }
+pub data Load { name: Str, busy_tenants: Int, records_per_flush: Int }
 
-const loads = [
+pub const loads = [
   Load { name: "even, small batches", busy_tenants: tenant_count, records_per_flush: 500 },
   Load { name: "even, full batches", busy_tenants: tenant_count, records_per_flush: 10_000 },
   Load { name: "even, overloaded", busy_tenants: tenant_count, records_per_flush: 200_000 },
@@ -69,7 +69,7 @@ fn recover_all(log: SharedLog, tenants: [Tenant]) -> Int {
   total
 }
 
-fn run(load: Load) {
+pub fn run(load: Load) {
   var disk = SimulatedDisk.new(), tenants = List.filled(tenant_count, Tenant {})
   start = Clock.monotonic()
   bytes_copied = with Storage = edit disk { write(load, edit tenants) }
