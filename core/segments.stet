@@ -61,6 +61,7 @@ fn replay(id: SegmentId, bytes: [u8], max_size: Size) -> Segments {
     max_size,
   }
 
+  if segments.catalog.closed.any((closed, _) => closed >= id) { fail Malformed {} }
   for frame in contents.frames[1..] {
     match frame.kind {
       :batch => segments.apply(frame.body)

@@ -62,6 +62,11 @@ test "an entry that can't follow the ones before it is damage" {
   expect tenantlog.open() fails Damaged { segment: 9 }
 }
 
+test "a catalog that calls its own segment closed is damage" {
+  forge([0, 1, 9, 0, 0, 0, 0, 1, 0, 0, 1, 9, 2], [])
+  expect tenantlog.open() fails Damaged { segment: 9 }
+}
+
 type Small = u8 where it < 4
 
 test "no catalog or batch makes opening or recovery panic" (
