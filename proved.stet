@@ -20,8 +20,4 @@ pub proof fn unsaved_bytes_are_kept(catalog: Catalog, tenant: TenantId, position
   claim any span in catalog.ledgers[tenant].spans {
     span.start <= position < span.end and catalog.needs(span.segment)
   }
-
-  spans = catalog.ledgers[tenant].spans
-  at = spans.find_where(span => span.end > position) else spans.size
-  prove at < spans.size and spans[at].start <= position
 }

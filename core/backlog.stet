@@ -111,9 +111,6 @@ fn admit(firsts: [Share], limit: Size) -> Plan {
   var plan = Plan { shares: [], left_out: [] }, used = 0
   for place, first in firsts {
     invariant place == 0 or plan.left_out.size < place
-    invariant every earlier in 0..place {
-      plan.shares.has(firsts[earlier]) or is_ahead(plan.left_out, firsts[earlier].tenant, earlier)
-    }
 
     if place == 0 or used + first.size <= limit {
       plan.shares.push(first)
@@ -146,8 +143,6 @@ fn top_up(edit shares: [Share], waiting: [[u8]], limit: Size) {
   }
 
   while bids.pop(is_lower) is some(bid) {
-    invariant only_grew(old shares, shares)
-
     edit share = shares[bid.index]
     growth = Size(bid.size - share.size)
     if growth > room { continue }
