@@ -20,7 +20,9 @@ pub fn find(catalog: Catalog, max_age: Size) -> List<Pin> {
   }
 
   claim every pin in result {
-    every span in pin.spans { catalog.is_old(span.segment, max_age) }
+    catalog.ledgers.get(pin.tenant) is some(ledger)
+      and pin.copied_before == ledger.copied
+      and pin.spans == ledger.spans.filter(span => catalog.is_old(span.segment, max_age))
   }
 
   var pins = List<Pin>()
