@@ -3,6 +3,7 @@
 
 import ./core/catalog { Catalog }
 import ./core/ledger { Ledger }
+import ./core/pins
 import ./format/fields { TenantId }
 import ./simulated_disk
 import ./storage { SegmentId }
@@ -19,5 +20,21 @@ pub proof fn unsaved_bytes_are_kept(catalog: Catalog, tenant: TenantId, position
   require catalog.checkpoint(tenant) <= position < catalog.durable(tenant)
   claim any span in catalog.ledgers[tenant].spans {
     span.start <= position < span.end and catalog.needs(span.segment)
+  }
+}
+
+// A checkpoint at a pin's end leaves its tenant nothing in an old segment, and no earlier one
+// would.
+pub proof fn the_checkpoint_asked_for_is_enough(catalog: Catalog, max_age: Size) {
+  claim every pin in pins.find(catalog, max_age) {
+    every span in catalog.ledgers[pin.tenant].spans {
+      if catalog.is_old(span.segment, max_age) { span.end <= pin.end() }
+    }
+  }
+
+  claim every pin in pins.find(catalog, max_age) {
+    any span in catalog.ledgers[pin.tenant].spans {
+      catalog.is_old(span.segment, max_age) and span.end == pin.end()
+    }
   }
 }

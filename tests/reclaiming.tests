@@ -43,6 +43,51 @@ test "a cheaper checkpoint is asked for until it comes, and the segment stays ti
   expect log.reclaim(_ => 9).requests.is_empty() and not Storage.segments().has(1)
 }
 
+// Tenant 1 has 10 bytes in each of segments 1 to 3, which are old, and in 6, which is young.
+fn log_with_scattered_tenant() -> SharedLog {
+  var log = tenantlog.open(tiny)
+  for n in 1..=3 { _ = write(edit log, 1, "scatter {n}") }
+  pass(edit log)
+  _ = write(edit log, 1, "scatter 4")
+  log
+}
+
+const scattered: List<Text> = ["scatter 1", "scatter 2", "scatter 3", "scatter 4"]
+
+test "one reclaim copies a tenant out of all its old segments, and out of no young one" {
+  var log = log_with_scattered_tenant()
+  expect log.reclaim(_ => 30) == Reclaimed { segments_deleted: 5, bytes_copied: 30 }
+  expect Storage.segments() == [6, 7, 8, 9]
+  expect recovered(log, 1) == scattered and recovered(tenantlog.open(), 1) == scattered
+}
+
+test "the checkpoint that's asked for frees all of a tenant's old segments, and no earlier one" {
+  var log = log_with_scattered_tenant()
+  requests = [CheckpointRequest { tenant: 1, through: 30, reason: :cheaper }]
+  expect log.reclaim(_ => 29).requests == requests
+
+  log.checkpoint(1, 29)
+  expect log.reclaim(_ => 0).requests == requests and Storage.segments().has(3)
+
+  log.checkpoint(1, 30)
+  expect log.reclaim(_ => 0).requests.is_empty() and Storage.segments() == [6, 8]
+  expect recovered(log, 1, 30) == ["scatter 4"]
+}
+
+test "damage to a tenant's second old segment leaves the first one's copy sound" {
+  var log = log_with_scattered_tenant()
+  at = Storage.read(2, 0, 999).find_bytes("scatter") else panic("it's in segment 2")
+  Storage.damage(2, at)
+
+  reclaimed = log.reclaim(_ => none)
+  reason: tenantlog.Reason = :unreadable("segment 2 is damaged")
+  expect reclaimed.requests == [CheckpointRequest { tenant: 1, through: 30, reason }]
+  expect reclaimed.bytes_copied == 10 and Storage.segments() == [2, 3, 6, 7]
+
+  Storage.damage(2, at)
+  expect recovered(tenantlog.open(), 1) == scattered
+}
+
 test "a segment that isn't old yet is left alone" {
   var log = tenantlog.open(tiny)
   _ = write(edit log, 1, "quiet one")
@@ -110,6 +155,23 @@ test "hundreds of tenants are copied with one flush, and copies age nothing" {
   expect log.reclaim(_ => none).bytes_copied == 3000
   expect log.reclaim(_ => none) == Reclaimed {}
   expect Storage.usage.flushes == flushes + 1
+}
+
+test "copies fill one segment after another" {
+  options = Options { segment_size: 1000, max_age: 100 }
+  var log = tenantlog.open(options)
+  for tenant in 0..20 { _ = write(edit log, u32(tenant), "x".repeat(200)) }
+  pass(edit log, 1000)
+  newest = Storage.segments().max() else panic("a log has a segment")
+
+  // With its entry, each copy takes 207 bytes, so four fit in a segment and five don't.
+  expect log.reclaim(_ => none).bytes_copied == 20 * 202
+  copies = Storage.segments().filter(id => id >= newest).map(id => {
+    Storage.read(id, 0, Storage.size(id)).utf8_lossy().count("x".repeat(200))
+  })
+
+  expect copies == [4, 4, 4, 4, 4]
+  for tenant in 0..20 { expect recovered(log, u32(tenant)) == ["x".repeat(200)] }
 }
 
 test "a tenant whose records are damaged is asked for a checkpoint, and the others are copied" {
