@@ -101,6 +101,19 @@ test "a segment that isn't old yet is left alone" {
   expect log.reclaim(_ => 1000).bytes_copied == 10
 }
 
+test "a segment's age is exact after a restart, however much was logged before it" {
+  var log = tenantlog.open(tiny)
+  pass(edit log, 100_000)
+  _ = write(edit log, 1, "quiet one")
+  pass(edit log, 99)
+  log = tenantlog.open(tiny)
+  expect log.reclaim(_ => none).bytes_copied == 0
+
+  pass(edit log, 1)
+  log = tenantlog.open(tiny)
+  expect log.reclaim(_ => none).bytes_copied == 10
+}
+
 test "copying stops when it would have cost more than a checkpoint, even across restarts" {
   var log = log_with_quiet_tenant()
   for _ in 0..3 {
