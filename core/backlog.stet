@@ -4,6 +4,7 @@
 // order, and only then gives out the room that's left. Those whose record didn't fit move up, ahead
 // of everyone who was served.
 
+import leb128
 import ../format/fields { Reader, TenantId, put_bytes }
 import ./ledger { Lsn }
 
@@ -14,9 +15,13 @@ type Queue { buffer: List<u8> = [], taken: Size = 0, end: Lsn = 0 }
 pub type Backlog { queues: Map<TenantId, Queue> = Map(), line: List<TenantId> = [] }
   // Nobody who has records waiting is missing from the line.
   claim every tenant, queue in @queues { queue.buffer.size == 0 or @line.has(tenant) }
+  // Nobody else is in it, and nobody holds two places.
+  claim every tenant in @line { @queues.get(tenant) is some(queue) and queue.buffer.size > 0 }
+  claim every tenant: TenantId { @line.count_of(tenant) <= 1 }
 
-spec fn Backlog.bytes_waiting(self, tenant: TenantId) -> Int {
-  if @queues.get(tenant) is some(queue) { queue.size() } else { 0 }
+// The tenant's waiting records, as they'll be written.
+pub spec fn Backlog.waiting(self, tenant: TenantId) -> [u8] {
+  if @queues.get(tenant) is some(queue) { queue.buffer[queue.taken..] } else { [] }
 }
 
 // Whether the tenant stands ahead of that place in the line.
@@ -35,9 +40,18 @@ data Bid { size: Size, index: Size }
 pub fn Backlog.new() -> Backlog { Backlog {} }
 
 // Says where a tenant's stream ended before the log was opened.
-pub fn Backlog.resume(edit self, tenant: TenantId, end: Lsn) { @queues[tenant] = Queue { end } }
+pub fn Backlog.resume(edit self, tenant: TenantId, end: Lsn) {
+  require @line.is_empty()
 
-pub fn Backlog.is_empty(self) -> Bool { @line.is_empty() }
+  @queues[tenant] = Queue { end }
+}
+
+pub fn Backlog.is_empty(self) -> Bool {
+  claim result == every tenant: TenantId { @waiting(tenant).size == 0 }
+
+  prove every tenant in @line { @waiting(tenant).size > 0 }
+  @line.is_empty()
+}
 
 // Returns the LSN of the tenant's latest record, whether or not it's still waiting.
 pub fn Backlog.end(self, tenant: TenantId) -> Lsn { @queues.get(tenant)?.end else 0 }
@@ -45,6 +59,16 @@ pub fn Backlog.end(self, tenant: TenantId) -> Lsn { @queues.get(tenant)?.end els
 pub fn Backlog.push(edit self, tenant: TenantId, record: [u8]) -> Lsn {
   // Nobody pushes in.
   claim @line == old @line or @line == old @line + [tenant]
+
+  // The record goes after its tenant's earlier ones, and into nobody else's queue.
+  spec encoded = leb128.encoding(record.size) + record
+
+  claim @waiting(tenant) == (old self).waiting(tenant) + encoded
+  claim result == @end(tenant) and result == (old self).end(tenant) + encoded.size
+  claim every other: TenantId {
+    other == tenant
+      or (@waiting(other) == (old self).waiting(other) and @end(other) == (old self).end(other))
+  }
 
   edit queue = @queues.get_or_insert_by(tenant, () => Queue {})
   before = queue.buffer.size
@@ -59,38 +83,98 @@ pub fn Backlog.push(edit self, tenant: TenantId, record: [u8]) -> Lsn {
 pub fn Backlog.take_batch(edit self, limit: Size, write: fn(TenantId, Lsn, [u8])) {
   // Each waiting tenant is served or moves up, so the one at place n waits for n batches at most.
   claim every place, tenant in old @line {
-    (old self).bytes_waiting(tenant) == 0
-      or @bytes_waiting(tenant) < (old self).bytes_waiting(tenant)
-      or is_ahead(@line, tenant, place)
+    @waiting(tenant).size < (old self).waiting(tenant).size or is_ahead(@line, tenant, place)
+  }
+
+  // The bytes that leave a tenant's queue are its first, and they're written once, as its own and
+  // at their place in its stream.
+  claim every hand_over(tenant, position, bytes, _) returned _ {
+    (old self).waiting(tenant) == bytes + @waiting(tenant)
+      and position == (old self).end(tenant) - (old self).waiting(tenant).size
+  }
+
+  claim before hand_over(tenant, _, bytes, _) { bytes.size > 0 and not hand_over(tenant) called }
+  claim every tenant: TenantId {
+    @end(tenant) == (old self).end(tenant)
+      and (hand_over(tenant) called or @waiting(tenant) == (old self).waiting(tenant))
   }
 
   Plan { shares, left_out } = @plan(limit)
   var unfinished = List<Share>()
   for done, share in shares {
     invariant every tenant: TenantId { @queues.has(tenant) == (old @queues).has(tenant) }
-    invariant every tenant, queue in @queues { queue.size() <= (old @queues)[tenant].size() }
-    invariant every served in shares[..done] {
-      @queues.has(served.tenant)
-        and @queues[served.tenant].size() <= (old @queues)[served.tenant].size() - served.size
-        and (@queues[served.tenant].size() == 0 or unfinished.has(served))
+    invariant every tenant, queue in @queues {
+      queue.end == (old @queues)[tenant].end
+        and (places(shares[..done], tenant) > 0 or queue == (old @queues)[tenant])
     }
 
+    invariant every served in shares[..done] {
+      @queues.has(served.tenant)
+        and @queues[served.tenant].size() == (old @queues)[served.tenant].size() - served.size
+    }
+
+    invariant every tenant: TenantId {
+      hand_over(tenant) called == (places(shares[..done], tenant) > 0)
+    }
+
+    invariant every tenant: TenantId {
+      places(unfinished, tenant)
+        == if @queues.get(tenant) is some(queue) and queue.buffer.size > 0 {
+          places(shares[..done], tenant)
+        } else {
+          0
+        }
+    }
+
+    invariant every hand_over(tenant, position, bytes, _) returned _ {
+      places(shares[..done], tenant) > 0
+        and @queues.has(tenant)
+        and (old self).waiting(tenant) == bytes + @queues[tenant].waiting()
+        and position == (old self).end(tenant) - (old self).waiting(tenant).size
+    }
+
+    prove places(shares[..done], share.tenant) == 0
+
     edit queue = @queues[share.tenant]
-    write(share.tenant, queue.end - queue.size(), queue.waiting()[..share.size])
+    hand_over(share.tenant, queue.end - queue.size(), queue.waiting()[..share.size], write)
     queue.drop_first(share.size, limit)
     if not queue.buffer.is_empty() { unfinished.push(share) }
   }
 
-  // Whoever got least goes first, so that the odd record doesn't always go to the same tenant.
+  @line = next_line(left_out, unfinished)
+}
+
+// Of those who were served, whoever got least goes first, so that the odd record doesn't always go
+// to the same tenant.
+fn next_line(take left_out: List<TenantId>, take unfinished: List<Share>) -> List<TenantId> {
+  claim (old left_out).is_prefix_of(result)
+  claim every tenant: TenantId {
+    result.count_of(tenant) == (old left_out).count_of(tenant) + places(old unfinished, tenant)
+  }
+
   unfinished.sort_by(share => share.size)
-  @line = left_out + unfinished.map(share => share.tenant)
+  left_out + unfinished.map(share => share.tenant)
+}
+
+// A claim can't name the calls of a closure, so they all go through here.
+fn hand_over(tenant: TenantId, position: Lsn, bytes: [u8], write: fn(TenantId, Lsn, [u8])) {
+  write(tenant, position, bytes)
+}
+
+// How many of the shares are the tenant's.
+spec fn places(shares: [Share], tenant: TenantId) -> Int {
+  shares.count(share => share.tenant == tenant)
 }
 
 fn Backlog.plan(self, limit: Size) -> Plan {
+  claim every tenant: TenantId {
+    places(result.shares, tenant) + result.left_out.count_of(tenant) == @line.count_of(tenant)
+  }
+
+  claim every share in result.shares { share.size > 0 }
   claim every place, tenant in @line {
-    is_ahead(result.left_out, tenant, place) or any share in result.shares {
-      share.tenant == tenant and (share.size > 0 or @bytes_waiting(tenant) == 0)
-    }
+    is_ahead(result.left_out, tenant, place)
+      or any share in result.shares { share.tenant == tenant }
   }
 
   all = @line.map(tenant => Share { tenant, size: @queues[tenant].size() })
@@ -104,6 +188,11 @@ fn Backlog.plan(self, limit: Size) -> Plan {
 
 // Takes each tenant's first record if it fits, in the line's order.
 fn admit(firsts: [Share], limit: Size) -> Plan {
+  claim every tenant: TenantId {
+    places(result.shares, tenant) + result.left_out.count_of(tenant) == places(firsts, tenant)
+  }
+
+  claim every share in result.shares { firsts.has(share) }
   claim every place, first in firsts {
     result.shares.has(first) or is_ahead(result.left_out, first.tenant, place)
   }
@@ -201,7 +290,7 @@ fn Queue.waiting(self) -> [u8] { @buffer[@taken..] }
 // An emptied buffer is kept for reuse, unless a burst made it larger than `max_kept`.
 fn Queue.drop_first(edit self, size: Size, max_kept: Size) {
   require size <= @size()
-  claim @size() == old @size() - size
+  claim @waiting() == (old self).waiting()[size..] and @end == old @end
 
   @taken += size
   if @taken == @buffer.size and @taken > max_kept {
