@@ -110,6 +110,14 @@ pub fn SharedLog.append(edit self, tenant: TenantId, record: [u8]) -> Lsn fails 
 // checkpoint covers changes nothing, and one that isn't durable yet is refused.
 pub fn SharedLog.checkpoint(edit self, tenant: TenantId, lsn: Lsn)
     fails OutOfRange | NeedsReopening {
+  claim succeeds == (not old @is_broken and lsn <= old @segments.catalog.durable(tenant))
+
+  // Nothing is let go of beyond what was asked, and nothing of another tenant's.
+  claim if succeeds { @saved(tenant) == max((old self).saved(tenant), lsn) }
+  claim every other: TenantId {
+    (succeeds and other == tenant) or @saved(other) == (old self).saved(other)
+  }
+
   @check_usable()
   status = @status(tenant)
   if lsn > status.durable {
@@ -117,6 +125,11 @@ pub fn SharedLog.checkpoint(edit self, tenant: TenantId, lsn: Lsn)
   }
 
   if lsn > (@checkpoints.get(tenant) else status.checkpoint) { @checkpoints[tenant] = lsn }
+}
+
+// The tenant's latest checkpoint, whether or not it has been written.
+spec fn SharedLog.saved(self, tenant: TenantId) -> Int {
+  @checkpoints.get(tenant) else @segments.catalog.checkpoint(tenant)
 }
 
 pub fn SharedLog.status(self, tenant: TenantId) -> Status {
@@ -128,15 +141,31 @@ pub fn SharedLog.status(self, tenant: TenantId) -> Status {
 }
 
 // Whether there's anything for `flush` to write.
-pub fn SharedLog.has_waiting(self) -> Bool { not (@backlog.is_empty() and @checkpoints.is_empty()) }
+pub fn SharedLog.has_waiting(self) -> Bool {
+  claim result == not @is_drained()
+
+  not (@backlog.is_empty() and @checkpoints.is_empty())
+}
+
+// No tenant has a record or a checkpoint that's only in memory.
+spec fn SharedLog.is_drained(self) -> Bool {
+  every tenant: TenantId {
+    @backlog.waiting(tenant).size == 0 and not @checkpoints.has(tenant)
+  }
+}
 
 // Writes one batch, and returns an Ack for each tenant that has records in it.
 pub fn SharedLog.flush(edit self) -> List<Ack> fails NeedsReopening | storage.Error
     uses Storage, Random {
+  // Nothing is acknowledged before the disk has synced it.
+  claim if succeeds { result.is_empty() or last Storage.sync returned :done }
+
   @check_usable()
   var acks = List<Ack>()
   @begin_batch()
   @backlog.take_batch(@options.batch_size, (tenant, position, bytes) => {
+    invariant @frame.size >= frames.head_size + acks.size
+
     entries.put(edit @frame, Entry { action: :add, tenant, position, bytes })
     acks.push(Ack { tenant, durable: position + bytes.size })
   })
@@ -199,10 +228,18 @@ pub fn SharedLog.reclaim(edit self, checkpoint_cost: fn(TenantId) -> Size?) -> R
 // damage to the last batch would look like a write that a crash cut short, and that batch would be
 // dropped.
 pub fn SharedLog.close(take self) fails NeedsReopening | storage.Error uses Storage, Random {
+  claim if succeeds { SharedLog.drain returned _ }
+
   @check_usable()
-  while @has_waiting() { _ = @flush() }
+  @drain()
   frames.begin(edit @frame)
   @segments.commit(edit @frame)
+}
+
+fn SharedLog.drain(edit self) {
+  claim if succeeds { @is_drained() }
+
+  while @has_waiting() { _ = @flush() }
 }
 
 // Adds copies of the pin's spans to the batch, and starts another when it would outgrow a segment.

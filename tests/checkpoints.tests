@@ -57,6 +57,22 @@ test "a checkpoint can't pass what's durable, and never goes back" {
   expect log.status(1) == Status { checkpoint: second, durable: queued, appended: queued }
 }
 
+test "a checkpoint waits by itself, and flush, reclaim and close each write it" {
+  var log = tenantlog.open(each(tiny, Options {}))
+  lsn = write(edit log, 1, "a")
+  log.checkpoint(1, lsn)
+  expect log.has_waiting()
+
+  match each(0..3) {
+    0 => expect log.flush().is_empty() and not log.has_waiting()
+    1 => expect log.reclaim(_ => none).requests.is_empty() and not log.has_waiting()
+    else => log.close()
+  }
+
+  Storage.cut_power()
+  expect tenantlog.open().status(1) == Status { checkpoint: lsn, durable: lsn, appended: lsn }
+}
+
 test "a tenant keeps its LSNs when all of its segments are gone" {
   var log = tenantlog.open(tiny)
   lsn = write(edit log, 1, "a")

@@ -70,6 +70,9 @@ test "after a failed write, the log refuses everything until it's opened again" 
   expect log.append(1, "refused") fails NeedsReopening {}
   expect log.flush() fails NeedsReopening {}
   expect recovered(log, 1) fails NeedsReopening {}
+  expect log.checkpoint(1, 5) fails NeedsReopening {}
+  expect log.reclaim(_ => none) fails NeedsReopening {}
+  expect log.close() fails NeedsReopening {}
 
   // Whatever the next opening shows is then durable.
   shown = recovered(tenantlog.open(), 1)
