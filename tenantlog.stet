@@ -179,6 +179,12 @@ pub fn SharedLog.flush(edit self) -> List<Ack> fails NeedsReopening | storage.Er
 // were visited are still right.
 pub fn SharedLog.recover<E>(self, tenant: TenantId, after: Lsn, visit: fn(Lsn, [u8]) fails E)
     fails E | OutOfRange | Damaged | NeedsReopening | storage.Error uses Storage {
+  // It reads only segments that are home to some of the bytes that were asked for.
+  claim before Storage.read(segment, _, _) {
+    @segments.catalog.ledgers.get(tenant) is some(own)
+      and any span in own.spans { span.segment == segment and span.end > after }
+  } except [visit]
+
   @check_usable()
 
   // Below this range, the tenant would silently miss records. Above it, LSNs would be used twice.

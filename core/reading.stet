@@ -42,6 +42,17 @@ pub fn encoded(segments: Segments, tenant: TenantId, span: Span) -> List<u8>
 // Picks the extents that hold the stream from `from` up to `to`, or returns none if they leave a
 // gap or overlap. The rest have been released or moved, or belong to another span.
 fn covering(extents: [Extent], from: Lsn, to: Lsn) -> List<Extent>? {
+  // Read in this order, they give each byte once, and end just where they should.
+  claim if result is some(chain) {
+    chain.size > 0
+      and chain[0].start <= from < chain[0].end()
+      and chain[chain.size - 1].end() == to
+      and (every i in 1..chain.size {
+        chain[i].start == chain[i - 1].start + chain[i - 1].block.size
+      })
+      and every extent in chain { extents.has(extent) }
+  }
+
   picked = extents.filter(extent => extent.end() > from and extent.start < to)
   if (try picked.first()).start > from or (try picked.last()).end() != to { return none }
   for i in 1..picked.size {

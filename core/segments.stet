@@ -43,6 +43,11 @@ pub fn Segments.load(max_size: Size) -> Segments {
 }
 
 fn create(id: SegmentId, catalog: Catalog) -> OpenSegment {
+  // Each segment draws a salt of its own, which a tenant can't know.
+  claim if succeeds {
+    last Random.below(range) returned drawn and range == 1 << 32 and result.salt == drawn
+  }
+
   salt = u32(Random.below(1 << 32))
   bytes = frames.opening(id, salt, catalog.encode())
   disk.create(id, bytes)

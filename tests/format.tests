@@ -2,12 +2,15 @@
 // right.
 
 import codec
-import tenantlog { Damaged, Status }
+import tenantlog { Damaged, Options, Status }
+import ../core/catalog { Catalog }
 import ../core/disk
+import ../format/entries { Entry }
 import ../format/frames
+import ../format/index { Block, Extent }
 import ../simulated_disk { SimulatedDisk }
 import ../storage { Storage }
-import ./helpers { recovered }
+import ./helpers { recovered, write }
 
 with Storage = SimulatedDisk.new()
 
@@ -65,6 +68,75 @@ test "an entry that can't follow the ones before it is damage" {
 test "a catalog that calls its own segment closed is damage" {
   forge([0, 1, 9, 0, 0, 0, 0, 1, 0, 0, 1, 9, 2], [])
   expect tenantlog.open() fails Damaged { segment: 9 }
+}
+
+// Tenant 1's records "a", "b" and "c", and then a "d" that's past the end of its stream.
+const stream: List<u8> = [1, 'a', 1, 'b', 1, 'c', 1, 'd']
+
+// Makes segment 8 the home of tenant 1's three records. Its index has valid CRCs, and gives `owner`
+// those stretches of the stream.
+fn forge_index(stretches: [(Int, Int)], owner: u32 = 1) {
+  var bytes = copy stream, extents = List<u8>()
+  for (start, end) in stretches {
+    index.put_extent(edit extents, Extent { start, block: Block.of(stream[start..end], start) })
+  }
+
+  directory = index.put(edit bytes, 0, Map.of_pairs([(owner, extents)]))
+  disk.create(8, bytes)
+
+  var catalog = Catalog.new()
+  catalog.apply(8, Entry { action: :add, tenant: 1, position: 0, bytes: stream[..6] })
+  catalog.close(8, directory)
+  forge(catalog.encode(), [])
+}
+
+test "an index gives a tenant all of its records once each, or else it's damage" {
+  // These are all the indexes of up to three stretches of whole records, in any order.
+  var stretches = List<(Int, Int)>()
+  for _ in 0..each(0..=3) {
+    start = each(0, 2, 4)
+    stretches.push((start, each(start / 2 + 1..=4) * 2))
+  }
+
+  forge_index(stretches)
+  records = stretches.sorted().flat_map(((start, end)) => copy stream[start..end])
+  if records == stream[..6] {
+    expect recovered(tenantlog.open(), 1) == ["a", "b", "c"]
+  } else {
+    expect recovered(tenantlog.open(), 1) fails Damaged { segment: 8 }
+  }
+}
+
+test "an index that splits a record, or leaves the tenant out, is damage" {
+  if each(true, false) { forge_index([(0, 3), (3, 6)]) } else { forge_index([(0, 6)], owner: 2) }
+  expect recovered(tenantlog.open(), 1) fails Damaged { segment: 8 }
+}
+
+fn salt_of(segment: Size) -> u32 { Storage.read(segment, 8, 4).load_le32(0) }
+
+test "a record that imitates a frame isn't believed, unless it has its own segment's salt" {
+  var log = tenantlog.open(Options { segment_size: 1 })
+  for record in ["a", "b"] { _ = write(edit log, 1, record) }
+
+  // The record will come after a head, an entry's four numbers, and its own size.
+  size = Storage.size(2)
+  salt = each(0, salt_of(1), salt_of(2))
+  var imitation = List<u8>()
+  frames.begin(edit imitation)
+  frames.finish(edit imitation, :batch, salt, 2, size + frames.head_size + 5)
+
+  log = tenantlog.open()
+  _ = log.append(2, imitation)
+  _ = log.flush()
+
+  // Its batch's head is torn. If the imitation passed for a later frame, that would be damage.
+  Storage.damage(2, size)
+  expect salt_of(2) != 0 and salt_of(2) != salt_of(1)
+  if salt == salt_of(2) {
+    expect tenantlog.open() fails Damaged { segment: 2 }
+  } else {
+    expect recovered(tenantlog.open(), 1) == ["a", "b"]
+  }
 }
 
 type Small = u8 where it < 4
