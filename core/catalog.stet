@@ -24,8 +24,54 @@ pub fn Catalog.checkpoint(self, tenant: TenantId) -> Lsn { @ledgers.get(tenant)?
 
 pub fn Catalog.durable(self, tenant: TenantId) -> Lsn { @ledgers.get(tenant)?.durable else 0 }
 
+// Whether that segment is the home of the tenant's byte at that position.
+pub spec fn Catalog.holds(self, tenant: TenantId, segment: SegmentId, position: Int) -> Bool {
+  @ledgers.get(tenant) is some(ledger) and ledger.holds(segment, position)
+}
+
+// Whether the entry can come next. A copy has to be of one whole span.
+spec fn Catalog.accepts(self, entry: Entry) -> Bool {
+  (tenant, start, end) = (entry.tenant, entry.position, entry.position + entry.bytes.size)
+  end <= 1 << 56 and match entry.action {
+    :add => start == @durable(tenant) and start < end
+    :release => @checkpoint(tenant) < start <= @durable(tenant)
+    :move => @ledgers.get(tenant) is some(ledger) and any span in ledger.spans {
+      span.start == max(start, ledger.checkpoint) and span.end == end
+    }
+  }
+}
+
 // Applies an entry that's durable in that segment.
 pub fn Catalog.apply(edit self, segment: SegmentId, entry: Entry) fails Malformed {
+  claim succeeds == (old self).accepts(entry)
+
+  // Bytes that are added or copied get this segment as their home. The others keep theirs, until a
+  // checkpoint passes them.
+  claim if succeeds {
+    every home: SegmentId, position: Int {
+      @holds(entry.tenant, home, position)
+        == if position < @checkpoint(entry.tenant) {
+          false
+        } else if entry.action is not :release
+            and entry.position <= position < entry.position + entry.bytes.size {
+              home == segment
+            } else {
+              (old self).holds(entry.tenant, home, position)
+            }
+    }
+  }
+
+  claim every id: SegmentId {
+    if @needs(id) { id == segment or (old self).needs(id) }
+  }
+
+  // Only new records make segments older, and no segment's index is touched.
+  claim if succeeds {
+    @logged == old @logged + if entry.action is :add { entry.bytes.size } else { 0 }
+  }
+
+  claim identical(@closed, old @closed)
+
   // It can't affect another tenant.
   claim every other: TenantId {
     other == entry.tenant or identical(@ledgers.get(other), (old @ledgers).get(other))
@@ -109,6 +155,20 @@ pub fn Catalog.old_segments(self, max_age: Size) -> Set<SegmentId> {
 
 // Notes where a segment's index is, and forgets the segments that nobody needs.
 pub fn Catalog.close(edit self, segment: SegmentId, directory: Block) {
+  claim identical(@ledgers, old @ledgers) and @logged == old @logged
+
+  // Each segment that's needed keeps its index and its age.
+  claim every id: SegmentId {
+    @closed.get(id)
+      == if not @needs(id) {
+        none
+      } else if id == segment {
+        ClosedSegment { directory, closed_at: @logged }
+      } else {
+        (old @closed).get(id)
+      }
+  }
+
   @closed[segment] = ClosedSegment { directory, closed_at: @logged }
   needed = @needed_segments()
   @closed.retain((id, _) => needed.has(id))
@@ -139,17 +199,31 @@ pub fn Catalog.encode(self) -> List<u8> {
 }
 
 pub fn Catalog.decode(bytes: [u8]) -> Catalog fails Malformed {
+  claim if succeeds {
+    every id: SegmentId {
+      if result.needs(id) { result.closed.has(id) }
+    }
+  }
+
   var reader = Reader.new(bytes), catalog = Catalog { logged: reader.size() }
   for _ in 0..reader.size() {
+    invariant catalog.ledgers.size == 0
+
     id = reader.size()
     directory = index.next_block(edit reader)
     catalog.closed[id] = ClosedSegment { directory, closed_at: reader.size() }
   }
 
   while reader.has_more() {
+    invariant every _, done in catalog.ledgers {
+      every span in done.spans { catalog.closed.has(span.segment) }
+    }
+
     tenant = reader.u32()
     var ledger = Ledger.new(checkpoint: reader.size(), copied: reader.size())
     for _ in 0..reader.size() {
+      invariant every span in ledger.spans { catalog.closed.has(span.segment) }
+
       segment = reader.size()
       end = reader.offset_from(ledger.durable)
       if end == ledger.durable or not catalog.closed.has(segment) { fail Malformed {} }

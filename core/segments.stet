@@ -15,6 +15,10 @@ pub unique type Segments {
   older: List<SegmentId> = [],
   max_size: Size,
 }
+  // Recovery can find the index of every segment that's needed.
+  claim every id: SegmentId {
+    if @catalog.needs(id) { id == @open.id or @catalog.closed.has(id) }
+  }
 
 type OpenSegment {
   id: SegmentId,
@@ -86,6 +90,15 @@ pub fn Segments.commit(edit self, edit frame: [u8]) {
     last Storage.sync(id) returned :done and id == segments.open.id
   }
 
+  // The segment that's synced is the one that was given the batch.
+  claim before Segments.apply(segments, body) {
+    last Storage.append(id, at, bytes) returned _
+      and id == segments.open.id
+      and at == segments.open.size
+      and bytes.size >= frames.head_size
+      and bytes[frames.head_size..] == body
+  }
+
   claim if succeeds {
     after Storage.append(id, _, _) returned _ { Storage.sync(id) returned :done }
   }
@@ -115,6 +128,8 @@ fn Segments.write(self, edit frame: [u8], kind: frames.Kind) {
 
 // Takes in the body of the batch that comes next in the open segment.
 fn Segments.apply(edit self, body: [u8]) fails Malformed {
+  claim before Catalog.apply(_, home, _) { home == old @open.id }
+
   @open.size += frames.head_size + body.size
   var reader = Reader.new(body)
   while reader.has_more() {
