@@ -37,6 +37,14 @@ pub fn SimulatedDisk.segments(self) -> List<SegmentId> { @files.keys().sorted() 
 
 pub fn SimulatedDisk.bytes_used(self) -> Int { @files.map((_, file) => file.bytes.size).sum() }
 
+// Searches a segment. Unlike a read, this isn't counted and can't fail.
+pub fn SimulatedDisk.contains(self, segment: SegmentId, bytes: [u8]) -> Bool {
+  @files.get(segment) is some(file) and file.bytes.contains(bytes)
+}
+
+// Whether the failure that `fail_after` set up has yet to happen.
+pub fn SimulatedDisk.is_failure_ahead(self) -> Bool { @calls_before_failure is not none }
+
 // Lets that many calls through, and fails the next one partway. With none, no call fails.
 pub fn SimulatedDisk.fail_after(edit self, calls: Size?) { @calls_before_failure = calls }
 

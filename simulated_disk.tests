@@ -22,7 +22,10 @@ test "a power cut keeps what was synced, and sometimes tears the rest" {
 test "only the chosen call fails" {
   Storage.fail_after(1)
   disk.create(1, "head")
+  expect Storage.contains(1, "ea") and not Storage.contains(1, "ae") and not Storage.contains(2, "")
+  expect Storage.is_failure_ahead()
   expect disk.sync(1) fails Error { .. }
+  expect not Storage.is_failure_ahead()
   expect disk.sync(1) succeeds
 }
 

@@ -1,10 +1,10 @@
 // Runs the log beside plain lists of each tenant's records, while the disk fails and loses power.
+// It finds where each record is by searching the disk, and so owes nothing to the log's catalog.
 
 import random
-import tenantlog { Options, SharedLog }
+import tenantlog { CheckpointRequest, Options, SharedLog, Status }
 import ../simulated_disk { SimulatedDisk, Usage }
 import ../storage { Storage }
-import ./helpers { drain }
 
 // The helpers go by this line to know the fake. Each test provides one with a seed of its own.
 with Storage = SimulatedDisk.new()
@@ -12,24 +12,78 @@ with Storage = SimulatedDisk.new()
 const tenant_count = 4
 const options = Options { batch_size: 60, segment_size: 150, max_age: 100 }
 
+// The smallest record is empty but for its name. From 128 bytes, its length prefix takes two.
+const record_sizes = [0, 7, 13, 23, 37, 55, 77, 103, 127, 128, 300]
+
 type Tenant = Int where 0 <= it < tenant_count
 type Few = Int where 0 <= it < 8
+type SizeChoice = Int where 0 <= it < record_sizes.size
 
 type Step =
-  | append(Tenant, Few)  // The number sets the record's size.
+  | append(Tenant, SizeChoice)
   | flush
-  | checkpoint(Tenant, Few)  // It leaves that many of the acknowledged records.
-  | reclaim(Few)             // The number sets the cost of a checkpoint.
+  // It leaves that many of the acknowledged records, and then that many bytes of one more.
+  | checkpoint(Tenant, Few, Few)
+  | reclaim(Few)  // The number sets the cost of a checkpoint.
   | fail_after(Few)
   | restart
   | cut_power
 
 type Steps = List<Step> where it.size <= 60
 
-data Record { lsn: Int, text: Text }
+// Once it's durable, `origin` is the segment that it was first written to, and `home` is the newest
+// that has had it.
+data Record { lsn: Int, text: Text, origin: Size = 0, home: Size = 0 }
 
-// What a tenant knows. `acked` and `saved` are LSNs.
-data Database { records: List<Record> = [], acked: Int = 0, saved: Int = 0 }
+fn Record.size(self) -> Int {
+  @text.size + if @text.size < 128 { 1 } else { 2 }
+}
+
+data Database {
+  records: List<Record> = [],
+  acked: Int = 0,
+  saved: Int = 0,     // The tenant's own state includes the records up to here.
+  noted: Int = 0,     // The latest checkpoint that the log knows of.
+  released: Int = 0,  // The latest that it has written.
+  copied: Int = 0,    // The bytes that have been copied since then.
+}
+
+fn Database.appended(self) -> Int { @records.last()?.lsn else 0 }
+
+fn Database.durable_after(self, lsn: Int) -> List<Record> {
+  @records.filter(record => lsn < record.lsn <= @acked)
+}
+
+fn Database.unreleased_size(self, record: Record) -> Int {
+  min(record.size(), record.lsn - @released)
+}
+
+fn Database.write_checkpoint(edit self) {
+  if @noted > @released { (@released, @copied) = (@noted, 0) }
+}
+
+// Finds the records that were just written or copied, and returns how many bytes were copied.
+fn Database.locate(edit self) -> Int {
+  var moved = 0
+  for at, record in copy @records {
+    if not (@released < record.lsn <= @acked) { continue }
+
+    homes = Storage.segments().filter(id => id >= record.home and Storage.contains(id, record.text))
+    expect not homes.is_empty()
+    @records[at].home = homes[homes.size - 1]
+    if record.origin == 0 {
+      expect homes.size == 1
+      @records[at].origin = homes[0]
+    } else if @records[at].home != record.home {
+      moved += record.size()
+      @copied += @unreleased_size(record)
+    }
+  }
+
+  moved
+}
+
+fn newest_segment() -> Size { Storage.segments().max() else panic("a log has a segment") }
 
 unique type World {
   log: SharedLog,
@@ -46,33 +100,48 @@ fn World.run(edit self, steps: [Step]) {
   for step in steps {
     @take_step(step) catch storage.Error(_) {
       if @records_made % 2 == 0 { Storage.cut_power() }
-      @restart()
+      @restart(is_in_doubt: true)
     }
+
+    for tenant, database in @databases {
+      expect @log.status(u32(tenant)) == Status {
+        checkpoint: database.released,
+        durable: database.acked,
+        appended: database.appended(),
+      }
+    }
+
+    expect @log.has_waiting() == @has_waiting()
   }
+}
+
+fn World.has_waiting(self) -> Bool {
+  @databases.any(
+    database => database.appended() > database.acked or database.noted > database.released
+  )
 }
 
 fn World.take_step(edit self, step: Step) {
   match step {
-    :append(tenant, size) => {
+    :append(tenant, choice) => {
       // No record's text is part of another's, so a segment can be searched for it.
       @records_made += 1
-      text = "<{tenant}.{@records_made}{"-".repeat(size * size * 2)}>"
-      @databases[tenant].records.push(Record { lsn: @log.append(u32(tenant), text), text })
+      text = "<{tenant}.{@records_made}>".pad_end(record_sizes[choice], '-')
+      record = Record { lsn: @log.append(u32(tenant), text), text }
+      expect record.lsn == @databases[tenant].appended() + record.size()
+      @databases[tenant].records.push(record)
     }
-    :flush => for ack in @log.flush() { @databases[ack.tenant].acked = ack.durable }
-    :checkpoint(tenant, left) => {
+    :flush => @flush()
+    :checkpoint(tenant, left, short) => {
       edit database = @databases[tenant]
-      acked = database.records.filter(record => record.lsn <= database.acked)
+      acked = database.durable_after(0)
       record = acked.get(acked.size - 1 - left) else return
-      database.saved = max(database.saved, record.lsn)
-      @log.checkpoint(u32(tenant), record.lsn)
+      lsn = max(record.lsn - short, 0)
+      database.saved = max(database.saved, lsn)
+      database.noted = max(database.noted, lsn)
+      @log.checkpoint(u32(tenant), lsn)
     }
-    :reclaim(cost) => {
-      reclaimed = @log.reclaim(_ => if cost == 7 { none } else { cost * 40 })
-      @bytes_copied += reclaimed.bytes_copied
-      @requests += reclaimed.requests.size
-      @segments_deleted += reclaimed.segments_deleted
-    }
+    :reclaim(cost) => @reclaim(if cost == 7 { none } else { cost * 40 })
     :fail_after(calls) => Storage.fail_after(calls)
     :restart => @restart()
     :cut_power => {
@@ -82,8 +151,91 @@ fn World.take_step(edit self, step: Step) {
   }
 }
 
-// A record that wasn't acknowledged may survive, but only with all those before it.
-fn World.restart(edit self) {
+fn World.flush(edit self) {
+  had_records = @databases.any(database => database.appended() > database.acked)
+  acks = @log.flush()
+  for edit database in @databases { database.write_checkpoint() }
+
+  var batch = List<Record>()
+  for ack in acks {
+    edit database = @databases[ack.tenant]
+    written = database.records.filter(record => database.acked < record.lsn <= ack.durable)
+    expect written.last()?.lsn == ack.durable
+    batch.append(written)
+    database.acked = ack.durable
+    expect database.locate() == 0
+  }
+
+  expect batch.is_empty() == not had_records
+  expect batch.size == 1 or batch.sum(record => record.size()) <= options.batch_size
+}
+
+fn World.is_old(self, segment: Size) -> Bool {
+  logged_after = @databases.sum(database => {
+    database.records.sum(record => if record.origin > segment { record.size() } else { 0 })
+  })
+
+  logged_after >= options.max_age
+}
+
+// Returns the tenant's records that keep old segments alive.
+fn World.pinning(self, tenant: Int) -> List<Record> {
+  database = @databases[tenant]
+  database.durable_after(database.released).filter(record => @is_old(record.home))
+}
+
+// Each tenant's checkpoint costs a little more than the last one's.
+fn World.reclaim(edit self, cost: Size?) {
+  could_fail = Storage.is_failure_ahead()
+  before = Storage.segments()
+  reclaimed = @log.reclaim(tenant => (try cost) + tenant)
+  has_failed = could_fail and not Storage.is_failure_ahead()
+
+  var requests = List<CheckpointRequest>(), bytes_copied = 0
+  for tenant in 0..tenant_count {
+    @databases[tenant].write_checkpoint()
+    pinning = @pinning(tenant)
+    database = copy @databases[tenant]
+    copying = database.copied + pinning.sum(record => database.unreleased_size(record))
+    moved = @databases[tenant].locate()
+    bytes_copied += moved
+    last = pinning.last() else {
+      expect moved == 0
+      continue
+    }
+
+    asked = CheckpointRequest { tenant: u32(tenant), through: last.lsn, reason: :cheaper }
+    given = reclaimed.requests.first_where(request => request.tenant == tenant)?.reason
+    if cost is some(base) and base + tenant < copying {
+      expect moved == 0
+      requests.push(asked)
+    } else if given is some(:unreadable(why)) {
+      expect has_failed
+      requests.push(CheckpointRequest { ..asked, reason: :unreadable(why) })
+    } else {
+      expect moved == pinning.sum(record => record.size()) and @pinning(tenant).is_empty()
+    }
+  }
+
+  expect reclaimed.requests.sorted_by(request => request.tenant) == requests
+  expect reclaimed.bytes_copied == bytes_copied
+
+  // What's left is the open segment, and the homes of the records that aren't released.
+  newest = newest_segment()
+  homes = @databases
+    .flat_map(database => database.durable_after(database.released))
+    .map(record => record.home)
+  expect Set.of(Storage.segments()) == Set.of(homes + [newest])
+  expect reclaimed.segments_deleted
+    == before.size + newest - before[before.size - 1] - Storage.segments().size
+
+  @bytes_copied += reclaimed.bytes_copied
+  @requests += reclaimed.requests.size
+  @segments_deleted += reclaimed.segments_deleted
+}
+
+// If a write has just failed, what it held may survive, but a record only with all those before it.
+fn World.restart(edit self, is_in_doubt: Bool = false) {
   @log = tenantlog.open(options) catch storage.Error(_) {
     Storage.cut_power()
     tenantlog.open(options)
@@ -91,54 +243,47 @@ fn World.restart(edit self) {
 
   Storage.fail_after(none)
   for tenant, edit database in @databases {
-    durable = @log.status(u32(tenant)).durable
-    expect durable >= database.acked
+    Status { checkpoint, durable, .. } = @log.status(u32(tenant))
+    expect durable == database.acked or (is_in_doubt and durable > database.acked)
     expect durable == 0 or database.records.any(record => record.lsn == durable)
+    expect checkpoint == database.released or (is_in_doubt and checkpoint == database.noted)
     database.records.retain(record => record.lsn <= durable)
     database.acked = durable
+    database.noted = checkpoint
+    database.write_checkpoint()
+    _ = database.locate()
   }
 
   @check_recovery()
 }
 
-fn Database.unsaved(self) -> List<Record> {
-  @records.filter(record => @saved < record.lsn <= @acked)
-}
-
-fn holds_any(segment: Size, records: [Record]) -> Bool {
-  bytes = Storage.read(segment, 0, Storage.size(segment))
-  records.any(record => bytes.contains(record.text))
-}
-
 fn World.check_recovery(self) {
   for tenant, database in @databases {
-    var records = List<Record>()
+    var records = List<(Int, Text)>()
     Storage.usage = Usage {}
-    @log.recover(u32(tenant), database.saved, (lsn, bytes) => {
-      records.push(Record { lsn, text: bytes.utf8_lossy() })
-    })
+    @log.recover(
+      u32(tenant),
+      database.saved,
+      (lsn, bytes) => records.push((lsn, bytes.utf8_lossy())),
+    )
 
-    expect records == database.unsaved()
-    segments_read = Storage.usage.segments_read.keys()
-    expect segments_read.all(segment => holds_any(segment, records))
+    unsaved = database.durable_after(database.saved)
+    expect records == unsaved.map(record => (record.lsn, record.text))
+    expect Storage.usage.segments_read == Set.of(unsaved.map(record => record.home))
   }
 }
 
 // With the faults over, everything can be flushed, and no segment is kept for nothing.
 fn World.finish(edit self) {
   Storage.fail_after(none)
-  drain(edit @log)
+  while @has_waiting() { @flush() }
   for tenant, edit database in @databases {
-    database.acked = database.records.last()?.lsn else 0
+    database.noted = database.saved
     @log.checkpoint(u32(tenant), database.saved)
   }
 
-  _ = @log.reclaim(_ => none)
+  @reclaim(none)
   @check_recovery()
-  needed = @databases.flat_map(database => database.unsaved())
-  segments = Storage.segments()
-  expect segments[..segments.size - 1].all(segment => holds_any(segment, needed))
-
   Storage.cut_power()
   @restart()
 }
@@ -147,11 +292,12 @@ fn World.finish(edit self) {
 fn workload(seed: u64, size: Size, has_faults: Bool) -> List<Step> {
   var rng = random.new(seed)
   List.filled_by(size, _ => match rng.below(if has_faults { 32 } else { 29 }) {
-    0..=8 => Step.append(0, rng.below(8))
-    9..=12 => :append(rng.between(1, tenant_count - 1), rng.below(4))
+    0..=8 => Step.append(0, rng.below(record_sizes.size))
+    9..=11 => :append(rng.between(1, tenant_count - 1), rng.below(4))
+    12 => :append(rng.between(1, tenant_count - 1), rng.below(record_sizes.size))
     13..=20 => :flush
-    21..=23 => :checkpoint(0, rng.below(2))
-    24 => :checkpoint(rng.below(tenant_count), rng.below(3))
+    21..=23 => :checkpoint(0, rng.below(2), 0)
+    24 => :checkpoint(rng.below(tenant_count), rng.below(3), rng.below(8))
     25..=28 => :reclaim(rng.below(8))
     29 => :fail_after(rng.below(8))
     30 => :restart
