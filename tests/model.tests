@@ -1,8 +1,8 @@
-// Runs the log beside plain lists of each tenant's records, while the disk fails and loses power.
-// It finds where each record is by searching the disk, and so owes nothing to the log's catalog.
+// Runs the log beside plain lists of each tenant's records, while the disk fails, decays and loses
+// power. It finds each record by searching the disk, and so owes nothing to the log's catalog.
 
 import random
-import tenantlog { CheckpointRequest, Options, SharedLog, Status }
+import tenantlog { CheckpointRequest, Damaged, Options, SharedLog, Status }
 import ../simulated_disk { SimulatedDisk, Usage }
 import ../storage { Storage }
 
@@ -10,13 +10,21 @@ import ../storage { Storage }
 with Storage = SimulatedDisk.new()
 
 const tenant_count = 4
-const options = Options { batch_size: 60, segment_size: 150, max_age: 100 }
+
+// A run starts with the first, and may choose another whenever it opens the log.
+const settings = [
+  Options { batch_size: 60, segment_size: 150, max_age: 100 },
+  Options { batch_size: 0, segment_size: 0, max_age: 1 },
+  Options { batch_size: 400, segment_size: 60, max_age: 300 },
+  Options { batch_size: 25, segment_size: 600, max_age: 30 },
+]
 
 // The smallest record is empty but for its name. From 128 bytes, its length prefix takes two.
 const record_sizes = [0, 7, 13, 23, 37, 55, 77, 103, 127, 128, 300]
 
 type Tenant = Int where 0 <= it < tenant_count
 type Few = Int where 0 <= it < 8
+type Setting = Int where 0 <= it < settings.size
 type SizeChoice = Int where 0 <= it < record_sizes.size
 
 type Step =
@@ -26,8 +34,25 @@ type Step =
   | checkpoint(Tenant, Few, Few)
   | reclaim(Few)  // The number sets the cost of a checkpoint.
   | fail_after(Few)
-  | restart
+  | restart(Setting)
   | cut_power
+  | close(Setting)
+  | damage(Spot, Few)        // A bit flips, and stays so for a recovery and a reclaim at that cost.
+  | damage_closed_log(Spot)  // A bit flips between closing the log and opening it.
+
+// This picks a byte, out of whatever is on the disk.
+data Spot { segment: u8, at: u16 }
+
+fn Spot.place(self) -> (Size, Size) {
+  segments = Storage.segments()
+  segment = segments[Int(@segment) % segments.size]
+  (segment, Int(@at) % Storage.size(segment))
+}
+
+// Flips the bit back, unless the log has deleted it or cut it off.
+fn repair(segment: Size, at: Size) {
+  if Storage.segments().has(segment) and at < Storage.size(segment) { Storage.damage(segment, at) }
+}
 
 type Steps = List<Step> where it.size <= 60
 
@@ -63,12 +88,16 @@ fn Database.write_checkpoint(edit self) {
 }
 
 // Finds the records that were just written or copied, and returns how many bytes were copied.
-fn Database.locate(edit self) -> Int {
+fn Database.locate(edit self, damaged: Size? = none) -> Int {
   var moved = 0
   for at, record in copy @records {
     if not (@released < record.lsn <= @acked) { continue }
 
-    homes = Storage.segments().filter(id => id >= record.home and Storage.contains(id, record.text))
+    homes = Storage.segments().filter(id => {
+      id >= record.home
+        and (Storage.contains(id, record.text) or (id == record.home and id == damaged))
+    })
+
     expect not homes.is_empty()
     @records[at].home = homes[homes.size - 1]
     if record.origin == 0 {
@@ -87,6 +116,7 @@ fn newest_segment() -> Size { Storage.segments().max() else panic("a log has a s
 
 unique type World {
   log: SharedLog,
+  options: Options = settings[0],
   databases: List<Database> = List.filled(tenant_count, Database {}),
   records_made: Int = 0,
   bytes_copied: Int = 0,
@@ -94,7 +124,7 @@ unique type World {
   segments_deleted: Int = 0,
 }
 
-fn World.new() -> World { World { log: tenantlog.open(options) } }
+fn World.new() -> World { World { log: tenantlog.open(settings[0]) } }
 
 fn World.run(edit self, steps: [Step]) {
   for step in steps {
@@ -124,9 +154,9 @@ fn World.has_waiting(self) -> Bool {
 fn World.take_step(edit self, step: Step) {
   match step {
     :append(tenant, choice) => {
-      // No record's text is part of another's, so a segment can be searched for it.
+      // No record's text is part of another's, even with a bit flipped, so it can be searched for.
       @records_made += 1
-      text = "<{tenant}.{@records_made}>".pad_end(record_sizes[choice], '-')
+      text = "<{@records_made}.{@records_made}>".pad_end(record_sizes[choice], '-')
       record = Record { lsn: @log.append(u32(tenant), text), text }
       expect record.lsn == @databases[tenant].appended() + record.size()
       @databases[tenant].records.push(record)
@@ -141,14 +171,64 @@ fn World.take_step(edit self, step: Step) {
       database.noted = max(database.noted, lsn)
       @log.checkpoint(u32(tenant), lsn)
     }
-    :reclaim(cost) => @reclaim(if cost == 7 { none } else { cost * 40 })
+    :reclaim(cost) => @reclaim(checkpoint_cost(cost))
     :fail_after(calls) => Storage.fail_after(calls)
-    :restart => @restart()
+    :restart(setting) => {
+      @options = settings[setting]
+      @restart()
+    }
     :cut_power => {
       Storage.cut_power()
       @restart()
     }
+    :close(setting) => {
+      @close()
+      @options = settings[setting]
+      Storage.cut_power()
+      @restart()
+    }
+    :damage(spot, cost) => {
+      Storage.fail_after(none)
+      (segment, at) = spot.place()
+      Storage.damage(segment, at)
+      @check_recovery(damaged: segment)
+      @reclaim(checkpoint_cost(cost), damaged: segment)
+      repair(segment, at)
+      @check_recovery()
+    }
+    :damage_closed_log(spot) => @damage_closed_log(spot)
   }
+}
+
+fn checkpoint_cost(choice: Few) -> Size? {
+  if choice == 7 { none } else { choice * 40 }
+}
+
+// Closing uses the log up, so one on another disk stands in until the next restart.
+fn World.close(edit self) {
+  stand_in = with Storage = SimulatedDisk.new() { tenantlog.open() }
+  replace(edit @log, stand_in).close()
+  for edit database in @databases {
+    database.acked = database.appended()
+    database.write_checkpoint()
+    expect database.locate() == 0
+  }
+}
+
+fn World.damage_closed_log(edit self, spot: Spot) {
+  Storage.fail_after(none)
+  @close()
+  (segment, at) = spot.place()
+  Storage.damage(segment, at)
+  {
+    @log = tenantlog.open(@options)
+    @check_recovery(damaged: segment)
+  } catch Damaged(damage) {
+    expect damage.segment == segment and segment == newest_segment()
+  }
+
+  repair(segment, at)
+  @restart()
 }
 
 fn World.flush(edit self) {
@@ -167,7 +247,7 @@ fn World.flush(edit self) {
   }
 
   expect batch.is_empty() == not had_records
-  expect batch.size == 1 or batch.sum(record => record.size()) <= options.batch_size
+  expect batch.size == 1 or batch.sum(record => record.size()) <= @options.batch_size
 }
 
 fn World.is_old(self, segment: Size) -> Bool {
@@ -175,7 +255,7 @@ fn World.is_old(self, segment: Size) -> Bool {
     database.records.sum(record => if record.origin > segment { record.size() } else { 0 })
   })
 
-  logged_after >= options.max_age
+  logged_after >= @options.max_age
 }
 
 // Returns the tenant's records that keep old segments alive.
@@ -185,7 +265,7 @@ fn World.pinning(self, tenant: Int) -> List<Record> {
 }
 
 // Each tenant's checkpoint costs a little more than the last one's.
-fn World.reclaim(edit self, cost: Size?) {
+fn World.reclaim(edit self, cost: Size?, damaged: Size? = none) {
   could_fail = Storage.is_failure_ahead()
   before = Storage.segments()
   reclaimed = @log.reclaim(tenant => (try cost) + tenant)
@@ -197,7 +277,7 @@ fn World.reclaim(edit self, cost: Size?) {
     pinning = @pinning(tenant)
     database = copy @databases[tenant]
     copying = database.copied + pinning.sum(record => database.unreleased_size(record))
-    moved = @databases[tenant].locate()
+    moved = @databases[tenant].locate(damaged)
     bytes_copied += moved
     last = pinning.last() else {
       expect moved == 0
@@ -210,7 +290,7 @@ fn World.reclaim(edit self, cost: Size?) {
       expect moved == 0
       requests.push(asked)
     } else if given is some(:unreadable(why)) {
-      expect has_failed
+      expect has_failed or pinning.any(record => record.home == damaged)
       requests.push(CheckpointRequest { ..asked, reason: :unreadable(why) })
     } else {
       expect moved == pinning.sum(record => record.size()) and @pinning(tenant).is_empty()
@@ -236,9 +316,9 @@ fn World.reclaim(edit self, cost: Size?) {
 
 // If a write has just failed, what it held may survive, but a record only with all those before it.
 fn World.restart(edit self, is_in_doubt: Bool = false) {
-  @log = tenantlog.open(options) catch storage.Error(_) {
+  @log = tenantlog.open(@options) catch storage.Error(_) {
     Storage.cut_power()
-    tenantlog.open(options)
+    tenantlog.open(@options)
   }
 
   Storage.fail_after(none)
@@ -257,18 +337,22 @@ fn World.restart(edit self, is_in_doubt: Bool = false) {
   @check_recovery()
 }
 
-fn World.check_recovery(self) {
+// Damage may stop a tenant that has records in that segment, but only after all its earlier ones.
+fn World.check_recovery(self, damaged: Size? = none) {
   for tenant, database in @databases {
+    unsaved = database.durable_after(database.saved)
+    expected = unsaved.map(record => (record.lsn, record.text))
     var records = List<(Int, Text)>()
     Storage.usage = Usage {}
-    @log.recover(
-      u32(tenant),
-      database.saved,
-      (lsn, bytes) => records.push((lsn, bytes.utf8_lossy())),
-    )
+    @log.recover(u32(tenant), database.saved, (lsn, bytes) => {
+      records.push((lsn, bytes.utf8_lossy()))
+    }) catch Damaged(damage) {
+      expect damage.segment == damaged and records == expected.first_items(records.size)
+      expect unsaved.get(records.size)?.home == damaged
+      continue
+    }
 
-    unsaved = database.durable_after(database.saved)
-    expect records == unsaved.map(record => (record.lsn, record.text))
+    expect records == expected
     expect Storage.usage.segments_read == Set.of(unsaved.map(record => record.home))
   }
 }
@@ -288,10 +372,14 @@ fn World.finish(edit self) {
   @restart()
 }
 
+fn any_spot(edit rng: random.Rng) -> Spot {
+  Spot { segment: u8(rng.below(1 << 8)), at: u16(rng.below(1 << 16)) }
+}
+
 // Tenant 0 is busy and checkpoints often. The others write now and then, and seldom checkpoint.
 fn workload(seed: u64, size: Size, has_faults: Bool) -> List<Step> {
   var rng = random.new(seed)
-  List.filled_by(size, _ => match rng.below(if has_faults { 32 } else { 29 }) {
+  List.filled_by(size, _ => match rng.below(if has_faults { 35 } else { 29 }) {
     0..=8 => Step.append(0, rng.below(record_sizes.size))
     9..=11 => :append(rng.between(1, tenant_count - 1), rng.below(4))
     12 => :append(rng.between(1, tenant_count - 1), rng.below(record_sizes.size))
@@ -300,7 +388,10 @@ fn workload(seed: u64, size: Size, has_faults: Bool) -> List<Step> {
     24 => :checkpoint(rng.below(tenant_count), rng.below(3), rng.below(8))
     25..=28 => :reclaim(rng.below(8))
     29 => :fail_after(rng.below(8))
-    30 => :restart
+    30 => :restart(rng.below(settings.size))
+    31 => :close(rng.below(settings.size))
+    32 => :damage(any_spot(edit rng), rng.below(8))
+    33 => :damage_closed_log(any_spot(edit rng))
     else => :cut_power
   })
 }
@@ -324,7 +415,7 @@ test "and through a long run with faults" (seed: u64) {
 
 test "and when any one call to the disk fails, in a run that copies, asks and deletes" {
   set_time_limit(120s)
-  steps = workload(1, 150, false)
+  steps = workload(1, 150, false) + [:append(1, 0), :checkpoint(0, 0, 0), :close(0)]
   calls = with Storage = SimulatedDisk.new() {
     var world = World.new()
     world.run(steps)
