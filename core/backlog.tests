@@ -45,6 +45,15 @@ test "a large record isn't starved by small ones" {
   expect backlog.next_shares(20) == [(4, 20)]
 }
 
+test "a queue that's never empty doesn't keep what it has written" {
+  var backlog = Backlog.new()
+  backlog.push_many(1, 2, 10)
+  for _ in 0..100 {
+    backlog.push_many(1, 1, 10)
+    expect backlog.next_shares(10) == [(1, 10)] and backlog.queues[1].buffer.size <= 40
+  }
+}
+
 type Tenant = Int where 0 <= it < 5
 type RecordSize = Int where 1 <= it <= 30
 type Count = Int where 1 <= it <= 20
