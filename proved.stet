@@ -4,7 +4,9 @@
 import ./core/catalog { Catalog }
 import ./core/ledger { Ledger }
 import ./core/pins
-import ./format/fields { TenantId }
+import ./format/entries { Entry }
+import ./format/fields { Reader, TenantId }
+import ./format/index { Block }
 import ./simulated_disk
 import ./storage { SegmentId }
 import ./tenantlog
@@ -37,4 +39,26 @@ pub proof fn the_checkpoint_asked_for_is_enough(catalog: Catalog, max_age: Size)
       catalog.is_old(span.segment, max_age) and span.end == pin.end()
     }
   }
+}
+
+// An entry reads back as it was written, whatever its numbers are and whatever follows it.
+pub fn entry_reads_back(entry: Entry, rest: [u8]) -> Bool {
+  claim succeeds and result
+
+  var out = List<u8>()
+  entries.put(edit out, entry)
+  out.extend(rest)
+  var reader = Reader.new(out)
+  entries.next(edit reader) == entry and reader.rest == rest
+}
+
+// So does a block's place, size and CRC, which an index and the catalog are made of.
+pub fn block_reads_back(block: Block, rest: [u8]) -> Bool {
+  claim succeeds and result
+
+  var out = List<u8>()
+  index.put_block(edit out, block)
+  out.extend(rest)
+  var reader = Reader.new(out)
+  index.next_block(edit reader) == block and reader.rest == rest
 }

@@ -25,11 +25,16 @@ pub fn Reader.has_more(self) -> Bool { @rest.size > 0 }
 
 pub inline fn Reader.size(edit self) -> Size fails Malformed {
   claim if succeeds { @rest.size < old @rest.size }
+  claim every n: Size {
+    if (old @rest).starts_with(leb128.encoding(n)) {
+      succeeds and result == n and old @rest == leb128.encoding(n) + @rest
+    }
+  }
 
   var at = 0
-  n = leb128.read(@rest, edit at) else fail Malformed {}
+  number = leb128.read(@rest, edit at) else fail Malformed {}
   @rest = @rest[at..]
-  Size.of(n) else fail Malformed {}
+  Size.of(number) else fail Malformed {}
 }
 
 pub fn Reader.u32(edit self) -> u32 fails Malformed { u32.of(@size()) else fail Malformed {} }
@@ -41,6 +46,13 @@ pub fn Reader.offset_from(edit self, start: Size) -> Size fails Malformed {
 
 pub inline fn Reader.bytes(edit self) -> [u8] fails Malformed {
   claim if succeeds { @rest.size < old @rest.size }
+  claim every written: List<u8> {
+    if (old @rest).starts_with(leb128.encoding(written.size) + written) {
+      succeeds
+        and result == written
+        and old @rest == leb128.encoding(written.size) + written + @rest
+    }
+  }
 
   size = @size()
   bytes = @rest.slice(0, size) else fail Malformed {}
