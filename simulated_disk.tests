@@ -19,6 +19,31 @@ test "a power cut keeps what was synced, and sometimes tears the rest" {
   expect 0 < torn < 40
 }
 
+// The log's tests would pass more easily on a disk that was kinder than this.
+test "a failed sync may tear, a failed creation isn't durable, and a removal may be undone" {
+  written = List.filled(100, u8(7))
+  var torn = 0, half_made = 0, undone = 0
+  for _ in 0..40 {
+    disk.create(1, "")
+    Storage.append(1, 0, written)
+    Storage.fail_after(0)
+    expect disk.sync(1) fails Error { .. }
+    if Storage.read(1, 0, 100) != written { torn += 1 }
+
+    Storage.fail_after(0)
+    expect disk.create(2, "whole") fails Error { .. }
+    if Storage.contains(2, "whole") { half_made += 1 }
+
+    disk.remove(1)
+    Storage.cut_power()
+    expect not Storage.segments().has(2)
+    if Storage.segments().has(1) { undone += 1 }
+    disk.remove(1)
+  }
+
+  expect 0 < torn < 40 and 0 < half_made < 40 and 0 < undone < 40
+}
+
 test "only the chosen call fails" {
   Storage.fail_after(1)
   disk.create(1, "head")

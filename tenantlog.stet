@@ -282,6 +282,8 @@ fn SharedLog.begin_batch(edit self) {
 
 // Writes the batch, unless it's empty.
 fn SharedLog.commit(edit self) {
+  claim if fails { @is_broken }
+
   if @frame.size == frames.head_size { return }
 
   @is_broken = true  // It stays set if the next line fails.

@@ -31,6 +31,12 @@ type OpenSegment {
 
 // Starts a log on an empty disk, or else replays the newest segment and cuts off its torn end.
 pub fn Segments.load(max_size: Size) -> Segments {
+  // What the log shows from now on is durable.
+  claim if succeeds {
+    Storage.create(result.open.id) returned :done
+      or Storage.truncate(result.open.id, result.open.size) returned :done
+  }
+
   var ids = disk.list().sorted()
   id = ids.pop() else {
     catalog = Catalog.new()
@@ -47,6 +53,8 @@ pub fn Segments.load(max_size: Size) -> Segments {
 }
 
 fn create(id: SegmentId, catalog: Catalog) -> OpenSegment {
+  claim if succeeds { result.id == id and Storage.create(id) returned :done }
+
   // Each segment draws a salt of its own, which a tenant can't know.
   claim if succeeds {
     last Random.below(range) returned drawn and range == 1 << 32 and result.salt == drawn
@@ -111,6 +119,8 @@ pub fn Segments.commit(edit self, edit frame: [u8]) {
 
 // Closes the open segment, and starts the next. The index is durable before a catalog points to it.
 fn Segments.roll(edit self) {
+  claim before Storage.create(_, _) { last Storage.sync(id) returned :done and id == old @open.id }
+
   var frame = List<u8>()
   frames.begin(edit frame)
   directory = index.put(edit frame, @open.size, @open.extents)

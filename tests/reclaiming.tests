@@ -187,6 +187,22 @@ test "copies fill one segment after another" {
   for tenant in 0..20 { expect recovered(log, u32(tenant)) == ["x".repeat(200)] }
 }
 
+test "a read that fails holds up only that tenant, and only until the next reclaim" {
+  var log = tenantlog.open(tiny)
+  _ = log.append(1, "quiet one")
+  _ = write(edit log, 2, "quiet two")
+  pass(edit log)
+
+  // Tenant 1's copy reads the directory, its extents and its records.
+  Storage.fail_after(each(0..3))
+  reclaimed = log.reclaim(_ => none)
+  reason: tenantlog.Reason = :unreadable("the disk failed: a simulated failure")
+  expect reclaimed.requests == [CheckpointRequest { tenant: 1, through: 10, reason }]
+  expect reclaimed.bytes_copied == 10
+  expect log.reclaim(_ => none) == Reclaimed { segments_deleted: 1, bytes_copied: 10 }
+  expect recovered(log, 1) == ["quiet one"] and recovered(log, 2) == ["quiet two"]
+}
+
 test "a tenant whose records are damaged is asked for a checkpoint, and the others are copied" {
   var log = tenantlog.open(tiny)
   _ = log.append(1, "quiet one")

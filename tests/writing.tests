@@ -81,6 +81,34 @@ test "after a failed write, the log refuses everything until it's opened again" 
   expect recovered(tenantlog.open(), 1) == shown
 }
 
+test "a call that goes unanswered is never taken for done" {
+  var log = tenantlog.open(Options { segment_size: 1 })
+  _ = write(edit log, 1, "kept")
+
+  // The next batch closes the segment, so it makes both of these calls.
+  if each(true, false) {
+    Storage.sync.answer_next(each(:timed_out, :canceled, :malformed))
+  } else {
+    Storage.create.answer_next(each(:timed_out, :canceled, :malformed))
+  }
+
+  expect write(edit log, 1, "lost") fails storage.Error { .. }
+  expect log.flush() fails NeedsReopening {}
+  expect Storage.append.calls.size == 2
+
+  Storage.truncate.answer_next(each(:timed_out, :canceled, :malformed))
+  expect tenantlog.open() fails storage.Error { .. }
+  expect recovered(tenantlog.open(), 1) == ["kept"]
+}
+
+test "opening fails if any of its calls does" {
+  var log = tenantlog.open()
+  _ = write(edit log, 1, "kept")
+  Storage.fail_after(each(0..4))
+  expect tenantlog.open() fails storage.Error { .. }
+  expect recovered(tenantlog.open(), 1) == ["kept"]
+}
+
 test "a second log on the same disk can't overwrite the first one's records" {
   var first = tenantlog.open(), second = tenantlog.open()
   _ = write(edit first, 1, "first")
