@@ -16,6 +16,9 @@ import ./storage { Storage }
 // There's only one way to delete a segment, and it's proved to spare those that are needed.
 claim never uses Storage.remove except [Segments.delete_unneeded]
 
+// All that's read has its CRC checked: frame by frame on opening, and block by block after that.
+claim never uses Storage.read except [Segments.load, segments.read_block]
+
 // Any number will do. A tenant exists once it has appended a record.
 pub type TenantId = fields.TenantId
 
@@ -179,6 +182,10 @@ pub fn SharedLog.flush(edit self) -> List<Ack> fails NeedsReopening | storage.Er
 // were visited are still right.
 pub fn SharedLog.recover<E>(self, tenant: TenantId, after: Lsn, visit: fn(Lsn, [u8]) fails E)
     fails E | OutOfRange | Damaged | NeedsReopening | storage.Error uses Storage {
+  claim if succeeds {
+    @segments.catalog.checkpoint(tenant) <= after <= @segments.catalog.durable(tenant)
+  }
+
   // It reads only segments that are home to some of the bytes that were asked for.
   claim before Storage.read(segment, _, _) {
     @segments.catalog.ledgers.get(tenant) is some(own)

@@ -1,5 +1,6 @@
 // The segments on the disk. The newest is open, and takes every batch.
 
+import crc
 import ../format/entries
 import ../format/fields { Malformed, Reader, TenantId }
 import ../format/frames { Damaged }
@@ -184,6 +185,10 @@ pub fn Segments.extents(self, tenant: TenantId, segment: SegmentId) -> List<Exte
 }
 
 pub fn read_block(segment: SegmentId, block: Block) -> List<u8> {
+  claim if succeeds {
+    result.size == block.size and crc.crc32c(0, result) == block.crc
+  }
+
   bytes = Storage.read(segment, block.at, block.size)
   if Block.of(bytes, block.at) != block { fail Damaged { segment } }
   bytes

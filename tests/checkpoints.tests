@@ -36,7 +36,9 @@ test "a checkpoint in the middle of a batch keeps the records after it" {
   _ = log.reclaim(_ => none)
   log = tenantlog.open(tiny)
   expect recovered(log, 1, first) == ["b"]
-  expect recovered(log, 1, 0) fails OutOfRange { tenant: 1, lsn: 0, low: 2, high: 4 }
+  for lsn in [0, 1, 5] {
+    expect recovered(log, 1, lsn) fails OutOfRange { tenant: 1, lsn, low: 2, high: 4 }
+  }
 }
 
 test "a checkpoint can't pass what's durable, and never goes back" {
@@ -44,7 +46,7 @@ test "a checkpoint can't pass what's durable, and never goes back" {
   first = log.append(1, "a")
   second = write(edit log, 1, "b")
   queued = log.append(1, "c")
-  expect log.checkpoint(1, queued) fails OutOfRange { .. }
+  expect log.checkpoint(1, queued) fails OutOfRange { tenant: 1, lsn: 6, low: 0, high: 4 }
   expect log.checkpoint(2, 1) fails OutOfRange { .. }
 
   log.checkpoint(1, second)

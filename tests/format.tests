@@ -51,13 +51,14 @@ fn forge(catalog: [u8], batch: [u8]) {
 const first_entry: List<u8> = [0, 1, 0, 2, 1, 'a']
 
 const impossible_entries: List<List<u8>> = [
-  [0, 1, 0, 2, 1, 'b'],  // a record that repeats an LSN
-  [0, 1, 3, 2, 1, 'b'],  // one that leaves a gap
-  [1, 1, 3, 0],          // a checkpoint past the end
-  [2, 1, 2, 2, 1, 'b'],  // a copy of what was never written
-  [2, 1, 1, 1, 0],       // a copy of part of a span
-  [3, 1, 0, 0],          // an unknown action
-  [0, 1, 2, 9],          // an entry that's cut short
+  [0, 1, 0, 2, 1, 'b'],                             // a record that repeats an LSN
+  [0, 1, 3, 2, 1, 'b'],                             // one that leaves a gap
+  [1, 1, 3, 0],                                     // a checkpoint past the end
+  [2, 1, 2, 2, 1, 'b'],                             // a copy of what was never written
+  [2, 1, 1, 1, 0],                                  // a copy of part of a span
+  [3, 1, 0, 0],                                     // an unknown action
+  [0, 1, 2, 9],                                     // an entry that's cut short
+  [0, 0x81, 0x80, 0x80, 0x80, 0x10, 2, 2, 1, 'b'],  // a tenant of 33 bits, whose low ones are 1
 ]
 
 test "an entry that can't follow the ones before it is damage" {
@@ -65,8 +66,28 @@ test "an entry that can't follow the ones before it is damage" {
   expect tenantlog.open() fails Damaged { segment: 9 }
 }
 
-test "a catalog that calls its own segment closed is damage" {
-  forge([0, 1, 9, 0, 0, 0, 0, 1, 0, 0, 1, 9, 2], [])
+const impossible_catalogs: List<List<u8>> = [
+  [0, 1, 9, 0, 0, 0, 0, 1, 0, 0, 1, 9, 2],  // one that calls its own segment closed
+  [0, 1, 10, 0, 0, 0, 0],                   // or a later one
+  [0, 1, 8, 0, 0, 0, 0, 1, 0, 0, 1, 7, 2],  // a span in a segment that has no index
+  [0, 1, 8, 0, 0, 0, 0, 1, 0, 0, 1, 8, 0],  // an empty span
+]
+
+test "a catalog that can't be right is damage" {
+  forge(impossible_catalogs[each(0..impossible_catalogs.size)], [])
+  expect tenantlog.open() fails Damaged { segment: 9 }
+}
+
+test "so is a segment that doesn't start with its one catalog" {
+  var bytes = copy frames.opening(9, 0, [])[..12], frame = List<u8>()
+  for kind in each([frames.Kind.batch, :index], [:catalog, :catalog]) {
+    frames.begin(edit frame)
+    frame.extend([0, 0])
+    frames.finish(edit frame, kind, 0, 9, bytes.size)
+    bytes.extend(frame)
+  }
+
+  disk.create(9, bytes)
   expect tenantlog.open() fails Damaged { segment: 9 }
 }
 

@@ -56,6 +56,16 @@ test "a segment is filled before it's closed" {
   expect Storage.segments() == [1, 2]
 }
 
+test "a segment's batches may come to its size exactly, and no more, even across a restart" {
+  // With its head and its entry, each of these batches takes 23 bytes.
+  options = Options { segment_size: each(45, 46) }
+  var log = tenantlog.open(options)
+  _ = write(edit log, 1, "a")
+  if each(true, false) { log = tenantlog.open(options) }
+  _ = write(edit log, 1, "b")
+  expect Storage.segments().size == if options.segment_size == 46 { 1 } else { 2 }
+}
+
 test "a failure at any step of closing a segment loses nothing" {
   var log = tenantlog.open(tiny)
   _ = write(edit log, 1, "a")
@@ -89,6 +99,34 @@ test "any bad byte in a closed segment is harmless, or is reported to a tenant t
   }
 
   expect reports > "busy 3".size
+}
+
+test "a bad byte in an index never gives a tenant the records of one that's just like it" {
+  var log = tenantlog.open(tiny)
+  for tenant in [2, 3] { _ = log.append(u32(tenant), "tenant {tenant}") }
+  _ = log.flush()
+  _ = write(edit log, 1, "next segment")
+  for at in 0..Storage.size(1) {
+    Storage.damage(1, at)
+    for tenant in [2, 3] {
+      records = recovered(log, u32(tenant)) catch Damaged { segment: 1 } { continue }
+      expect records == ["tenant {tenant}"]
+    }
+
+    Storage.damage(1, at)
+  }
+}
+
+test "without close, a bad byte in the last batch costs that batch and nothing else" {
+  var log = tenantlog.open()
+  _ = write(edit log, 1, "first")
+  size = Storage.size(1)
+  _ = write(edit log, 1, "last")
+  Storage.damage(1, each(size..Storage.size(1)))
+
+  log = tenantlog.open()
+  _ = write(edit log, 1, "next")
+  expect recovered(tenantlog.open(), 1) == ["first", "next"]
 }
 
 test "any bad byte before the newest segment's last batch stops the log from opening" {
