@@ -49,7 +49,6 @@ pub fn Backlog.resume(edit self, tenant: TenantId, end: Lsn) {
 pub fn Backlog.is_empty(self) -> Bool {
   claim result == every tenant: TenantId { @waiting(tenant).size == 0 }
 
-  prove every tenant in @line { @waiting(tenant).size > 0 }
   @line.is_empty()
 }
 

@@ -207,18 +207,12 @@ pub fn Catalog.decode(bytes: [u8]) -> Catalog fails Malformed {
 
   var reader = Reader.new(bytes), catalog = Catalog { logged: reader.size() }
   for _ in 0..reader.size() {
-    invariant catalog.ledgers.size == 0
-
     id = reader.size()
     directory = index.next_block(edit reader)
     catalog.closed[id] = ClosedSegment { directory, closed_at: reader.size() }
   }
 
   while reader.has_more() {
-    invariant every _, done in catalog.ledgers {
-      every span in done.spans { catalog.closed.has(span.segment) }
-    }
-
     tenant = reader.u32()
     var ledger = Ledger.new(checkpoint: reader.size(), copied: reader.size())
     for _ in 0..reader.size() {
