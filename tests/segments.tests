@@ -154,6 +154,14 @@ test "closing writes what's waiting, and damage to that is reported too" {
   expect tenantlog.open() fails Damaged { segment: 1 }
 }
 
+test "a bad last sector is reported, though it takes the batch that `close` wrote with it" {
+  var log = tenantlog.open()
+  for _ in 0..5 { _ = write(edit log, 1, "x".repeat(1000)) }
+  log.close()
+  for at in Storage.size(1) - 512..Storage.size(1) { Storage.damage(1, at) }
+  expect tenantlog.open() fails Damaged { segment: 1 }
+}
+
 test "a missing segment is reported, and only to its tenants" {
   log = six_segments()
   disk.remove(3)
