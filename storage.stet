@@ -12,7 +12,7 @@ Error is Shown {
 }
 
 // Whatever happens, a provider must leave bytes that are already durable as they are. A power cut
-// may lose or garble any of the others.
+// may lose or garble any of the others, but never leaves a segment longer than it was.
 pub port Storage {
   // Returns the segments that exist, in any order.
   list() within forever -> ok(List<SegmentId>) | failed(Error)

@@ -60,7 +60,7 @@ pub fn opening(segment: SegmentId, salt: u32, catalog: [u8]) -> List<u8> {
   bytes
 }
 
-// Splits a segment into frames, and leaves out a torn one at its end. A bad frame that has another
+// Splits a segment into frames, and leaves out a torn one at its end. A bad frame that has anything
 // after it was once durable, so that's damage.
 pub fn scan(segment: SegmentId, bytes: [u8]) -> Contents fails Damaged {
   if bytes.size < preamble_size or not bytes.starts_with(magic) { fail Damaged { segment } }
@@ -74,6 +74,13 @@ pub fn scan(segment: SegmentId, bytes: [u8]) -> Contents fails Damaged {
     frames.push(frame)
   }
 
+  // If the bad frame's head is sound, it says where the frame ends.
+  if head_at(bytes, salt, segment, size) is not none
+      and bytes.load_le64(size + 5) < u64(bytes.size - size - head_size) {
+    fail Damaged { segment }
+  }
+
+  // Otherwise, only a later head can show that something came after it.
   for at in size + 1..bytes.size {
     if head_at(bytes, salt, segment, at) is not none { fail Damaged { segment } }
   }
