@@ -168,3 +168,13 @@ test "a missing segment is reported, and only to its tenants" {
   expect recovered(log, 1) fails storage.Error { .. }
   expect recovered(tenantlog.open(), 2) == ["quiet 2", "quiet 4"]
 }
+
+test "a missing newest segment stops the log from opening, until it's put back" {
+  six_segments().close()
+  kept = [6, 7].map(id => (id, Storage.read(id, 0, Storage.size(id))))
+  for (id, _) in kept { disk.remove(id) }
+  expect tenantlog.open() fails Damaged { segment: 6 }
+
+  for (id, bytes) in kept { disk.create(id, bytes) }
+  expect recovered(tenantlog.open(), 1) == List.filled_by(6, at => "busy {at + 1}")
+}
