@@ -1,7 +1,8 @@
 // Damage that's wider than one byte. A tenant gets all of its records or is told, except where the
 // disk looks just as it could after a crash.
 
-import tenantlog { Damaged }
+import tenantlog { Damaged, Options }
+import ../core/disk
 import ../format/frames
 import ../simulated_disk { SimulatedDisk }
 import ../storage { Storage }
@@ -42,5 +43,56 @@ test "any bad stretch of the newest segment is reported, unless it could be one 
         }
       }
     }
+  }
+}
+
+type Tenant = u32 where it < 3
+type Step = write(Tenant) | checkpoint(Tenant) | reclaim | cut_power
+type Steps = List<Step> where it.size <= 30
+
+test "whichever segments go missing, a tenant gets all of its records or is told" (
+  steps: Steps,
+  lost: List<u8>,
+) {
+  options = Options { segment_size: 50, max_age: 20 }
+  var log = tenantlog.open(options), unsaved = List.filled(3, List<Text>()), saved = [0; 3]
+  for n, step in steps {
+    match step {
+      :write(tenant) => {
+        _ = write(edit log, tenant, "record {n}")
+        unsaved[tenant].push("record {n}")
+      }
+      :checkpoint(tenant) => {
+        saved[tenant] = log.status(tenant).durable
+        log.checkpoint(tenant, saved[tenant])
+        unsaved[tenant].clear()
+      }
+      :reclaim => _ = log.reclaim(_ => none)
+      :cut_power => {
+        Storage.cut_power()
+        log = tenantlog.open(options)
+      }
+    }
+  }
+
+  // One segment stays, since a disk with none is a new log's.
+  newest = Storage.segments().max()
+  for choice in lost {
+    left = Storage.segments().reversed()
+    if left.size > 1 { disk.remove(left[Int(choice) % left.size]) }
+  }
+
+  log = tenantlog.open(options) catch Damaged(_) {
+    expect Storage.segments().max() != newest
+    return
+  }
+
+  for tenant in 0..3 {
+    records = recovered(log, u32(tenant), saved[tenant]) catch storage.Error(_) {
+      expect not lost.is_empty()
+      continue
+    }
+
+    expect records == unsaved[tenant]
   }
 }
