@@ -31,7 +31,7 @@ pub port Storage {
   append(segment: SegmentId, at: Size, bytes: [u8]) keeps fails Error
 
   // Makes what was appended durable. If this fails, the log's next change to the segment is
-  // `truncate`.
+  // `truncate` or `remove`.
   sync(segment: SegmentId) keeps within forever -> done | failed(Error)
 
   // Keeps the first `size` bytes, and makes the segment and all of those durable, even if an

@@ -64,7 +64,7 @@ pub type Reason =
   // Its records couldn't be copied, for the reason given, so only a checkpoint can save them.
   | unreadable(Text)
 
-// A segment doesn't hold what was written to it.
+// A segment doesn't hold what was written to it, or the newest is missing.
 pub type Damaged = frames.Damaged
 
 // A write failed earlier, so what's on the disk is unknown. Open the log again, and recover.

@@ -72,7 +72,7 @@ fn replay(id: SegmentId, bytes: [u8], max_size: Size) -> Segments {
   first = contents.frames.first() else fail Malformed {}
   if first.kind != :catalog { fail Malformed {} }
 
-  size = first.at + frames.head_size + first.body.size
+  size = first.end()
   var segments = Segments {
     catalog: Catalog.decode(first.body),
     open: OpenSegment { id, salt: contents.salt, batches_start: size, size },
@@ -83,6 +83,8 @@ fn replay(id: SegmentId, bytes: [u8], max_size: Size) -> Segments {
   for frame in contents.frames[1..] {
     match frame.kind {
       :batch => segments.apply(frame.body)
+      // Even a torn end mark shows that the next segment was made, so it has been lost.
+      :index if frame.end() < bytes.size => fail Damaged { segment: id + 1 }
       // A crash came before the next segment was made, so this one stays open and loses its index.
       :index => break
       :catalog => fail Malformed {}
@@ -128,7 +130,11 @@ fn Segments.roll(edit self) {
   @write(edit frame, :index)
   @catalog.close(@open.id, directory)
   @older.push(@open.id)
-  @open = create(@open.id + 1, @catalog)
+  closed = replace(edit @open, create(@open.id + 1, @catalog))
+
+  // Without this, losing the new segment would look like a crash just before it was made.
+  Storage.append(closed.id, closed.size + frame.size, frames.end_mark)
+  disk.sync(closed.id)
 }
 
 fn Segments.write(self, edit frame: [u8], kind: frames.Kind) {

@@ -4,6 +4,8 @@
 //     preamble   magic (8 bytes), salt (4)
 //     frame      head's CRC (4), kind (1), body's size (8), body's CRC (4), body
 //
+// Once the next segment exists, a closed segment gets an end mark after its last frame.
+//
 // A head's CRC also covers the salt, the segment's number and the frame's offset. The salt is
 // random, so a tenant can't write a record that looks like a frame.
 
@@ -15,6 +17,7 @@ import ../storage { SegmentId }
 const magic = "TENLOG1\n"
 const preamble_size = 12
 pub const head_size = 17
+pub const end_mark = "END\n"
 
 // A segment holds a catalog, then any number of batches, and an index if it has been closed.
 pub table Kind | tag: u8 {
@@ -24,6 +27,8 @@ pub table Kind | tag: u8 {
 }
 
 pub data Frame { kind: Kind, at: Size, body: [u8] }
+
+pub fn Frame.end(self) -> Int { @at + head_size + @body.size }
 
 // `size` is where the last whole frame ends.
 pub data Contents { salt: u32, frames: List<Frame>, size: Size }

@@ -89,7 +89,7 @@ test "a tenant keeps its LSNs when all of its segments are gone" {
 test "nothing is deleted for a checkpoint that couldn't be written" {
   var log = tenantlog.open(tiny)
   log.checkpoint(1, write(edit log, 1, "a"))
-  Storage.fail_after(each(0..5))
+  Storage.fail_after(each(0..7))
   expect log.reclaim(_ => none) fails storage.Error { .. }
   expect Storage.segments().has(1)
 }

@@ -69,7 +69,7 @@ test "a segment's batches may come to its size exactly, and no more, even across
 test "a failure at any step of closing a segment loses nothing" {
   var log = tenantlog.open(tiny)
   _ = write(edit log, 1, "a")
-  Storage.fail_after(each(0, 1, 2))
+  Storage.fail_after(each(0..5))
   expect write(edit log, 1, "lost") fails storage.Error { .. }
   if each(true, false) { Storage.cut_power() }
 
