@@ -8,6 +8,9 @@ import leb128
 import ../format/fields { Reader, TenantId, put_bytes }
 import ./ledger { Lsn }
 
+// A buffer that has held no more than this keeps its spare room, to be reused.
+const max_kept = 32 << 10
+
 // The waiting records are `buffer[taken..]`, already encoded. `end` is the last one's LSN.
 type Queue { buffer: List<u8> = [], taken: Size = 0, end: Lsn = 0 }
   claim @taken < @buffer.size or (@taken == 0 and @buffer.size == 0)
@@ -136,7 +139,7 @@ pub fn Backlog.take_batch(edit self, limit: Size, write: fn(TenantId, Lsn, [u8])
 
     edit queue = @queues[share.tenant]
     hand_over(share.tenant, queue.end - queue.size(), queue.waiting()[..share.size], write)
-    queue.drop_first(share.size, limit)
+    queue.drop_first(share.size)
     if not queue.buffer.is_empty() { unfinished.push(share) }
   }
 
@@ -286,17 +289,19 @@ fn Queue.size(self) -> Int { @buffer.size - @taken }
 
 fn Queue.waiting(self) -> [u8] { @buffer[@taken..] }
 
-// An emptied buffer is kept for reuse, unless a burst made it larger than `max_kept`.
-fn Queue.drop_first(edit self, size: Size, max_kept: Size) {
+// Once half of the buffer has been taken, the rest moves to its front.
+fn Queue.drop_first(edit self, size: Size) {
   require size <= @size()
   claim @waiting() == (old self).waiting()[size..] and @end == old @end
 
   @taken += size
-  if @taken == @buffer.size and @taken > max_kept {
-    @buffer = []
-    @taken = 0
-  } else if @taken >= @buffer.size - @taken {
+  if @taken < @buffer.size - @taken { return }
+
+  if @buffer.size > max_kept {
+    @buffer = copy @buffer[@taken..]
+  } else {
     @buffer.remove_range(0, @taken)
-    @taken = 0
   }
+
+  @taken = 0
 }
