@@ -1,0 +1,44 @@
+// A host calls `reclaim` when its disk has filled up, so that's when it most has to work.
+
+import tenantlog { Options }
+import ../simulated_disk { SimulatedDisk }
+import ../storage { Error, SegmentId, Storage }
+import ./helpers { recovered, write }
+
+with Storage = SimulatedDisk.new()
+
+// Refuses any write that would take the disk past its capacity.
+type SmallDisk { capacity: Int }
+
+fn SmallDisk.has_room(self, bytes: [u8]) -> Bool { Storage.bytes_used() + bytes.size <= @capacity }
+
+fn full() -> Error { Error { message: "it's full" } }
+
+SmallDisk is Storage {
+  forward list, size, read, sync, truncate, remove
+
+  fn create(self, segment: SegmentId, bytes: [u8]) -> Storage.create {
+    if @has_room(bytes) { Storage.create(segment, bytes) } else { :failed(full()) }
+  }
+
+  fn append(self, segment: SegmentId, at: Size, bytes: [u8]) fails Error {
+    if not @has_room(bytes) { fail full() }
+    Storage.append(segment, at, bytes)
+  }
+}
+
+// Every batch gets a segment of its own.
+const tiny = Options { segment_size: 1, max_age: 100 }
+
+test "on a full disk, the segments that nobody needs make room for a copy" {
+  var log = tenantlog.open(tiny)
+  _ = write(edit log, 1, "quiet one")
+  log.checkpoint(2, write(edit log, 2, "x".repeat(10_000)))
+  _ = log.flush()
+
+  with Storage = SmallDisk { capacity: Storage.bytes_used() } {
+    expect log.reclaim(_ => none).bytes_copied == 10
+  }
+
+  expect Storage.segments() == [4] and recovered(log, 1) == ["quiet one"]
+}
