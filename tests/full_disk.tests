@@ -42,3 +42,26 @@ test "on a full disk, the segments that nobody needs make room for a copy" {
 
   expect Storage.segments() == [4] and recovered(log, 1) == ["quiet one"]
 }
+
+test "however little room there is, no failed write keeps a checkpointed segment on the disk" {
+  var log = tenantlog.open(tiny)
+  _ = write(edit log, 1, "x".repeat(300))
+
+  // Tenants 2 and 3 have the segments with their numbers. Their checkpoints may still be waiting.
+  lsns = [2, 3].map(tenant => write(edit log, u32(tenant), "x".repeat(100)))
+  written = each(0..=2)
+  for at, lsn in lsns {
+    log.checkpoint(u32(2 + at), lsn)
+    if at < written { _ = log.flush() }
+  }
+
+  with Storage = SmallDisk { capacity: Storage.bytes_used() + 20 * each(-10..30) } {
+    _ = log.reclaim(_ => none) catch Error(_) {}
+  }
+
+  log = tenantlog.open(tiny)
+  expect recovered(log, 1) == ["x".repeat(300)]
+  for tenant in [2, 3] {
+    expect Storage.segments().has(tenant) == (log.status(u32(tenant)).checkpoint == 0)
+  }
+}
