@@ -211,11 +211,14 @@ pub fn SharedLog.reclaim(edit self, checkpoint_cost: fn(TenantId) -> Size?) -> R
     fails NeedsReopening | storage.Error uses Storage, Random {
   @check_usable()
 
-  // These go first, so that nothing they cover is copied or asked for.
+  // The disk may be full, so what can go is deleted before the checkpoints and before the copies.
+  var reclaimed = Reclaimed { segments_deleted: @segments.delete_unneeded() }
+
+  // The checkpoints go first, so that nothing they cover is copied or asked for.
   @begin_batch()
   @commit()
+  reclaimed.segments_deleted += @segments.delete_unneeded()
 
-  var reclaimed = Reclaimed {}
   @begin_batch()
   for pin in pins.find(@segments.catalog, @options.max_age) {
     reason: Reason? = match pin.remedy(checkpoint_cost(pin.tenant)) {
@@ -233,7 +236,7 @@ pub fn SharedLog.reclaim(edit self, checkpoint_cost: fn(TenantId) -> Size?) -> R
   }
 
   @commit()
-  reclaimed.segments_deleted = @segments.delete_unneeded()
+  reclaimed.segments_deleted += @segments.delete_unneeded()
   reclaimed
 }
 
