@@ -215,3 +215,18 @@ test "a tenant whose records are damaged is asked for a checkpoint, and the othe
   expect reclaimed.requests == [CheckpointRequest { tenant: 1, through: 10, reason }]
   expect reclaimed.bytes_copied == 10 and Storage.segments().has(1)
 }
+
+test "one damaged record doesn't keep all of its tenant's later segments alive" {
+  var log = tenantlog.open(tiny)
+  _ = write(edit log, 1, "quiet one")
+  Storage.damage(1, Storage.size(1) - 1)
+  for _ in 0..20 {
+    _ = log.append(1, "quiet two")
+    pass(edit log, 1000)
+    _ = log.reclaim(_ => none)
+  }
+
+  // The busy tenant's latest record shares a young segment with one of tenant 1's.
+  expect Storage.segments().count(id => Storage.contains(id, "x".repeat(999))) == 1
+  expect recovered(log, 1, after: 10).size == 20
+}
