@@ -290,8 +290,12 @@ fn World.reclaim(edit self, cost: Size?, damaged: Size? = none) {
       expect moved == 0
       requests.push(asked)
     } else if given is some(:unreadable(why)) {
-      expect has_failed or pinning.any(record => record.home == damaged)
-      requests.push(CheckpointRequest { ..asked, reason: :unreadable(why) })
+      // One fault leaves one old segment in use, and the checkpoint is to free just that.
+      left = @pinning(tenant)
+      stuck = left.last() else panic("a checkpoint was asked for that frees nothing")
+      expect left.all(record => record.home == stuck.home) and (has_failed or stuck.home == damaged)
+      expect moved == pinning.sum(record => record.size()) - left.sum(record => record.size())
+      requests.push(CheckpointRequest { ..asked, through: stuck.lsn, reason: :unreadable(why) })
     } else {
       expect moved == pinning.sum(record => record.size()) and @pinning(tenant).is_empty()
     }
