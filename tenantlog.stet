@@ -61,7 +61,8 @@ pub data CheckpointRequest { tenant: TenantId, through: Lsn, reason: Reason }
 
 pub type Reason =
   | cheaper  // A checkpoint costs less than copying.
-  // Its records couldn't be copied, for the reason given, so only a checkpoint can save them.
+  // Some of its records couldn't be copied, for the reason given, so only a checkpoint can save
+  // them.
   | unreadable(Text)
 
 // A segment doesn't hold what was written to it, or the newest is missing.
@@ -221,18 +222,16 @@ pub fn SharedLog.reclaim(edit self, checkpoint_cost: fn(TenantId) -> Size?) -> R
 
   @begin_batch()
   for pin in pins.find(@segments.catalog, @options.max_age) {
-    reason: Reason? = match pin.remedy(checkpoint_cost(pin.tenant)) {
+    request: CheckpointRequest? = match pin.remedy(checkpoint_cost(pin.tenant)) {
       :copy_forward => @copy_forward(pin, edit reclaimed.bytes_copied)
-      :ask_for_checkpoint => :cheaper
-    }
-
-    if reason is some(why) {
-      reclaimed.requests.push(CheckpointRequest {
+      :ask_for_checkpoint => CheckpointRequest {
         tenant: pin.tenant,
         through: pin.end(),
-        reason: why,
-      })
+        reason: :cheaper,
+      }
     }
+
+    if request is some(needed) { reclaimed.requests.push(needed) }
   }
 
   @commit()
@@ -259,10 +258,21 @@ fn SharedLog.drain(edit self) {
 }
 
 // Adds copies of the pin's spans to the batch, and starts another when it would outgrow a segment.
-// If a span can't be read it returns why, since one tenant's damage mustn't hold up the others.
-fn SharedLog.copy_forward(edit self, pin: Pin, edit bytes_copied: Size) -> Reason? {
+// A span that can't be read mustn't hold up the rest, so it's skipped, and the result asks for a
+// checkpoint that covers the last such span.
+fn SharedLog.copy_forward(edit self, pin: Pin, edit bytes_copied: Size) -> CheckpointRequest? {
+  var request: CheckpointRequest? = none
   for span in pin.spans {
-    bytes = reading.encoded(@segments, pin.tenant, span) catch e { return :unreadable("{e}") }
+    bytes = reading.encoded(@segments, pin.tenant, span) catch e {
+      request = CheckpointRequest {
+        tenant: pin.tenant,
+        through: span.end,
+        reason: :unreadable("{e}"),
+      }
+
+      continue
+    }
+
     if @frame.size + bytes.size > @options.segment_size {
       @commit()
       @begin_batch()
@@ -273,7 +283,7 @@ fn SharedLog.copy_forward(edit self, pin: Pin, edit bytes_copied: Size) -> Reaso
     bytes_copied += bytes.size
   }
 
-  none
+  request
 }
 
 fn SharedLog.check_usable(self) {

@@ -1,4 +1,5 @@
 import tenantlog { CheckpointRequest, Options, Reclaimed, SharedLog }
+import ../core/disk
 import ../simulated_disk { SimulatedDisk }
 import ../storage { Storage }
 import ./helpers { recovered, write }
@@ -74,18 +75,28 @@ test "the checkpoint that's asked for frees all of a tenant's old segments, and 
   expect recovered(log, 1, 30) == ["scatter 4"]
 }
 
-test "damage to a tenant's second old segment leaves the first one's copy sound" {
+test "damage to a tenant's second old segment leaves the copies of the others sound" {
   var log = log_with_scattered_tenant()
   at = Storage.read(2, 0, 999).find_bytes("scatter") else panic("it's in segment 2")
   Storage.damage(2, at)
 
   reclaimed = log.reclaim(_ => none)
   reason: tenantlog.Reason = :unreadable("segment 2 is damaged")
-  expect reclaimed.requests == [CheckpointRequest { tenant: 1, through: 30, reason }]
-  expect reclaimed.bytes_copied == 10 and Storage.segments() == [2, 3, 6, 7]
+  expect reclaimed.requests == [CheckpointRequest { tenant: 1, through: 20, reason }]
+  expect reclaimed.bytes_copied == 20 and Storage.segments() == [2, 6, 7, 8]
 
   Storage.damage(2, at)
   expect recovered(tenantlog.open(), 1) == scattered
+}
+
+test "with two of a tenant's old segments lost, the checkpoint that's asked for covers both" {
+  var log = log_with_scattered_tenant()
+  for segment in [1, 3] { disk.remove(segment) }
+
+  reclaimed = log.reclaim(_ => none)
+  reason: tenantlog.Reason = :unreadable("the disk failed: there's no segment 3")
+  expect reclaimed.requests == [CheckpointRequest { tenant: 1, through: 30, reason }]
+  expect reclaimed.bytes_copied == 10
 }
 
 test "a segment that isn't old yet is left alone" {
