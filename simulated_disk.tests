@@ -73,3 +73,14 @@ test "it counts calls, flushes, bytes and the segments that were read" {
     == Usage { calls: 6, flushes: 3, bytes_written: 7, bytes_read: 3, segments_read: Set.of([2]) }
   expect Storage.segments() == [2] and Storage.bytes_used() == 4
 }
+
+test "a removal that's undone doesn't overwrite a newer segment with that number" {
+  for _ in 0..40 {
+    disk.create(1, "old")
+    disk.remove(1)
+    disk.create(1, "new")
+    Storage.cut_power()
+    expect Storage.read(1, 0, 99) == "new".bytes
+    disk.remove(1)
+  }
+}
