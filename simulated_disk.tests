@@ -84,3 +84,37 @@ test "a removal that's undone doesn't overwrite a newer segment with that number
     disk.remove(1)
   }
 }
+
+type Segment = Size where it < 2
+type Step = create(Segment) | append(Segment) | sync(Segment) | remove(Segment) | cut_power
+
+test "whatever is done to the disk, its durable bytes stay as they are" (
+  steps: List<Step>,
+  seed: u64,
+) {
+  with Storage = SimulatedDisk.new(seed) {
+    var durable = Map<SegmentId, List<u8>>()
+    for n, step in steps {
+      {
+        match step {
+          :create(id) => {
+            disk.create(id, "<{n}>")
+            durable[id] = copy "<{n}>".bytes
+          }
+          :append(id) => Storage.append(id, Storage.size(id), "<{n}>")
+          :sync(id) => {
+            disk.sync(id)
+            durable[id] = Storage.read(id, 0, Storage.size(id))
+          }
+          :remove(id) => {
+            disk.remove(id)
+            _ = durable.swap_remove(id)
+          }
+          :cut_power => Storage.cut_power()
+        }
+      } catch Error(_) {}  // The segment was missing, or was there already.
+
+      for id, bytes in durable { expect Storage.read(id, 0, bytes.size) == bytes }
+    }
+  }
+}
