@@ -56,7 +56,11 @@ pub fn SimulatedDisk.cut_power(edit self) {
     file.durable_size = file.bytes.size
   }
 
-  if @last_removed.take() is some((segment, file)) and @rng.chance(0.5) { @files[segment] = file }
+  if @last_removed.take() is some((segment, file))
+      and @rng.chance(0.5)
+      and not @files.has(segment) {
+    @files[segment] = file
+  }
 }
 
 // Flips one bit, as a decaying disk would.
