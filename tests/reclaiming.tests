@@ -167,6 +167,17 @@ test "only the records after the checkpoint are copied, even if it splits one" {
   expect recovered(tenantlog.open(), 1, checkpoint) == ["quiet two"]
 }
 
+test "a record that a checkpoint splits costs its whole size to copy, each time" {
+  var log = tenantlog.open(tiny)
+  log.checkpoint(1, write(edit log, 1, "quiet one") - 1)
+  pass(edit log)
+  requests = [CheckpointRequest { tenant: 1, through: 10, reason: :cheaper }]
+  expect log.reclaim(_ => 9).requests == requests
+  expect log.reclaim(_ => 19).bytes_copied == 10
+  pass(edit log)
+  expect log.reclaim(_ => 19).requests == requests
+}
+
 test "hundreds of tenants are copied with one flush, and copies age nothing" {
   var log = tenantlog.open(Options { segment_size: 5000, max_age: 100 })
   for tenant in 100..400 { _ = log.append(u32(tenant), "quiet one") }
