@@ -105,10 +105,10 @@ fn Database.locate(edit self, damaged: Size? = none) -> Int {
       @records[at].origin = homes[0]
     } else if @records[at].home != record.home {
       moved += record.size()
-      @copied += @unreleased_size(record)
     }
   }
 
+  @copied += moved
   moved
 }
 
@@ -276,7 +276,6 @@ fn World.reclaim(edit self, cost: Size?, damaged: Size? = none) {
     @databases[tenant].write_checkpoint()
     pinning = @pinning(tenant)
     database = copy @databases[tenant]
-    copying = database.copied + pinning.sum(record => database.unreleased_size(record))
     moved = @databases[tenant].locate(damaged)
     bytes_copied += moved
     last = pinning.last() else {
@@ -286,6 +285,14 @@ fn World.reclaim(edit self, cost: Size?, damaged: Size? = none) {
 
     asked = CheckpointRequest { tenant: u32(tenant), through: last.lsn, reason: :cheaper }
     given = reclaimed.requests.first_where(request => request.tenant == tenant)?.reason
+
+    // A copy costs its whole size. But the log can't know that of a record that it couldn't read,
+    // if a checkpoint splits it.
+    unread = if given is some(:unreadable(_)) { @pinning(tenant) } else { [] }
+    copying = database.copied + pinning.sum(record => {
+      if unread.has(record) { database.unreleased_size(record) } else { record.size() }
+    })
+
     if cost is some(base) and base + tenant < copying {
       expect moved == 0
       requests.push(asked)
