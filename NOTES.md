@@ -18,7 +18,7 @@
 - `batch_size` counts records and their length prefixes. A record that's larger gets a batch to itself, and one batch may be larger than `segment_size`, which doesn't count a segment's catalog or index.
 - `append` never waits, and sets no limit on what's queued. A host that wants one can hold a tenant back by its `status`.
 - A record that was never acknowledged may survive a crash, but only with all of its tenant's earlier ones. The LSNs of those that were lost are given out again.
-- A checkpoint counts once it's written, by the next `flush`, `reclaim` or `close`. It covers the records whose LSNs are at or below it. If it falls inside a record, all of that record is kept and copied, but only its bytes past the checkpoint count toward the cost of copying.
+- A checkpoint counts once it's written, by the next `flush`, `reclaim` or `close`. It covers the records whose LSNs are at or below it. If it falls inside a record, all of that record is kept, and counts toward the cost of copying.
 - `recover` refuses to start before the tenant's checkpoint or after its last durable record.
 - After a failed write, each call that can fail does, until the log is opened again. A failed read or deletion doesn't stop the log.
 - Damage in the newest segment stops the log from opening. Damage in a closed one affects only tenants that have records in it, and `reclaim` asks one for a checkpoint if its records can't be copied, whether from damage or a failed read.

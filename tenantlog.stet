@@ -222,13 +222,10 @@ pub fn SharedLog.reclaim(edit self, checkpoint_cost: fn(TenantId) -> Size?) -> R
 
   @begin_batch()
   for pin in pins.find(@segments.catalog, @options.max_age) {
-    request: CheckpointRequest? = match pin.remedy(checkpoint_cost(pin.tenant)) {
-      :copy_forward => @copy_forward(pin, edit reclaimed.bytes_copied)
-      :ask_for_checkpoint => CheckpointRequest {
-        tenant: pin.tenant,
-        through: pin.end(),
-        reason: :cheaper,
-      }
+    cost = checkpoint_cost(pin.tenant)
+    request: CheckpointRequest? = match pin.remedy(cost) {
+      :copy_forward => @copy_forward(pin, cost, edit reclaimed.bytes_copied)
+      :ask_for_checkpoint => cheaper_checkpoint(pin)
     }
 
     if request is some(needed) { reclaimed.requests.push(needed) }
@@ -260,7 +257,12 @@ fn SharedLog.drain(edit self) {
 // Adds copies of the pin's spans to the batch, and starts another when it would outgrow a segment.
 // A span that can't be read mustn't hold up the rest, so it's skipped, and the result asks for a
 // checkpoint that covers the last such span.
-fn SharedLog.copy_forward(edit self, pin: Pin, edit bytes_copied: Size) -> CheckpointRequest? {
+fn SharedLog.copy_forward(
+  edit self,
+  pin: Pin,
+  checkpoint_cost: Size?,
+  edit bytes_copied: Size,
+) -> CheckpointRequest? {
   var request: CheckpointRequest? = none
   for span in pin.spans {
     bytes = reading.encoded(@segments, pin.tenant, span) catch e {
@@ -273,17 +275,28 @@ fn SharedLog.copy_forward(edit self, pin: Pin, edit bytes_copied: Size) -> Check
       continue
     }
 
+    // Only reading the first span shows whether a checkpoint has split a record, which is copied
+    // whole.
+    position = span.end - bytes.size
+    if position < span.start
+        and pin.remedy(checkpoint_cost, span.start - position) is :ask_for_checkpoint {
+      return cheaper_checkpoint(pin)
+    }
+
     if @frame.size + bytes.size > @options.segment_size {
       @commit()
       @begin_batch()
     }
 
-    position = span.end - bytes.size
     entries.put(edit @frame, Entry { action: :move, tenant: pin.tenant, position, bytes })
     bytes_copied += bytes.size
   }
 
   request
+}
+
+fn cheaper_checkpoint(pin: Pin) -> CheckpointRequest {
+  CheckpointRequest { tenant: pin.tenant, through: pin.end(), reason: :cheaper }
 }
 
 fn SharedLog.check_usable(self) {

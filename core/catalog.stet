@@ -105,7 +105,7 @@ pub fn Catalog.apply(edit self, segment: SegmentId, entry: Entry) fails Malforme
       // The copy starts before its span if the checkpoint is in the middle of a record.
       at = ledger.spans.find_where(span => span.end == end) else fail Malformed {}
       if max(entry.position, ledger.checkpoint) != ledger.spans[at].start { fail Malformed {} }
-      ledger.relocate(at, segment)
+      ledger.relocate(at, segment, entry.bytes.size)
     }
   }
 }

@@ -81,13 +81,14 @@ pub fn Ledger.release(edit self, checkpoint: Lsn) {
 }
 
 // Gives the span at that index a new home, and joins it to its neighbors that live there too.
-pub fn Ledger.relocate(edit self, index: Size, segment: SegmentId) {
+// `copy_size` is how many bytes were written there.
+pub fn Ledger.relocate(edit self, index: Size, segment: SegmentId, copy_size: Size) {
   require index < @spans.size
 
   spec moved = old @spans[index]
 
   claim @checkpoint == old @checkpoint and @durable == old @durable
-  claim @copied == old @copied + moved.end - moved.start
+  claim @copied == old @copied + copy_size
   claim every home: SegmentId, position: Int {
     @holds(home, position)
       == if moved.start <= position < moved.end {
@@ -97,7 +98,7 @@ pub fn Ledger.relocate(edit self, index: Size, segment: SegmentId) {
       }
   }
 
-  @copied += @spans[index].end - @spans[index].start
+  @copied += copy_size
   @spans[index].segment = segment
   @join(index + 1)
   @join(index)

@@ -15,7 +15,7 @@ test "a ledger agrees with a list of each byte's home" (steps: List<Step>) {
       }
       :relocate(index, segment) => if ledger.spans.get(index) is some(span) {
         homes[span.start..span.end].fill(segment)
-        ledger.relocate(index, segment)
+        ledger.relocate(index, segment, span.end - span.start)
       }
     }
 

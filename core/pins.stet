@@ -45,12 +45,13 @@ pub fn Pin.end(self) -> Lsn { @spans[@spans.size - 1].end }
 pub fn Pin.size(self) -> Int { @spans.sum(span => span.end - span.start) }
 
 // Earlier copies count, because copying only puts off a checkpoint. So between two checkpoints, a
-// tenant's copies never cost more than one of them would.
-pub fn Pin.remedy(self, checkpoint_cost: Size?) -> Remedy {
+// tenant's copies never cost more than one of them would. `overhang` is what would be copied from
+// before the first span, if a checkpoint has split a record.
+pub fn Pin.remedy(self, checkpoint_cost: Size?, overhang: Int = 0) -> Remedy {
   claim (result is :ask_for_checkpoint)
     == (checkpoint_cost is some(cost)
-      and cost < @copied_before + @spans.sum(span => span.end - span.start))
+      and cost < @copied_before + overhang + @spans.sum(span => span.end - span.start))
 
   cost = checkpoint_cost else return :copy_forward
-  if @copied_before + @size() <= cost { :copy_forward } else { :ask_for_checkpoint }
+  if @copied_before + overhang + @size() <= cost { :copy_forward } else { :ask_for_checkpoint }
 }
