@@ -27,7 +27,7 @@ pub port Storage {
   create(segment: SegmentId, bytes: [u8]) keeps within forever -> done | failed(Error)
 
   // Adds bytes that needn't be durable yet. It fails unless `at` is the segment's size, which stops
-  // a second writer from overwriting the first.
+  // a second writer from overwriting the first, though not from truncating.
   append(segment: SegmentId, at: Size, bytes: [u8]) keeps fails Error
 
   // Makes what was appended durable. If this fails, the log's next change to the segment is

@@ -61,8 +61,7 @@ pub data CheckpointRequest { tenant: TenantId, through: Lsn, reason: Reason }
 
 pub type Reason =
   | cheaper  // A checkpoint costs less than copying.
-  // Some of its records couldn't be copied, for the reason given, so only a checkpoint can save
-  // them.
+  // Some of its records couldn't be read, for the reason given, so they weren't copied.
   | unreadable(Text)
 
 // A segment doesn't hold what was written to it, or the newest is missing.
@@ -84,7 +83,7 @@ OutOfRange is Shown {
   }
 }
 
-// Keep only one of these open on a disk.
+// Keep only one of these open on a disk. Opening a second could cut off the first's latest records.
 pub unique type SharedLog {
   options: Options,
   segments: Segments,
