@@ -4,10 +4,6 @@
 - **Should the log notice that its end has been lost?** Three kinds of loss look just like a crash, so the log opens without a word and without acknowledged records, even after `close`. They are a newest segment that's cut short, damage that starts in a batch's 17-byte head and takes every later head too, and the loss of every segment. A small extra file that says how far the log had come, rewritten by `close`, would catch the first two in a closed log. In a running one it would cost a second flush for each batch.
 - **Should one bad byte in the newest segment stop every tenant?** It does, and nothing can salvage the rest. The alternative is to drop everything from there on, and tell the host. In the last batch of a log that wasn't closed, it drops just that batch. If that held copies, their originals may have been deleted, and those tenants' `recover` then fails. One more flush in `reclaim` would keep such a batch on the disk, but would stop the log too.
 - **Who keeps a second log off the disk?** The host has to. Opening cuts off what looks like a torn end, so a second `open`, even just to recover, can erase a batch that the first log has just acknowledged. The alternative is a lock in `Storage`, which every provider would have to add.
-- **Is "fairly" by records or by bytes?** Each waiting tenant first gets one record, so large records get more bytes. Against a tenant with 100-byte records, one with 900 KB records gets six times as many. The alternative is to have it sit out batches until the others have caught up.
-- **What does "cheaper" compare?** The spec gives no measure, so both sides are counted in bytes written. The host says what a tenant's checkpoint would write. Copying costs the bytes to be copied now, plus those already copied for that tenant since its last checkpoint, and wins a tie. Without that second part, a tenant that stays idle would be copied for ever, at far more than the price of one checkpoint.
-- **When is a segment old?** Once `max_age` bytes of new records have been logged after it. Copies don't count, or copying would age the other segments and feed itself.
-- **What if a tenant ignores a request for a checkpoint?** Its records are kept, and each `reclaim` asks again. A host whose tenant can't answer gives no cost for it, and its records are then copied.
 
 ## Rules that must always hold
 1. I get back my own records and nobody else's, in order, once each, even after they've been copied forward.
@@ -19,6 +15,10 @@
 7. If my records are damaged, I'm told, and never given wrong ones. The exception is damage that can't be told from a crash: to the last batch of a log that wasn't closed, or of the kinds in the first question above.
 
 ## Other rules
+- A batch takes one record from each waiting tenant before it shares out the bytes that are left, so a tenant with large records gets more bytes.
+- "Cheaper" compares bytes written. The host says what a tenant's checkpoint would write. Copying costs the bytes to be copied now, plus those already copied for that tenant since its last checkpoint, and wins a tie.
+- A segment is old once `max_age` bytes of new records have been logged after it. Copies don't count.
+- If a tenant ignores a request for a checkpoint, its records are kept, and each `reclaim` asks again. A host whose tenant can't answer gives no cost for it, and its records are then copied.
 - `batch_size` counts records and their length prefixes. A record that's larger gets a batch to itself, and one batch may be larger than `segment_size`, which doesn't count a segment's catalog or index.
 - `append` never waits, and sets no limit on what's queued. A host that wants one can hold a tenant back by its `status`.
 - A queue gives back its memory as it drains, but for some tens of kilobytes. The log keeps one buffer as large as its largest batch.
