@@ -24,6 +24,8 @@ pub fn Catalog.checkpoint(self, tenant: TenantId) -> Lsn { @ledgers.get(tenant)?
 
 pub fn Catalog.durable(self, tenant: TenantId) -> Lsn { @ledgers.get(tenant)?.durable else 0 }
 
+spec fn Catalog.copied(self, tenant: TenantId) -> Int { @ledgers.get(tenant)?.copied else 0 }
+
 // Whether that segment is the home of the tenant's byte at that position.
 pub spec fn Catalog.holds(self, tenant: TenantId, segment: SegmentId, position: Int) -> Bool {
   @ledgers.get(tenant) is some(ledger) and ledger.holds(segment, position)
@@ -87,6 +89,15 @@ pub fn Catalog.apply(edit self, segment: SegmentId, entry: Entry) fails Malforme
   claim if succeeds {
     @checkpoint(entry.tenant)
       == if entry.action is :release { entry.position } else { (old self).checkpoint(entry.tenant) }
+  }
+
+  // Every byte of a copy is counted, until its tenant's next checkpoint.
+  claim if succeeds {
+    @copied(entry.tenant) == match entry.action {
+      :add => (old self).copied(entry.tenant)
+      :release => 0
+      :move => (old self).copied(entry.tenant) + entry.bytes.size
+    }
   }
 
   end = Lsn.of(entry.position + entry.bytes.size) else fail Malformed {}

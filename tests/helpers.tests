@@ -16,3 +16,11 @@ pub fn recovered(log: SharedLog, tenant: TenantId, after: Lsn = 0) -> List<Text>
   log.recover(tenant, after, (_, record) => records.push(record.utf8_lossy()))
   records
 }
+
+// Has the tenant log that many MiB, in records of 16 KiB, and checkpoint them all.
+pub fn churn(edit log: SharedLog, tenant: TenantId, mebibytes: Size) {
+  record = List.filled(16 << 10, u8(0))
+  for _ in 0..mebibytes * 64 { _ = log.append(tenant, record) }
+  drain(edit log)
+  log.checkpoint(tenant, log.status(tenant).durable)
+}

@@ -1,12 +1,12 @@
 // The other tests keep to small numbers. These have the sizes that a log reaches in real use.
 
-import tenantlog { Ack, Damaged, Options, Status }
+import tenantlog { Ack, CheckpointRequest, Damaged, Options, Status }
 import ../core/disk
 import ../format/fields { put_size }
 import ../format/frames
 import ../simulated_disk { SimulatedDisk }
 import ../storage { Storage }
-import ./helpers { drain, recovered, write }
+import ./helpers { churn, drain, recovered, write }
 
 with Storage = SimulatedDisk.new()
 
@@ -59,6 +59,19 @@ test "a record on either side of each longer prefix is batched whole, and copied
   drain(edit log)
   expect log.reclaim(_ => none).bytes_copied == first
   expect recovered(tenantlog.open(), 1) == records
+}
+
+test "all of a large copy counts toward the cost of the next" {
+  var log = tenantlog.open()
+  _ = write(edit log, 1, "x".repeat(1_048_576))
+  churn(edit log, 9, mebibytes: 90)
+  expect log.reclaim(_ => 1_572_864).bytes_copied == 1_048_579
+
+  churn(edit log, 9, mebibytes: 90)
+  reclaimed = log.reclaim(_ => 1_572_864)
+  expect reclaimed.bytes_copied == 0
+  expect reclaimed.requests
+    == [CheckpointRequest { tenant: 1, through: 1_048_579, reason: :cheaper }]
 }
 
 test "a record that's larger than a default segment comes back" {
