@@ -27,6 +27,7 @@ pub shared type SimulatedDisk {
   calls_before_failure: Size? = none,
   rng: random.Rng,
   pub usage: Usage = Usage {},
+  pub undeletable: Set<SegmentId> = Set(),  // It refuses to remove these.
 }
 
 // The seed decides what each failure and power cut leaves behind.
@@ -179,6 +180,10 @@ pub SimulatedDisk is Storage {
 
   fn remove(edit self, segment: SegmentId) -> Storage.remove {
     must_fail = @is_due_to_fail()
+    if @undeletable.has(segment) {
+      return :failed(Error { message: "segment {segment} can't be deleted" })
+    }
+
     if not must_fail or @rng.chance(0.5) {
       if @files.swap_remove(segment) is some(file) { @last_removed = (segment, file) }
     }

@@ -1,6 +1,6 @@
 // The other tests keep to small numbers. These have the sizes that a log reaches in real use.
 
-import tenantlog { Ack, CheckpointRequest, Damaged, Options, Status }
+import tenantlog { Ack, CheckpointRequest, Damaged, Options, Reclaimed, Status }
 import ../core/disk
 import ../format/fields { put_size }
 import ../format/frames
@@ -72,6 +72,20 @@ test "all of a large copy counts toward the cost of the next" {
   expect reclaimed.bytes_copied == 0
   expect reclaimed.requests
     == [CheckpointRequest { tenant: 1, through: 1_048_579, reason: :cheaper }]
+}
+
+test "a segment that can't be deleted keeps no other, and goes once it can" {
+  var log = tenantlog.open()
+  Storage.undeletable = Set.of([1])
+  for _ in 0..20 {
+    churn(edit log, 1, mebibytes: 16)
+    _ = log.reclaim(_ => none)
+  }
+
+  [1, open] = Storage.segments() else panic("segments {Storage.segments()} are left")
+  Storage.undeletable = Set()
+  expect log.reclaim(_ => none) == Reclaimed { segments_deleted: 1 }
+  expect Storage.segments() == [open]
 }
 
 test "a record that's larger than a default segment comes back" {
