@@ -34,6 +34,7 @@ type Step =
   | checkpoint(Tenant, Few, Few)
   | reclaim(Few)  // The number sets the cost of a checkpoint.
   | fail_after(Few)
+  | refuse_deletions(u8)  // Each bit says whether one of the eight oldest segments is stuck.
   | restart(Setting)
   | cut_power
   | close(Setting)
@@ -128,7 +129,9 @@ fn World.new() -> World { World { log: tenantlog.open(settings[0]) } }
 
 fn World.run(edit self, steps: [Step]) {
   for step in steps {
+    could_fail = Storage.is_failure_ahead()
     @take_step(step) catch storage.Error(_) {
+      expect could_fail
       if @records_made % 2 == 0 { Storage.cut_power() }
       @restart(is_in_doubt: true)
     }
@@ -173,6 +176,12 @@ fn World.take_step(edit self, step: Step) {
     }
     :reclaim(cost) => @reclaim(checkpoint_cost(cost))
     :fail_after(calls) => Storage.fail_after(calls)
+    :refuse_deletions(bits) => {
+      Storage.undeletable = Set()
+      for at, id in Storage.segments().first_items(8) {
+        if ((bits >> at) & 1) == 1 { Storage.undeletable.add(id) }
+      }
+    }
     :restart(setting) => {
       @options = settings[setting]
       @restart()
@@ -311,12 +320,14 @@ fn World.reclaim(edit self, cost: Size?, damaged: Size? = none) {
   expect reclaimed.requests.sorted_by(request => request.tenant) == requests
   expect reclaimed.bytes_copied == bytes_copied
 
-  // What's left is the open segment, and the homes of the records that aren't released.
+  // What's left is the open segment, the homes of the records that aren't released, and what the
+  // disk wouldn't delete.
   newest = newest_segment()
   homes = @databases
     .flat_map(database => database.durable_after(database.released))
     .map(record => record.home)
-  expect Set.of(Storage.segments()) == Set.of(homes + [newest])
+  stuck = before.filter(id => Storage.undeletable.has(id))
+  expect Set.of(Storage.segments()) == Set.of(homes + [newest] + stuck)
   expect reclaimed.segments_deleted
     == before.size + newest - before[before.size - 1] - Storage.segments().size
 
@@ -371,6 +382,7 @@ fn World.check_recovery(self, damaged: Size? = none) {
 // With the faults over, everything can be flushed, and no segment is kept for nothing.
 fn World.finish(edit self) {
   Storage.fail_after(none)
+  Storage.undeletable = Set()
   while @has_waiting() { @flush() }
   for tenant, edit database in @databases {
     database.noted = database.saved
@@ -390,7 +402,7 @@ fn any_spot(edit rng: random.Rng) -> Spot {
 // Tenant 0 is busy and checkpoints often. The others write now and then, and seldom checkpoint.
 fn workload(seed: u64, size: Size, has_faults: Bool) -> List<Step> {
   var rng = random.new(seed)
-  List.filled_by(size, _ => match rng.below(if has_faults { 35 } else { 29 }) {
+  List.filled_by(size, _ => match rng.below(if has_faults { 36 } else { 29 }) {
     0..=8 => Step.append(0, rng.below(record_sizes.size))
     9..=11 => :append(rng.between(1, tenant_count - 1), rng.below(4))
     12 => :append(rng.between(1, tenant_count - 1), rng.below(record_sizes.size))
@@ -403,6 +415,7 @@ fn workload(seed: u64, size: Size, has_faults: Bool) -> List<Step> {
     31 => :close(rng.below(settings.size))
     32 => :damage(any_spot(edit rng), rng.below(8))
     33 => :damage_closed_log(any_spot(edit rng))
+    34 => :refuse_deletions(u8(rng.below(1 << 8)))
     else => :cut_power
   })
 }
