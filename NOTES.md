@@ -25,7 +25,8 @@
 - A record that was never acknowledged may survive a crash, but only with all of its tenant's earlier ones. The LSNs of those that were lost are given out again.
 - A checkpoint counts once it's written, by the next `flush`, `reclaim` or `close`. It covers the records whose LSNs are at or below it. If it falls inside a record, all of that record is kept, and counts toward the cost of copying.
 - `recover` refuses to start before the tenant's checkpoint or after its last durable record.
-- After a failed write, each call that can fail does, until the log is opened again. A failed read or deletion doesn't stop the log. But a failed deletion ends that `reclaim`, which then returns no requests, and the next starts with the same segment.
+- After a failed write, each call that can fail does, until the log is opened again. A failed read or deletion doesn't stop the log.
+- One `reclaim` tries each deletion once. It lists those that failed, oldest first, and the next call tries them again.
 - Damage in the newest segment stops the log from opening. So does that segment's loss, unless a crash or a failed write came just as it was made, and kept the one before from being marked.
 - Damage in a closed segment affects only tenants that have records in it. If `reclaim` can't read some of a tenant's records, whether from damage or a failed read, it copies the rest and asks for a checkpoint that covers those.
 - `reclaim` deletes what it can before it writes, so it frees space on a full disk. Checkpoints and copies still need room, and a cost of 0 gets requests with no copying.

@@ -11,7 +11,7 @@ import ./core/segments { Segments }
 import ./format/entries { Entry }
 import ./format/fields
 import ./format/frames
-import ./storage { Storage }
+import ./storage { SegmentId, Storage }
 
 // There's only one way to delete a segment, and it's proved to spare those that are needed.
 claim never uses Storage.remove except [Segments.delete_unneeded]
@@ -54,7 +54,11 @@ pub data Reclaimed {
   segments_deleted: Size = 0,
   bytes_copied: Size = 0,
   requests: List<CheckpointRequest> = [],
+  not_deleted: List<FailedDeletion> = [],  // oldest first
 }
+
+// Nobody needs the segment, but the disk wouldn't delete it. The next `reclaim` tries again.
+pub data FailedDeletion { segment: SegmentId, reason: Text }
 
 // The tenant keeps an old segment alive until it checkpoints at `through` or later.
 pub data CheckpointRequest { tenant: TenantId, through: Lsn, reason: Reason }
@@ -212,12 +216,13 @@ pub fn SharedLog.reclaim(edit self, checkpoint_cost: fn(TenantId) -> Size?) -> R
   @check_usable()
 
   // The disk may be full, so what can go is deleted before the checkpoints and before the copies.
-  var reclaimed = Reclaimed { segments_deleted: @segments.delete_unneeded() }
+  var failures = Map<SegmentId, storage.Error>()
+  var reclaimed = Reclaimed { segments_deleted: @segments.delete_unneeded(edit failures) }
 
   // The checkpoints go first, so that nothing they cover is copied or asked for.
   @begin_batch()
   @commit()
-  reclaimed.segments_deleted += @segments.delete_unneeded()
+  reclaimed.segments_deleted += @segments.delete_unneeded(edit failures)
 
   @begin_batch()
   for pin in pins.find(@segments.catalog, @options.max_age) {
@@ -231,7 +236,10 @@ pub fn SharedLog.reclaim(edit self, checkpoint_cost: fn(TenantId) -> Size?) -> R
   }
 
   @commit()
-  reclaimed.segments_deleted += @segments.delete_unneeded()
+  reclaimed.segments_deleted += @segments.delete_unneeded(edit failures)
+  reclaimed.not_deleted = failures
+    .map((segment, error) => FailedDeletion { segment, reason: error.message })
+    .sorted_by(failure => failure.segment)
   reclaimed
 }
 

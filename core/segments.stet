@@ -158,27 +158,42 @@ fn Segments.apply(edit self, body: [u8]) fails Malformed {
   }
 }
 
-// Deletes the closed segments that nobody needs, and returns how many there were.
-pub fn Segments.delete_unneeded(edit self) -> Size {
+// Deletes the closed segments that nobody needs, and returns how many went. One that the disk won't
+// delete is added to `failures`, and those that are already there aren't tried.
+pub fn Segments.delete_unneeded(edit self, edit failures: Map<SegmentId, storage.Error>) -> Size {
   claim before Storage.remove(id) { id != old @open.id and not (old @catalog).needs(id) }
   claim identical(@catalog, old @catalog)
-  claim if succeeds {
-    every id in old @older {
-      id == @open.id or @catalog.needs(id) or Storage.remove(id) returned :done
-    }
+  claim every id in old @older {
+    id == @open.id or @catalog.needs(id) or (old failures).has(id) or Storage.remove(id) called
   }
 
-  var kept = @catalog.needed_segments()
+  // One that wasn't deleted is reported, and remembered for the next time.
+  claim every id in old @older {
+    id == @open.id
+      or @catalog.needs(id)
+      or Storage.remove(id) returned :done
+      or (failures.has(id) and @older.has(id))
+  }
+
+  var kept = @catalog.needed_segments(), deleted: Size = 0
   kept.add(@open.id)
-  unneeded = @older.filter(id => not kept.has(id))
+  unneeded = @older.filter(id => not kept.has(id) and not failures.has(id))
   for done, id in unneeded {
-    invariant every removed in unneeded[..done] { Storage.remove(removed) returned :done }
+    invariant every failed, _ in old failures { failures.has(failed) }
+    invariant every tried in unneeded[..done] {
+      Storage.remove(tried) called and (Storage.remove(tried) returned :done or failures.has(tried))
+    }
 
-    disk.remove(id)
+    disk.remove(id) catch error {
+      failures[id] = error
+      continue
+    }
+
+    deleted += 1
   }
 
-  @older.retain(id => kept.has(id))
-  unneeded.size
+  @older.retain(id => kept.has(id) or failures.has(id))
+  deleted
 }
 
 // Returns where a tenant's records are in a segment that holds some, in its stream's order.

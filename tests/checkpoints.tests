@@ -1,4 +1,4 @@
-import tenantlog { Options, OutOfRange, Status }
+import tenantlog { FailedDeletion, Options, OutOfRange, Reclaimed, Status }
 import ../simulated_disk { SimulatedDisk }
 import ../storage { Storage }
 import ./helpers { recovered, write }
@@ -99,6 +99,7 @@ test "a failed deletion is tried again, and the log carries on" {
   log.checkpoint(1, write(edit log, 1, "a"))
   _ = log.flush()
   Storage.fail_after(0)
-  expect log.reclaim(_ => none) fails storage.Error { .. }
-  expect log.reclaim(_ => none).segments_deleted == 1 and Storage.segments() == [2]
+  not_deleted = [FailedDeletion { segment: 1, reason: "a simulated failure" }]
+  expect log.reclaim(_ => none) == Reclaimed { not_deleted }
+  expect log.reclaim(_ => none) == Reclaimed { segments_deleted: 1 } and Storage.segments() == [2]
 }

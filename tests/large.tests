@@ -1,6 +1,6 @@
 // The other tests keep to small numbers. These have the sizes that a log reaches in real use.
 
-import tenantlog { Ack, CheckpointRequest, Damaged, Options, Reclaimed, Status }
+import tenantlog { Ack, CheckpointRequest, Damaged, FailedDeletion, Options, Reclaimed, Status }
 import ../core/disk
 import ../format/fields { put_size }
 import ../format/frames
@@ -77,11 +77,14 @@ test "all of a large copy counts toward the cost of the next" {
 test "a segment that can't be deleted keeps no other, and goes once it can" {
   var log = tenantlog.open()
   Storage.undeletable = Set.of([1])
+  var reclaimed = Reclaimed {}
   for _ in 0..20 {
     churn(edit log, 1, mebibytes: 16)
-    _ = log.reclaim(_ => none)
+    reclaimed = log.reclaim(_ => none)
   }
 
+  expect reclaimed.not_deleted
+    == [FailedDeletion { segment: 1, reason: "segment 1 can't be deleted" }]
   [1, open] = Storage.segments() else panic("segments {Storage.segments()} are left")
   Storage.undeletable = Set()
   expect log.reclaim(_ => none) == Reclaimed { segments_deleted: 1 }

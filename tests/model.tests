@@ -123,6 +123,8 @@ unique type World {
   bytes_copied: Int = 0,
   requests: Int = 0,
   segments_deleted: Int = 0,
+  // What the last reclaim reported. A deletion that failed may have been done all the same.
+  not_deleted: List<Size> = [],
 }
 
 fn World.new() -> World { World { log: tenantlog.open(settings[0]) } }
@@ -276,7 +278,7 @@ fn World.pinning(self, tenant: Int) -> List<Record> {
 // Each tenant's checkpoint costs a little more than the last one's.
 fn World.reclaim(edit self, cost: Size?, damaged: Size? = none) {
   could_fail = Storage.is_failure_ahead()
-  before = Storage.segments()
+  before = Set.of(Storage.segments() + @not_deleted).keys().sorted()
   reclaimed = @log.reclaim(tenant => (try cost) + tenant)
   has_failed = could_fail and not Storage.is_failure_ahead()
 
@@ -320,16 +322,20 @@ fn World.reclaim(edit self, cost: Size?, damaged: Size? = none) {
   expect reclaimed.requests.sorted_by(request => request.tenant) == requests
   expect reclaimed.bytes_copied == bytes_copied
 
-  // What's left is the open segment, the homes of the records that aren't released, and what the
-  // disk wouldn't delete.
+  // What's kept is the open segment, and the homes of the records that aren't released.
   newest = newest_segment()
   homes = @databases
     .flat_map(database => database.durable_after(database.released))
     .map(record => record.home)
-  stuck = before.filter(id => Storage.undeletable.has(id))
-  expect Set.of(Storage.segments()) == Set.of(homes + [newest] + stuck)
+  @not_deleted = reclaimed.not_deleted.map(failure => failure.segment)
+  kept = Storage.segments().filter(id => not @not_deleted.has(id))
+  expect Set.of(kept) == Set.of(homes + [newest])
   expect reclaimed.segments_deleted
-    == before.size + newest - before[before.size - 1] - Storage.segments().size
+    == before.size + newest - before[before.size - 1] - kept.size - @not_deleted.size
+
+  // Any other is listed once, in order, and only if the disk wouldn't delete it.
+  expect @not_deleted == Set.of(@not_deleted).keys().sorted()
+  expect @not_deleted.count(id => not Storage.undeletable.has(id)) <= if has_failed { 1 } else { 0 }
 
   @bytes_copied += reclaimed.bytes_copied
   @requests += reclaimed.requests.size
@@ -344,6 +350,7 @@ fn World.restart(edit self, is_in_doubt: Bool = false) {
   }
 
   Storage.fail_after(none)
+  @not_deleted.clear()
   for tenant, edit database in @databases {
     Status { checkpoint, durable, .. } = @log.status(u32(tenant))
     expect durable == database.acked or (is_in_doubt and durable > database.acked)
