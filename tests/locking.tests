@@ -1,6 +1,7 @@
 // Several programs that want the same disk at the same time.
 
-import tenantlog { Ack, SharedLog }
+import tasks
+import tenantlog { Ack, Options, SharedLog }
 import ../simulated_disk { SimulatedDisk }
 import ../storage { SegmentId, Storage }
 import ./helpers { recovered, write }
@@ -49,4 +50,68 @@ test "a second opening is refused, wherever in it the first log's flush falls" {
   _ = take rival
   expect recovered(tenantlog.open(), 1) == records
   expect is_refused
+}
+
+// A disk that takes its time, so that other tasks run in the middle of the log's calls.
+type SlowDisk { delay: Duration }
+
+fn SlowDisk.pause(self) { _ = Timer.sleep(@delay) }
+
+SlowDisk is Storage {
+  forward size, read, append, remove
+
+  fn list(self) -> Storage.list {
+    ids = Storage.list()
+    @pause()
+    ids
+  }
+
+  fn create(self, segment: SegmentId, bytes: [u8]) -> Storage.create {
+    @pause()
+    Storage.create(segment, bytes)
+  }
+
+  fn sync(self, segment: SegmentId) -> Storage.sync {
+    @pause()
+    Storage.sync(segment)
+  }
+
+  fn truncate(self, segment: SegmentId, size: Size) -> Storage.truncate {
+    @pause()
+    Storage.truncate(segment, size)
+  }
+}
+
+type Few = Int where 0 <= it < 6
+
+// Its times are in milliseconds.
+data Program { start: Few, delay: Few, records: Few, closes: Bool }
+
+type Programs = List<Program> where 2 <= it.size <= 4
+
+// Tries three times to open the log and write to it, and returns what was acknowledged.
+fn Program.run(self, tenant: u32) -> List<Text> {
+  var acked = List<Text>()
+  for session in 0..3 {
+    _ = Timer.sleep(Duration.from_ms(5 * @start))
+    with Storage = SlowDisk { delay: Duration.from_ms(@delay) } {
+      {
+        var log = tenantlog.open(Options { segment_size: 70 })
+        for n in 0..@records {
+          _ = write(edit log, tenant, "{session}.{n}")
+          acked.push("{session}.{n}")
+        }
+
+        if @closes { log.close() }
+      } catch _ {}
+    }
+  }
+
+  acked
+}
+
+test "however programs' openings overlap, each keeps what was acknowledged" (programs: Programs) {
+  acked = tasks.map_index(programs.size, tenant => programs[tenant].run(u32(tenant)))
+  log = tenantlog.open()
+  for tenant, records in acked { expect recovered(log, u32(tenant)) == records }
 }
