@@ -3,7 +3,6 @@
 ## Open questions about the spec
 - **Should the log notice that its end has been lost?** Three kinds of loss look just like a crash, so the log opens without a word and without acknowledged records, even after `close`. They are a newest segment that's cut short, damage that starts in a batch's 17-byte head and takes every later head too, and the loss of every segment. A small extra file that says how far the log had come, rewritten by `close`, would catch the first two in a closed log. In a running one it would cost a second flush for each batch.
 - **Should one bad byte in the newest segment stop every tenant?** It does, and nothing can salvage the rest. The alternative is to drop everything from there on, and tell the host. In the last batch of a log that wasn't closed, it drops just that batch. If that held copies, their originals may have been deleted, and those tenants' `recover` then fails. One more flush in `reclaim` would keep such a batch on the disk, but would stop the log too.
-- **Who keeps a second log off the disk?** The host has to. Opening cuts off what looks like a torn end, so a second `open`, even just to recover, can erase a batch that the first log has just acknowledged. The alternative is a lock in `Storage`, which every provider would have to add.
 
 ## Rules that must always hold
 1. I get back my own records and nobody else's, in order, once each, even after they've been copied forward.
@@ -13,6 +12,7 @@
 5. Recovering me reads only segments that hold records of mine.
 6. If I keep an old segment alive, my records are copied forward or I'm asked for a checkpoint, whichever is cheaper.
 7. If my records are damaged, I'm told, and never given wrong ones. The exception is damage that can't be told from a crash: to the last batch of a log that wasn't closed, or of the kinds in the first question above.
+8. A second opening never costs me an acknowledged record.
 
 ## Other rules
 - A batch takes one record from each waiting tenant before it shares out the bytes that are left, so a tenant with large records gets more bytes.

@@ -4,7 +4,7 @@
 pub module
 
 import random
-import ./storage { Error, SegmentId, Storage }
+import ./storage { Error, LockId, SegmentId, Storage }
 
 // A power cut keeps, zeroes or garbles each sector separately. They're small here, so that even a
 // short write can be torn.
@@ -24,6 +24,8 @@ type File { bytes: List<u8>, durable_size: Size? }
 pub shared type SimulatedDisk {
   files: Map<SegmentId, File> = Map(),
   last_removed: (SegmentId, File)? = none,
+  held_lock: LockId? = none,
+  locks_given: Int = 0,
   calls_before_failure: Size? = none,
   rng: random.Rng,
   pub usage: Usage = Usage {},
@@ -49,8 +51,12 @@ pub fn SimulatedDisk.is_failure_ahead(self) -> Bool { @calls_before_failure is n
 // Lets that many calls through, and fails the next one partway. With none, no call fails.
 pub fn SimulatedDisk.fail_after(edit self, calls: Size?) { @calls_before_failure = calls }
 
-// Tears whatever wasn't durable, and may undo the latest removal.
+// Ends the lock, as the death of the program that held it would. Don't use its log afterward.
+pub fn SimulatedDisk.kill_program(edit self) { @held_lock = none }
+
+// Kills the program, tears whatever wasn't durable, and may undo the latest removal.
 pub fn SimulatedDisk.cut_power(edit self) {
+  @kill_program()
   @files.retain((_, file) => file.durable_size is not none)
   for _, edit file in @files {
     file.tear(edit @rng)
@@ -98,6 +104,18 @@ fn injected() -> Error { Error { message: "a simulated failure" } }
 fn missing(segment: SegmentId) -> Error { Error { message: "there's no segment {segment}" } }
 
 pub SimulatedDisk is Storage {
+  fn lock(edit self) -> LockId? fails Error {
+    if @is_due_to_fail() { fail injected() }
+    if @held_lock is not none { return none }
+    @locks_given += 1
+    @held_lock = @locks_given
+    @held_lock
+  }
+
+  fn unlock(edit self, id: LockId) {
+    if @held_lock == id { @held_lock = none }
+  }
+
   fn list(edit self) -> Storage.list {
     if @is_due_to_fail() { return :failed(injected()) }
     :ok(@files.keys())

@@ -3,6 +3,7 @@
 pub module
 
 pub type SegmentId = Size
+pub type LockId = Int
 
 // A call that fails may have been done in whole, in part or not at all.
 pub data Error { message: Text }
@@ -14,6 +15,13 @@ Error is Shown {
 // Whatever happens, a provider must leave bytes that are already durable as they are. A power cut
 // may lose or garble any of the others, but never leaves a segment longer than it was.
 pub port Storage {
+  // Takes the disk's one lock, or returns none if it's held, whether by this program or another.
+  // Each time gets a new id. The lock must end by itself if its program or the power dies.
+  lock() keeps -> LockId? fails Error
+
+  // Gives the lock back. It does nothing if the lock with that id has already ended.
+  unlock(id: LockId) keeps
+
   // Returns the segments that exist, in any order.
   list() within forever -> ok(List<SegmentId>) | failed(Error)
 
@@ -26,8 +34,7 @@ pub port Storage {
   // segment is either absent or whole.
   create(segment: SegmentId, bytes: [u8]) keeps within forever -> done | failed(Error)
 
-  // Adds bytes that needn't be durable yet. It fails unless `at` is the segment's size, which stops
-  // a second writer from overwriting the first, though not from truncating.
+  // Adds bytes that needn't be durable yet. It fails unless `at` is the segment's size.
   append(segment: SegmentId, at: Size, bytes: [u8]) keeps fails Error
 
   // Makes what was appended durable. If this fails, the log's next change to the segment is

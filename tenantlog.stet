@@ -5,6 +5,7 @@ pub module
 
 import ./core/backlog { Backlog }
 import ./core/ledger
+import ./core/lock { Lock }
 import ./core/pins { Pin }
 import ./core/reading
 import ./core/segments { Segments }
@@ -71,6 +72,9 @@ pub type Reason =
 // A segment doesn't hold what was written to it, or the newest is missing.
 pub type Damaged = frames.Damaged
 
+// Another log is open on the disk, in this program or another.
+pub type InUse = lock.InUse
+
 // A write failed earlier, so what's on the disk is unknown. Open the log again, and recover.
 pub data NeedsReopening {}
 
@@ -87,23 +91,30 @@ OutOfRange is Shown {
   }
 }
 
-// Keep only one of these open on a disk. Opening a second could cut off the first's latest records.
+// It has the disk to itself until it's closed or dropped, or a write fails. Dropping it calls
+// Storage, so it has to stay inside the `with` that it was opened in.
 pub unique type SharedLog {
   options: Options,
   segments: Segments,
   backlog: Backlog,
   checkpoints: Map<TenantId, Lsn> = Map(),  // those that are waiting to be written
   frame: List<u8> = [],  // The batch that's being built. It's kept here to reuse its memory.
-  is_broken: Bool = false,
+  lock: Lock?,  // This is none once a write has failed.
 }
 
 // Opens the log on the current Storage, or starts one if that's empty.
-pub fn open(options: Options = Options {}) -> SharedLog fails Damaged | storage.Error
+pub fn open(options: Options = Options {}) -> SharedLog fails InUse | Damaged | storage.Error
     uses Storage, Random {
+  // It doesn't look at the disk without holding the lock.
+  claim before Segments.load(_) {
+    last Storage.lock returned some(_) and Storage.unlock never called
+  }
+
+  held = Lock.acquire()
   segments = Segments.load(options.segment_size)
   var backlog = Backlog.new()
   for tenant, ledger in segments.catalog.ledgers { backlog.resume(tenant, ledger.durable) }
-  SharedLog { options, segments, backlog }
+  SharedLog { options, segments, backlog, lock: held }
 }
 
 // Queues a record, and returns its LSN. It isn't durable until a flush says so.
@@ -117,7 +128,7 @@ pub fn SharedLog.append(edit self, tenant: TenantId, record: [u8]) -> Lsn fails 
 // checkpoint covers changes nothing, and one that isn't durable yet is refused.
 pub fn SharedLog.checkpoint(edit self, tenant: TenantId, lsn: Lsn)
     fails OutOfRange | NeedsReopening {
-  claim succeeds == (not old @is_broken and lsn <= old @segments.catalog.durable(tenant))
+  claim succeeds == (old @lock is not none and lsn <= old @segments.catalog.durable(tenant))
 
   // Nothing is let go of beyond what was asked, and nothing of another tenant's.
   claim if succeeds { @saved(tenant) == max((old self).saved(tenant), lsn) }
@@ -307,7 +318,7 @@ fn cheaper_checkpoint(pin: Pin) -> CheckpointRequest {
 }
 
 fn SharedLog.check_usable(self) {
-  if @is_broken { fail NeedsReopening {} }
+  if @lock is none { fail NeedsReopening {} }
 }
 
 // Starts a batch with the waiting checkpoints.
@@ -322,11 +333,11 @@ fn SharedLog.begin_batch(edit self) {
 
 // Writes the batch, unless it's empty.
 fn SharedLog.commit(edit self) {
-  claim if fails { @is_broken }
+  claim if fails { @lock is none }
 
   if @frame.size == frames.head_size { return }
 
-  @is_broken = true  // It stays set if the next line fails.
+  held = @lock.take()  // It's dropped if the next line fails.
   @segments.commit(edit @frame)
-  @is_broken = false
+  @lock = held
 }

@@ -68,16 +68,19 @@ fn main() {
 
   disk.cut_power()
   Console.print("The power fails, with segments {disk.segments()} on the disk.")
-  log = with Storage = edit disk { tenantlog.open(options) }
 
   disk.usage = Usage {}
-  balance = with Storage = edit disk { recover_balance(log, 7, clients[7].saved) }
+  balance = with Storage = edit disk {
+    recover_balance(tenantlog.open(options), 7, clients[7].saved)
+  }
+
   Console.print(
     "Client 7 gets back its balance of {balance} from segments {disk.usage.segments_read.keys()}."
   )
 
   var right = 0
   with Storage = edit disk {
+    log = tenantlog.open(options)
     for id, client in clients {
       if recover_balance(log, u32(id), client.saved) == client.balance { right += 1 }
     }

@@ -1,7 +1,7 @@
 import tenantlog { FailedDeletion, Options, OutOfRange, Reclaimed, Status }
 import ../simulated_disk { SimulatedDisk }
 import ../storage { Storage }
-import ./helpers { recovered, write }
+import ./helpers { recovered, restart, write }
 
 with Storage = SimulatedDisk.new()
 
@@ -34,7 +34,7 @@ test "a checkpoint in the middle of a batch keeps the records after it" {
   _ = write(edit log, 1, "b")
   log.checkpoint(1, first)
   _ = log.reclaim(_ => none)
-  log = tenantlog.open(tiny)
+  log = restart(tiny)
   expect recovered(log, 1, first) == ["b"]
   for lsn in [0, 1, 5] {
     expect recovered(log, 1, lsn) fails OutOfRange { tenant: 1, lsn, low: 2, high: 4 }
@@ -83,7 +83,7 @@ test "a tenant keeps its LSNs when all of its segments are gone" {
   log.checkpoint(2, write(edit log, 2, "c"))
   _ = log.reclaim(_ => none)
   expect Storage.segments() == [4]
-  expect tenantlog.open().status(1) == Status { checkpoint: lsn, durable: lsn, appended: lsn }
+  expect restart().status(1) == Status { checkpoint: lsn, durable: lsn, appended: lsn }
 }
 
 test "nothing is deleted for a checkpoint that couldn't be written" {

@@ -6,7 +6,7 @@ import ../core/disk
 import ../format/frames
 import ../simulated_disk { SimulatedDisk }
 import ../storage { Storage }
-import ./helpers { recovered, write }
+import ./helpers { recovered, restart, write }
 
 with Storage = SimulatedDisk.new()
 
@@ -82,7 +82,7 @@ test "whichever segments go missing, a tenant gets all of its records or is told
     if left.size > 1 { disk.remove(left[Int(choice) % left.size]) }
   }
 
-  log = tenantlog.open(options) catch Damaged(_) {
+  log = restart(options) catch Damaged(_) {
     expect Storage.segments().max() != newest
     return
   }

@@ -4,17 +4,35 @@
 import io
 import sim
 import system { FakeDisk }
-import tenantlog { Options }
-import ../storage { Error, SegmentId, Storage }
+import tenantlog { InUse, Options }
+import unix { FileControl }
+import ../storage { Error, LockId, SegmentId, Storage }
 import ./helpers { recovered, write }
 
-type Files {}
+// The lock is an flock on the log's folder, which lasts for as long as `locked` is open.
+type Files { locked: io.Folder? = none, locks_given: Int = 0 }
 
 fn path(segment: SegmentId) -> Path { "log/{segment}" }
 
 fn failure(error: io.Error) -> Error { Error { message: "{error}" } }
 
 Files is Storage {
+  fn lock(edit self) -> LockId? fails Error {
+    folder = io.Folder.open_to_edit("log") catch e { fail failure(e) }
+    match FileControl.flock(folder.handle, :exclusive) {
+      :done => @locked = folder
+      :failed(:busy) => return none
+      :failed(reason) => fail failure(io.error("log", reason))
+    }
+
+    @locks_given += 1
+    @locks_given
+  }
+
+  fn unlock(edit self, id: LockId) {
+    if id == @locks_given { @locked = none }
+  }
+
   fn list(self) -> Storage.list {
     names = io.list_names("log") catch e { return :failed(failure(e)) }
     :ok(names.filter_map(name => Size.of(try name.to_int())))
@@ -116,4 +134,15 @@ test "and a power cut that garbles any one write" {
 test "those power cuts cover the whole run" {
   io.make_folders("log")
   expect work().size == 3 and Disk.changes_tried <= max_changes
+}
+
+test "another program is kept out of the folder until the first log is dropped or killed" {
+  io.make_folders("log")
+  var first = tenantlog.open()
+  with Storage = Files {} { expect tenantlog.open() fails InUse {} }
+  expect tenantlog.open() fails InUse {}
+  _ = write(edit first, 1, "kept")
+
+  if each(true, false) { _ = take first } else { Disk.kill_process() }
+  with Storage = Files {} { expect recovered(tenantlog.open(), 1) == ["kept"] }
 }

@@ -10,7 +10,7 @@ import ../format/frames
 import ../format/index { Block, Extent }
 import ../simulated_disk { SimulatedDisk }
 import ../storage { Storage }
-import ./helpers { recovered, write }
+import ./helpers { recovered, restart, write }
 
 with Storage = SimulatedDisk.new()
 
@@ -146,7 +146,7 @@ test "a record that imitates a frame isn't believed, unless it has its own segme
   frames.begin(edit imitation)
   frames.finish(edit imitation, :batch, salt, 2, size + frames.head_size + 5)
 
-  log = tenantlog.open()
+  log = restart()
   _ = log.append(2, imitation)
   _ = log.flush()
 
@@ -154,9 +154,9 @@ test "a record that imitates a frame isn't believed, unless it has its own segme
   Storage.damage(2, size)
   expect salt_of(2) != 0 and salt_of(2) != salt_of(1)
   if salt == salt_of(2) {
-    expect tenantlog.open() fails Damaged { segment: 2 }
+    expect restart() fails Damaged { segment: 2 }
   } else {
-    expect recovered(tenantlog.open(), 1) == ["a", "b"]
+    expect recovered(restart(), 1) == ["a", "b"]
   }
 }
 

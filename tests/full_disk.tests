@@ -3,7 +3,7 @@
 import tenantlog { Options }
 import ../simulated_disk { SimulatedDisk }
 import ../storage { Error, SegmentId, Storage }
-import ./helpers { recovered, write }
+import ./helpers { recovered, restart, write }
 
 with Storage = SimulatedDisk.new()
 
@@ -15,7 +15,7 @@ fn SmallDisk.has_room(self, bytes: [u8]) -> Bool { Storage.bytes_used() + bytes.
 fn full() -> Error { Error { message: "it's full" } }
 
 SmallDisk is Storage {
-  forward list, size, read, sync, truncate, remove
+  forward lock, unlock, list, size, read, sync, truncate, remove
 
   fn create(self, segment: SegmentId, bytes: [u8]) -> Storage.create {
     if @has_room(bytes) { Storage.create(segment, bytes) } else { :failed(full()) }
@@ -59,7 +59,7 @@ test "however little room there is, no failed write keeps a checkpointed segment
     _ = log.reclaim(_ => none) catch Error(_) {}
   }
 
-  log = tenantlog.open(tiny)
+  log = restart(tiny)
   expect recovered(log, 1) == ["x".repeat(300)]
   for tenant in [2, 3] {
     expect Storage.segments().has(tenant) == (log.status(u32(tenant)).checkpoint == 0)

@@ -1,4 +1,14 @@
-import tenantlog { Lsn, SharedLog, TenantId }
+import tenantlog { Lsn, Options, SharedLog, TenantId }
+import ../simulated_disk { SimulatedDisk }
+import ../storage { Storage }
+
+with Storage = SimulatedDisk.new()
+
+// Opens the log as a new program would, once the last one had been killed.
+pub fn restart(options: Options = Options {}) -> SharedLog {
+  Storage.kill_program()
+  tenantlog.open(options)
+}
 
 pub fn drain(edit log: SharedLog) {
   while log.has_waiting() { _ = log.flush() }

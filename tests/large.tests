@@ -6,7 +6,7 @@ import ../format/fields { put_size }
 import ../format/frames
 import ../simulated_disk { SimulatedDisk }
 import ../storage { Storage }
-import ./helpers { churn, drain, recovered, write }
+import ./helpers { churn, drain, recovered, restart, write }
 
 with Storage = SimulatedDisk.new()
 
@@ -19,7 +19,7 @@ test "tenants whose ids differ in one bit are kept apart, in an index and in a c
 
   for _ in 0..2 {
     _ = write(edit log, 3, "this closes the segment")
-    log = tenantlog.open(options)
+    log = restart(options)
     for tenant in tenants { expect recovered(log, u32(tenant)) == [tenant.hex(8)] }
     expect log.reclaim(_ => none).bytes_copied >= 9 * tenants.size
   }
@@ -35,14 +35,14 @@ test "a log carries on as its LSNs, its clock and its segments' numbers pass a p
   options = Options { segment_size: 1, max_age: 1 }
   var log = tenantlog.open(options)
   for record in ["a", "b", "c", "d"] { _ = write(edit log, 1, record) }
-  expect recovered(tenantlog.open(), 1, start) == ["a", "b", "c", "d"]
+  expect recovered(restart(), 1, start) == ["a", "b", "c", "d"]
 
   log = tenantlog.open(options)
   log.checkpoint(1, start + 4)
   expect log.reclaim(_ => none).bytes_copied == 2
   expect Storage.segments() == [start + 3, start + 5]
 
-  log = tenantlog.open(options)
+  log = restart(options)
   expect log.status(1) == Status { checkpoint: start + 4, durable: start + 8, appended: start + 8 }
   expect recovered(log, 1, start + 4) == ["c", "d"]
 }
@@ -58,7 +58,7 @@ test "a record on either side of each longer prefix is batched whole, and copied
 
   drain(edit log)
   expect log.reclaim(_ => none).bytes_copied == first
-  expect recovered(tenantlog.open(), 1) == records
+  expect recovered(restart(), 1) == records
 }
 
 test "all of a large copy counts toward the cost of the next" {
@@ -96,8 +96,7 @@ test "a record that's larger than a default segment comes back" {
   var log = tenantlog.open(), sizes = List<Int>()
   _ = log.append(1, record)
   drain(edit log)
-  tenantlog.open()
-    .recover(1, 0, (_, bytes) => sizes.push(if bytes == record { bytes.size } else { -1 }))
+  restart().recover(1, 0, (_, bytes) => sizes.push(if bytes == record { bytes.size } else { -1 }))
   expect sizes == [record.size]
 }
 

@@ -1,8 +1,8 @@
 // Several programs that want the same disk at the same time.
 
 import tasks
-import tenantlog { Ack, Options, SharedLog }
-import ../simulated_disk { SimulatedDisk }
+import tenantlog { Ack, InUse, Options, SharedLog }
+import ../simulated_disk { SimulatedDisk, Usage }
 import ../storage { SegmentId, Storage }
 import ./helpers { recovered, write }
 
@@ -20,7 +20,7 @@ fn Rival.reach(edit self, point: Timing) {
 }
 
 Rival is Storage {
-  forward size, read, create, append, sync, remove
+  forward lock, unlock, size, read, create, append, sync, remove
 
   fn list(edit self) -> Storage.list {
     @reach(:before_listing)
@@ -43,7 +43,7 @@ test "a second opening is refused, wherever in it the first log's flush falls" {
 
   var rival = Rival { first, timing: each(Timing.all) }, is_refused = false
   with Storage = edit rival {
-    _ = tenantlog.open() catch _ { is_refused = true }
+    _ = tenantlog.open() catch InUse(_) { is_refused = true }
   }
 
   expect rival.acks + rival.first.flush() == [Ack { tenant: 1, durable: 202 }]
@@ -52,13 +52,57 @@ test "a second opening is refused, wherever in it the first log's flush falls" {
   expect is_refused
 }
 
+test "an opening that's refused only asks for the lock, and the first log carries on" {
+  var first = tenantlog.open()
+  for _ in 0..2 {
+    Storage.usage = Usage {}
+    expect tenantlog.open() fails InUse {}
+    expect Storage.usage == Usage { calls: 1 }
+  }
+
+  _ = write(edit first, 1, "first")
+  first.close()
+  expect recovered(tenantlog.open(), 1) == ["first"]
+}
+
+test "a log that's dropped or closed lets the next one open, even if the closing fails" {
+  var first = tenantlog.open()
+  _ = first.append(1, "waiting")
+  if each(true, false) {
+    _ = take first
+  } else {
+    Storage.fail_after(each(0..5))
+    first.close() catch storage.Error(_) {}
+    Storage.fail_after(none)
+  }
+
+  expect tenantlog.open() succeeds
+}
+
+test "so does one that has failed a write or died, and dropping it then lets nobody else in" {
+  var first = tenantlog.open()
+  match each(0..3) {
+    0 => Storage.kill_program()
+    1 => Storage.cut_power()
+    else => {
+      Storage.fail_after(each(0, 1))
+      expect write(edit first, 1, "in doubt") fails storage.Error { .. }
+    }
+  }
+
+  second = tenantlog.open()
+  _ = take first
+  expect tenantlog.open() fails InUse {}
+  second.close()
+}
+
 // A disk that takes its time, so that other tasks run in the middle of the log's calls.
 type SlowDisk { delay: Duration }
 
 fn SlowDisk.pause(self) { _ = Timer.sleep(@delay) }
 
 SlowDisk is Storage {
-  forward size, read, append, remove
+  forward lock, unlock, size, read, append, remove
 
   fn list(self) -> Storage.list {
     ids = Storage.list()
@@ -103,7 +147,7 @@ fn Program.run(self, tenant: u32) -> List<Text> {
         }
 
         if @closes { log.close() }
-      } catch _ {}
+      } catch InUse(_) {}
     }
   }
 

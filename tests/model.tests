@@ -186,6 +186,7 @@ fn World.take_step(edit self, step: Step) {
     }
     :restart(setting) => {
       @options = settings[setting]
+      Storage.kill_program()
       @restart()
     }
     :cut_power => {
@@ -239,6 +240,7 @@ fn World.damage_closed_log(edit self, spot: Spot) {
   }
 
   repair(segment, at)
+  Storage.kill_program()
   @restart()
 }
 

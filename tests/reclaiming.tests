@@ -2,7 +2,7 @@ import tenantlog { CheckpointRequest, Options, Reclaimed, SharedLog }
 import ../core/disk
 import ../simulated_disk { SimulatedDisk }
 import ../storage { Storage }
-import ./helpers { recovered, write }
+import ./helpers { recovered, restart, write }
 
 with Storage = SimulatedDisk.new()
 
@@ -29,7 +29,7 @@ test "records that cost no more than a checkpoint are copied, and their segment 
   expect log.reclaim(_ => each(10, 1000, none))
     == Reclaimed { segments_deleted: 3, bytes_copied: 10 }
   expect Storage.segments() == [4]
-  expect recovered(log, 1) == ["quiet one"] and recovered(tenantlog.open(), 1) == ["quiet one"]
+  expect recovered(log, 1) == ["quiet one"] and recovered(restart(), 1) == ["quiet one"]
 }
 
 test "a cheaper checkpoint is asked for until it comes, and the segment stays till then" {
@@ -59,7 +59,7 @@ test "one reclaim copies a tenant out of all its old segments, and out of no you
   var log = log_with_scattered_tenant()
   expect log.reclaim(_ => 30) == Reclaimed { segments_deleted: 5, bytes_copied: 30 }
   expect Storage.segments() == [6, 7, 8, 9]
-  expect recovered(log, 1) == scattered and recovered(tenantlog.open(), 1) == scattered
+  expect recovered(log, 1) == scattered and recovered(restart(), 1) == scattered
 }
 
 test "the checkpoint that's asked for frees all of a tenant's old segments, and no earlier one" {
@@ -86,7 +86,7 @@ test "damage to a tenant's second old segment leaves the copies of the others so
   expect reclaimed.bytes_copied == 20 and Storage.segments() == [2, 6, 7, 8]
 
   Storage.damage(2, at)
-  expect recovered(tenantlog.open(), 1) == scattered
+  expect recovered(restart(), 1) == scattered
 }
 
 test "with two of a tenant's old segments lost, the checkpoint that's asked for covers both" {
@@ -107,7 +107,7 @@ test "a segment that isn't old yet is left alone" {
   expect reclaimed.bytes_copied == 0 and reclaimed.requests.is_empty()
 
   // Its age survives a restart.
-  log = tenantlog.open(tiny)
+  log = restart(tiny)
   pass(edit log, 1)
   expect log.reclaim(_ => 1000).bytes_copied == 10
 }
@@ -117,11 +117,11 @@ test "a segment's age is exact after a restart, however much was logged before i
   pass(edit log, 100_000)
   _ = write(edit log, 1, "quiet one")
   pass(edit log, 99)
-  log = tenantlog.open(tiny)
+  log = restart(tiny)
   expect log.reclaim(_ => none).bytes_copied == 0
 
   pass(edit log, 1)
-  log = tenantlog.open(tiny)
+  log = restart(tiny)
   expect log.reclaim(_ => none).bytes_copied == 10
 }
 
@@ -130,7 +130,7 @@ test "copying stops when it would have cost more than a checkpoint, even across 
   for _ in 0..3 {
     expect log.reclaim(_ => 35).bytes_copied == 10
     pass(edit log)
-    log = tenantlog.open(tiny)
+    log = restart(tiny)
   }
 
   expect log.reclaim(_ => 35).requests.size == 1
@@ -164,7 +164,7 @@ test "only the records after the checkpoint are copied, even if it splits one" {
   log.checkpoint(1, checkpoint)
   pass(edit log)
   expect log.reclaim(_ => 10).bytes_copied == 10
-  expect recovered(tenantlog.open(), 1, checkpoint) == ["quiet two"]
+  expect recovered(restart(), 1, checkpoint) == ["quiet two"]
 }
 
 test "a record that a checkpoint splits costs its whole size to copy, each time" {
@@ -184,7 +184,7 @@ test "hundreds of tenants are copied with one flush, and copies age nothing" {
   _ = log.flush()
   for _ in 0..12 { pass(edit log) }
   _ = write(edit log, busy, "")
-  log = tenantlog.open(Options { max_age: 100 })
+  log = restart(Options { max_age: 100 })
 
   flushes = Storage.usage.flushes
   expect log.reclaim(_ => none).bytes_copied == 3000

@@ -2,7 +2,7 @@ import tenantlog { Damaged, Options, SharedLog }
 import ../core/disk
 import ../simulated_disk { SimulatedDisk, Usage }
 import ../storage { Storage }
-import ./helpers { drain, recovered, write }
+import ./helpers { drain, recovered, restart, write }
 
 with Storage = SimulatedDisk.new()
 
@@ -61,7 +61,7 @@ test "a segment's batches may come to its size exactly, and no more, even across
   options = Options { segment_size: each(45, 46) }
   var log = tenantlog.open(options)
   _ = write(edit log, 1, "a")
-  if each(true, false) { log = tenantlog.open(options) }
+  if each(true, false) { log = restart(options) }
   _ = write(edit log, 1, "b")
   expect Storage.segments().size == if options.segment_size == 46 { 1 } else { 2 }
 }
@@ -75,9 +75,9 @@ test "a failure at any step of closing a segment loses nothing" {
 
   log = tenantlog.open(each(tiny, Options {}))
   _ = write(edit log, 1, "b")
-  log = tenantlog.open(tiny)
+  log = restart(tiny)
   _ = write(edit log, 1, "c")
-  expect recovered(tenantlog.open(), 1) == ["a", "b", "c"]
+  expect recovered(restart(), 1) == ["a", "b", "c"]
 }
 
 test "any bad byte in a closed segment is harmless, or is reported to a tenant that it concerns" {
@@ -124,9 +124,9 @@ test "without close, a bad byte in the last batch costs that batch and nothing e
   _ = write(edit log, 1, "last")
   Storage.damage(1, each(size..Storage.size(1)))
 
-  log = tenantlog.open()
+  log = restart()
   _ = write(edit log, 1, "next")
-  expect recovered(tenantlog.open(), 1) == ["first", "next"]
+  expect recovered(restart(), 1) == ["first", "next"]
 }
 
 test "any bad byte before the newest segment's last batch stops the log from opening" {
@@ -136,7 +136,7 @@ test "any bad byte before the newest segment's last batch stops the log from ope
   _ = write(edit log, 1, "second")
   for at in 0..size {
     Storage.damage(1, at)
-    expect tenantlog.open() fails Damaged { segment: 1 }
+    expect restart() fails Damaged { segment: 1 }
     Storage.damage(1, at)
   }
 
@@ -166,7 +166,7 @@ test "a missing segment is reported, and only to its tenants" {
   log = six_segments()
   disk.remove(3)
   expect recovered(log, 1) fails storage.Error { .. }
-  expect recovered(tenantlog.open(), 2) == ["quiet 2", "quiet 4"]
+  expect recovered(restart(), 2) == ["quiet 2", "quiet 4"]
 }
 
 test "a missing newest segment stops the log from opening, until it's put back" {

@@ -1,7 +1,7 @@
 import tenantlog { Ack, NeedsReopening, Options, OutOfRange }
 import ../simulated_disk { SimulatedDisk }
 import ../storage { Storage }
-import ./helpers { drain, recovered, write }
+import ./helpers { drain, recovered, restart, write }
 
 with Storage = SimulatedDisk.new()
 
@@ -42,7 +42,7 @@ test "empty records, and ones larger than a batch, come back" {
   records: List<Text> = ["", "x".repeat(300), "", "end"]
   for record in records { _ = log.append(0xffff_ffff, record) }
   drain(edit log)
-  expect recovered(tenantlog.open(), 0xffff_ffff) == records
+  expect recovered(restart(), 0xffff_ffff) == records
 }
 
 test "recovery starts after the LSN that it's given, and leaves out what's only queued" {
@@ -57,7 +57,7 @@ test "recovery starts after the LSN that it's given, and leaves out what's only 
 test "LSNs carry on after the log is opened again" {
   var log = tenantlog.open()
   first = write(edit log, 1, "a")
-  log = tenantlog.open()
+  log = restart()
   expect write(edit log, 1, "b") > first
   expect recovered(log, 1) == ["a", "b"]
 }
@@ -104,16 +104,10 @@ test "a call that goes unanswered is never taken for done" {
 test "opening fails if any of its calls does" {
   var log = tenantlog.open()
   _ = write(edit log, 1, "kept")
-  Storage.fail_after(each(0..4))
+  _ = take log
+  Storage.fail_after(each(0..5))
   expect tenantlog.open() fails storage.Error { .. }
   expect recovered(tenantlog.open(), 1) == ["kept"]
-}
-
-test "a second log on the same disk can't overwrite the first one's records" {
-  var first = tenantlog.open(), second = tenantlog.open()
-  _ = write(edit first, 1, "first")
-  expect write(edit second, 1, "second") fails storage.Error { .. }
-  expect recovered(tenantlog.open(), 1) == ["first"]
 }
 
 data Stop {}
