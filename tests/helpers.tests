@@ -34,3 +34,12 @@ pub fn churn(edit log: SharedLog, tenant: TenantId, mebibytes: Size) {
   drain(edit log)
   log.checkpoint(tenant, log.status(tenant).durable)
 }
+
+// All that's on the disk.
+pub data Snapshot { segments: Map<Size, List<u8>> }
+
+pub fn snapshot() -> Snapshot {
+  Snapshot {
+    segments: Map.of(Storage.segments(), id => (id, Storage.read(id, 0, Storage.size(id)))),
+  }
+}
