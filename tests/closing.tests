@@ -1,6 +1,6 @@
 // The loss of anything that a `close` covered is reported.
 
-import tenantlog { Damaged }
+import tenantlog { Damaged, Options, Status }
 import ../core/disk
 import ../simulated_disk { SimulatedDisk }
 import ../storage { Storage }
@@ -36,4 +36,86 @@ test "a closed log that's cut short, or has no segment, is refused until its end
   check_refused(1)
   disk.create(1, whole)
   expect recovered(tenantlog.open(), 1) == records
+}
+
+const tenant_count = 3
+
+type Tenant = u32 where it < tenant_count
+type Step = write(Tenant) | checkpoint(Tenant) | reclaim | cut_power | close
+type Steps = List<Step> where it.size <= 30
+
+// Segments are counted from the newest.
+type Loss = segment(u8) | end_of_segment(u8, u8)
+
+fn Loss.happen(self) {
+  left = Storage.segments().reversed()
+  match self {
+    :segment(_) | :end_of_segment(_, _) if left.is_empty() => {}
+    :segment(choice) => disk.remove(left[Int(choice) % left.size])
+    :end_of_segment(choice, size) => {
+      id = left[Int(choice) % left.size]
+      disk.truncate(id, max(Storage.size(id) - size, 0))
+    }
+  }
+}
+
+// `covered` is its status as of the last `close`.
+data Database {
+  unsaved: List<(Size, Text)> = [],
+  saved: Size = 0,
+  covered: Status = Status { checkpoint: 0, durable: 0, appended: 0 },
+}
+
+fn run(steps: [Step]) -> List<Database> {
+  options = Options { segment_size: 70, max_age: 20 }
+  var log = tenantlog.open(options), databases = List.filled(tenant_count, Database {})
+  for n, step in steps {
+    match step {
+      :write(tenant) =>
+        databases[tenant].unsaved.push((write(edit log, tenant, "record {n}"), "record {n}"))
+      :checkpoint(tenant) => {
+        databases[tenant].saved = log.status(tenant).durable
+        databases[tenant].unsaved.clear()
+        log.checkpoint(tenant, databases[tenant].saved)
+      }
+      :reclaim => _ = log.reclaim(_ => none)
+      :cut_power => {
+        Storage.cut_power()
+        log = tenantlog.open(options)
+      }
+      :close => {
+        log.close()
+        log = tenantlog.open(options)
+        for tenant, edit database in databases { database.covered = log.status(u32(tenant)) }
+      }
+    }
+  }
+
+  databases
+}
+
+test "whatever is lost, a tenant gets all that was covered by a close, or is told" (
+  earlier: Steps,
+  later: Steps,
+  losses: List<Loss>,
+) {
+  databases = run(earlier + [:close] + later)
+  for loss in losses { loss.happen() }
+
+  before = snapshot()
+  log = tenantlog.open() catch Damaged(_) {
+    expect not losses.is_empty() and snapshot() == before
+    return
+  }
+
+  for tenant, database in databases {
+    Status { checkpoint, durable, .. } = log.status(u32(tenant))
+    expect checkpoint >= database.covered.checkpoint and durable >= database.covered.durable
+    records = recovered(log, u32(tenant), database.saved) catch _ {
+      expect not losses.is_empty()
+      continue
+    }
+
+    expect records == database.unsaved.filter(((lsn, _)) => lsn <= durable).map(((_, text)) => text)
+  }
 }
