@@ -1,7 +1,6 @@
 # Notes
 
 ## Open questions about the spec
-- **Should the log notice that its end has been lost?** Three kinds of loss look just like a crash, so the log opens without a word and without acknowledged records, even after `close`. They are a newest segment that's cut short, damage that starts in a batch's 17-byte head and takes every later head too, and the loss of every segment. A small extra file that says how far the log had come, rewritten by `close`, would catch the first two in a closed log. In a running one it would cost a second flush for each batch.
 - **Should one bad byte in the newest segment stop every tenant?** It does, and nothing can salvage the rest. The alternative is to drop everything from there on, and tell the host. In the last batch of a log that wasn't closed, it drops just that batch. If that held copies, their originals may have been deleted, and those tenants' `recover` then fails. One more flush in `reclaim` would keep such a batch on the disk, but would stop the log too.
 
 ## Rules that must always hold
@@ -11,7 +10,7 @@
 4. A busy tenant can't keep me out of batch after batch.
 5. Recovering me reads only segments that hold records of mine.
 6. If I keep an old segment alive, my records are copied forward or I'm asked for a checkpoint, whichever is cheaper.
-7. If my records are damaged, I'm told, and never given wrong ones. The exception is damage that can't be told from a crash: to the last batch of a log that wasn't closed, or of the kinds in the first question above.
+7. If my records are damaged, or I've lost anything that a `close` covered, I'm told, and I'm never given a wrong record. The exceptions are a wholly empty disk, and an end that no `close` covered, where a loss can't be told from a crash.
 8. A second opening never costs me an acknowledged record.
 
 ## Other rules
@@ -28,6 +27,7 @@
 - After a failed write, each call that can fail does, until the log is opened again. A failed read or deletion doesn't stop the log.
 - One `reclaim` tries each deletion once. It lists those that failed, oldest first, and the next call tries them again.
 - Damage in the newest segment stops the log from opening. So does that segment's loss, unless a crash or a failed write came just as it was made, and kept the one before from being marked.
+- A damaged or missing seal stops the log from opening, with `Damaged` for segment 0. To start a new log on a disk, remove the seal as well as the segments. An opening that's refused changes nothing.
 - Damage in a closed segment affects only tenants that have records in it. If `reclaim` can't read some of a tenant's records, whether from damage or a failed read, it copies the rest and asks for a checkpoint that covers those.
 - `reclaim` deletes what it can before it writes, so it frees space on a full disk. Checkpoints and copies still need room, and a cost of 0 gets requests with no copying.
 - One `reclaim` splits its copies into batches of about `segment_size`. It never splits what a tenant has in a row in one segment, so a batch may be larger.

@@ -28,6 +28,7 @@ pub shared type SimulatedDisk {
   locks_given: Int = 0,
   calls_before_failure: Size? = none,
   rng: random.Rng,
+  pub seal: List<u8>? = none,
   pub usage: Usage = Usage {},
   pub undeletable: Set<SegmentId> = Set(),  // It refuses to remove these.
 }
@@ -38,7 +39,9 @@ pub fn SimulatedDisk.new(seed: u64 = 0) -> SimulatedDisk { SimulatedDisk { rng: 
 // Returns the segments that exist, oldest first.
 pub fn SimulatedDisk.segments(self) -> List<SegmentId> { @files.keys().sorted() }
 
-pub fn SimulatedDisk.bytes_used(self) -> Int { @files.map((_, file) => file.bytes.size).sum() }
+pub fn SimulatedDisk.bytes_used(self) -> Int {
+  @files.map((_, file) => file.bytes.size).sum() + (@seal?.size else 0)
+}
 
 // Searches a segment. Unlike a read, this isn't counted and can't fail.
 pub fn SimulatedDisk.contains(self, segment: SegmentId, bytes: [u8]) -> Bool {
@@ -207,5 +210,22 @@ pub SimulatedDisk is Storage {
     }
 
     if must_fail { :failed(injected()) } else { :done }
+  }
+
+  fn save_seal(edit self, bytes: [u8]) -> Storage.save_seal {
+    must_fail = @is_due_to_fail()
+    if not must_fail or @rng.chance(0.5) {
+      @seal = copy bytes
+      @usage.bytes_written += bytes.size
+      @usage.flushes += 1
+    }
+
+    if must_fail { :failed(injected()) } else { :done }
+  }
+
+  fn load_seal(edit self) -> Storage.load_seal {
+    if @is_due_to_fail() { return :failed(injected()) }
+    @usage.bytes_read += @seal?.size else 0
+    :ok(@seal)
   }
 }

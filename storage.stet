@@ -1,4 +1,5 @@
-// What the log needs from a disk: numbered files, called segments, that grow at the end.
+// What the log needs from a disk: numbered files, called segments, that grow at the end, and one
+// small file, called the seal, that's replaced whole.
 
 pub module
 
@@ -47,4 +48,11 @@ pub port Storage {
 
   // Succeeds if the segment is already gone. A power cut may bring it back.
   remove(segment: SegmentId) keeps within forever -> done | failed(Error)
+
+  // Replaces the seal, durably. It's atomic: after a crash or a failure, the seal is either as it
+  // was or the new one.
+  save_seal(bytes: [u8]) keeps within forever -> done | failed(Error)
+
+  // Returns the seal, if there is one, and makes it durable, even if the call that saved it failed.
+  load_seal() keeps within forever -> ok(List<u8>?) | failed(Error)
 }

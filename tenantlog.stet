@@ -69,7 +69,8 @@ pub type Reason =
   // Some of its records couldn't be read, for the reason given, so they weren't copied.
   | unreadable(Text)
 
-// A segment doesn't hold what was written to it, or the newest is missing.
+// A segment doesn't hold what was written to it, or the newest is missing. The segment 0 stands for
+// the seal.
 pub type Damaged = frames.Damaged
 
 // Another log is open on the disk, in this program or another.
@@ -254,16 +255,18 @@ pub fn SharedLog.reclaim(edit self, checkpoint_cost: fn(TenantId) -> Size?) -> R
   reclaimed
 }
 
-// Writes all that's waiting, and then an empty batch. Calling it is optional, but without it,
-// damage to the last batch would look like a write that a crash cut short, and that batch would be
-// dropped.
+// Writes all that's waiting, and seals it, so that its loss would be reported. Calling it is
+// optional, but without it, a lost end or a damaged last batch looks like a write that a crash cut
+// short.
 pub fn SharedLog.close(take self) fails NeedsReopening | storage.Error uses Storage, Random {
   claim if succeeds { SharedLog.drain returned _ }
+  claim if succeeds {
+    after SharedLog.drain returned _ { Segments.seal returned _ }
+  }
 
   @check_usable()
   @drain()
-  frames.begin(edit @frame)
-  @segments.commit(edit @frame)
+  @segments.seal()
 }
 
 fn SharedLog.drain(edit self) {

@@ -42,4 +42,20 @@ pub fn remove(segment: SegmentId) fails Error {
   }
 }
 
+pub fn save_seal(bytes: [u8]) fails Error {
+  match Storage.save_seal(bytes) {
+    :done => {}
+    :failed(error) => fail error
+    :timed_out | :canceled | :malformed => fail no_answer()
+  }
+}
+
+pub fn load_seal() -> List<u8>? fails Error {
+  match Storage.load_seal() {
+    :ok(bytes) => bytes
+    :failed(error) => fail error
+    :timed_out | :canceled | :malformed => fail no_answer()
+  }
+}
+
 fn no_answer() -> Error { Error { message: "the call was canceled or got no answer" } }

@@ -5,6 +5,7 @@ import ../format/entries
 import ../format/fields { Malformed, Reader, TenantId }
 import ../format/frames { Damaged }
 import ../format/index { Block, Extent }
+import ../format/seals { Seal }
 import ../storage { SegmentId, Storage }
 import ./catalog { Catalog }
 import ./disk
@@ -26,6 +27,7 @@ type OpenSegment {
   salt: u32,
   batches_start: Size,
   size: Size,
+  is_first_format: Bool = false,
   // The segment's index so far, with each tenant's part already encoded.
   extents: Map<TenantId, List<u8>> = Map(),
 }
@@ -38,8 +40,28 @@ pub fn Segments.load(max_size: Size) -> Segments {
       or Storage.truncate(result.open.id, result.open.size) returned :done
   }
 
+  // It reaches at least as far as the seal says.
+  claim if succeeds {
+    every read_seal returned found {
+      if found is some(seal) {
+        result.open.id > seal.segment
+          or (result.open.id == seal.segment and result.open.size >= seal.size)
+      }
+    }
+  }
+
+  // A log that's refused is left as it is.
+  claim if fails Damaged {
+    Storage.create never called and Storage.truncate never called and Storage.save_seal never called
+  }
+
+  seal = read_seal()
   var ids = disk.list().sorted()
   id = ids.pop() else {
+    check_end(seal, 0, 0)
+
+    // The seal comes first, so that a log with none has lost it.
+    disk.save_seal(Seal { segment: 0, size: 0 }.encode())
     catalog = Catalog.new()
     return Segments { open: create(1, catalog), catalog, max_size }
   }
@@ -47,10 +69,33 @@ pub fn Segments.load(max_size: Size) -> Segments {
   bytes = Storage.read(id, 0, Storage.size(id))
   var segments = replay(id, bytes, max_size) catch Malformed(_) { fail Damaged { segment: id } }
   segments.older = ids
+  if seal is none and not segments.open.is_first_format { fail Damaged { segment: 0 } }
+  check_end(seal, id, segments.open.size)
 
   // This also syncs. After a crash, the last batch may be readable and yet not durable.
   disk.truncate(id, segments.open.size)
   segments
+}
+
+fn read_seal() -> Seal? {
+  bytes = try disk.load_seal()
+  Seal.decode(bytes) else fail Damaged { segment: 0 }
+}
+
+fn check_end(seal: Seal?, newest: SegmentId, size: Size) {
+  if seal is some(sealed) and sealed.is_past(newest, size) {
+    fail Damaged { segment: sealed.segment }
+  }
+}
+
+// Records how far the log has come, so that no loss before there can pass for a torn write.
+pub fn Segments.seal(self) {
+  claim if succeeds {
+    last Storage.save_seal(bytes) returned :done
+      and Seal.decode(bytes) == Seal { segment: @open.id, size: @open.size }
+  }
+
+  disk.save_seal(Seal { segment: @open.id, size: @open.size }.encode())
 }
 
 fn create(id: SegmentId, catalog: Catalog) -> OpenSegment {
@@ -75,7 +120,13 @@ fn replay(id: SegmentId, bytes: [u8], max_size: Size) -> Segments {
   size = first.end()
   var segments = Segments {
     catalog: Catalog.decode(first.body),
-    open: OpenSegment { id, salt: contents.salt, batches_start: size, size },
+    open: OpenSegment {
+      id,
+      salt: contents.salt,
+      batches_start: size,
+      size,
+      is_first_format: contents.is_first_format,
+    },
     max_size,
   }
 
@@ -115,7 +166,13 @@ pub fn Segments.commit(edit self, edit frame: [u8]) {
   }
 
   used = @open.size - @open.batches_start
-  if used > 0 and used + frame.size > @max_size { @roll() }
+  if @open.is_first_format {
+    @seal()  // The first format had no seal, and the next segment needs one.
+    @roll()
+  } else if used > 0 and used + frame.size > @max_size {
+    @roll()
+  }
+
   @write(edit frame, :batch)
   @apply(frame[frames.head_size..]) catch _ { panic("the log wrote a batch that it can't replay") }
 }

@@ -14,7 +14,8 @@ must only panic explicitly
 import crc
 import ../storage { SegmentId }
 
-const magic = "TENLOG1\n"
+const magic = "TENLOG2\n"
+const first_magic = "TENLOG1\n"  // The first format is still read, but never written.
 const preamble_size = 12
 pub const head_size = 17
 pub const end_mark = "END\n"
@@ -31,12 +32,15 @@ pub data Frame { kind: Kind, at: Size, body: [u8] }
 pub fn Frame.end(self) -> Int { @at + head_size + @body.size }
 
 // `size` is where the last whole frame ends.
-pub data Contents { salt: u32, frames: List<Frame>, size: Size }
+pub data Contents { salt: u32, frames: List<Frame>, size: Size, is_first_format: Bool }
 
+// The segment 0 stands for the seal.
 pub data Damaged { segment: SegmentId }
 
 Damaged is Shown {
-  fn text(self) -> Text { "segment {@segment} is damaged" }
+  fn text(self) -> Text {
+    if @segment == 0 { "the seal is damaged or missing" } else { "segment {@segment} is damaged" }
+  }
 }
 
 // Empties the buffer and leaves room for a head. Add the body, and then call `finish`.
@@ -68,7 +72,11 @@ pub fn opening(segment: SegmentId, salt: u32, catalog: [u8]) -> List<u8> {
 // Splits a segment into frames, and leaves out a torn one at its end. A bad frame that has anything
 // after it was once durable, so that's damage.
 pub fn scan(segment: SegmentId, bytes: [u8]) -> Contents fails Damaged {
-  if bytes.size < preamble_size or not bytes.starts_with(magic) { fail Damaged { segment } }
+  is_first_format = bytes.starts_with(first_magic)
+  if bytes.size < preamble_size or not (bytes.starts_with(magic) or is_first_format) {
+    fail Damaged { segment }
+  }
+
   salt = bytes.load_le32(magic.size)
 
   var frames = List<Frame>(), size: Size = preamble_size
@@ -90,7 +98,7 @@ pub fn scan(segment: SegmentId, bytes: [u8]) -> Contents fails Damaged {
     if head_at(bytes, salt, segment, at) is not none { fail Damaged { segment } }
   }
 
-  Contents { salt, frames, size }
+  Contents { salt, frames, size, is_first_format }
 }
 
 fn frame_at(bytes: [u8], salt: u32, segment: SegmentId, at: Size) -> Frame? {

@@ -38,6 +38,27 @@ test "a closed log that's cut short, or has no segment, is refused until its end
   expect recovered(tenantlog.open(), 1) == records
 }
 
+test "a seal that's missing, cut short or changed is refused" {
+  var log = tenantlog.open()
+  _ = write(edit log, 1, "a")
+  log.close()
+
+  var seal = Storage.seal else panic("a log has a seal")
+  at = each(0..seal.size)
+  if each(true, false) { seal[at] ^= 1 } else { seal.truncate(at) }
+  Storage.seal = if each(true, false) { seal } else { none }
+  check_refused(0)
+}
+
+test "closing costs one flush, and reopening one" {
+  log = tenantlog.open()
+  flushes = Storage.usage.flushes
+  log.close()
+  expect Storage.usage.flushes == flushes + 1
+  _ = tenantlog.open()
+  expect Storage.usage.flushes == flushes + 2
+}
+
 const tenant_count = 3
 
 type Tenant = u32 where it < tenant_count
@@ -45,11 +66,12 @@ type Step = write(Tenant) | checkpoint(Tenant) | reclaim | cut_power | close
 type Steps = List<Step> where it.size <= 30
 
 // Segments are counted from the newest.
-type Loss = segment(u8) | end_of_segment(u8, u8)
+type Loss = segment(u8) | end_of_segment(u8, u8) | seal
 
 fn Loss.happen(self) {
   left = Storage.segments().reversed()
   match self {
+    :seal => Storage.seal = none
     :segment(_) | :end_of_segment(_, _) if left.is_empty() => {}
     :segment(choice) => disk.remove(left[Int(choice) % left.size])
     :end_of_segment(choice, size) => {
@@ -103,6 +125,8 @@ test "whatever is lost, a tenant gets all that was covered by a close, or is tol
   for loss in losses { loss.happen() }
 
   before = snapshot()
+  if before.segments.is_empty() and before.seal is none { return }  // That's a new log's disk.
+
   log = tenantlog.open() catch Damaged(_) {
     expect not losses.is_empty() and snapshot() == before
     return

@@ -19,12 +19,11 @@ test "any bad stretch of the newest segment is reported, unless it could be one 
     _ = write(edit log, 1, record)
   }
 
-  if each(true, false) {
-    starts.push(Storage.size(1))
-    log.close()
-  }
+  is_closed = each(true, false)
+  if is_closed { log.close() }
 
   sound = Storage.read(1, 0, Storage.size(1))
+  seal = Storage.seal
   last = starts[starts.size - 1]
   for from in 0..sound.size {
     var bytes = copy sound
@@ -32,9 +31,11 @@ test "any bad stretch of the newest segment is reported, unless it could be one 
       bytes[at] ^= 0xff
       with Storage = SimulatedDisk.new() {
         expect Storage.create(1, bytes) is :done
+        Storage.seal = seal
 
         // With no head left to say where a batch ended, all the rest could be part of it.
-        if starts.find_last_where(start => start <= from) is some(batch)
+        if not is_closed
+            and starts.find_last_where(start => start <= from) is some(batch)
             and (from >= last or (from < starts[batch] + frames.head_size and at >= last)) {
           expect recovered(tenantlog.open(), 1) == records[..batch]
         } else {

@@ -83,12 +83,26 @@ Files is Storage {
     io.remove(path(segment), durable: false) catch e { return :failed(failure(e)) }
     :done
   }
+
+  fn save_seal(self, bytes: [u8]) -> Storage.save_seal {
+    io.save("log/seal", bytes) catch e { return :failed(failure(e)) }
+    :done
+  }
+
+  fn load_seal(self) -> Storage.load_seal {
+    io.sync("log") catch e { return :failed(failure(e)) }
+    bytes = io.read("log/seal") catch e {
+      return if e.reason is :missing { :ok(none) } else { :failed(failure(e)) }
+    }
+
+    :ok(bytes)
+  }
 }
 
 with Fs, Disk, FileInfo, FileControl = FakeDisk.new(), Storage = Files {}
 
 const options = Options { segment_size: 100, max_age: 100 }
-const max_changes = 110
+const max_changes = 120
 
 // Tenant 1 writes once in each of three sessions, and tenant 2 pushes its records into old
 // segments.
@@ -101,6 +115,7 @@ fn work() -> List<Text> {
       acked.push("quiet {session}")
       log.checkpoint(2, write(edit log, 2, "x".repeat(100)))
       _ = log.reclaim(_ => none)
+      if session == 1 { log.close() }
     } catch storage.Error(_) {}
   }
 

@@ -10,7 +10,7 @@ import ../format/frames
 import ../format/index { Block, Extent }
 import ../simulated_disk { SimulatedDisk }
 import ../storage { Storage }
-import ./helpers { recovered, restart, write }
+import ./helpers { forge_seal, recovered, restart, write }
 
 with Storage = SimulatedDisk.new()
 
@@ -44,6 +44,7 @@ fn forge(catalog: [u8], batch: [u8]) {
   frames.begin(edit frame)
   frame.extend(batch)
   frames.finish(edit frame, :batch, 0, 9, bytes.size)
+  forge_seal()
   disk.create(9, bytes + frame)
 }
 
@@ -87,6 +88,7 @@ test "so is a segment that doesn't start with its one catalog" {
     bytes.extend(frame)
   }
 
+  forge_seal()
   disk.create(9, bytes)
   expect tenantlog.open() fails Damaged { segment: 9 }
 }

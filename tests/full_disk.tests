@@ -15,7 +15,11 @@ fn SmallDisk.has_room(self, bytes: [u8]) -> Bool { Storage.bytes_used() + bytes.
 fn full() -> Error { Error { message: "it's full" } }
 
 SmallDisk is Storage {
-  forward lock, unlock, list, size, read, sync, truncate, remove
+  forward lock, unlock, list, size, read, sync, truncate, remove, load_seal
+
+  fn save_seal(self, bytes: [u8]) -> Storage.save_seal {
+    if @has_room(bytes) { Storage.save_seal(bytes) } else { :failed(full()) }
+  }
 
   fn create(self, segment: SegmentId, bytes: [u8]) -> Storage.create {
     if @has_room(bytes) { Storage.create(segment, bytes) } else { :failed(full()) }

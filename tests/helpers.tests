@@ -1,4 +1,5 @@
 import tenantlog { Lsn, Options, SharedLog, TenantId }
+import ../format/seals { Seal }
 import ../simulated_disk { SimulatedDisk }
 import ../storage { Storage }
 
@@ -36,10 +37,14 @@ pub fn churn(edit log: SharedLog, tenant: TenantId, mebibytes: Size) {
 }
 
 // All that's on the disk.
-pub data Snapshot { segments: Map<Size, List<u8>> }
+pub data Snapshot { segments: Map<Size, List<u8>>, seal: List<u8>? }
 
 pub fn snapshot() -> Snapshot {
   Snapshot {
     segments: Map.of(Storage.segments(), id => (id, Storage.read(id, 0, Storage.size(id)))),
+    seal: Storage.seal,
   }
 }
+
+// Gives the disk a new log's seal, which any segments that a test makes up will satisfy.
+pub fn forge_seal() { Storage.seal = Seal { segment: 0, size: 0 }.encode() }

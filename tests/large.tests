@@ -6,7 +6,7 @@ import ../format/fields { put_size }
 import ../format/frames
 import ../simulated_disk { SimulatedDisk }
 import ../storage { Storage }
-import ./helpers { churn, drain, recovered, restart, write }
+import ./helpers { churn, drain, forge_seal, recovered, restart, write }
 
 with Storage = SimulatedDisk.new()
 
@@ -30,6 +30,7 @@ test "a log carries on as its LSNs, its clock and its segments' numbers pass a p
   start = (1 << each(16, 31, 32, 53, 55)) - 2
   var catalog = List<u8>()
   for n in [start, 0, 1, start, 0, 0] { put_size(edit catalog, n) }
+  forge_seal()
   disk.create(start, frames.opening(start, 0, catalog))
 
   options = Options { segment_size: 1, max_age: 1 }

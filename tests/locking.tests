@@ -20,7 +20,7 @@ fn Rival.reach(edit self, point: Timing) {
 }
 
 Rival is Storage {
-  forward lock, unlock, size, read, create, append, sync, remove
+  forward lock, unlock, size, read, create, append, sync, remove, save_seal, load_seal
 
   fn list(edit self) -> Storage.list {
     @reach(:before_listing)
@@ -102,7 +102,7 @@ type SlowDisk { delay: Duration }
 fn SlowDisk.pause(self) { _ = Timer.sleep(@delay) }
 
 SlowDisk is Storage {
-  forward lock, unlock, size, read, append, remove
+  forward lock, unlock, size, read, append, remove, save_seal, load_seal
 
   fn list(self) -> Storage.list {
     ids = Storage.list()

@@ -170,7 +170,9 @@ test "a missing segment is reported, and only to its tenants" {
 }
 
 test "a missing newest segment stops the log from opening, until it's put back" {
-  six_segments().close()
+  var log = six_segments()
+  _ = write(edit log, 2, "quiet 7")
+  if each(true, false) { log.close() } else { Storage.cut_power() }
   kept = [6, 7].map(id => (id, Storage.read(id, 0, Storage.size(id))))
   for (id, _) in kept { disk.remove(id) }
   expect tenantlog.open() fails Damaged { segment: 6 }

@@ -105,7 +105,7 @@ test "opening fails if any of its calls does" {
   var log = tenantlog.open()
   _ = write(edit log, 1, "kept")
   _ = take log
-  Storage.fail_after(each(0..5))
+  Storage.fail_after(each(0..6))
   expect tenantlog.open() fails storage.Error { .. }
   expect recovered(tenantlog.open(), 1) == ["kept"]
 }
