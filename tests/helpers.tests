@@ -48,3 +48,12 @@ pub fn snapshot() -> Snapshot {
 
 // Gives the disk a new log's seal, which any segments that a test makes up will satisfy.
 pub fn forge_seal() { Storage.seal = Seal { segment: 0, size: 0 }.encode() }
+
+// Flips a bit in the newest copy of a record. Its length prefix ends at -1.
+pub fn damage_record(record: Str, at: Int = 0) {
+  segment =
+    Storage.segments().last_where(id => Storage.contains(id, record)) else panic("it's on the disk")
+  start =
+    Storage.read(segment, 0, Storage.size(segment)).find_bytes(record) else panic("it's there")
+  Storage.damage(segment, start + at)
+}

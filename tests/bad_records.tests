@@ -1,0 +1,68 @@
+// Damage within a tenant's records costs no other tenant anything.
+
+import tenantlog { CheckpointRequest, Damaged, Lsn, SharedLog }
+import ../simulated_disk { SimulatedDisk }
+import ../storage { Storage }
+import ./helpers { churn, damage_record, restart, write }
+
+with Storage = SimulatedDisk.new()
+
+fn record_of(tenant: Int, round: Int) -> Text { "<{tenant}.{round}>".pad_end(100, '-') }
+
+// Each of 300 tenants has a record in each of three batches, and tenant 7's second is damaged.
+fn damaged_log(is_closed: Bool) -> SharedLog {
+  var log = tenantlog.open()
+  for round in 0..3 {
+    for tenant in 0..300 { _ = log.append(u32(tenant), record_of(tenant, round)) }
+    _ = log.flush()
+  }
+
+  if is_closed { log.close() } else { Storage.cut_power() }
+  damage_record(record_of(7, 1), at: 50)
+  tenantlog.open()
+}
+
+// Returns the LSNs that were visited, and whether the tenant was then told of damage.
+fn outcome(log: SharedLog, tenant: Int, after: Lsn = 0) -> (List<Lsn>, Bool) {
+  var lsns = List<Lsn>()
+  log.recover(u32(tenant), after, (lsn, record) => {
+    expect record == record_of(tenant, lsn / 101 - 1).bytes
+    lsns.push(lsn)
+  }) catch Damaged(_) {
+    return (lsns, true)
+  }
+
+  (lsns, false)
+}
+
+fn check_only_tenant_7_is_hurt(log: SharedLog) {
+  for tenant in 0..300 {
+    if tenant != 7 { expect outcome(log, tenant) == ([101, 202, 303], false) }
+  }
+
+  expect log.status(7).durable == 303
+  expect outcome(log, 7) == ([101], true)
+  expect outcome(log, 7, after: 202) == ([303], false)
+}
+
+test "one bad bit in the newest segment hurts one tenant of 300, which can still append" {
+  var log = damaged_log(is_closed: each(true, false))
+  check_only_tenant_7_is_hurt(log)
+  expect write(edit log, 7, record_of(7, 3)) == 404
+  expect outcome(restart(), 7, after: 202) == ([303, 404], false)
+}
+
+test "it stays so once the segment is closed and old, until that tenant checkpoints" {
+  var log = damaged_log(is_closed: true)
+  churn(edit log, 999, mebibytes: 90)
+  reclaimed = log.reclaim(_ => none)
+  reason: tenantlog.Reason = :unreadable("segment 1 is damaged")
+  expect reclaimed.bytes_copied == 299 * 303
+  expect reclaimed.requests == [CheckpointRequest { tenant: 7, through: 303, reason }]
+
+  log = restart()
+  check_only_tenant_7_is_hurt(log)
+  log.checkpoint(7, 303)
+  expect log.reclaim(_ => none).requests.is_empty() and not Storage.segments().has(1)
+  expect log.append(7, record_of(7, 3)) == 404
+}
