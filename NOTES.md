@@ -1,7 +1,7 @@
 # Notes
 
 ## Open questions about the spec
-- **Should one bad byte in the newest segment stop every tenant?** It does, and nothing can salvage the rest. The alternative is to drop everything from there on, and tell the host. In the last batch of a log that wasn't closed, it drops just that batch. If that held copies, their originals may have been deleted, and those tenants' `recover` then fails. One more flush in `reclaim` would keep such a batch on the disk, but would stop the log too.
+None.
 
 ## Rules that must always hold
 1. I get back my own records and nobody else's, in order, once each, even after they've been copied forward.
@@ -12,6 +12,7 @@
 6. If I keep an old segment alive, my records are copied forward or I'm asked for a checkpoint, whichever is cheaper.
 7. If my records are damaged, or I've lost anything that a `close` covered, I'm told, and I'm never given a wrong record. The exceptions are a wholly empty disk, and an end that no `close` covered, where a loss can't be told from a crash.
 8. A second opening never costs me an acknowledged record.
+9. Damage to another tenant's records never costs me mine, except in the last batch of a log that wasn't closed.
 
 ## Other rules
 - A batch takes one record from each waiting tenant before it shares out the bytes that are left, so a tenant with large records gets more bytes.
@@ -26,7 +27,9 @@
 - `recover` refuses to start before the tenant's checkpoint or after its last durable record.
 - After a failed write, each call that can fail does, until the log is opened again. A failed read or deletion doesn't stop the log.
 - One `reclaim` tries each deletion once. It lists those that failed, oldest first, and the next call tries them again.
-- Damage in the newest segment stops the log from opening. So does that segment's loss, unless a crash or a failed write came just as it was made, and kept the one before from being marked.
+- Damage within a tenant's records, or their length prefixes, costs it its share of that batch. It keeps its LSNs and can append, and `recover` fails with `Damaged` on reaching that share, until it starts or checkpoints past it.
+- If such a batch is followed only by a torn write, opening saves the seal to keep the batch, and fails if it can't.
+- Other damage in the newest segment stops the log from opening, as does any damage there if it's in the first format. So does that segment's loss, unless a crash or a failed write came just as it was made, and kept the one before from being marked.
 - A damaged or missing seal stops the log from opening, with `Damaged` for segment 0. To start a new log on a disk, remove the seal as well as the segments. An opening that's refused changes nothing.
 - Damage in a closed segment affects only tenants that have records in it. If `reclaim` can't read some of a tenant's records, whether from damage or a failed read, it copies the rest and asks for a checkpoint that covers those.
 - `reclaim` deletes what it can before it writes, so it frees space on a full disk. Checkpoints and copies still need room, and a cost of 0 gets requests with no copying.

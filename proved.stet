@@ -1,6 +1,7 @@
 // This file is only here for its proofs. It imports each public module, so that the claim at the
 // top of tenantlog.stet covers them all.
 
+import crc
 import ./core/catalog { Catalog }
 import ./core/ledger { Ledger }
 import ./core/pins
@@ -41,7 +42,8 @@ pub proof fn the_checkpoint_asked_for_is_enough(catalog: Catalog, max_age: Size)
   }
 }
 
-// An entry reads back as it was written, whatever its numbers are and whatever follows it.
+// An entry reads back as it was written, with its bytes' CRC, whatever its numbers are and whatever
+// follows it.
 pub fn entry_reads_back(entry: Entry, rest: [u8]) -> Bool {
   claim succeeds and result
 
@@ -49,7 +51,7 @@ pub fn entry_reads_back(entry: Entry, rest: [u8]) -> Bool {
   entries.put(edit out, entry)
   out.extend(rest)
   var reader = Reader.new(out)
-  entries.next(edit reader) == entry and reader.rest == rest
+  entries.next(edit reader) == (entry, crc.crc32c(0, entry.bytes)) and reader.rest == rest
 }
 
 // So does a block's place, size and CRC, which an index and the catalog are made of.

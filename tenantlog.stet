@@ -17,7 +17,7 @@ import ./storage { SegmentId, Storage }
 // There's only one way to delete a segment, and it's proved to spare those that are needed.
 claim never uses Storage.remove except [Segments.delete_unneeded]
 
-// All that's read has its CRC checked: frame by frame on opening, and block by block after that.
+// All that's used has its CRC checked: frame by frame on opening, and block by block after that.
 claim never uses Storage.read except [Segments.load, segments.read_block]
 
 // Any number will do. A tenant exists once it has appended a record.

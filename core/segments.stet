@@ -67,10 +67,14 @@ pub fn Segments.load(max_size: Size) -> Segments {
   }
 
   bytes = Storage.read(id, 0, Storage.size(id))
-  var segments = replay(id, bytes, max_size) catch Malformed(_) { fail Damaged { segment: id } }
+  replayed = replay(id, bytes, seal, max_size) catch Malformed(_) { fail Damaged { segment: id } }
+  var segments = take replayed.segments
   segments.older = ids
   if seal is none and not segments.open.is_first_format { fail Damaged { segment: 0 } }
   check_end(seal, id, segments.open.size)
+
+  // Only what's about to be cut off shows that the last batch isn't torn, so the seal takes over.
+  if replayed.ends_in_damage { segments.seal() }
 
   // This also syncs. After a crash, the last batch may be readable and yet not durable.
   disk.truncate(id, segments.open.size)
@@ -112,7 +116,10 @@ fn create(id: SegmentId, catalog: Catalog) -> OpenSegment {
   OpenSegment { id, salt, batches_start: bytes.size, size: bytes.size }
 }
 
-fn replay(id: SegmentId, bytes: [u8], max_size: Size) -> Segments {
+// `ends_in_damage` says that the last batch that was kept has bad records, and isn't sealed.
+unique type Replayed { segments: Segments, ends_in_damage: Bool }
+
+fn replay(id: SegmentId, bytes: [u8], seal: Seal?, max_size: Size) -> Replayed {
   contents = frames.scan(id, bytes)
   first = contents.frames.first() else fail Malformed {}
   if first.kind != :catalog { fail Malformed {} }
@@ -131,9 +138,20 @@ fn replay(id: SegmentId, bytes: [u8], max_size: Size) -> Segments {
   }
 
   if segments.catalog.closed.any((closed, _) => closed >= id) { fail Malformed {} }
+
+  var ends_in_damage = false
   for frame in contents.frames[1..] {
     match frame.kind {
-      :batch => segments.apply(frame.body)
+      :batch => {
+        is_sealed = seal is some(sealed) and sealed.is_past(id, frame.at)
+        looks_torn =
+          not is_sealed and not contents.is_first_format and entries.has_bad_bytes(frame.body)
+
+        // If anything follows it, it was once durable.
+        if looks_torn and frame.end() == bytes.size { break }
+        segments.apply(frame.body)
+        ends_in_damage = looks_torn
+      }
       // Even a torn end mark shows that the next segment was made, so it has been lost.
       :index if frame.end() < bytes.size => fail Damaged { segment: id + 1 }
       // A crash came before the next segment was made, so this one stays open and loses its index.
@@ -142,7 +160,7 @@ fn replay(id: SegmentId, bytes: [u8], max_size: Size) -> Segments {
     }
   }
 
-  segments
+  Replayed { segments, ends_in_damage }
 }
 
 // Makes a batch durable with one flush, and then applies it. `frames.begin` starts the frame.
@@ -207,9 +225,10 @@ fn Segments.apply(edit self, body: [u8]) fails Malformed {
   @open.size += frames.head_size + body.size
   var reader = Reader.new(body)
   while reader.has_more() {
-    entry = entries.next(edit reader)
+    (entry, written_crc) = entries.next(edit reader, @open.is_first_format)
     @catalog.apply(@open.id, entry)
-    block = Block.of(entry.bytes, @open.size - reader.rest.size - entry.bytes.size)
+    end = @open.size - reader.rest.size - if @open.is_first_format { 0 } else { entries.crc_size }
+    block = Block { at: end - entry.bytes.size, size: entry.bytes.size, crc: written_crc }
     edit extents = @open.extents.get_or_insert(entry.tenant, [])
     index.put_extent(edit extents, Extent { start: entry.position, block })
   }

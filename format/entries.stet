@@ -1,9 +1,16 @@
 // The body of a batch is a run of entries. Each is a tag, a tenant, a position in that tenant's
-// stream, and some bytes.
+// stream, some bytes, and their CRC, which the first format didn't have.
+//
+// The CRC comes last, so that a batch never ends in a tenant's bytes. Damage that ran from those to
+// the segment's end would pass for a bad record and then a torn write, however many batches it
+// took.
 
 must only panic explicitly
 
+import crc
 import ./fields { Malformed, Reader, TenantId, put_bytes, put_size }
+
+pub const crc_size = 4
 
 pub table Action | tag: Size {
   add            | 0  // The bytes are new records, which start at the position.
@@ -18,10 +25,38 @@ pub fn put(edit out: List<u8>, entry: Entry) {
   put_size(edit out, entry.tenant)
   put_size(edit out, entry.position)
   put_bytes(edit out, entry.bytes)
+  out.put_le32(crc.crc32c(0, entry.bytes))
 }
 
-pub fn next(edit reader: Reader) -> Entry fails Malformed {
+// Returns an entry, and the CRC that its bytes had when they were written.
+pub fn next(edit reader: Reader, is_first_format: Bool = false) -> (Entry, u32) fails Malformed {
   tag = reader.size()
   action = Action.all.first_where(action => action.tag == tag) else fail Malformed {}
-  Entry { action, tenant: reader.u32(), position: reader.size(), bytes: reader.bytes() }
+  entry = Entry { action, tenant: reader.u32(), position: reader.size(), bytes: reader.bytes() }
+  (entry, if is_first_format { crc.crc32c(0, entry.bytes) } else { reader.le32() })
+}
+
+// Returns the CRC of all of a batch's body but its entries' bytes.
+pub fn bookkeeping_crc(body: [u8]) -> u32 {
+  var reader = Reader.new(body), sum: u32 = 0, from = 0
+  while reader.has_more() {
+    (entry, _) = next(edit reader) catch _ { break }
+    end = body.size - reader.rest.size - crc_size
+    bookkeeping =
+      body.slice(from, end - entry.bytes.size) else panic("an entry is inside its batch")
+    sum = crc.crc32c(sum, bookkeeping)
+    from = end
+  }
+
+  crc.crc32c(sum, body[from..])
+}
+
+pub fn has_bad_bytes(body: [u8]) -> Bool fails Malformed {
+  var reader = Reader.new(body)
+  while reader.has_more() {
+    (entry, written_crc) = next(edit reader)
+    if crc.crc32c(0, entry.bytes) != written_crc { return true }
+  }
+
+  false
 }

@@ -39,6 +39,12 @@ pub inline fn Reader.size(edit self) -> Size fails Malformed {
 
 pub fn Reader.u32(edit self) -> u32 fails Malformed { u32.of(@size()) else fail Malformed {} }
 
+pub fn Reader.le32(edit self) -> u32 fails Malformed {
+  number = @rest.le32(0) else fail Malformed {}
+  @rest = @rest[4..]
+  number
+}
+
 // Reads a size, and returns the position that far past `start`.
 pub fn Reader.offset_from(edit self, start: Size) -> Size fails Malformed {
   Size.of(start + @size()) else fail Malformed {}

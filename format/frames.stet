@@ -6,6 +6,9 @@
 //
 // Once the next segment exists, a closed segment gets an end mark after its last frame.
 //
+// A batch's CRC leaves out the tenants' bytes, which have CRCs of their own, so that damage to one
+// tenant's doesn't spoil the frame.
+//
 // A head's CRC also covers the salt, the segment's number and the frame's offset. The salt is
 // random, so a tenant can't write a record that looks like a frame.
 
@@ -13,6 +16,7 @@ must only panic explicitly
 
 import crc
 import ../storage { SegmentId }
+import ./entries
 
 const magic = "TENLOG2\n"
 const first_magic = "TENLOG1\n"  // The first format is still read, but never written.
@@ -55,7 +59,7 @@ pub fn finish(edit frame: [u8], kind: Kind, salt: u32, segment: SegmentId, at: S
 
   frame[4] = kind.tag
   frame.store_le64(5, u64(frame.size - head_size))
-  frame.store_le32(13, crc.crc32c(0, frame[head_size..]))
+  frame.store_le32(13, body_crc(frame[head_size..], kind, is_first_format: false))
   frame.store_le32(0, head_crc(frame[4..head_size], salt, segment, at))
 }
 
@@ -80,7 +84,7 @@ pub fn scan(segment: SegmentId, bytes: [u8]) -> Contents fails Damaged {
   salt = bytes.load_le32(magic.size)
 
   var frames = List<Frame>(), size: Size = preamble_size
-  while frame_at(bytes, salt, segment, size) is some(frame) {
+  while frame_at(bytes, salt, segment, size, is_first_format) is some(frame) {
     decreases bytes.size - size
 
     size += head_size + frame.body.size
@@ -101,15 +105,23 @@ pub fn scan(segment: SegmentId, bytes: [u8]) -> Contents fails Damaged {
   Contents { salt, frames, size, is_first_format }
 }
 
-fn frame_at(bytes: [u8], salt: u32, segment: SegmentId, at: Size) -> Frame? {
+fn frame_at(bytes: [u8], salt: u32, segment: SegmentId, at: Size, is_first_format: Bool) -> Frame? {
   claim if result is some(frame) { at + head_size + frame.body.size <= bytes.size }
 
   kind = try head_at(bytes, salt, segment, at)
   rest = bytes[at + head_size..]
   size = try Size.of(bytes.load_le64(at + 5))
   body = try rest.slice(0, size)
-  if crc.crc32c(0, body) != bytes.load_le32(at + 13) { return none }
+  if body_crc(body, kind, is_first_format) != bytes.load_le32(at + 13) { return none }
   Frame { kind, at, body }
+}
+
+fn body_crc(body: [u8], kind: Kind, is_first_format: Bool) -> u32 {
+  if kind is :batch and not is_first_format {
+    entries.bookkeeping_crc(body)
+  } else {
+    crc.crc32c(0, body)
+  }
 }
 
 fn head_at(bytes: [u8], salt: u32, segment: SegmentId, at: Size) -> Kind? {

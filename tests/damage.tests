@@ -3,6 +3,7 @@
 
 import tenantlog { Damaged, Options }
 import ../core/disk
+import ../format/entries
 import ../format/frames
 import ../simulated_disk { SimulatedDisk }
 import ../storage { Storage }
@@ -13,10 +14,12 @@ with Storage = SimulatedDisk.new()
 test "any bad stretch of the newest segment is reported, unless it could be one torn write" {
   set_time_limit(120s)
   records: List<Text> = ["a", "second", "c"]
-  var log = tenantlog.open(), starts = List<Int>()
+  var log = tenantlog.open(), starts = List<Int>(), own_bytes = List<(Int, Int)>()
   for record in records {
     starts.push(Storage.size(1))
     _ = write(edit log, 1, record)
+    end = Storage.size(1) - entries.crc_size
+    own_bytes.push((end - record.size - 1, end))
   }
 
   is_closed = each(true, false)
@@ -38,6 +41,10 @@ test "any bad stretch of the newest segment is reported, unless it could be one 
             and starts.find_last_where(start => start <= from) is some(batch)
             and (from >= last or (from < starts[batch] + frames.head_size and at >= last)) {
           expect recovered(tenantlog.open(), 1) == records[..batch]
+        } else if own_bytes.any(((start, end)) => start <= from and at < end) {
+          opened = tenantlog.open()
+          expect recovered(opened, 1) fails Damaged { segment: 1 }
+          expect Storage.size(1) == sound.size
         } else {
           expect tenantlog.open() fails Damaged { segment: 1 }
           expect Storage.size(1) == sound.size

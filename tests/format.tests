@@ -6,6 +6,7 @@ import tenantlog { Damaged, Options, Status }
 import ../core/catalog { Catalog }
 import ../core/disk
 import ../format/entries { Entry }
+import ../format/fields { Reader }
 import ../format/frames
 import ../format/index { Block, Extent }
 import ../simulated_disk { SimulatedDisk }
@@ -38,11 +39,21 @@ test "a log in the first format can be read" {
   expect log.status(2) == Status { checkpoint: 6, durable: 11, appended: 11 }
 }
 
+// Puts its CRC after each entry, up to the first that can't be read.
+fn with_crcs(batch: [u8]) -> List<u8> {
+  var reader = Reader.new(batch), body = List<u8>()
+  loop {
+    rest = reader.rest
+    (entry, _) = entries.next(edit reader, is_first_format: true) catch _ { return body + rest }
+    entries.put(edit body, entry)
+  }
+}
+
 // Makes segment 9 from a catalog and one batch, with valid CRCs.
 fn forge(catalog: [u8], batch: [u8]) {
   var bytes = frames.opening(9, 0, catalog), frame = List<u8>()
   frames.begin(edit frame)
-  frame.extend(batch)
+  frame.extend(with_crcs(batch))
   frames.finish(edit frame, :batch, 0, 9, bytes.size)
   forge_seal()
   disk.create(9, bytes + frame)

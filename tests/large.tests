@@ -106,8 +106,14 @@ test "damage to a full batch is reported, however far it is from the next one" {
   start = Storage.size(1)
   _ = write(edit log, 1, "x".repeat(1 << 20))
   log.close()
-  Storage.damage(1, start + each(0, 100))
-  expect tenantlog.open() fails Damaged { segment: 1 }
+  if each(true, false) {
+    Storage.damage(1, start)
+    expect tenantlog.open() fails Damaged { segment: 1 }
+  } else {
+    Storage.damage(1, start + 100)
+    log = tenantlog.open()
+    expect recovered(log, 1) fails Damaged { segment: 1 }
+  }
 }
 
 test "the options' defaults are those in README.md" {

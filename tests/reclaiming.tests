@@ -2,7 +2,7 @@ import tenantlog { CheckpointRequest, Options, Reclaimed, SharedLog }
 import ../core/disk
 import ../simulated_disk { SimulatedDisk }
 import ../storage { Storage }
-import ./helpers { recovered, restart, write }
+import ./helpers { damage_record, recovered, restart, write }
 
 with Storage = SimulatedDisk.new()
 
@@ -241,7 +241,7 @@ test "a tenant whose records are damaged is asked for a checkpoint, and the othe
 test "one damaged record doesn't keep all of its tenant's later segments alive" {
   var log = tenantlog.open(tiny)
   _ = write(edit log, 1, "quiet one")
-  Storage.damage(1, Storage.size(1) - 1)
+  damage_record("quiet one")
   for _ in 0..20 {
     _ = log.append(1, "quiet two")
     pass(edit log, 1000)

@@ -57,13 +57,13 @@ test "a segment is filled before it's closed" {
 }
 
 test "a segment's batches may come to its size exactly, and no more, even across a restart" {
-  // With its head and its entry, each of these batches takes 23 bytes.
-  options = Options { segment_size: each(45, 46) }
+  // With its head and its entry, each of these batches takes 27 bytes.
+  options = Options { segment_size: each(53, 54) }
   var log = tenantlog.open(options)
   _ = write(edit log, 1, "a")
   if each(true, false) { log = restart(options) }
   _ = write(edit log, 1, "b")
-  expect Storage.segments().size == if options.segment_size == 46 { 1 } else { 2 }
+  expect Storage.segments().size == if options.segment_size == 54 { 1 } else { 2 }
 }
 
 test "a failure at any step of closing a segment loses nothing" {
@@ -129,14 +129,20 @@ test "without close, a bad byte in the last batch costs that batch and nothing e
   expect recovered(restart(), 1) == ["first", "next"]
 }
 
-test "any bad byte before the newest segment's last batch stops the log from opening" {
+test "any bad byte before the newest segment's last batch is reported" {
   var log = tenantlog.open()
   _ = write(edit log, 1, "first")
   size = Storage.size(1)
   _ = write(edit log, 1, "second")
   for at in 0..size {
     Storage.damage(1, at)
-    expect restart() fails Damaged { segment: 1 }
+    if size - 10 <= at < size - 4 {  // the record and its length
+      log = restart()
+      expect recovered(log, 1) fails Damaged { segment: 1 }
+    } else {
+      expect restart() fails Damaged { segment: 1 }
+    }
+
     Storage.damage(1, at)
   }
 
@@ -151,7 +157,8 @@ test "closing writes what's waiting, and damage to that is reported too" {
   expect recovered(tenantlog.open(), 1) == ["first", "last"]
 
   Storage.damage(1, Storage.read(1, 0, 999).find_bytes("last") else panic("it's in segment 1"))
-  expect tenantlog.open() fails Damaged { segment: 1 }
+  log = tenantlog.open()
+  expect recovered(log, 1) fails Damaged { segment: 1 }
 }
 
 test "a bad last sector is reported, though it takes the batch that `close` wrote with it" {

@@ -1,11 +1,11 @@
 // A log in the first format has to open, and to carry on.
 
 import codec
-import tenantlog { Options, SharedLog, Status }
+import tenantlog { Damaged, Options, SharedLog, Status }
 import ../core/disk
 import ../simulated_disk { SimulatedDisk }
 import ../storage { Storage }
-import ./helpers { recovered, write }
+import ./helpers { damage_record, recovered, write }
 
 with Storage = SimulatedDisk.new()
 
@@ -82,4 +82,10 @@ test "an old log loses nothing if any call fails as it takes its first new recor
   Storage.fail_after(none)
   if each(true, false) { Storage.cut_power() }
   check_old_contents(tenantlog.open())
+}
+
+test "a bad record in an old log's newest segment is still reported, by refusing to open" {
+  make_old_log(is_closed: each(true, false))
+  damage_record("a newer one")
+  expect tenantlog.open() fails Damaged { segment: 4 }
 }
