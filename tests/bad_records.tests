@@ -1,9 +1,9 @@
 // Damage within a tenant's records costs no other tenant anything.
 
-import tenantlog { CheckpointRequest, Damaged, Lsn, SharedLog }
+import tenantlog { CheckpointRequest, Damaged, Lsn, Options, SharedLog }
 import ../simulated_disk { SimulatedDisk }
 import ../storage { Storage }
-import ./helpers { churn, damage_record, restart, write }
+import ./helpers { churn, damage_record, recovered, restart, write }
 
 with Storage = SimulatedDisk.new()
 
@@ -65,4 +65,24 @@ test "it stays so once the segment is closed and old, until that tenant checkpoi
   log.checkpoint(7, 303)
   expect log.reclaim(_ => none).requests.is_empty() and not Storage.segments().has(1)
   expect log.append(7, record_of(7, 3)) == 404
+}
+
+test "a bad bit in one copy, after a crash, costs no other tenant its old records" {
+  options = Options { batch_size: 200, segment_size: 400, max_age: 500 }
+  records = List.filled_by(4, tenant => "{tenant}".repeat(30))
+  var log = tenantlog.open(options)
+  for tenant in 1..=3 { _ = write(edit log, u32(tenant), records[tenant]) }
+  for _ in 0..8 { _ = write(edit log, 9, "x".repeat(150)) }
+  log.checkpoint(9, log.status(9).durable)
+  expect log.reclaim(_ => none).bytes_copied == 93
+
+  Storage.kill_program()
+  damage_record(records[1], at: 10)
+  log = tenantlog.open(options)
+  for tenant in 2..=3 {
+    expect recovered(log, u32(tenant)) == [records[tenant]]
+      and log.status(u32(tenant)).durable == 31
+  }
+
+  expect recovered(log, 1) fails Damaged { .. }
 }
