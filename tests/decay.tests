@@ -3,9 +3,10 @@
 
 import random
 import tenantlog { Damaged, Lsn, Options, SharedLog }
+import ../core/disk
 import ../simulated_disk { SimulatedDisk }
 import ../storage { Storage }
-import ./helpers { damage_record, drain, write }
+import ./helpers { damage_record, drain, recovered, restart, snapshot, write }
 
 with Storage = SimulatedDisk.new()
 
@@ -55,10 +56,7 @@ fn World.take_step(edit self, take log: SharedLog, step: Step) -> SharedLog {
       drain(edit log)
       @records.retain(record => record.tenant != tenant)
     }
-    :reclaim => {
-      // Another batch follows the copies.
-      if log.reclaim(_ => none).bytes_copied > 0 { _ = write(edit log, bystander, "") }
-    }
+    :reclaim => _ = log.reclaim(_ => none)
     :close => {
       log.close()
       (@closed_batch, @droppable_batch) = (@batches, none)
@@ -153,4 +151,62 @@ test "and through a long run" (seed: u64) {
   })
 
   run(steps, seed)
+}
+
+// Tenants 1 and 2 have a record in an old segment. Tenant 3's fills a segment, and is checkpointed
+// by the last batch.
+const earlier_records: List<Text> = ["one", "two", "x".repeat(200)]
+
+fn log_to_reclaim() -> SharedLog {
+  var log = tenantlog.open(options)
+  for n, record in earlier_records { _ = write(edit log, u32(n + 1), record) }
+  log.checkpoint(3, log.status(3).durable)
+  _ = write(edit log, bystander, "last")
+  log
+}
+
+// The opening may be refused. If it isn't, nothing that the log still counts on has been deleted.
+fn check_earlier_records() {
+  log = tenantlog.open(options) catch Damaged(_) { return }
+  var told = 0
+  for n, record in earlier_records {
+    checkpoint = log.status(u32(n + 1)).checkpoint
+    records = recovered(log, u32(n + 1), checkpoint) catch Damaged(_) {
+      told += 1
+      continue
+    }
+
+    expect records == if checkpoint == 0 { [record] } else { [] }
+  }
+
+  expect told <= 1
+}
+
+test "wherever reclaim stops, no bad byte after a crash costs a record of an earlier batch" {
+  set_time_limit(120s)
+  var log = log_to_reclaim()
+  cost: Size? = each(0, none)
+  max_calls = 20
+  calls = each(0..=max_calls)
+  Storage.fail_after(calls)
+  _ = log.reclaim(_ => cost) catch storage.Error(_) {}
+  expect calls < max_calls or Storage.is_failure_ahead()
+
+  Storage.fail_after(none)
+  if each(true, false) {
+    log = restart(options)
+    _ = log.reclaim(_ => cost)
+  }
+
+  Storage.cut_power()
+  crashed = snapshot()
+  newest = Storage.segments().max() else panic("a log has a segment")
+  for at in 0..Storage.size(newest) {
+    with Storage = SimulatedDisk.new() {
+      for id, bytes in crashed.segments { disk.create(id, bytes) }
+      Storage.seal = crashed.seal
+      Storage.damage(newest, at)
+      check_earlier_records()
+    }
+  }
 }
