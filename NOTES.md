@@ -32,7 +32,9 @@ None.
 - Other damage in the newest segment stops the log from opening, as does any damage there if it's in the first format. So does that segment's loss, unless a crash or a failed write came just as it was made, and kept the one before from being marked.
 - A damaged or missing seal stops the log from opening, with `Damaged` for segment 0. To start a new log on a disk, remove the seal as well as the segments. An opening that's refused changes nothing.
 - Damage in a closed segment affects only tenants that have records in it. If `reclaim` can't read some of a tenant's records, whether from damage or a failed read, it copies the rest and asks for a checkpoint that covers those.
-- `reclaim` deletes what it can before it writes, so it frees space on a full disk. Checkpoints and copies still need room, and a cost of 0 gets requests with no copying.
+- `reclaim` deletes what it can before it writes a batch, so it frees space on a full disk. Checkpoints and copies still need room, and a cost of 0 gets requests with no copying.
+- `reclaim` saves the seal before it deletes and after it copies, for up to three extra flushes. What that covers is then protected as if by `close`.
+- If `reclaim` can't save the seal, it doesn't fail or stop the log. It deletes what checkpoints alone have freed, and lists the originals of unsealed copies as not deleted. Should a crash and a damaged last batch then undo such a checkpoint, its tenant still recovers from the LSN that it saved, though not from before.
 - One `reclaim` splits its copies into batches of about `segment_size`. It never splits what a tenant has in a row in one segment, so a batch may be larger.
 - Nothing is copied or deleted except in `reclaim`, and the open segment is never deleted.
 - A tenant is never forgotten. Once it has checkpointed everything, it costs a few bytes in each segment's catalog.

@@ -229,12 +229,12 @@ pub fn SharedLog.reclaim(edit self, checkpoint_cost: fn(TenantId) -> Size?) -> R
 
   // The disk may be full, so what can go is deleted before the checkpoints and before the copies.
   var failures = Map<SegmentId, storage.Error>()
-  var reclaimed = Reclaimed { segments_deleted: @segments.delete_unneeded(edit failures) }
+  var reclaimed = Reclaimed { segments_deleted: @segments.free_space(edit failures) }
 
   // The checkpoints go first, so that nothing they cover is copied or asked for.
   @begin_batch()
   @commit()
-  reclaimed.segments_deleted += @segments.delete_unneeded(edit failures)
+  reclaimed.segments_deleted += @segments.free_space(edit failures)
 
   @begin_batch()
   for pin in pins.find(@segments.catalog, @options.max_age) {
@@ -248,7 +248,7 @@ pub fn SharedLog.reclaim(edit self, checkpoint_cost: fn(TenantId) -> Size?) -> R
   }
 
   @commit()
-  reclaimed.segments_deleted += @segments.delete_unneeded(edit failures)
+  reclaimed.segments_deleted += @segments.free_space(edit failures)
   reclaimed.not_deleted = failures
     .map((segment, error) => FailedDeletion { segment, reason: error.message })
     .sorted_by(failure => failure.segment)

@@ -121,6 +121,22 @@ pub fn Catalog.apply(edit self, segment: SegmentId, entry: Entry) fails Malforme
   }
 }
 
+// Returns the segment that an entry was copied from. Ask before it's applied.
+pub fn Catalog.original_of(self, entry: Entry) -> SegmentId? {
+  claim if entry.action is :move and @accepts(entry) {
+    every home: SegmentId, position: Int {
+      if entry.position <= position < entry.position + entry.bytes.size
+          and @holds(entry.tenant, home, position) {
+        result == home
+      }
+    }
+  }
+
+  if entry.action is not :move { return none }
+  ledger = try @ledgers.get(entry.tenant)
+  ledger.spans.first_where(span => span.end == entry.position + entry.bytes.size)?.segment
+}
+
 // Whether that segment is the home of any byte that a tenant hasn't released.
 pub spec fn Catalog.needs(self, segment: SegmentId) -> Bool {
   any _, ledger in @ledgers {

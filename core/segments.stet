@@ -28,6 +28,9 @@ type OpenSegment {
   batches_start: Size,
   size: Size,
   is_first_format: Bool = false,
+  is_sealed: Bool = false,  // whether the seal covers all of its batches
+  // The segments that its unsealed batches copied from. Opening could still drop those as torn.
+  originals: Set<SegmentId> = Set(),
   // The segment's index so far, with each tenant's part already encoded.
   extents: Map<TenantId, List<u8>> = Map(),
 }
@@ -93,13 +96,19 @@ fn check_end(seal: Seal?, newest: SegmentId, size: Size) {
 }
 
 // Records how far the log has come, so that no loss before there can pass for a torn write.
-pub fn Segments.seal(self) {
+pub fn Segments.seal(edit self) {
   claim if succeeds {
     last Storage.save_seal(bytes) returned :done
       and Seal.decode(bytes) == Seal { segment: @open.id, size: @open.size }
   }
 
   disk.save_seal(Seal { segment: @open.id, size: @open.size }.encode())
+  @open.note_sealed()
+}
+
+fn OpenSegment.note_sealed(edit self) {
+  @is_sealed = true
+  @originals.clear()
 }
 
 fn create(id: SegmentId, catalog: Catalog) -> OpenSegment {
@@ -150,6 +159,7 @@ fn replay(id: SegmentId, bytes: [u8], seal: Seal?, max_size: Size) -> Replayed {
         // If anything follows it, it was once durable.
         if looks_torn and frame.end() == bytes.size { break }
         segments.apply(frame.body)
+        if is_sealed { segments.open.note_sealed() }
         ends_in_damage = looks_torn
       }
       // Even a torn end mark shows that the next segment was made, so it has been lost.
@@ -223,9 +233,11 @@ fn Segments.apply(edit self, body: [u8]) fails Malformed {
   claim before Catalog.apply(_, home, _) { home == old @open.id }
 
   @open.size += frames.head_size + body.size
+  @open.is_sealed = false
   var reader = Reader.new(body)
   while reader.has_more() {
     (entry, written_crc) = entries.next(edit reader, @open.is_first_format)
+    if @catalog.original_of(entry) is some(segment) { @open.originals.add(segment) }
     @catalog.apply(@open.id, entry)
     end = @open.size - reader.rest.size - if @open.is_first_format { 0 } else { entries.crc_size }
     block = Block { at: end - entry.bytes.size, size: entry.bytes.size, crc: written_crc }
@@ -234,42 +246,66 @@ fn Segments.apply(edit self, body: [u8]) fails Malformed {
   }
 }
 
-// Deletes the closed segments that nobody needs, and returns how many went. One that the disk won't
-// delete is added to `failures`, and those that are already there aren't tried.
-pub fn Segments.delete_unneeded(edit self, edit failures: Map<SegmentId, storage.Error>) -> Size {
-  claim before Storage.remove(id) { id != old @open.id and not (old @catalog).needs(id) }
+// Deletes the closed segments that nobody needs, and returns how many went. One that can't be
+// deleted is added to `failures`, and those that are already there aren't tried.
+//
+// The batches that freed them are sealed first, so that opening can't drop those as torn. But a
+// full disk may have no room for the seal, so if that fails, what checkpoints alone have freed goes
+// anyway.
+pub fn Segments.free_space(edit self, edit failures: Map<SegmentId, storage.Error>) -> Size {
+  var deleted: Size = 0
+  if not @open.is_sealed and (@open.originals.size > 0 or @unneeded().size > 0) {
+    @seal() catch _ {
+      deleted = @delete_unneeded(edit failures)
+      @seal() catch error {
+        for id in @unneeded() {
+          if not failures.has(id) { failures[id] = error }
+        }
+      }
+    }
+  }
+
+  deleted + @delete_unneeded(edit failures)
+}
+
+fn Segments.unneeded(self) -> List<SegmentId> {
+  claim every id: SegmentId {
+    result.has(id) == (@older.has(id) and id != @open.id and not @catalog.needs(id))
+  }
+
+  needed = @catalog.needed_segments()
+  @older.filter(id => id != @open.id and not needed.has(id))
+}
+
+spec fn Segments.must_keep(self, id: SegmentId) -> Bool {
+  id == @open.id or @catalog.needs(id) or @open.originals.has(id)
+}
+
+fn Segments.delete_unneeded(edit self, edit failures: Map<SegmentId, storage.Error>) -> Size {
+  claim before Storage.remove(id) { not (old self).must_keep(id) }
   claim identical(@catalog, old @catalog)
   claim every id in old @older {
-    id == @open.id or @catalog.needs(id) or (old failures).has(id) or Storage.remove(id) called
+    @must_keep(id) or (old failures).has(id) or Storage.remove(id) called
   }
 
   // One that wasn't deleted is reported, and remembered for the next time.
   claim every id in old @older {
-    id == @open.id
-      or @catalog.needs(id)
-      or Storage.remove(id) returned :done
-      or (failures.has(id) and @older.has(id))
+    @must_keep(id) or Storage.remove(id) returned :done or (failures.has(id) and @older.has(id))
   }
 
-  var kept = @catalog.needed_segments(), deleted: Size = 0
-  kept.add(@open.id)
-  unneeded = @older.filter(id => not kept.has(id) and not failures.has(id))
+  unneeded = @unneeded().filter(id => not @open.originals.has(id) and not failures.has(id))
   for done, id in unneeded {
     invariant every failed, _ in old failures { failures.has(failed) }
     invariant every tried in unneeded[..done] {
       Storage.remove(tried) called and (Storage.remove(tried) returned :done or failures.has(tried))
     }
 
-    disk.remove(id) catch error {
-      failures[id] = error
-      continue
-    }
-
-    deleted += 1
+    disk.remove(id) catch error { failures[id] = error }
   }
 
-  @older.retain(id => kept.has(id) or failures.has(id))
-  deleted
+  deleted = Set.of(unneeded.filter(id => not failures.has(id)))
+  @older.retain(id => not deleted.has(id))
+  deleted.size
 }
 
 // Returns where a tenant's records are in a segment that holds some, in its stream's order.

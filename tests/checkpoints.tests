@@ -98,7 +98,7 @@ test "a failed deletion is tried again, and the log carries on" {
   var log = tenantlog.open(tiny)
   log.checkpoint(1, write(edit log, 1, "a"))
   _ = log.flush()
-  Storage.fail_after(0)
+  Storage.fail_after(1)  // The seal is saved first.
   not_deleted = [FailedDeletion { segment: 1, reason: "a simulated failure" }]
   expect log.reclaim(_ => none) == Reclaimed { not_deleted }
   expect log.reclaim(_ => none) == Reclaimed { segments_deleted: 1 } and Storage.segments() == [2]

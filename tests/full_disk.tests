@@ -1,6 +1,6 @@
 // A host calls `reclaim` when its disk has filled up, so that's when it most has to work.
 
-import tenantlog { Options }
+import tenantlog { FailedDeletion, Options, Reclaimed }
 import ../simulated_disk { SimulatedDisk }
 import ../storage { Error, SegmentId, Storage }
 import ./helpers { recovered, restart, write }
@@ -29,6 +29,14 @@ SmallDisk is Storage {
     if not @has_room(bytes) { fail full() }
     Storage.append(segment, at, bytes)
   }
+}
+
+type NoRoomForSeal {}
+
+NoRoomForSeal is Storage {
+  forward lock, unlock, list, size, read, create, append, sync, truncate, remove, load_seal
+
+  fn save_seal(self, _bytes: [u8]) -> Storage.save_seal { :failed(full()) }
 }
 
 // Every batch gets a segment of its own.
@@ -68,4 +76,25 @@ test "however little room there is, no failed write keeps a checkpointed segment
   for tenant in [2, 3] {
     expect Storage.segments().has(tenant) == (log.status(u32(tenant)).checkpoint == 0)
   }
+}
+
+test "a full disk opens, and until the seal can be saved, only checkpoints free its segments" {
+  var log = tenantlog.open(tiny)
+  _ = write(edit log, 1, "quiet one")
+  log.checkpoint(2, write(edit log, 2, "x".repeat(100)))
+
+  not_deleted = [FailedDeletion { segment: 1, reason: "it's full" }]
+  with Storage = NoRoomForSeal {} {
+    expect log.reclaim(_ => none)
+      == Reclaimed { segments_deleted: 2, bytes_copied: 10, not_deleted }
+  }
+
+  Storage.kill_program()
+  with Storage = SmallDisk { capacity: Storage.bytes_used() } {
+    log = tenantlog.open(tiny)
+    expect log.reclaim(_ => none) == Reclaimed { not_deleted }
+  }
+
+  expect log.reclaim(_ => none) == Reclaimed { segments_deleted: 1 }
+  expect Storage.segments() == [4] and recovered(log, 1) == ["quiet one"]
 }

@@ -189,7 +189,7 @@ test "hundreds of tenants are copied with one flush, and copies age nothing" {
   flushes = Storage.usage.flushes
   expect log.reclaim(_ => none).bytes_copied == 3000
   expect log.reclaim(_ => none) == Reclaimed {}
-  expect Storage.usage.flushes == flushes + 1
+  expect Storage.usage.flushes == flushes + 2  // The other is the seal's.
 }
 
 test "copies fill one segment after another" {
@@ -215,8 +215,8 @@ test "a read that fails holds up only that tenant, and only until the next recla
   _ = write(edit log, 2, "quiet two")
   pass(edit log)
 
-  // After one deletion, tenant 1's copy reads the directory, its extents and its records.
-  Storage.fail_after(each(1..4))
+  // After a seal and a deletion, tenant 1's copy reads the directory, its extents and its records.
+  Storage.fail_after(each(2..5))
   reclaimed = log.reclaim(_ => none)
   reason: tenantlog.Reason = :unreadable("the disk failed: a simulated failure")
   expect reclaimed.requests == [CheckpointRequest { tenant: 1, through: 10, reason }]
