@@ -37,4 +37,5 @@ None.
 - If `reclaim` can't save the seal, it doesn't fail or stop the log. It deletes what checkpoints alone have freed, and lists the originals of unsealed copies as not deleted. Should a crash and a damaged last batch then undo such a checkpoint, its tenant still recovers from the LSN that it saved, though not from before.
 - One `reclaim` splits its copies into batches of about `segment_size`. It never splits what a tenant has in a row in one segment, so a batch may be larger.
 - Nothing is copied or deleted except in `reclaim`, and the open segment is never deleted.
+- The first batch that's added to a log in the first format seals it and closes its segment, so that one batch costs those flushes too.
 - A tenant is never forgotten. Once it has checkpointed everything, it costs a few bytes in each segment's catalog.

@@ -161,7 +161,7 @@ test "closing writes what's waiting, and damage to that is reported too" {
   expect recovered(log, 1) fails Damaged { segment: 1 }
 }
 
-test "a bad last sector is reported, though it takes the batch that `close` wrote with it" {
+test "a bad last sector of a closed log is reported" {
   var log = tenantlog.open()
   for _ in 0..5 { _ = write(edit log, 1, "x".repeat(1000)) }
   log.close()
