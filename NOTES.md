@@ -1,7 +1,7 @@
 # Notes
 
 ## Open questions about the spec
-None.
+- **Should `reclaim` delete when it can't save the seal?** It does delete what checkpoints alone have freed, since otherwise a full disk could never be emptied. If a crash and a damaged last batch then undo such a checkpoint, its tenant still recovers from the LSN that it saved, but gets an error from any earlier one. The alternative is to have every `Storage` provider keep room for the seal.
 
 ## Rules that must always hold
 1. I get back my own records and nobody else's, in order, once each, even after they've been copied forward.
@@ -34,7 +34,7 @@ None.
 - Damage in a closed segment affects only tenants that have records in it. If `reclaim` can't read some of a tenant's records, whether from damage or a failed read, it copies the rest and asks for a checkpoint that covers those.
 - `reclaim` deletes what it can before it writes a batch, so it frees space on a full disk. Checkpoints and copies still need room, and a cost of 0 gets requests with no copying.
 - `reclaim` saves the seal before it deletes and after it copies, for up to three extra flushes. What that covers is then protected as if by `close`.
-- If `reclaim` can't save the seal, it doesn't fail or stop the log. It deletes what checkpoints alone have freed, and lists the originals of unsealed copies as not deleted. Should a crash and a damaged last batch then undo such a checkpoint, its tenant still recovers from the LSN that it saved, though not from before.
+- If `reclaim` can't save the seal, it doesn't fail or stop the log. It deletes what checkpoints alone have freed, and lists the originals of unsealed copies as not deleted.
 - One `reclaim` splits its copies into batches of about `segment_size`. It never splits what a tenant has in a row in one segment, so a batch may be larger.
 - Nothing is copied or deleted except in `reclaim`, and the open segment is never deleted.
 - The first batch that's added to a log in the first format seals it and closes its segment, so that one batch costs those flushes too.
