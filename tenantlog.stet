@@ -50,6 +50,17 @@ pub data Status {
   appended: Lsn,  // Less `durable`, this is how many of its bytes are waiting in memory.
 }
 
+// The log's use is the sum of the first two.
+pub data Usage {
+  on_disk: Size,           // the bytes in its segments and its seal
+  waiting: Size,           // the bytes of the records that are only in memory
+  tenants: List<Holding>,  // those that hold anything, by id
+}
+
+// A tenant holds the bytes from its written checkpoint to its appended LSN. Those that are durable
+// are called live, and are in these segments, oldest first.
+pub data Holding { tenant: TenantId, bytes: Size, segments: List<SegmentId> }
+
 // What one call of `reclaim` did, and what it needs from the tenants.
 pub data Reclaimed {
   segments_deleted: Size = 0,
@@ -159,6 +170,24 @@ pub fn SharedLog.status(self, tenant: TenantId) -> Status {
   }
 }
 
+// Says how much room the log takes, and who's responsible.
+pub fn SharedLog.usage(self) -> Usage uses nothing {
+  holders = @backlog.tenants().filter(tenant => @holding(tenant) > 0).sorted()
+  Usage {
+    on_disk: @segments.bytes_on_disk(),
+    waiting: @backlog.size,
+    tenants: holders.map(tenant => Holding {
+      tenant,
+      bytes: @holding(tenant),
+      segments: @segments.catalog.segments_of(tenant),
+    }),
+  }
+}
+
+fn SharedLog.holding(self, tenant: TenantId) -> Int {
+  @backlog.end(tenant) - @segments.catalog.checkpoint(tenant)
+}
+
 // Whether there's anything for `flush` to write.
 pub fn SharedLog.has_waiting(self) -> Bool {
   claim result == not @is_drained()
@@ -226,6 +255,7 @@ pub fn SharedLog.recover<E>(self, tenant: TenantId, after: Lsn, visit: fn(Lsn, [
 pub fn SharedLog.reclaim(edit self, checkpoint_cost: fn(TenantId) -> Size?) -> Reclaimed
     fails NeedsReopening | storage.Error uses Storage, Random {
   @check_usable()
+  @segments.measure()
 
   // The disk may be full, so what can go is deleted before the checkpoints and before the copies.
   var failures = Map<SegmentId, storage.Error>()

@@ -15,7 +15,11 @@ const max_kept = 32 << 10
 type Queue { buffer: List<u8> = [], taken: Size = 0, end: Lsn = 0 }
   claim @taken < @buffer.size or (@taken == 0 and @buffer.size == 0)
 
-pub type Backlog { queues: Map<TenantId, Queue> = Map(), line: List<TenantId> = [] }
+pub type Backlog {
+  queues: Map<TenantId, Queue> = Map(),
+  line: List<TenantId> = [],
+  pub readonly size: Int = 0,  // the bytes that are waiting, in all the queues
+}
   // Nobody who has records waiting is missing from the line.
   claim every tenant, queue in @queues { queue.buffer.size == 0 or @line.has(tenant) }
   // Nobody else is in it, and nobody holds two places.
@@ -58,6 +62,9 @@ pub fn Backlog.is_empty(self) -> Bool {
 // Returns the LSN of the tenant's latest record, whether or not it's still waiting.
 pub fn Backlog.end(self, tenant: TenantId) -> Lsn { @queues.get(tenant)?.end else 0 }
 
+// Returns every tenant that has ever appended a record.
+pub fn Backlog.tenants(self) -> List<TenantId> { @queues.keys() }
+
 pub fn Backlog.push(edit self, tenant: TenantId, record: [u8]) -> Lsn {
   // Nobody pushes in.
   claim @line == old @line or @line == old @line + [tenant]
@@ -76,6 +83,7 @@ pub fn Backlog.push(edit self, tenant: TenantId, record: [u8]) -> Lsn {
   before = queue.buffer.size
   if before == 0 { @line.push(tenant) }
   put_bytes(edit queue.buffer, record)
+  @size += queue.buffer.size - before
   queue.end += queue.buffer.size - before
   queue.end
 }
@@ -140,6 +148,7 @@ pub fn Backlog.take_batch(edit self, limit: Size, write: fn(TenantId, Lsn, [u8])
     edit queue = @queues[share.tenant]
     hand_over(share.tenant, queue.end - queue.size(), queue.waiting()[..share.size], write)
     queue.drop_first(share.size)
+    @size -= share.size
     if not queue.buffer.is_empty() { unfinished.push(share) }
   }
 

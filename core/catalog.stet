@@ -160,6 +160,13 @@ pub fn Catalog.needed_segments(self) -> Set<SegmentId> {
   needed
 }
 
+// Returns the segments that the tenant needs, oldest first.
+pub fn Catalog.segments_of(self, tenant: TenantId) -> List<SegmentId> {
+  var needed = Set<SegmentId>()
+  if @ledgers.get(tenant) is some(ledger) { add_segments(edit needed, ledger) }
+  needed.keys().sorted()
+}
+
 fn add_segments(edit segments: Set<SegmentId>, ledger: Ledger) {
   claim every segment: SegmentId {
     segments.has(segment)

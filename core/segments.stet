@@ -9,12 +9,14 @@ import ../format/seals { Seal }
 import ../storage { SegmentId, Storage }
 import ./catalog { Catalog }
 import ./disk
+import ./older { Older }
 
 pub unique type Segments {
   pub readonly catalog: Catalog,
   open: OpenSegment,
-  // The other segments on the disk, oldest first. A power cut may have brought back deleted ones.
-  older: List<SegmentId> = [],
+  // The other segments on the disk. A power cut may have brought back deleted ones.
+  older: Older = Older.new(),
+  has_seal: Bool,  // A log in the first format may have none.
   max_size: Size,
 }
   // Recovery can find the index of every segment that's needed.
@@ -66,13 +68,12 @@ pub fn Segments.load(max_size: Size) -> Segments {
     // The seal comes first, so that a log with none has lost it.
     disk.save_seal(Seal { segment: 0, size: 0 }.encode())
     catalog = Catalog.new()
-    return Segments { open: create(1, catalog), catalog, max_size }
+    return Segments { open: create(1, catalog), catalog, has_seal: true, max_size }
   }
 
   bytes = Storage.read(id, 0, Storage.size(id))
   replayed = replay(id, bytes, seal, max_size) catch Malformed(_) { fail Damaged { segment: id } }
   var segments = take replayed.segments
-  segments.older = ids
   if seal is none and not segments.open.is_first_format { fail Damaged { segment: 0 } }
   check_end(seal, id, segments.open.size)
 
@@ -81,8 +82,16 @@ pub fn Segments.load(max_size: Size) -> Segments {
 
   // This also syncs. After a crash, the last batch may be readable and yet not durable.
   disk.truncate(id, segments.open.size)
+  segments.older = Older.measure(ids, guess: max_size)
   segments
 }
+
+pub fn Segments.bytes_on_disk(self) -> Int {
+  @older.total + @open.size + if @has_seal { seals.encoded_size } else { 0 }
+}
+
+// Asks again for the sizes that opening couldn't get.
+pub fn Segments.measure(edit self) { @older.correct_guesses() }
 
 fn read_seal() -> Seal? {
   bytes = try disk.load_seal()
@@ -103,6 +112,7 @@ pub fn Segments.seal(edit self) {
   }
 
   disk.save_seal(Seal { segment: @open.id, size: @open.size }.encode())
+  @has_seal = true
   @open.note_sealed()
 }
 
@@ -143,6 +153,7 @@ fn replay(id: SegmentId, bytes: [u8], seal: Seal?, max_size: Size) -> Replayed {
       size,
       is_first_format: contents.is_first_format,
     },
+    has_seal: seal is not none,
     max_size,
   }
 
@@ -214,8 +225,8 @@ fn Segments.roll(edit self) {
   directory = index.put(edit frame, @open.size, @open.extents)
   @write(edit frame, :index)
   @catalog.close(@open.id, directory)
-  @older.push(@open.id)
   closed = replace(edit @open, create(@open.id + 1, @catalog))
+  @older.put(closed.id, closed.size + frame.size + frames.end_mark.size)
 
   // Without this, losing the new segment would look like a crash just before it was made.
   Storage.append(closed.id, closed.size + frame.size, frames.end_mark)
@@ -270,11 +281,11 @@ pub fn Segments.free_space(edit self, edit failures: Map<SegmentId, storage.Erro
 
 fn Segments.unneeded(self) -> List<SegmentId> {
   claim every id: SegmentId {
-    result.has(id) == (@older.has(id) and id != @open.id and not @catalog.needs(id))
+    result.has(id) == (@older.sizes.has(id) and id != @open.id and not @catalog.needs(id))
   }
 
   needed = @catalog.needed_segments()
-  @older.filter(id => id != @open.id and not needed.has(id))
+  @older.sizes.keys().filter(id => id != @open.id and not needed.has(id))
 }
 
 spec fn Segments.must_keep(self, id: SegmentId) -> Bool {
@@ -284,13 +295,15 @@ spec fn Segments.must_keep(self, id: SegmentId) -> Bool {
 fn Segments.delete_unneeded(edit self, edit failures: Map<SegmentId, storage.Error>) -> Size {
   claim before Storage.remove(id) { not (old self).must_keep(id) }
   claim identical(@catalog, old @catalog)
-  claim every id in old @older {
+  claim every id, _ in old @older.sizes {
     @must_keep(id) or (old failures).has(id) or Storage.remove(id) called
   }
 
   // One that wasn't deleted is reported, and remembered for the next time.
-  claim every id in old @older {
-    @must_keep(id) or Storage.remove(id) returned :done or (failures.has(id) and @older.has(id))
+  claim every id, _ in old @older.sizes {
+    @must_keep(id)
+      or Storage.remove(id) returned :done
+      or (failures.has(id) and @older.sizes.has(id))
   }
 
   unneeded = @unneeded().filter(id => not @open.originals.has(id) and not failures.has(id))
@@ -304,7 +317,7 @@ fn Segments.delete_unneeded(edit self, edit failures: Map<SegmentId, storage.Err
   }
 
   deleted = Set.of(unneeded.filter(id => not failures.has(id)))
-  @older.retain(id => not deleted.has(id))
+  @older.forget(deleted)
   deleted.size
 }
 

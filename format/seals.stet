@@ -8,6 +8,8 @@ must only panic explicitly
 import crc
 import ../storage { SegmentId }
 
+pub const encoded_size = 20
+
 // That segment's first `size` bytes were durable, and so was all that came before them.
 pub data Seal { segment: SegmentId, size: Size }
 
@@ -25,6 +27,6 @@ pub fn Seal.encode(self) -> List<u8> {
 }
 
 pub fn Seal.decode(bytes: [u8]) -> Seal? {
-  if bytes.size != 20 or bytes.load_le32(16) != crc.crc32c(0, bytes[..16]) { return none }
+  if bytes.size != encoded_size or bytes.load_le32(16) != crc.crc32c(0, bytes[..16]) { return none }
   Seal { segment: try Size.of(bytes.load_le64(0)), size: try Size.of(bytes.load_le64(8)) }
 }

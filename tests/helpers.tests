@@ -1,7 +1,7 @@
 import tenantlog { Lsn, Options, SharedLog, TenantId }
 import ../format/seals { Seal }
 import ../simulated_disk { SimulatedDisk }
-import ../storage { Storage }
+import ../storage { Error, SegmentId, Storage }
 
 with Storage = SimulatedDisk.new()
 
@@ -56,4 +56,16 @@ pub fn damage_record(record: Str, at: Int = 0) {
   start =
     Storage.read(segment, 0, Storage.size(segment)).find_bytes(record) else panic("it's there")
   Storage.damage(segment, start + at)
+}
+
+// A disk that won't give one segment's size.
+pub data HidesSize { segment: SegmentId }
+
+pub HidesSize is Storage {
+  forward lock, unlock, list, read, create, append, sync, truncate, remove, save_seal, load_seal
+
+  fn size(self, segment: SegmentId) -> Size fails Error {
+    if segment == @segment { fail Error { message: "its size is unknown" } }
+    Storage.size(segment)
+  }
 }

@@ -2,7 +2,7 @@
 // power. It finds each record by searching the disk, and so owes nothing to the log's catalog.
 
 import random
-import tenantlog { CheckpointRequest, Damaged, Options, SharedLog, Status }
+import tenantlog { CheckpointRequest, Damaged, Holding, Options, SharedLog, Status }
 import ../simulated_disk { SimulatedDisk, Usage }
 import ../storage { Storage }
 
@@ -80,6 +80,10 @@ fn Database.durable_after(self, lsn: Int) -> List<Record> {
   @records.filter(record => lsn < record.lsn <= @acked)
 }
 
+fn Database.live_records(self) -> List<Record> { @durable_after(@released) }
+
+fn Database.holding(self) -> Int { @appended() - @released }
+
 fn Database.unreleased_size(self, record: Record) -> Int {
   min(record.size(), record.lsn - @released)
 }
@@ -115,8 +119,39 @@ fn Database.locate(edit self, damaged: Size? = none) -> Int {
 
 fn newest_segment() -> Size { Storage.segments().max() else panic("a log has a segment") }
 
+// Stands between the log and the disk, and notes what the log can't know.
+type Watcher {
+  segment_size: Size,
+  miscounts: Map<Size, Int> = Map(),  // how far the log's count of each segment has to be off
+}
+
+fn Watcher.bytes_counted(self) -> Int { Storage.bytes_used() + @miscounts.values().sum() }
+
+Watcher is Storage {
+  forward lock, unlock, list, read, create, append, sync, truncate, save_seal, load_seal
+
+  fn size(edit self, segment: Size) -> Size fails storage.Error {
+    size = Storage.size(segment) catch error {
+      @miscounts[segment] = @segment_size - Storage.size(segment)  // Only one call fails.
+      fail error
+    }
+
+    @miscounts[segment] = 0
+    size
+  }
+
+  fn remove(edit self, segment: Size) -> Storage.remove {
+    before = Storage.bytes_used()
+    answer = Storage.remove(segment)
+    edit miscount = @miscounts.get_or_insert(segment, 0)
+    miscount = if answer is :done { 0 } else { miscount + before - Storage.bytes_used() }
+    answer
+  }
+}
+
 unique type World {
   log: SharedLog,
+  watcher: Watcher = Watcher { segment_size: settings[0].segment_size },
   options: Options = settings[0],
   databases: List<Database> = List.filled(tenant_count, Database {}),
   records_made: Int = 0,
@@ -147,7 +182,23 @@ fn World.run(edit self, steps: [Step]) {
     }
 
     expect @log.has_waiting() == @has_waiting()
+    expect @log.usage() == @usage()
   }
+}
+
+fn World.usage(self) -> tenantlog.Usage {
+  var tenants = List<Holding>()
+  for tenant, database in @databases {
+    if database.holding() == 0 { continue }
+    segments = Set.of(database.live_records().map(record => record.home)).keys().sorted()
+    tenants.push(Holding { tenant: u32(tenant), bytes: database.holding(), segments })
+  }
+
+  tenantlog.Usage { on_disk: @watcher.bytes_counted(), waiting: @bytes_waiting(), tenants }
+}
+
+fn World.bytes_waiting(self) -> Int {
+  @databases.sum(database => database.appended() - database.acked)
 }
 
 fn World.has_waiting(self) -> Bool {
@@ -273,15 +324,14 @@ fn World.is_old(self, segment: Size) -> Bool {
 
 // Returns the tenant's records that keep old segments alive.
 fn World.pinning(self, tenant: Int) -> List<Record> {
-  database = @databases[tenant]
-  database.durable_after(database.released).filter(record => @is_old(record.home))
+  @databases[tenant].live_records().filter(record => @is_old(record.home))
 }
 
 // Each tenant's checkpoint costs a little more than the last one's.
 fn World.reclaim(edit self, cost: Size?, damaged: Size? = none) {
   could_fail = Storage.is_failure_ahead()
   before = Set.of(Storage.segments() + @not_deleted).keys().sorted()
-  reclaimed = @log.reclaim(tenant => (try cost) + tenant)
+  reclaimed = with Storage = edit @watcher { @log.reclaim(tenant => (try cost) + tenant) }
   has_failed = could_fail and not Storage.is_failure_ahead()
 
   var requests = List<CheckpointRequest>(), bytes_copied = 0
@@ -326,9 +376,7 @@ fn World.reclaim(edit self, cost: Size?, damaged: Size? = none) {
 
   // What's kept is the open segment, and the homes of the records that aren't released.
   newest = newest_segment()
-  homes = @databases
-    .flat_map(database => database.durable_after(database.released))
-    .map(record => record.home)
+  homes = @databases.flat_map(database => database.live_records()).map(record => record.home)
   @not_deleted = reclaimed.not_deleted.map(failure => failure.segment)
   kept = Storage.segments().filter(id => not @not_deleted.has(id))
   expect Set.of(kept) == Set.of(homes + [newest])
@@ -344,11 +392,16 @@ fn World.reclaim(edit self, cost: Size?, damaged: Size? = none) {
   @segments_deleted += reclaimed.segments_deleted
 }
 
+fn World.open(edit self) {
+  @watcher = Watcher { segment_size: @options.segment_size }
+  with Storage = edit @watcher { @log = tenantlog.open(@options) }
+}
+
 // If a write has just failed, what it held may survive, but a record only with all those before it.
 fn World.restart(edit self, is_in_doubt: Bool = false) {
-  @log = tenantlog.open(@options) catch storage.Error(_) {
+  @open() catch storage.Error(_) {
     Storage.cut_power()
-    tenantlog.open(@options)
+    @open()
   }
 
   Storage.fail_after(none)

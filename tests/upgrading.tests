@@ -46,6 +46,7 @@ fn make_old_log(is_closed: Bool) {
 }
 
 fn check_old_contents(log: SharedLog) {
+  expect log.usage().on_disk == Storage.bytes_used()
   for (tenant, checkpoint, durable) in [(1, 0, 16), (2, 6, 11), (3, 0, 51), (9, 81, 81)] {
     expect log.status(u32(tenant)) == Status { checkpoint, durable, appended: durable }
   }
@@ -63,6 +64,7 @@ test "an old log opens as it was, closed or not, takes new records, and can be c
 
   records = List.filled_by(each(0..3), n => "new {n}")
   for record in records { _ = write(edit log, 5, record) }
+  check_old_contents(log)
   log.close()
   Storage.cut_power()
 
