@@ -38,6 +38,10 @@ pub data Options {
   segment_size: Size = 16 << 20,
   // A closed segment is old once this many bytes of new records have been logged after it.
   max_age: Age = 64 << 20,
+  // The most that a tenant may hold, unless `set_quota` gives it its own.
+  quota: Size? = none,
+  // Appends may not take the log's use past this. Bookkeeping and copies may, so leave spare disk.
+  disk_limit: Size? = none,
 }
 
 // A tenant's records are durable up to and including that LSN.
@@ -94,6 +98,22 @@ NeedsReopening is Shown {
   fn text(self) -> Text { "a write to the log failed, so it has to be opened again" }
 }
 
+// The record would take what the tenant holds past its quota. It has to checkpoint first.
+pub data OverQuota { tenant: TenantId, holding: Size, quota: Size }
+
+OverQuota is Shown {
+  fn text(self) -> Text {
+    "tenant {@tenant} holds {@holding} bytes, and the record would pass its quota of {@quota}"
+  }
+}
+
+// The record would take the log's use past `disk_limit`. Call `reclaim`, and answer its requests.
+pub data Full {}
+
+Full is Shown {
+  fn text(self) -> Text { "the record would take the log past its disk limit" }
+}
+
 // The call needed an LSN from `low` to `high`.
 pub data OutOfRange { tenant: TenantId, lsn: Lsn, low: Lsn, high: Lsn }
 
@@ -110,6 +130,7 @@ pub unique type SharedLog {
   segments: Segments,
   backlog: Backlog,
   checkpoints: Map<TenantId, Lsn> = Map(),  // those that are waiting to be written
+  quotas: Map<TenantId, Size> = Map(),  // those that `set_quota` has given
   frame: List<u8> = [],  // The batch that's being built. It's kept here to reuse its memory.
   lock: Lock?,  // This is none once a write has failed.
 }
@@ -129,11 +150,26 @@ pub fn open(options: Options = Options {}) -> SharedLog fails InUse | Damaged | 
   SharedLog { options, segments, backlog, lock: held }
 }
 
-// Queues a record, and returns its LSN. It isn't durable until a flush says so.
-pub fn SharedLog.append(edit self, tenant: TenantId, record: [u8]) -> Lsn fails NeedsReopening {
+// Queues a record, and returns its LSN. It isn't durable until a flush says so. A refusal changes
+// nothing.
+pub fn SharedLog.append(edit self, tenant: TenantId, record: [u8]) -> Lsn
+    fails OverQuota | Full | NeedsReopening {
   @check_usable()
+  size = fields.encoded_size(record.size)
+  if @quota(tenant) is some(quota) and @holding(tenant) + size > quota {
+    fail OverQuota { tenant, holding: @holding(tenant), quota }
+  }
+
+  if @options.disk_limit is some(limit) and @bytes_used() + size > limit { fail Full {} }
   @backlog.push(tenant, record)
 }
+
+// Gives the tenant a quota in place of the option's, until the log is next opened.
+pub fn SharedLog.set_quota(edit self, tenant: TenantId, quota: Size) { @quotas[tenant] = quota }
+
+fn SharedLog.quota(self, tenant: TenantId) -> Size? { @quotas.get(tenant) else @options.quota }
+
+fn SharedLog.bytes_used(self) -> Int { @segments.bytes_on_disk() + @backlog.size }
 
 // Says that the tenant has durably saved the effect of its records up to and including that LSN, so
 // the log can let go of them. It's written by the next `flush` or `reclaim`. An LSN that an earlier

@@ -17,6 +17,17 @@ pub inline fn put_bytes(edit out: List<u8>, bytes: [u8]) {
   out.extend(bytes)
 }
 
+// Returns how many bytes `put_bytes` writes for a string of that size.
+pub fn encoded_size(size: Size) -> Int {
+  var prefix = 1, rest = size
+  while rest >= 128 {
+    prefix += 1
+    rest /= 128
+  }
+
+  prefix + size
+}
+
 pub type Reader { pub readonly rest: [u8] }
 
 pub fn Reader.new(bytes: [u8]) -> Reader { Reader { rest: bytes } }

@@ -117,6 +117,11 @@ test "damage to a full batch is reported, however far it is from the next one" {
 }
 
 test "the options' defaults are those in README.md" {
-  expect Options {}
-    == Options { batch_size: 1_048_576, segment_size: 16_777_216, max_age: 67_108_864 }
+  expect Options {} == Options {
+    batch_size: 1_048_576,
+    segment_size: 16_777_216,
+    max_age: 67_108_864,
+    quota: none,
+    disk_limit: none,
+  }
 }

@@ -2,7 +2,9 @@
 // power. It finds each record by searching the disk, and so owes nothing to the log's catalog.
 
 import random
-import tenantlog { CheckpointRequest, Damaged, Holding, Options, SharedLog, Status }
+import tenantlog {
+  CheckpointRequest, Damaged, Full, Holding, Options, OverQuota, SharedLog, Status,
+}
 import ../simulated_disk { SimulatedDisk, Usage }
 import ../storage { Storage }
 
@@ -17,6 +19,10 @@ const settings = [
   Options { batch_size: 0, segment_size: 0, max_age: 1 },
   Options { batch_size: 400, segment_size: 60, max_age: 300 },
   Options { batch_size: 25, segment_size: 600, max_age: 30 },
+  Options { batch_size: 60, segment_size: 150, max_age: 100, quota: 400 },
+  Options { batch_size: 60, segment_size: 150, max_age: 100, disk_limit: 1 << 20 },
+  Options { batch_size: 400, segment_size: 300, max_age: 200, disk_limit: 1500, quota: 600 },
+  Options { batch_size: 100, segment_size: 100, max_age: 5000, disk_limit: 602 },
 ]
 
 // The smallest record is empty but for its name. From 128 bytes, its length prefix takes two.
@@ -29,6 +35,7 @@ type SizeChoice = Int where 0 <= it < record_sizes.size
 
 type Step =
   | append(Tenant, SizeChoice)
+  | set_quota(Tenant, Few)
   | flush
   // It leaves that many of the acknowledged records, and then that many bytes of one more.
   | checkpoint(Tenant, Few, Few)
@@ -72,6 +79,7 @@ data Database {
   noted: Int = 0,     // The latest checkpoint that the log knows of.
   released: Int = 0,  // The latest that it has written.
   copied: Int = 0,    // The bytes that have been copied since then.
+  quota: Size? = none,
 }
 
 fn Database.appended(self) -> Int { @records.last()?.lsn else 0 }
@@ -209,13 +217,10 @@ fn World.has_waiting(self) -> Bool {
 
 fn World.take_step(edit self, step: Step) {
   match step {
-    :append(tenant, choice) => {
-      // No record's text is part of another's, even with a bit flipped, so it can be searched for.
-      @records_made += 1
-      text = "<{@records_made}.{@records_made}>".pad_end(record_sizes[choice], '-')
-      record = Record { lsn: @log.append(u32(tenant), text), text }
-      expect record.lsn == @databases[tenant].appended() + record.size()
-      @databases[tenant].records.push(record)
+    :append(tenant, choice) => @append(tenant, record_sizes[choice])
+    :set_quota(tenant, choice) => {
+      @databases[tenant].quota = choice * 67
+      @log.set_quota(u32(tenant), choice * 67)
     }
     :flush => @flush()
     :checkpoint(tenant, left, short) => {
@@ -260,6 +265,28 @@ fn World.take_step(edit self, step: Step) {
       @check_recovery()
     }
     :damage_closed_log(spot) => @damage_closed_log(spot)
+  }
+}
+
+fn World.append(edit self, tenant: Tenant, size: Size) {
+  // No record's text is part of another's, even with a bit flipped, so it can be searched for.
+  @records_made += 1
+  var record = Record { lsn: 0, text: "<{@records_made}.{@records_made}>".pad_end(size, '-') }
+  holding = @databases[tenant].holding()
+  if @databases[tenant].quota is some(quota) and holding + record.size() > quota {
+    _ = @log.append(u32(tenant), record.text) catch OverQuota(refusal) {
+      expect refusal == OverQuota { tenant: u32(tenant), holding, quota }
+      return
+    }
+
+    panic("an append passed its quota")
+  } else if @options.disk_limit is some(limit)
+      and @watcher.bytes_counted() + @bytes_waiting() + record.size() > limit {
+    expect @log.append(u32(tenant), record.text) fails Full {}
+  } else {
+    record.lsn = @log.append(u32(tenant), record.text)
+    expect record.lsn == @databases[tenant].appended() + record.size()
+    @databases[tenant].records.push(record)
   }
 }
 
@@ -414,6 +441,7 @@ fn World.restart(edit self, is_in_doubt: Bool = false) {
     database.records.retain(record => record.lsn <= durable)
     database.acked = durable
     database.noted = checkpoint
+    database.quota = @options.quota
     database.write_checkpoint()
     _ = database.locate()
   }
