@@ -8,7 +8,9 @@ import ./core/ledger
 import ./core/lock { Lock }
 import ./core/pins { Pin }
 import ./core/reading
+import ./core/requests
 import ./core/segments { Segments }
+import ./core/space
 import ./format/entries { Entry }
 import ./format/fields
 import ./format/frames
@@ -69,20 +71,18 @@ pub data Holding { tenant: TenantId, bytes: Size, segments: List<SegmentId> }
 pub data Reclaimed {
   segments_deleted: Size = 0,
   bytes_copied: Size = 0,
-  requests: List<CheckpointRequest> = [],
+  requests: List<CheckpointRequest> = [],  // one at most for each tenant
   not_deleted: List<FailedDeletion> = [],  // oldest first
 }
 
 // Nobody needs the segment, but the disk wouldn't delete it. The next `reclaim` tries again.
 pub data FailedDeletion { segment: SegmentId, reason: Text }
 
-// The tenant keeps an old segment alive until it checkpoints at `through` or later.
-pub data CheckpointRequest { tenant: TenantId, through: Lsn, reason: Reason }
+// It asks a `tenant` to checkpoint at `through` or later, for a `reason`.
+pub type CheckpointRequest = requests.CheckpointRequest
 
-pub type Reason =
-  | cheaper  // A checkpoint costs less than copying.
-  // Some of its records couldn't be read, for the reason given, so they weren't copied.
-  | unreadable(Text)
+// The first that applies of `unreadable(why)`, `quota`, `space` and `cheaper`.
+pub type Reason = requests.Reason
 
 // A segment doesn't hold what was written to it, or the newest is missing. The segment 0 stands for
 // the seal.
@@ -315,6 +315,7 @@ pub fn SharedLog.reclaim(edit self, checkpoint_cost: fn(TenantId) -> Size?) -> R
 
   @commit()
   reclaimed.segments_deleted += @segments.free_space(edit failures)
+  reclaimed.requests = requests.one_each(reclaimed.requests + @quota_requests())
   reclaimed.not_deleted = failures
     .map((segment, error) => FailedDeletion { segment, reason: error.message })
     .sorted_by(failure => failure.segment)
@@ -384,6 +385,13 @@ fn SharedLog.copy_forward(
 
 fn cheaper_checkpoint(pin: Pin) -> CheckpointRequest {
   CheckpointRequest { tenant: pin.tenant, through: pin.end(), reason: :cheaper }
+}
+
+fn SharedLog.quota_requests(self) -> List<CheckpointRequest> {
+  @segments.catalog.ledgers.filter_map((tenant, ledger) => {
+    if space.excess(ledger.live(), @quota(tenant)) == 0 { return none }
+    CheckpointRequest { tenant, through: ledger.durable, reason: :quota }
+  })
 }
 
 fn SharedLog.check_usable(self) {

@@ -47,6 +47,9 @@ pub fn Ledger.new(checkpoint: Lsn = 0, copied: Size = 0) -> Ledger {
   Ledger { checkpoint, durable: checkpoint, spans: [], copied }
 }
 
+// Returns how many of the stream's bytes are durable and not checkpointed.
+pub fn Ledger.live(self) -> Int { @durable - @checkpoint }
+
 // Notes that the stream has grown to `end`, in that segment.
 pub fn Ledger.extend(edit self, segment: SegmentId, end: Lsn) {
   require end > @durable

@@ -90,6 +90,8 @@ fn Database.durable_after(self, lsn: Int) -> List<Record> {
 
 fn Database.live_records(self) -> List<Record> { @durable_after(@released) }
 
+fn Database.live(self) -> Int { @acked - @released }
+
 fn Database.holding(self) -> Int { @appended() - @released }
 
 fn Database.unreleased_size(self, record: Record) -> Int {
@@ -398,7 +400,17 @@ fn World.reclaim(edit self, cost: Size?, damaged: Size? = none) {
     }
   }
 
-  expect reclaimed.requests.sorted_by(request => request.tenant) == requests
+  for tenant, database in @databases {
+    if database.quota is some(quota) and 4 * database.live() > 3 * quota {
+      requests.push(CheckpointRequest {
+        tenant: u32(tenant),
+        through: database.acked,
+        reason: :quota,
+      })
+    }
+  }
+
+  check_requests(reclaimed.requests, requests)
   expect reclaimed.bytes_copied == bytes_copied
 
   // What's kept is the open segment, and the homes of the records that aren't released.
@@ -417,6 +429,21 @@ fn World.reclaim(edit self, cost: Size?, damaged: Size? = none) {
   @bytes_copied += reclaimed.bytes_copied
   @requests += reclaimed.requests.size
   @segments_deleted += reclaimed.segments_deleted
+}
+
+// A tenant gets one request for all that's due from it.
+fn check_requests(given: [CheckpointRequest], due: [CheckpointRequest]) {
+  expect given.map(request => request.tenant).sorted()
+    == Set.of(due.map(request => request.tenant)).keys().sorted()
+  for request in given {
+    own = due.filter(other => other.tenant == request.tenant)
+    reasons = own.map(other => other.reason)
+    first = reasons.first_where(reason => reason is :unreadable(_))
+      else reasons.first_where(reason => reason is :quota)
+      else reasons.first_where(reason => reason is :space)
+      else reasons.first()
+    expect request.reason == first and request.through == own.map(other => other.through).max()
+  }
 }
 
 fn World.open(edit self) {

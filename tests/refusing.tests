@@ -1,4 +1,4 @@
-import tenantlog { Ack, Full, Holding, NeedsReopening, Options, OverQuota }
+import tenantlog { Ack, CheckpointRequest, Full, Holding, NeedsReopening, Options, OverQuota }
 import ../simulated_disk { SimulatedDisk }
 import ../storage { Storage }
 import ./helpers { recovered, restart, write }
@@ -20,6 +20,8 @@ test "a tenant is refused at its quota, until a checkpoint is written or the quo
   _ = log.flush()
   expect log.usage().waiting == 0
   expect log.usage().tenants.map(holding => holding.segments) == [[1], [1]]
+  expect log.reclaim(_ => each(0, none)).requests
+    == [CheckpointRequest { tenant: 1, through: 303, reason: :quota }]
 
   log.checkpoint(1, 101)
   expect log.append(1, record) fails OverQuota { tenant: 1, holding: 303, quota: 303 }
@@ -40,6 +42,19 @@ test "a tenant's own quota is for it alone, and lasts until the next opening" {
   log = restart(options)
   _ = write(edit log, 1, "more")
   expect recovered(log, 1) == ["kept", "more"]
+}
+
+test "a tenant is asked once its live bytes pass three quarters of its quota, whatever is waiting" {
+  var log = tenantlog.open()
+  log.set_quota(1, each(100, 101))
+  _ = write(edit log, 1, "x".repeat(74))
+  _ = log.append(1, "")
+  expect log.reclaim(_ => none).requests.is_empty()
+
+  _ = log.flush()
+  _ = log.append(1, "")
+  expect log.reclaim(_ => none).requests
+    == [CheckpointRequest { tenant: 1, through: 76, reason: :quota }]
 }
 
 test "a log at its limit refuses appends, and keeps what it accepted" {

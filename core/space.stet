@@ -1,0 +1,6 @@
+// The choices that keep the log within its limit, and each tenant within its quota.
+
+// Returns how many bytes have to go, to leave at most three quarters of a limit or a quota.
+pub fn excess(bytes: Int, limit: Size?) -> Int {
+  if limit is some(most) { max(bytes - most * 3 / 4, 0) } else { 0 }
+}
