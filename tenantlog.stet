@@ -10,7 +10,7 @@ import ./core/pins { Pin }
 import ./core/reading
 import ./core/requests
 import ./core/segments { Segments }
-import ./core/space
+import ./core/space { Piece }
 import ./format/entries { Entry }
 import ./format/fields
 import ./format/frames
@@ -294,32 +294,23 @@ pub fn SharedLog.reclaim(edit self, checkpoint_cost: fn(TenantId) -> Size?) -> R
   @segments.measure()
 
   // The disk may be full, so what can go is deleted before the checkpoints and before the copies.
-  var failures = Map<SegmentId, storage.Error>()
-  var reclaimed = Reclaimed { segments_deleted: @segments.free_space(edit failures) }
+  var progress = Progress {}
+  @free_space(edit progress)
 
   // The checkpoints go first, so that nothing they cover is copied or asked for.
   @begin_batch()
   @commit()
-  reclaimed.segments_deleted += @segments.free_space(edit failures)
+  @free_space(edit progress)
 
-  @begin_batch()
-  for pin in pins.find(@segments.catalog, @options.max_age) {
-    cost = checkpoint_cost(pin.tenant)
-    request: CheckpointRequest? = match pin.remedy(cost) {
-      :copy_forward => @copy_forward(pin, cost, edit reclaimed.bytes_copied)
-      :ask_for_checkpoint => cheaper_checkpoint(pin)
-    }
-
-    if request is some(needed) { reclaimed.requests.push(needed) }
+  @free_old_segments(checkpoint_cost, edit progress)
+  Reclaimed {
+    segments_deleted: progress.segments_deleted,
+    bytes_copied: progress.bytes_copied,
+    requests: requests.one_each(progress.asked + @quota_requests()),
+    not_deleted: progress.failures
+      .map((segment, error) => FailedDeletion { segment, reason: error.message })
+      .sorted_by(failure => failure.segment),
   }
-
-  @commit()
-  reclaimed.segments_deleted += @segments.free_space(edit failures)
-  reclaimed.requests = requests.one_each(reclaimed.requests + @quota_requests())
-  reclaimed.not_deleted = failures
-    .map((segment, error) => FailedDeletion { segment, reason: error.message })
-    .sorted_by(failure => failure.segment)
-  reclaimed
 }
 
 // Writes all that's waiting, and seals it, so that its loss would be reported. Calling it is
@@ -342,45 +333,109 @@ fn SharedLog.drain(edit self) {
   while @has_waiting() { _ = @flush() }
 }
 
-// Adds copies of the pin's spans to the batch, and starts another when it would outgrow a segment.
-// A span that can't be read mustn't hold up the rest, so it's skipped, and the result asks for a
-// checkpoint that covers the last such span.
+// What a call of `reclaim` has done so far.
+type Progress {
+  segments_deleted: Size = 0,
+  bytes_copied: Size = 0,
+  asked: List<CheckpointRequest> = [],
+  failures: Map<SegmentId, storage.Error> = Map(),
+}
+
+fn SharedLog.free_space(edit self, edit progress: Progress) {
+  progress.segments_deleted += @segments.free_space(edit progress.failures)
+}
+
+// Copies or asks each tenant that keeps an old segment alive. With no limit, the copies share as
+// few batches as they can. With one, they're put off until they can be made a segment at a time.
+fn SharedLog.free_old_segments(
+  edit self,
+  checkpoint_cost: fn(TenantId) -> Size?,
+  edit progress: Progress,
+) {
+  var put_off = List<Piece>()
+  @begin_batch()
+  for pin in pins.find(@segments.catalog, @options.max_age) {
+    cost = checkpoint_cost(pin.tenant)
+    match pin.remedy(cost) {
+      :copy_forward => @copy_forward(pin, cost, edit put_off, edit progress)
+      :ask_for_checkpoint => progress.asked.push(cheaper_checkpoint(pin))
+    }
+  }
+
+  @commit()
+  @free_space(edit progress)
+
+  put_off.sort_by(piece => piece.span.segment)
+  for pieces in put_off.chunks_by(piece => piece.span.segment) {
+    @empty_segment(pieces, edit progress)
+  }
+}
+
+// Copies the pin's spans, or with a limit adds them to `put_off`. It asks for a checkpoint instead
+// if that turns out to be cheaper after all.
 fn SharedLog.copy_forward(
   edit self,
   pin: Pin,
   checkpoint_cost: Size?,
-  edit bytes_copied: Size,
-) -> CheckpointRequest? {
-  var request: CheckpointRequest? = none
+  edit put_off: List<Piece>,
+  edit progress: Progress,
+) {
+  has_limit = @options.disk_limit is not none
+  checkpoint = @segments.catalog.checkpoint(pin.tenant)
   for span in pin.spans {
-    bytes = reading.encoded(@segments, pin.tenant, span) catch e {
-      request = CheckpointRequest {
-        tenant: pin.tenant,
-        through: span.end,
-        reason: :unreadable("{e}"),
-      }
-
+    // Only reading the first span shows whether a checkpoint has split a record, which is copied
+    // whole. That has to be known before any of the tenant's other spans is copied.
+    piece = Piece { tenant: pin.tenant, span }
+    may_cost_more = checkpoint_cost is not none and checkpoint > 0 and span.start == checkpoint
+    if has_limit and not may_cost_more {
+      put_off.push(piece)
       continue
     }
 
-    // Only reading the first span shows whether a checkpoint has split a record, which is copied
-    // whole.
-    position = span.end - bytes.size
-    if position < span.start
-        and pin.remedy(checkpoint_cost, span.start - position) is :ask_for_checkpoint {
-      return cheaper_checkpoint(pin)
+    bytes = @read_for_copy(piece, edit progress) else continue
+    if may_cost_more
+        and pin.remedy(checkpoint_cost, bytes.size - span.size()) is :ask_for_checkpoint {
+      progress.asked.push(cheaper_checkpoint(pin))
+      return
     }
 
-    if @frame.size + bytes.size > @options.segment_size {
-      @commit()
-      @begin_batch()
-    }
+    if has_limit { put_off.push(piece) } else { @add_copy(piece, bytes, edit progress) }
+  }
+}
 
-    entries.put(edit @frame, Entry { action: :move, tenant: pin.tenant, position, bytes })
-    bytes_copied += bytes.size
+// Copies pieces out of one segment, and deletes it if nobody needs it then.
+fn SharedLog.empty_segment(edit self, pieces: [Piece], edit progress: Progress) {
+  @begin_batch()
+  for piece in pieces {
+    if @read_for_copy(piece, edit progress) is some(bytes) {
+      @add_copy(piece, bytes, edit progress)
+    }
   }
 
-  request
+  @commit()
+  @free_space(edit progress)
+}
+
+// A piece that can't be read mustn't hold up the rest, so this asks for a checkpoint that covers
+// it.
+fn SharedLog.read_for_copy(self, piece: Piece, edit progress: Progress) -> List<u8>? {
+  Piece { tenant, span } = piece
+  reading.encoded(@segments, tenant, span) catch e {
+    progress.asked.push(CheckpointRequest { tenant, through: span.end, reason: :unreadable("{e}") })
+    return none
+  }
+}
+
+// Adds a copy to the batch, and starts another when it would outgrow a segment.
+fn SharedLog.add_copy(edit self, piece: Piece, bytes: [u8], edit progress: Progress) {
+  if @frame.size + bytes.size > @options.segment_size {
+    @commit()
+    @begin_batch()
+  }
+
+  position = piece.span.end - bytes.size
+  entries.put(edit @frame, Entry { action: :move, tenant: piece.tenant, position, bytes })
+  progress.bytes_copied += bytes.size
 }
 
 fn cheaper_checkpoint(pin: Pin) -> CheckpointRequest {

@@ -11,6 +11,8 @@ pub type Lsn = Size
 // The bytes of the stream from `start` up to `end` live in that segment.
 pub data Span { segment: SegmentId, start: Lsn, end: Lsn }
 
+pub fn Span.size(self) -> Int { @end - @start }
+
 pub type Ledger {
   pub readonly checkpoint: Lsn,
   pub readonly durable: Lsn,

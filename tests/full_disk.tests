@@ -3,7 +3,7 @@
 import tenantlog { FailedDeletion, Options, Reclaimed }
 import ../simulated_disk { SimulatedDisk }
 import ../storage { Error, SegmentId, Storage }
-import ./helpers { recovered, restart, write }
+import ./helpers { churn, drain, recovered, restart, write }
 
 with Storage = SimulatedDisk.new()
 
@@ -97,4 +97,27 @@ test "a full disk opens, and until the seal can be saved, only checkpoints free 
 
   expect log.reclaim(_ => none) == Reclaimed { segments_deleted: 1 }
   expect Storage.segments() == [4] and recovered(log, 1) == ["quiet one"]
+}
+
+test "with a limit, copying 200 MiB needs little more room than one segment" {
+  set_time_limit(120s)
+  var log = tenantlog.open(Options { disk_limit: 1 << 30 })
+  record = "x".repeat(4094)
+  for _ in 0..8 {
+    for tenant in 0..400 {
+      for _ in 0..16 { _ = log.append(u32(tenant), record) }
+    }
+
+    drain(edit log)
+  }
+
+  churn(edit log, 999, mebibytes: 90)
+  with Storage = SmallDisk { capacity: Storage.bytes_used() + (20 << 20) } {
+    reclaimed = log.reclaim(_ => 50 << 20)
+    expect reclaimed.bytes_copied == 209_715_200 and reclaimed.not_deleted.is_empty()
+  }
+
+  for tenant in 0..400 {
+    expect recovered(log, u32(tenant)) == List.filled(128, record)
+  }
 }

@@ -252,3 +252,42 @@ test "one damaged record doesn't keep all of its tenant's later segments alive" 
   expect Storage.segments().count(id => Storage.contains(id, "x".repeat(999))) == 1
   expect recovered(log, 1, after: 10).size == 20
 }
+
+test "with a limit, each old segment is deleted before the next one's records are copied" {
+  var log = tenantlog.open(Options { ..tiny, disk_limit: 1 << 20 })
+  for n in 1..=3 {
+    _ = log.append(2, "another {n}")
+    _ = write(edit log, 1, "scatter {n}")
+  }
+
+  pass(edit log)
+  var disk = Originals {}
+  with Storage = edit disk { expect log.reclaim(_ => none).bytes_copied == 60 }
+  expect disk.at_each_copy == [[1, 2, 3], [2, 3], [3]]
+}
+
+// Notes which of segments 1 to 3 are on the disk whenever a record of tenant 2's is written.
+type Originals { at_each_copy: List<List<Size>> = [] }
+
+Originals is Storage {
+  forward lock, unlock, list, size, read, create, sync, truncate, remove, save_seal, load_seal
+
+  fn append(edit self, segment: Size, at: Size, bytes: [u8]) fails storage.Error {
+    if bytes.contains("another") { @at_each_copy.push(Storage.segments().filter(id => id <= 3)) }
+
+    Storage.append(segment, at, bytes)
+  }
+}
+
+test "limit or not, a split record's cost counts before a later record in an older segment is copied" {
+  var log = log_with_quiet_tenant()
+  _ = write(edit log, 1, "quiet two")
+  expect log.reclaim(_ => none).bytes_copied == 10
+  log.checkpoint(1, 9)
+  pass(edit log)
+
+  log = restart(Options { ..tiny, disk_limit: each(none, 1 << 20) })
+  reclaimed = log.reclaim(_ => 19)
+  expect reclaimed.requests == [CheckpointRequest { tenant: 1, through: 20, reason: :cheaper }]
+  expect reclaimed.bytes_copied == 0 and log.reclaim(_ => 20).bytes_copied == 20
+}
