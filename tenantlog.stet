@@ -286,12 +286,14 @@ pub fn SharedLog.recover<E>(self, tenant: TenantId, after: Lsn, visit: fn(Lsn, [
 }
 
 // Frees disk space. It writes any waiting checkpoints, deals with each tenant that keeps an old
-// segment alive, and deletes the segments that nobody needs. `checkpoint_cost` says how many bytes
-// a tenant's checkpoint would write now, or none if it can't take one, so that it has to be copied.
+// segment alive, and deletes the segments that nobody needs. It then makes room if use is high, and
+// asks those who are near their quotas to checkpoint. `checkpoint_cost` says how many bytes a
+// tenant's checkpoint would write now, or none if it can't take one, so that it has to be copied.
 pub fn SharedLog.reclaim(edit self, checkpoint_cost: fn(TenantId) -> Size?) -> Reclaimed
     fails NeedsReopening | storage.Error uses Storage, Random {
   @check_usable()
   @segments.measure()
+  first_open = @segments.open_id()
 
   // The disk may be full, so what can go is deleted before the checkpoints and before the copies.
   var progress = Progress {}
@@ -303,6 +305,11 @@ pub fn SharedLog.reclaim(edit self, checkpoint_cost: fn(TenantId) -> Size?) -> R
   @free_space(edit progress)
 
   @free_old_segments(checkpoint_cost, edit progress)
+  if @is_use_high() {
+    @make_room(first_open, edit progress)
+    progress.asked = @still_due(progress.asked) + @space_requests()
+  }
+
   Reclaimed {
     segments_deleted: progress.segments_deleted,
     bytes_copied: progress.bytes_copied,
@@ -403,6 +410,26 @@ fn SharedLog.copy_forward(
   }
 }
 
+// Frees what it can with no tenant's help, until use isn't high. `first_open` is the segment that
+// was open when `reclaim` began. It and any later ones may have this call's copies, so they aren't
+// copied.
+fn SharedLog.make_room(edit self, first_open: SegmentId, edit progress: Progress) {
+  all = space.contents(@segments.catalog)
+  for sparse in space.worth_emptying(all, @segments.older.sizes, first_open) {
+    @empty_segment(sparse.pieces, edit progress)
+    if not @is_use_high() { return }
+  }
+
+  if @segments.is_open_one_spent() {
+    @roll()
+    @free_space(edit progress)
+  }
+}
+
+fn SharedLog.excess(self) -> Int { space.excess(@bytes_used(), @options.disk_limit) }
+
+fn SharedLog.is_use_high(self) -> Bool { @excess() > 0 }
+
 // Copies pieces out of one segment, and deletes it if nobody needs it then.
 fn SharedLog.empty_segment(edit self, pieces: [Piece], edit progress: Progress) {
   @begin_batch()
@@ -442,6 +469,24 @@ fn cheaper_checkpoint(pin: Pin) -> CheckpointRequest {
   CheckpointRequest { tenant: pin.tenant, through: pin.end(), reason: :cheaper }
 }
 
+// Making room may have copied some or all of what a `cheaper` request was for.
+fn SharedLog.still_due(self, asked: [CheckpointRequest]) -> List<CheckpointRequest> {
+  left = Map.of(pins.find(@segments.catalog, @options.max_age), pin => (pin.tenant, pin.end()))
+  asked.filter_map(request => {
+    if request.reason is not :cheaper { return some(request) }
+    CheckpointRequest { ..request, through: try left.get(request.tenant) }
+  })
+}
+
+fn SharedLog.space_requests(self) -> List<CheckpointRequest> {
+  holders = space.holders(@segments.catalog)
+  holders[..space.enough(holders, @excess())].map(holder => CheckpointRequest {
+    tenant: holder.tenant,
+    through: holder.durable,
+    reason: :space,
+  })
+}
+
 fn SharedLog.quota_requests(self) -> List<CheckpointRequest> {
   @segments.catalog.ledgers.filter_map((tenant, ledger) => {
     if space.excess(ledger.live(), @quota(tenant)) == 0 { return none }
@@ -471,5 +516,14 @@ fn SharedLog.commit(edit self) {
 
   held = @lock.take()  // It's dropped if the next line fails.
   @segments.commit(edit @frame)
+  @lock = held
+}
+
+// Closes the open segment, and starts an empty one.
+fn SharedLog.roll(edit self) {
+  claim if fails { @lock is none }
+
+  held = @lock.take()
+  @segments.roll()
   @lock = held
 }

@@ -15,7 +15,7 @@ pub unique type Segments {
   pub readonly catalog: Catalog,
   open: OpenSegment,
   // The other segments on the disk. A power cut may have brought back deleted ones.
-  older: Older = Older.new(),
+  pub readonly older: Older = Older.new(),
   has_seal: Bool,  // A log in the first format may have none.
   max_size: Size,
 }
@@ -205,20 +205,25 @@ pub fn Segments.commit(edit self, edit frame: [u8]) {
   }
 
   used = @open.size - @open.batches_start
-  if @open.is_first_format {
-    @seal()  // The first format had no seal, and the next segment needs one.
-    @roll()
-  } else if used > 0 and used + frame.size > @max_size {
-    @roll()
-  }
+  if @open.is_first_format or (used > 0 and used + frame.size > @max_size) { @roll() }
 
   @write(edit frame, :batch)
   @apply(frame[frames.head_size..]) catch _ { panic("the log wrote a batch that it can't replay") }
 }
 
+pub fn Segments.open_id(self) -> SegmentId { @open.id }
+
+// Whether the open segment has batches, and nobody needs any of them.
+pub fn Segments.is_open_one_spent(self) -> Bool {
+  @open.size > @open.batches_start and not @catalog.needed_segments().has(@open.id)
+}
+
 // Closes the open segment, and starts the next. The index is durable before a catalog points to it.
-fn Segments.roll(edit self) {
+pub fn Segments.roll(edit self) {
   claim before Storage.create(_, _) { last Storage.sync(id) returned :done and id == old @open.id }
+
+  // The first format had no seal, and the next segment needs one.
+  if @open.is_first_format { @seal() }
 
   var frame = List<u8>()
   frames.begin(edit frame)

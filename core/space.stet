@@ -1,7 +1,9 @@
 // The choices that keep the log within its limit, and each tenant within its quota.
 
 import ../format/fields { TenantId }
-import ./ledger { Span }
+import ../storage { SegmentId }
+import ./catalog { Catalog }
+import ./ledger { Lsn, Span }
 
 // One of a tenant's spans, which is the unit of copying.
 pub data Piece { tenant: TenantId, span: Span }
@@ -9,4 +11,57 @@ pub data Piece { tenant: TenantId, span: Span }
 // Returns how many bytes have to go, to leave at most three quarters of a limit or a quota.
 pub fn excess(bytes: Int, limit: Size?) -> Int {
   if limit is some(most) { max(bytes - most * 3 / 4, 0) } else { 0 }
+}
+
+// All that's live in one segment.
+pub data Contents { segment: SegmentId, live: Int, pieces: List<Piece> }
+
+pub fn contents(catalog: Catalog) -> List<Contents> {
+  var found = Map<SegmentId, Contents>()
+  for tenant, ledger in catalog.ledgers {
+    for span in ledger.spans {
+      edit home =
+        found.get_or_insert(span.segment, Contents { segment: span.segment, live: 0, pieces: [] })
+      home.live += span.size()
+      home.pieces.push(Piece { tenant, span })
+    }
+  }
+
+  found.values()
+}
+
+// Picks the segments before `first_open` that are at most half live, in the order to empty them.
+pub fn worth_emptying(
+  take all: List<Contents>,
+  sizes: Map<SegmentId, Size>,
+  first_open: SegmentId,
+) -> List<Contents> {
+  all.retain(
+    one => one.segment < first_open
+      and sizes.get(one.segment) is some(size)
+      and one.live <= size / 2
+  )
+  all.sort_by(one => (one.live, one.segment))
+  all
+}
+
+pub data Holder { tenant: TenantId, live: Size, durable: Lsn }
+
+// Returns the tenants that have live bytes, those with most first, and then by id.
+pub fn holders(catalog: Catalog) -> List<Holder> {
+  catalog.ledgers
+    .map((tenant, ledger) => Holder { tenant, live: ledger.live(), durable: ledger.durable })
+    .filter(holder => holder.live > 0)
+    .sorted_by(holder => (-holder.live, holder.tenant))
+}
+
+// Returns how many of the holders it takes, from the first, to cover the excess.
+pub fn enough(holders: [Holder], excess: Int) -> Size {
+  var covered = 0
+  for count, holder in holders {
+    if covered >= excess { return count }
+    covered += holder.live
+  }
+
+  holders.size
 }

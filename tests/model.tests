@@ -3,8 +3,9 @@
 
 import random
 import tenantlog {
-  CheckpointRequest, Damaged, Full, Holding, Options, OverQuota, SharedLog, Status,
+  CheckpointRequest, Damaged, Full, Holding, Options, OverQuota, Reclaimed, SharedLog, Status,
 }
+import ../format/frames
 import ../simulated_disk { SimulatedDisk, Usage }
 import ../storage { Storage }
 
@@ -12,6 +13,7 @@ import ../storage { Storage }
 with Storage = SimulatedDisk.new()
 
 const tenant_count = 4
+const ample = 1 << 20  // No run comes near this limit.
 
 // A run starts with the first, and may choose another whenever it opens the log.
 const settings = [
@@ -20,7 +22,7 @@ const settings = [
   Options { batch_size: 400, segment_size: 60, max_age: 300 },
   Options { batch_size: 25, segment_size: 600, max_age: 30 },
   Options { batch_size: 60, segment_size: 150, max_age: 100, quota: 400 },
-  Options { batch_size: 60, segment_size: 150, max_age: 100, disk_limit: 1 << 20 },
+  Options { batch_size: 60, segment_size: 150, max_age: 100, disk_limit: ample },
   Options { batch_size: 400, segment_size: 300, max_age: 200, disk_limit: 1500, quota: 600 },
   Options { batch_size: 100, segment_size: 100, max_age: 5000, disk_limit: 602 },
 ]
@@ -39,7 +41,8 @@ type Step =
   | flush
   // It leaves that many of the acknowledged records, and then that many bytes of one more.
   | checkpoint(Tenant, Few, Few)
-  | reclaim(Few)  // The number sets the cost of a checkpoint.
+  | reclaim(Few)          // The number sets the cost of a checkpoint.
+  | answer_requests(Few)  // The disk works, and it reclaims at that cost until use isn't high.
   | fail_after(Few)
   | refuse_deletions(u8)  // Each bit says whether one of the eight oldest segments is stuck.
   | restart(Setting)
@@ -129,24 +132,59 @@ fn Database.locate(edit self, damaged: Size? = none) -> Int {
 
 fn newest_segment() -> Size { Storage.segments().max() else panic("a log has a segment") }
 
-// Stands between the log and the disk, and notes what the log can't know.
+fn has_batches(segment: Size) -> Bool {
+  frames.scan(segment, Storage.read(segment, 0, Storage.size(segment))).frames.size > 1
+}
+
+data Read { bytes: List<u8>, on_disk: Int }
+
+// Stands between the log and the disk, and notes what's there in the middle of a call.
 type Watcher {
   segment_size: Size,
   miscounts: Map<Size, Int> = Map(),  // how far the log's count of each segment has to be off
+  sizes: Map<Size, Int> = Map(),      // what each closed segment counts as
+  reads: List<Read> = [],
+  has_batches: Bool = false,  // whether the newest segment has any
+  before_append: Int = 0,     // the bytes that counted just before the latest append
+  before_roll: Int = 0,       // and just before a segment was last closed
 }
 
 fn Watcher.bytes_counted(self) -> Int { Storage.bytes_used() + @miscounts.values().sum() }
 
+fn Watcher.last_read_of(self, record: Record) -> Int {
+  @reads.find_last_where(one => one.bytes.contains(record.text)) else panic("a copy was never read")
+}
+
 Watcher is Storage {
-  forward lock, unlock, list, read, create, append, sync, truncate, save_seal, load_seal
+  forward lock, unlock, list, sync, truncate, save_seal, load_seal
+
+  fn read(edit self, segment: Size, at: Size, size: Size) -> List<u8> fails storage.Error {
+    bytes = Storage.read(segment, at, size)
+    @reads.push(Read { bytes, on_disk: @bytes_counted() })
+    bytes
+  }
+
+  fn create(edit self, segment: Size, bytes: [u8]) -> Storage.create {
+    (@has_batches, @before_roll) = (false, @before_append)
+    Storage.create(segment, bytes)
+  }
+
+  fn append(edit self, segment: Size, at: Size, bytes: [u8]) fails storage.Error {
+    if bytes != frames.end_mark.bytes { @has_batches = true }
+    @before_append = @bytes_counted()
+    @sizes[segment] = at + bytes.size
+    Storage.append(segment, at, bytes)
+  }
 
   fn size(edit self, segment: Size) -> Size fails storage.Error {
     size = Storage.size(segment) catch error {
       @miscounts[segment] = @segment_size - Storage.size(segment)  // Only one call fails.
+      @sizes[segment] = @segment_size
       fail error
     }
 
     @miscounts[segment] = 0
+    @sizes[segment] = size
     size
   }
 
@@ -170,6 +208,7 @@ unique type World {
   segments_deleted: Int = 0,
   // What the last reclaim reported. A deletion that failed may have been done all the same.
   not_deleted: List<Size> = [],
+  last_requests: List<CheckpointRequest> = [],
 }
 
 fn World.new() -> World { World { log: tenantlog.open(settings[0]) } }
@@ -235,6 +274,7 @@ fn World.take_step(edit self, step: Step) {
       @log.checkpoint(u32(tenant), lsn)
     }
     :reclaim(cost) => @reclaim(checkpoint_cost(cost))
+    :answer_requests(cost) => @answer_requests(checkpoint_cost(cost))
     :fail_after(calls) => Storage.fail_after(calls)
     :refuse_deletions(bits) => {
       Storage.undeletable = Set()
@@ -326,7 +366,7 @@ fn World.damage_closed_log(edit self, spot: Spot) {
 
 fn World.flush(edit self) {
   had_records = @databases.any(database => database.appended() > database.acked)
-  acks = @log.flush()
+  acks = with Storage = edit @watcher { @log.flush() }
   for edit database in @databases { database.write_checkpoint() }
 
   var batch = List<Record>()
@@ -352,54 +392,36 @@ fn World.is_old(self, segment: Size) -> Bool {
 }
 
 // Returns the tenant's records that keep old segments alive.
-fn World.pinning(self, tenant: Int) -> List<Record> {
-  @databases[tenant].live_records().filter(record => @is_old(record.home))
+fn World.pinning(self, database: Database) -> List<Record> {
+  database.live_records().filter(record => @is_old(record.home))
 }
 
 // Each tenant's checkpoint costs a little more than the last one's.
 fn World.reclaim(edit self, cost: Size?, damaged: Size? = none) {
   could_fail = Storage.is_failure_ahead()
   before = Set.of(Storage.segments() + @not_deleted).keys().sorted()
+  first_open = newest_segment()
+  @watcher.reads.clear()
   reclaimed = with Storage = edit @watcher { @log.reclaim(tenant => (try cost) + tenant) }
   has_failed = could_fail and not Storage.is_failure_ahead()
 
-  var requests = List<CheckpointRequest>(), bytes_copied = 0
-  for tenant in 0..tenant_count {
-    @databases[tenant].write_checkpoint()
-    pinning = @pinning(tenant)
-    database = copy @databases[tenant]
-    moved = @databases[tenant].locate(damaged)
-    bytes_copied += moved
-    last = pinning.last() else {
-      expect moved == 0
-      continue
-    }
+  for edit database in @databases { database.write_checkpoint() }
+  earlier = copy @databases
+  var bytes_copied = 0
+  for edit database in @databases { bytes_copied += database.locate(damaged) }
 
-    asked = CheckpointRequest { tenant: u32(tenant), through: last.lsn, reason: :cheaper }
-    given = reclaimed.requests.first_where(request => request.tenant == tenant)?.reason
-
-    // A copy costs its whole size. But the log can't know that of a record that it couldn't read,
-    // if a checkpoint splits it.
-    unread = if given is some(:unreadable(_)) { @pinning(tenant) } else { [] }
-    copying = database.copied + pinning.sum(record => {
-      if unread.has(record) { database.unreleased_size(record) } else { record.size() }
-    })
-
-    if cost is some(base) and base + tenant < copying {
-      expect moved == 0
-      requests.push(asked)
-    } else if given is some(:unreadable(why)) {
-      // One fault leaves one old segment in use, and the checkpoint is to free just that.
-      left = @pinning(tenant)
-      stuck = left.last() else panic("a checkpoint was asked for that frees nothing")
-      expect left.all(record => record.home == stuck.home) and (has_failed or stuck.home == damaged)
-      expect moved == pinning.sum(record => record.size()) - left.sum(record => record.size())
-      requests.push(CheckpointRequest { ..asked, through: stuck.lsn, reason: :unreadable(why) })
-    } else {
-      expect moved == pinning.sum(record => record.size()) and @pinning(tenant).is_empty()
-    }
+  var requests = if @options.disk_limit is none or @options.disk_limit == ample {
+    @check_old_segments(earlier, cost, reclaimed, has_failed, damaged)
+  } else if reclaimed.requests.any(request => request.reason is :unreadable(_)) {
+    // The disk doesn't show which step a failed read was for, so the copies can't be predicted.
+    expect has_failed or damaged is not none
+    reclaimed.requests.filter(request => request.reason is :unreadable(_) | :cheaper)
+  } else {
+    @check_copies(earlier, cost, first_open)
   }
 
+  @check_open_segment(first_open)
+  requests += @space_requests()
   for tenant, database in @databases {
     if database.quota is some(quota) and 4 * database.live() > 3 * quota {
       requests.push(CheckpointRequest {
@@ -415,10 +437,9 @@ fn World.reclaim(edit self, cost: Size?, damaged: Size? = none) {
 
   // What's kept is the open segment, and the homes of the records that aren't released.
   newest = newest_segment()
-  homes = @databases.flat_map(database => database.live_records()).map(record => record.home)
   @not_deleted = reclaimed.not_deleted.map(failure => failure.segment)
   kept = Storage.segments().filter(id => not @not_deleted.has(id))
-  expect Set.of(kept) == Set.of(homes + [newest])
+  expect Set.of(kept) == Set.of(@homes() + [newest])
   expect reclaimed.segments_deleted
     == before.size + newest - before[before.size - 1] - kept.size - @not_deleted.size
 
@@ -428,7 +449,164 @@ fn World.reclaim(edit self, cost: Size?, damaged: Size? = none) {
 
   @bytes_copied += reclaimed.bytes_copied
   @requests += reclaimed.requests.size
+  @last_requests = reclaimed.requests
   @segments_deleted += reclaimed.segments_deleted
+}
+
+// Checks what was copied when use couldn't be high, and returns the requests about old segments.
+fn World.check_old_segments(
+  self,
+  earlier: [Database],
+  cost: Size?,
+  reclaimed: Reclaimed,
+  has_failed: Bool,
+  damaged: Size?,
+) -> List<CheckpointRequest> {
+  var requests = List<CheckpointRequest>()
+  for tenant, database in earlier {
+    pinning = @pinning(database)
+    moved = @databases[tenant].copied - database.copied
+    last = pinning.last() else {
+      expect moved == 0
+      continue
+    }
+
+    asked = CheckpointRequest { tenant: u32(tenant), through: last.lsn, reason: :cheaper }
+    given = reclaimed.requests.first_where(request => request.tenant == tenant)?.reason
+
+    // A copy costs its whole size. But the log can't know that of a record that it couldn't read,
+    // if a checkpoint splits it.
+    unread = if given is some(:unreadable(_)) { @pinning(@databases[tenant]) } else { [] }
+    copying = database.copied + pinning.sum(record => {
+      if unread.has(record) { database.unreleased_size(record) } else { record.size() }
+    })
+
+    if cost is some(base) and base + tenant < copying {
+      expect moved == 0
+      requests.push(asked)
+    } else if given is some(:unreadable(why)) {
+      // One fault leaves one old segment in use, and the checkpoint is to free just that.
+      left = @pinning(@databases[tenant])
+      stuck = left.last() else panic("a checkpoint was asked for that frees nothing")
+      expect left.all(record => record.home == stuck.home) and (has_failed or stuck.home == damaged)
+      expect moved == pinning.sum(record => record.size()) - left.sum(record => record.size())
+      requests.push(CheckpointRequest { ..asked, through: stuck.lsn, reason: :unreadable(why) })
+    } else {
+      expect moved == pinning.sum(record => record.size())
+        and @pinning(@databases[tenant]).is_empty()
+    }
+  }
+
+  requests
+}
+
+fn World.is_high(self, on_disk: Int) -> Bool {
+  @options.disk_limit is some(limit) and 4 * (on_disk + @bytes_waiting()) > 3 * limit
+}
+
+// A record that `reclaim`'s usual work left where it was.
+data Leftover { record: Record, live: Int, has_moved: Bool }
+
+// The same when use could be high, and every record could be read.
+fn World.check_copies(
+  self,
+  earlier: [Database],
+  cost: Size?,
+  first_open: Size,
+) -> List<CheckpointRequest> {
+  var requests = List<CheckpointRequest>(), leftovers = List<Leftover>()
+  for tenant, database in earlier {
+    pinning = @pinning(database)
+    is_asked =
+      cost is some(base) and base + tenant < database.copied + pinning.sum(record => record.size())
+    if is_asked and @pinning(@databases[tenant]).last() is some(last) {
+      requests.push(CheckpointRequest { tenant: u32(tenant), through: last.lsn, reason: :cheaper })
+    }
+
+    for record in database.live_records() {
+      has_moved = not @databases[tenant].records.has(record)
+      if not is_asked and pinning.has(record) {
+        expect has_moved
+      } else {
+        leftovers.push(Leftover { record, live: database.unreleased_size(record), has_moved })
+      }
+    }
+  }
+
+  @check_emptying(leftovers, first_open)
+  requests
+}
+
+// Segments are emptied in order, each while use is high, and one is left only if it no longer is.
+fn World.check_emptying(self, leftovers: [Leftover], first_open: Size) {
+  var has_stopped = false, last_read = -1
+  groups = leftovers.group_by(left => left.record.home).values()
+  for group in groups.sorted_by(group => (group.sum(left => left.live), group[0].record.home)) {
+    segment = group[0].record.home
+    expect group.all(left => left.has_moved == group[0].has_moved)
+    if segment >= first_open or 2 * group.sum(left => left.live) > @watcher.sizes[segment] {
+      expect not group[0].has_moved
+    } else if group[0].has_moved {
+      first_read = group.map(left => @watcher.last_read_of(left.record)).min()
+        else panic("a group has a record")
+      expect not has_stopped and first_read > last_read
+      expect @is_high(@watcher.reads[first_read].on_disk)
+      last_read = first_read
+    } else {
+      expect not @is_high(@watcher.bytes_counted())
+      has_stopped = true
+    }
+  }
+}
+
+fn World.check_open_segment(self, first_open: Size) {
+  newest = newest_segment()
+  if @watcher.has_batches {
+    expect @homes().has(newest) or not @is_high(@watcher.bytes_counted())
+  } else if newest != first_open {
+    expect @is_high(@watcher.before_roll) and not @homes().has(newest - 1)
+  }
+}
+
+fn World.homes(self) -> List<Size> {
+  @databases.flat_map(database => database.live_records()).map(record => record.home)
+}
+
+fn World.space_requests(self) -> List<CheckpointRequest> {
+  var requests = List<CheckpointRequest>(), left = @watcher.bytes_counted()
+  tenants = List.filled_by(tenant_count, tenant => tenant)
+  for tenant in tenants.sorted_by(tenant => -@databases[tenant].live()) {
+    database = @databases[tenant]
+    if database.live() == 0 or not @is_high(left) { break }
+    requests.push(CheckpointRequest {
+      tenant: u32(tenant),
+      through: database.acked,
+      reason: :space,
+    })
+
+    left -= database.live()
+  }
+
+  requests
+}
+
+// Each round that leaves use high frees at least one tenant of all its live bytes.
+fn World.answer_requests(edit self, cost: Size?) {
+  Storage.fail_after(none)
+  Storage.undeletable = Set()
+  for _ in 0..=tenant_count {
+    @reclaim(cost)
+    if not @is_high(Storage.bytes_used()) { return }
+
+    for request in @last_requests {
+      edit database = @databases[request.tenant]
+      database.saved = max(database.saved, request.through)
+      database.noted = request.through
+      @log.checkpoint(request.tenant, request.through)
+    }
+  }
+
+  expect Storage.segments().size == 1 and not has_batches(newest_segment())
 }
 
 // A tenant gets one request for all that's due from it.
@@ -459,6 +637,7 @@ fn World.restart(edit self, is_in_doubt: Bool = false) {
   }
 
   Storage.fail_after(none)
+  @watcher.has_batches = has_batches(newest_segment())
   @not_deleted.clear()
   for tenant, edit database in @databases {
     Status { checkpoint, durable, .. } = @log.status(u32(tenant))
@@ -519,7 +698,7 @@ fn any_spot(edit rng: random.Rng) -> Spot {
 // Tenant 0 is busy and checkpoints often. The others write now and then, and seldom checkpoint.
 fn workload(seed: u64, size: Size, has_faults: Bool) -> List<Step> {
   var rng = random.new(seed)
-  List.filled_by(size, _ => match rng.below(if has_faults { 36 } else { 29 }) {
+  List.filled_by(size, _ => match rng.below(if has_faults { 38 } else { 29 }) {
     0..=8 => Step.append(0, rng.below(record_sizes.size))
     9..=11 => :append(rng.between(1, tenant_count - 1), rng.below(4))
     12 => :append(rng.between(1, tenant_count - 1), rng.below(record_sizes.size))
@@ -533,6 +712,8 @@ fn workload(seed: u64, size: Size, has_faults: Bool) -> List<Step> {
     32 => :damage(any_spot(edit rng), rng.below(8))
     33 => :damage_closed_log(any_spot(edit rng))
     34 => :refuse_deletions(u8(rng.below(1 << 8)))
+    35 => :set_quota(rng.below(tenant_count), rng.below(8))
+    36 => :answer_requests(rng.below(8))
     else => :cut_power
   })
 }
@@ -556,7 +737,8 @@ test "and through a long run with faults" (seed: u64) {
 
 test "and when any one call to the disk fails, in a run that copies, asks and deletes" {
   set_time_limit(120s)
-  steps = workload(1, 150, false) + [:append(1, 0), :checkpoint(0, 0, 0), :close(0)]
+  start: List<Step> = each([], [:restart(6)], [:restart(7)])  // The last two have tight limits.
+  steps = start + workload(1, 150, false) + [:append(1, 0), :checkpoint(0, 0, 0), :close(0)]
   calls = with Storage = SimulatedDisk.new() {
     var world = World.new()
     world.run(steps)

@@ -1,4 +1,6 @@
-import tenantlog { Ack, CheckpointRequest, Full, Holding, NeedsReopening, Options, OverQuota }
+import tenantlog {
+  Ack, CheckpointRequest, Full, Holding, NeedsReopening, Options, OverQuota, Reclaimed,
+}
 import ../simulated_disk { SimulatedDisk }
 import ../storage { Storage }
 import ./helpers { recovered, restart, write }
@@ -57,7 +59,7 @@ test "a tenant is asked once its live bytes pass three quarters of its quota, wh
     == [CheckpointRequest { tenant: 1, through: 76, reason: :quota }]
 }
 
-test "a log at its limit refuses appends, and keeps what it accepted" {
+test "a log at its limit refuses appends, and keeps what it accepted until that's checkpointed" {
   record = "x".repeat(998)
   var log = tenantlog.open(Options { disk_limit: 1_000_000 })
   for _ in 0..999 { _ = log.append(1, record) }
@@ -67,6 +69,13 @@ test "a log at its limit refuses appends, and keeps what it accepted" {
   log = restart(Options { disk_limit: 500_000 })
   expect recovered(log, 1) == List.filled(999, record)
   expect log.append(each(1, 2), "") fails Full {}
+
+  requests = [CheckpointRequest { tenant: 1, through: 999_000, reason: :space }]
+  expect log.reclaim(_ => none) == Reclaimed { requests }
+  log.checkpoint(1, 999_000)
+  expect log.reclaim(_ => none) == Reclaimed { segments_deleted: 1 }
+  expect Storage.segments() == [2] and Storage.bytes_used() < 1000
+  expect log.append(1, record) == 1_000_000
 }
 
 test "either may be reached exactly, whatever the length prefix, and the quota is told first" {

@@ -1,8 +1,9 @@
 // A log in the first format has to open, and to carry on.
 
 import codec
-import tenantlog { Damaged, Options, SharedLog, Status }
+import tenantlog { Damaged, NeedsReopening, Options, SharedLog, Status }
 import ../core/disk
+import ../format/frames
 import ../simulated_disk { SimulatedDisk }
 import ../storage { Storage }
 import ./helpers { damage_record, recovered, write }
@@ -90,4 +91,25 @@ test "a bad record in an old log's newest segment is still reported, by refusing
   make_old_log(is_closed: each(true, false))
   damage_record("a newer one")
   expect tenantlog.open() fails Damaged { segment: 4 }
+}
+
+test "an old log whose open segment nobody needs is sealed before that's closed to make room" {
+  // In this catalog, tenant 1 has checkpointed its 5 bytes. An empty batch closed the log.
+  var bytes = frames.opening(1, 0, [5, 0, 1, 5, 0, 0]), closing = List<u8>()
+  bytes[..8].copy_from("TENLOG1\n")
+  frames.begin(edit closing)
+  frames.finish(edit closing, :batch, 0, 1, bytes.size)
+  disk.create(1, bytes + closing)
+
+  options = Options { disk_limit: 0 }
+  var log = tenantlog.open(options)
+  Storage.fail_after(each(0..10))
+  _ = log.reclaim(_ => none) catch storage.Error(_) { expect log.flush() fails NeedsReopening {} }
+
+  Storage.fail_after(none)
+  Storage.cut_power()
+  log = tenantlog.open(options)
+  _ = log.reclaim(_ => none)
+  expect Storage.segments() == [2] and log.usage().on_disk == Storage.bytes_used()
+  expect log.status(1) == Status { checkpoint: 5, durable: 5, appended: 5 }
 }
