@@ -155,13 +155,21 @@ pub fn open(options: Options = Options {}) -> SharedLog fails InUse | Damaged | 
 pub fn SharedLog.append(edit self, tenant: TenantId, record: [u8]) -> Lsn
     fails OverQuota | Full | NeedsReopening {
   @check_usable()
-  size = fields.encoded_size(record.size)
+  if @has_budget() { @check_room(tenant, fields.encoded_size(record.size)) }
+  @backlog.push(tenant, record)
+}
+
+// This spares a log with no limit or quota the cost of checking them.
+fn SharedLog.has_budget(self) -> Bool {
+  @options.disk_limit is not none or @options.quota is not none or not @quotas.is_empty()
+}
+
+fn SharedLog.check_room(self, tenant: TenantId, size: Int) {
   if @quota(tenant) is some(quota) and @holding(tenant) + size > quota {
     fail OverQuota { tenant, holding: @holding(tenant), quota }
   }
 
   if @options.disk_limit is some(limit) and @bytes_used() + size > limit { fail Full {} }
-  @backlog.push(tenant, record)
 }
 
 // Gives the tenant a quota in place of the option's, until the log is next opened.
