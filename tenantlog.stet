@@ -3,6 +3,7 @@
 
 pub module
 
+import leb128
 import ./core/backlog { Backlog }
 import ./core/ledger
 import ./core/lock { Lock }
@@ -154,6 +155,37 @@ pub fn open(options: Options = Options {}) -> SharedLog fails InUse | Damaged | 
 // nothing.
 pub fn SharedLog.append(edit self, tenant: TenantId, record: [u8]) -> Lsn
     fails OverQuota | Full | NeedsReopening {
+  spec encoded = leb128.encoding(record.size) + record
+  spec held = old @backlog.end(tenant) - old @segments.catalog.checkpoint(tenant)
+  spec used = old @segments.bytes_on_disk() + old @backlog.size
+  spec own_quota = if (old @quotas).has(tenant) {
+    (old @quotas).get(tenant)
+  } else {
+    old @options.quota
+  }
+
+  spec passes_quota = own_quota is some(quota) and held + encoded.size > quota
+  spec passes_limit = old @options.disk_limit is some(limit) and used + encoded.size > limit
+
+  // It's refused for space exactly when it would pass the quota or the limit.
+  claim if old @lock is not none {
+    (fails OverQuota) == passes_quota
+      and (fails Full) == (passes_limit and not passes_quota)
+      and succeeds == not (passes_quota or passes_limit)
+  }
+
+  // A refusal costs nobody anything, and a record that's accepted is queued.
+  claim if fails { identical(self, old self) }
+  claim if succeeds {
+    @backlog.waiting(tenant) == (old @backlog).waiting(tenant) + encoded
+  }
+
+  // No accepted record leaves the log over its limit, or its tenant over quota.
+  claim if succeeds and @options.disk_limit is some(limit) { @bytes_used() <= limit }
+  claim if succeeds and @quota(tenant) is some(quota) {
+    result - @status(tenant).checkpoint <= quota
+  }
+
   @check_usable()
   if @has_budget() { @check_room(tenant, fields.encoded_size(record.size)) }
   @backlog.push(tenant, record)
@@ -173,7 +205,13 @@ fn SharedLog.check_room(self, tenant: TenantId, size: Int) {
 }
 
 // Gives the tenant a quota in place of the option's, until the log is next opened.
-pub fn SharedLog.set_quota(edit self, tenant: TenantId, quota: Size) { @quotas[tenant] = quota }
+pub fn SharedLog.set_quota(edit self, tenant: TenantId, quota: Size) {
+  claim every other: TenantId {
+    @quota(other) == if other == tenant { some(quota) } else { (old self).quota(other) }
+  }
+
+  @quotas[tenant] = quota
+}
 
 fn SharedLog.quota(self, tenant: TenantId) -> Size? { @quotas.get(tenant) else @options.quota }
 

@@ -25,6 +25,7 @@ pub type Backlog {
   // Nobody else is in it, and nobody holds two places.
   claim every tenant in @line { @queues.get(tenant) is some(queue) and queue.buffer.size > 0 }
   claim every tenant: TenantId { @line.count_of(tenant) <= 1 }
+  claim @size == @queues.values().sum(queue => queue.buffer.size - queue.taken)
 
 // The tenant's waiting records, as they'll be written.
 pub spec fn Backlog.waiting(self, tenant: TenantId) -> [u8] {
@@ -73,6 +74,7 @@ pub fn Backlog.push(edit self, tenant: TenantId, record: [u8]) -> Lsn {
   spec encoded = leb128.encoding(record.size) + record
 
   claim @waiting(tenant) == (old self).waiting(tenant) + encoded
+  claim @size == old @size + encoded.size
   claim result == @end(tenant) and result == (old self).end(tenant) + encoded.size
   claim every other: TenantId {
     other == tenant
@@ -112,6 +114,7 @@ pub fn Backlog.take_batch(edit self, limit: Size, write: fn(TenantId, Lsn, [u8])
   Plan { shares, left_out } = @plan(limit)
   var unfinished = List<Share>()
   for done, share in shares {
+    invariant @size == @queues.values().sum(queue => queue.buffer.size - queue.taken)
     invariant every tenant: TenantId { @queues.has(tenant) == (old @queues).has(tenant) }
     invariant every tenant, queue in @queues {
       queue.end == (old @queues)[tenant].end

@@ -7,6 +7,7 @@ pub type Older {
   pub readonly total: Int = 0,
   guessed: Set<SegmentId> = Set(),  // those whose size the disk has yet to give
 }
+  claim @total == @sizes.values().sum()
 
 // Asks the disk for each segment's size, and counts `guess` for any that it won't give.
 pub fn Older.measure(ids: [SegmentId], guess: Size) -> Older {

@@ -19,8 +19,12 @@ pub inline fn put_bytes(edit out: List<u8>, bytes: [u8]) {
 
 // Returns how many bytes `put_bytes` writes for a string of that size.
 pub fn encoded_size(size: Size) -> Int {
+  claim result == leb128.encoding(size).size + size
+
   var prefix = 1, rest = size
   while rest >= 128 {
+    invariant prefix - 1 + leb128.encoding(rest).size == leb128.encoding(size).size
+
     prefix += 1
     rest /= 128
   }
