@@ -22,12 +22,44 @@ table rank(reason: Reason) -> Int {
 
 // Merges each tenant's requests into one, which takes the place of its first.
 pub fn one_each(asked: [CheckpointRequest]) -> List<CheckpointRequest> {
+  claim every i in 0..result.size {
+    every j in 0..i { result[j].tenant != result[i].tenant }
+  }
+
+  // Answering it answers all of that tenant's requests, and none of those has an earlier reason.
+  claim every request in asked {
+    any given in result { covers(given, request) }
+  }
+
+  // Its LSN and its reason were both asked of that tenant.
+  claim every given in result { is_from(given, asked) }
+
   var merged = Map<TenantId, CheckpointRequest>()
-  for request in asked {
+  for done, request in asked {
+    invariant every tenant, given in merged { given.tenant == tenant and is_from(given, asked) }
+    invariant every earlier in asked[..done] {
+      merged.get(earlier.tenant) is some(given) and covers(given, earlier)
+    }
+
     merged[request.tenant] = merge(merged.get(request.tenant) else request, request)
   }
 
   merged.values()
+}
+
+spec fn covers(given: CheckpointRequest, request: CheckpointRequest) -> Bool {
+  given.tenant == request.tenant
+    and given.through >= request.through
+    and rank(given.reason) <= rank(request.reason)
+}
+
+spec fn is_from(given: CheckpointRequest, asked: [CheckpointRequest]) -> Bool {
+  (any request in asked {
+    request.tenant == given.tenant and request.through == given.through
+  })
+    and any request in asked {
+      request.tenant == given.tenant and request.reason == given.reason
+    }
 }
 
 // Of several records that couldn't be read, it's the furthest whose reason is given.

@@ -10,6 +10,11 @@ pub data Piece { tenant: TenantId, span: Span }
 
 // Returns how many bytes have to go, to leave at most three quarters of a limit or a quota.
 pub fn excess(bytes: Int, limit: Size?) -> Int {
+  claim (result > 0) == (limit is some(most) and 4 * bytes > 3 * most)
+  claim every freed: Size {
+    (freed >= result) == not (limit is some(most) and 4 * (bytes - freed) > 3 * most)
+  }
+
   if limit is some(most) { max(bytes - most * 3 / 4, 0) } else { 0 }
 }
 
@@ -36,6 +41,19 @@ pub fn worth_emptying(
   sizes: Map<SegmentId, Size>,
   first_open: SegmentId,
 ) -> List<Contents> {
+  claim every one: Contents {
+    result.has(one)
+      == ((old all).has(one)
+        and one.segment < first_open
+        and sizes.get(one.segment) is some(size)
+        and 2 * one.live <= size)
+  }
+
+  claim every i in 1..result.size {
+    result[i - 1].live < result[i].live
+      or (result[i - 1].live == result[i].live and result[i - 1].segment <= result[i].segment)
+  }
+
   all.retain(
     one => one.segment < first_open
       and sizes.get(one.segment) is some(size)
@@ -49,6 +67,21 @@ pub data Holder { tenant: TenantId, live: Size, durable: Lsn }
 
 // Returns the tenants that have live bytes, those with most first, and then by id.
 pub fn holders(catalog: Catalog) -> List<Holder> {
+  claim every tenant, ledger in catalog.ledgers {
+    ledger.checkpoint == ledger.durable or any holder in result { holder.tenant == tenant }
+  }
+
+  claim every holder in result {
+    holder.durable == catalog.durable(holder.tenant)
+      and holder.live == holder.durable - catalog.checkpoint(holder.tenant)
+      and holder.live > 0
+  }
+
+  claim every i in 1..result.size {
+    result[i - 1].live > result[i].live
+      or (result[i - 1].live == result[i].live and result[i - 1].tenant <= result[i].tenant)
+  }
+
   catalog.ledgers
     .map((tenant, ledger) => Holder { tenant, live: ledger.live(), durable: ledger.durable })
     .filter(holder => holder.live > 0)
@@ -57,6 +90,12 @@ pub fn holders(catalog: Catalog) -> List<Holder> {
 
 // Returns how many of the holders it takes, from the first, to cover the excess.
 pub fn enough(holders: [Holder], excess: Int) -> Size {
+  claim result <= holders.size
+  claim result == holders.size or holders[..result].sum(holder => holder.live) >= excess
+
+  // Nobody is asked for nothing.
+  claim every fewer in 0..result { holders[..fewer].sum(holder => holder.live) < excess }
+
   var covered = 0
   for count, holder in holders {
     if covered >= excess { return count }
