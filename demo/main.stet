@@ -1,7 +1,8 @@
 // A day at a firm that hosts 300 clients' databases, each of which is just a balance. Client 0 is
-// busy all day. The rest post one payment in the morning, and then go quiet.
+// busy all day. The rest post one payment in the morning, and then go quiet. At night, some
+// of them run imports that would fill the disk.
 
-import tenantlog { Lsn, Options, SharedLog }
+import tenantlog { Full, Lsn, Options, OverQuota, SharedLog }
 import ../simulated_disk { SimulatedDisk, Usage }
 import ../storage { Storage }
 
@@ -56,6 +57,46 @@ fn work(edit clients: [Client]) {
   }
 }
 
+// Posts payments until the log refuses one.
+fn run_import(edit log: SharedLog, edit clients: [Client], id: u32) {
+  loop {
+    post(edit log, edit clients, id, 1) catch refusal {
+      if refusal is not (OverQuota(_) | Full(_)) { fail refusal }
+      Console.print("Client {id} is refused: {refusal}.")
+      return
+    }
+  }
+}
+
+fn work_at_night(edit clients: [Client]) {
+  Console.print("At night, the log has a limit of 256 KiB, and each client a quota of 64 KiB.")
+  var log = tenantlog.open(Options { ..options, quota: 64 << 10, disk_limit: 256 << 10 })
+  make_room(edit log, edit clients)
+  for id in 1..=4 { run_import(edit log, edit clients, u32(id)) }
+
+  usage = log.usage()
+  large = usage.tenants.filter(holding => holding.bytes > 1000).map(holding => holding.tenant)
+  Console.print(
+    "{usage.on_disk} bytes are on the disk and {usage.waiting} wait, mostly for clients {large}."
+  )
+  make_room(edit log, edit clients)
+  post(edit log, edit clients, 4, 1)
+  Console.print("Client 4 can post again.")
+  log.close()
+}
+
+fn make_room(edit log: SharedLog, edit clients: [Client]) {
+  loop {
+    requests = settle(edit log, edit clients).requests
+    if requests.is_empty() { break }
+    for request in requests {
+      Console.print("  Client {request.tenant} checkpoints, for the reason `{request.reason}`.")
+    }
+  }
+
+  Console.print("  That leaves {log.usage().on_disk} bytes on the disk.")
+}
+
 fn recover_balance(log: SharedLog, id: u32, saved: Snapshot) -> Int {
   var balance = saved.balance
   log.recover(id, saved.lsn, (_, record) => { balance += Int(record.load_le64(0)) })
@@ -77,6 +118,8 @@ fn main() {
   Console.print(
     "Client 7 gets back its balance of {balance} from segments {disk.usage.segments_read.keys()}."
   )
+
+  with Storage = edit disk { work_at_night(edit clients) }
 
   var right = 0
   with Storage = edit disk {
