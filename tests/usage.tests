@@ -63,4 +63,9 @@ test "a segment whose size is unknown counts as a full one, until it's measured 
   }
 
   expect log.usage().on_disk == Storage.bytes_used()
+
+  // Either way, there's nothing more to ask.
+  calls = Storage.usage.calls
+  _ = log.reclaim(_ => none)
+  expect Storage.usage.calls == calls
 }
