@@ -1,7 +1,7 @@
 # Notes
 
 ## Open questions about the spec
-None.
+- **With a limit, should `reclaim` copy out of an old segment that another tenant will keep anyway?** It does, since rule 6 decides for each tenant alone. If one tenant that's asked for a checkpoint has records in every old segment, the others' copies free nothing, and the disk grows by all of them, even past the limit. README.md allows for that in its spare disk. The alternative is to put those copies off until the segment can go.
 
 ## Rules that must always hold
 1. I get back my own records and nobody else's, in order, once each, even after they've been copied forward.
