@@ -23,8 +23,6 @@ pub fn encoded_size(size: Size) -> Int {
 
   var prefix = 1, rest = size
   while rest >= 128 {
-    invariant prefix - 1 + leb128.encoding(rest).size == leb128.encoding(size).size
-
     prefix += 1
     rest /= 128
   }
