@@ -20,7 +20,7 @@
 - A batch takes one record from each waiting tenant before it shares out the bytes that are left, so a tenant with large records gets more bytes.
 - "Cheaper" compares bytes written. The host says what a tenant's checkpoint would write. Copying costs the bytes to be copied now, plus those already copied for that tenant since its last checkpoint, and wins a tie.
 - A segment is old once `max_age` bytes of new records have been logged after it. Copies don't count.
-- If a tenant ignores a request for a checkpoint, its records are kept, and each `reclaim` asks again. A host whose tenant can't answer gives no cost for it, and its records are then copied.
+- If a tenant ignores a request for a checkpoint, its records are kept, and each `reclaim` asks again. A host whose tenant can't answer gives no cost for it, and its records in old segments are then copied. It may still be asked for `space` or `quota`.
 - `batch_size` counts records and their length prefixes. A record that's larger gets a batch to itself, and one batch may be larger than `segment_size`, which doesn't count a segment's catalog or index.
 - `append` never waits, and only a quota or `disk_limit` limits what's queued. Both count a record with its length prefix.
 - A tenant's own quota replaces the option's, whether it's higher or lower. One that's below what it holds refuses its appends, and drops nothing.
