@@ -1,11 +1,11 @@
 # Notes
 
 ## Open questions about the spec
-- **With a limit, should `reclaim` copy out of an old segment that another tenant will keep anyway?** It does, since rule 6 decides for each tenant alone. If one tenant that's asked for a checkpoint has records in every old segment, the others' copies free nothing, and the disk grows by all of them, even past the limit. README.md allows for that in its spare disk. The alternative is to put those copies off until the segment can go.
+None.
 
 ## Rules that must always hold
 1. I get back my own records and nobody else's, in order, once each, even after they've been copied forward.
-2. What a flush reported as durable survives a crash or a power cut, until I checkpoint past it.
+2. What a flush reported as durable survives a crash or a power cut, until I checkpoint past it or I'm removed.
 3. A segment is deleted only when nobody needs it.
 4. A busy tenant can't keep me out of batch after batch.
 5. Recovering me reads only segments that hold records of mine.
@@ -15,11 +15,14 @@
 9. Damage to another tenant's records never costs me mine, except in the last batch of a log that wasn't closed.
 10. My append is refused for space exactly when it would pass my quota or the limit, and no refusal costs anyone an accepted record.
 11. On a working disk, if every request is answered, repeated `reclaim` ends with use not high, or with only waiting records and one empty segment.
+12. Once `remove` has returned, no crash, power cut or reopening undoes it.
+13. Removing another tenant costs me no record, and no place in the line for a batch.
 
 ## Other rules
 - A batch takes one record from each waiting tenant before it shares out the bytes that are left, so a tenant with large records gets more bytes.
 - "Cheaper" compares bytes written. The host says what a tenant's checkpoint would write. Copying costs the bytes to be copied now, plus those already copied for that tenant since its last checkpoint, and wins a tie.
 - A segment is old once `max_age` bytes of new records have been logged after it. Copies don't count.
+- `reclaim` copies out of an old segment even if another tenant will keep that segment, since rule 6 decides for each tenant alone. Those copies free nothing yet, and may take the disk past the limit.
 - If a tenant ignores a request for a checkpoint, its records are kept, and each `reclaim` asks again. A host whose tenant can't answer gives no cost for it, and its records in old segments are then copied. It may still be asked for `space` or `quota`.
 - `batch_size` counts records and their length prefixes. A record that's larger gets a batch to itself, and one batch may be larger than `segment_size`, which doesn't count a segment's catalog or index.
 - `append` never waits, and only a quota or `disk_limit` limits what's queued. Both count a record with its length prefix.
@@ -28,7 +31,7 @@
 - `usage` and `set_quota` never fail. After a failed write, `usage` may leave out that write's bytes, until the log is opened again.
 - A queue gives back its memory as it drains, but for some tens of kilobytes. The log keeps one buffer as large as its largest batch.
 - A record that was never acknowledged may survive a crash, but only with all of its tenant's earlier ones. The LSNs of those that were lost are given out again.
-- A checkpoint counts once it's written, by the next `flush`, `reclaim` or `close`. It covers the records whose LSNs are at or below it. If it falls inside a record, all of that record is kept, and counts toward the cost of copying.
+- A checkpoint counts once it's written, by the next `flush`, `reclaim` or `close`, or a `remove` that touches the disk. It covers the records whose LSNs are at or below it. If it falls inside a record, all of that record is kept, and counts toward the cost of copying.
 - `recover` refuses to start before the tenant's checkpoint or after its last durable record.
 - After a failed write, each call that can fail does, until the log is opened again. A failed read or deletion doesn't stop the log.
 - One `reclaim` tries each deletion once. It lists those that failed, oldest first, and the next call tries them again.
@@ -48,4 +51,8 @@
 - Requests are listed in the order that their tenants were first asked: about old segments, then to make room, and then about quotas.
 - Nothing is copied or deleted except in `reclaim`. It deletes the open segment only to make room, and starts the next one first.
 - The first batch that's added to a log in the first format seals it and closes its segment, so that one batch costs those flushes too.
-- A tenant is never forgotten. Once it has checkpointed everything, it costs a few bytes in each segment's catalog.
+- A tenant is remembered until it's removed. Once it has checkpointed everything, it costs a few bytes in each segment's catalog. A segment that `remove` itself has to start still has it, and later ones don't.
+- `remove` doesn't touch the disk if the id has had no durable record since it was last removed. Otherwise it writes one batch, with the other tenants' waiting checkpoints and none of their records, and saves the seal. So damage to that batch stops the log from opening, and doesn't bring the tenant back.
+- No quota, limit or damaged record stops `remove`. If its batch or the seal can't be written, it fails and stops the log, and the tenant either has all of its durable records or is removed.
+- If opening finds a removal that isn't sealed, it tries to save the seal, and opens even if it can't. Until a seal covers it, `reclaim` and damage treat that removal as they do a checkpoint.
+- A removed tenant's durable records still count toward the age of the segments before them.
