@@ -63,7 +63,7 @@ pub fn Backlog.is_empty(self) -> Bool {
 // Returns the LSN of the tenant's latest record, whether or not it's still waiting.
 pub fn Backlog.end(self, tenant: TenantId) -> Lsn { @queues.get(tenant)?.end else 0 }
 
-// Returns every tenant that has ever appended a record.
+// Returns every tenant that has appended a record, and hasn't been removed since.
 pub fn Backlog.tenants(self) -> List<TenantId> { @queues.keys() }
 
 pub fn Backlog.push(edit self, tenant: TenantId, record: [u8]) -> Lsn {
@@ -88,6 +88,13 @@ pub fn Backlog.push(edit self, tenant: TenantId, record: [u8]) -> Lsn {
   @size += queue.buffer.size - before
   queue.end += queue.buffer.size - before
   queue.end
+}
+
+// Drops the tenant's waiting records, and starts its stream again from 0.
+pub fn Backlog.remove(edit self, tenant: TenantId) {
+  queue = @queues.swap_remove(tenant) else return
+  @size -= queue.size()
+  if not queue.buffer.is_empty() { @line.retain(other => other != tenant) }
 }
 
 // Removes a batch of at most `limit` bytes, or of one record that's larger. It passes each tenant's

@@ -54,10 +54,18 @@ test "a queue that's never empty doesn't keep what it has written" {
   }
 }
 
+test "a removed tenant's id starts again at the back of the line, and the others keep their order" {
+  var backlog = Backlog.new()
+  for tenant in 1..=4 { backlog.push_many(u32(tenant), 2, 10) }
+  backlog.remove(2)
+  expect backlog.size == 60 and backlog.push(2, "new") == 4
+  expect backlog.next_shares(100) == [(1, 20), (3, 20), (4, 20), (2, 4)]
+}
+
 type Tenant = Int where 0 <= it < 5
 type RecordSize = Int where 1 <= it <= 30
 type Count = Int where 1 <= it <= 20
-type Step = push(Tenant, Count, RecordSize) | batch(u8)
+type Step = push(Tenant, Count, RecordSize) | batch(u8) | remove(Tenant)
 
 // The plain version, which keeps only the size of each waiting record.
 type Model { queues: List<List<Int>> = List.filled(5, List<Int>()), line: List<Int> = [] }
@@ -100,6 +108,12 @@ test "batches match the plain version, and every wait is short" (steps: List<Ste
 
         // Each of the other four can cost a tenant one batch at most.
         expect batches_missed.all(missed => missed <= 4)
+      }
+      :remove(tenant) => {
+        backlog.remove(u32(tenant))
+        model.queues[tenant].clear()
+        model.line.retain(other => other != tenant)
+        batches_missed[tenant] = 0
       }
     }
   }
