@@ -40,6 +40,7 @@ spec fn Catalog.accepts(self, entry: Entry) -> Bool {
     :move => @ledgers.get(tenant) is some(ledger) and any span in ledger.spans {
       span.start == max(start, ledger.checkpoint) and span.end == end
     }
+    :remove => 0 < start == @durable(tenant)
   }
 }
 
@@ -48,11 +49,11 @@ pub fn Catalog.apply(edit self, segment: SegmentId, entry: Entry) fails Malforme
   claim succeeds == (old self).accepts(entry)
 
   // Bytes that are added or copied get this segment as their home. The others keep theirs, until a
-  // checkpoint passes them.
+  // checkpoint passes them or their tenant is removed.
   claim if succeeds {
     every home: SegmentId, position: Int {
       @holds(entry.tenant, home, position)
-        == if position < @checkpoint(entry.tenant) {
+        == if entry.action is :remove or position < @checkpoint(entry.tenant) {
           false
         } else if entry.action is not :release
             and entry.position <= position < entry.position + entry.bytes.size {
@@ -79,14 +80,17 @@ pub fn Catalog.apply(edit self, segment: SegmentId, entry: Entry) fails Malforme
     other == entry.tenant or identical(@ledgers.get(other), (old @ledgers).get(other))
   }
 
-  // Only new records move the end of the stream, and only a checkpoint moves its start. So a copy
-  // neither adds a record nor loses one.
-  claim if succeeds {
+  // A removal leaves nothing of its tenant.
+  claim if succeeds { @ledgers.has(entry.tenant) == (entry.action is not :remove) }
+
+  // Otherwise, only new records move the end of the stream, and only a checkpoint moves its start.
+  // So a copy neither adds a record nor loses one.
+  claim if succeeds and entry.action is not :remove {
     @durable(entry.tenant)
       == (old self).durable(entry.tenant) + if entry.action is :add { entry.bytes.size } else { 0 }
   }
 
-  claim if succeeds {
+  claim if succeeds and entry.action is not :remove {
     @checkpoint(entry.tenant)
       == if entry.action is :release { entry.position } else { (old self).checkpoint(entry.tenant) }
   }
@@ -95,7 +99,7 @@ pub fn Catalog.apply(edit self, segment: SegmentId, entry: Entry) fails Malforme
   claim if succeeds {
     @copied(entry.tenant) == match entry.action {
       :add => (old self).copied(entry.tenant)
-      :release => 0
+      :release | :remove => 0
       :move => (old self).copied(entry.tenant) + entry.bytes.size
     }
   }
@@ -117,6 +121,10 @@ pub fn Catalog.apply(edit self, segment: SegmentId, entry: Entry) fails Malforme
       at = ledger.spans.find_where(span => span.end == end) else fail Malformed {}
       if max(entry.position, ledger.checkpoint) != ledger.spans[at].start { fail Malformed {} }
       ledger.relocate(at, segment, entry.bytes.size)
+    }
+    :remove => {
+      if not (0 < entry.position == ledger.durable) { fail Malformed {} }
+      _ = @ledgers.swap_remove(entry.tenant)
     }
   }
 }

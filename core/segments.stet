@@ -255,6 +255,12 @@ fn Segments.apply(edit self, body: [u8]) fails Malformed {
     (entry, written_crc) = entries.next(edit reader, @open.is_first_format)
     if @catalog.original_of(entry) is some(segment) { @open.originals.add(segment) }
     @catalog.apply(@open.id, entry)
+    if entry.action is :remove {
+      // The id's next owner will use the same positions, and mustn't find these records there.
+      _ = @open.extents.swap_remove(entry.tenant)
+      continue
+    }
+
     end = @open.size - reader.rest.size - if @open.is_first_format { 0 } else { entries.crc_size }
     block = Block { at: end - entry.bytes.size, size: entry.bytes.size, crc: written_crc }
     edit extents = @open.extents.get_or_insert(entry.tenant, [])

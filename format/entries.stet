@@ -16,6 +16,7 @@ pub table Action | tag: Size {
   add            | 0  // The bytes are new records, which start at the position.
   release        | 1  // The position is a checkpoint, and there are no bytes.
   move           | 2  // The bytes are a copy of one span's records, which start at the position.
+  remove         | 3  // The tenant is forgotten. The position is its end, and there are no bytes.
 }
 
 pub data Entry { action: Action, tenant: TenantId, position: Size, bytes: [u8] }

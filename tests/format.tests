@@ -62,13 +62,24 @@ fn forge(catalog: [u8], batch: [u8]) {
 // Tenant 1 adds the record "a", which has the LSN 2.
 const first_entry: List<u8> = [0, 1, 0, 2, 1, 'a']
 
+test "after a removal, an id's records start again from 0, and the old ones aren't seen" {
+  forge([0, 0], first_entry + [3, 1, 2, 0] + [0, 1, 0, 2, 1, 'b'])
+  log = tenantlog.open()
+  expect log.status(1) == Status { checkpoint: 0, durable: 2, appended: 2 }
+  expect recovered(log, 1) == ["b"]
+}
+
 const impossible_entries: List<List<u8>> = [
   [0, 1, 0, 2, 1, 'b'],                             // a record that repeats an LSN
   [0, 1, 3, 2, 1, 'b'],                             // one that leaves a gap
   [1, 1, 3, 0],                                     // a checkpoint past the end
   [2, 1, 2, 2, 1, 'b'],                             // a copy of what was never written
   [2, 1, 1, 1, 0],                                  // a copy of part of a span
-  [3, 1, 0, 0],                                     // an unknown action
+  [3, 1, 0, 0],                                     // a removal from before the tenant's end
+  [3, 1, 3, 0],                                     // or from past it
+  [3, 2, 0, 0],                                     // or of a tenant that has no records
+  [3, 1, 2, 0, 0, 1, 2, 2, 1, 'b'],                 // a record that carries on after a removal
+  [4, 1, 0, 0],                                     // an unknown action
   [0, 1, 2, 9],                                     // an entry that's cut short
   [0, 0x81, 0x80, 0x80, 0x80, 0x10, 2, 2, 1, 'b'],  // a tenant of 33 bits, whose low ones are 1
 ]
@@ -173,7 +184,7 @@ test "a record that imitates a frame isn't believed, unless it has its own segme
   }
 }
 
-type Small = u8 where it < 4
+type Small = u8 where it < 5
 
 test "no catalog or batch makes opening or recovery panic" (
   catalog: List<Small>,
