@@ -23,7 +23,7 @@ claim never uses Storage.remove except [Segments.delete_unneeded]
 // All that's used has its CRC checked: frame by frame on opening, and block by block after that.
 claim never uses Storage.read except [Segments.load, segments.read_block]
 
-// Any number will do. A tenant exists once it has appended a record.
+// Any number will do. A tenant exists from its first record until it's removed.
 pub type TenantId = fields.TenantId
 
 // A log sequence number. Each tenant has its own, which rise with each record by that record's size
@@ -204,7 +204,7 @@ fn SharedLog.check_room(self, tenant: TenantId, size: Int) {
   if @options.disk_limit is some(limit) and @bytes_used() + size > limit { fail Full {} }
 }
 
-// Gives the tenant a quota in place of the option's, until the log is next opened.
+// Gives the tenant a quota in place of the option's, until it's removed or the log is reopened.
 pub fn SharedLog.set_quota(edit self, tenant: TenantId, quota: Size) {
   claim every other: TenantId {
     @quota(other) == if other == tenant { some(quota) } else { (old self).quota(other) }
@@ -218,7 +218,7 @@ fn SharedLog.quota(self, tenant: TenantId) -> Size? { @quotas.get(tenant) else @
 fn SharedLog.bytes_used(self) -> Int { @segments.bytes_on_disk() + @backlog.size }
 
 // Says that the tenant has durably saved the effect of its records up to and including that LSN, so
-// the log can let go of them. It's written by the next `flush` or `reclaim`. An LSN that an earlier
+// the log can let go of them. It's written with the log's next batch. An LSN that an earlier
 // checkpoint covers changes nothing, and one that isn't durable yet is refused.
 pub fn SharedLog.checkpoint(edit self, tenant: TenantId, lsn: Lsn)
     fails OutOfRange | NeedsReopening {
@@ -242,6 +242,29 @@ pub fn SharedLog.checkpoint(edit self, tenant: TenantId, lsn: Lsn)
 // The tenant's latest checkpoint, whether or not it has been written.
 spec fn SharedLog.saved(self, tenant: TenantId) -> Int {
   @checkpoints.get(tenant) else @segments.catalog.checkpoint(tenant)
+}
+
+// Durably drops the tenant's records, its checkpoint and its own quota, so that its id is as if it
+// had never been used. The next `reclaim` frees the room. If the tenant has had a durable record,
+// this also writes the others' waiting checkpoints, and otherwise it doesn't touch the disk.
+pub fn SharedLog.remove(edit self, tenant: TenantId) fails NeedsReopening | storage.Error
+    uses Storage, Random {
+  @check_usable()
+  _ = @checkpoints.swap_remove(tenant)
+  durable = @segments.catalog.durable(tenant)
+  if durable > 0 {
+    @begin_batch()
+    entries.put(edit @frame, Entry { action: :remove, tenant, position: durable, bytes: [] })
+    @commit()
+  }
+
+  // The queue goes just when the ledger has, so that `status` makes sense whichever write fails.
+  @backlog.remove(tenant)
+  _ = @quotas.swap_remove(tenant)
+
+  // Unsealed, a damaged removal would pass for a torn write, and hand the old records to the id's
+  // next owner.
+  if durable > 0 { @seal() }
 }
 
 pub fn SharedLog.status(self, tenant: TenantId) -> Status {
@@ -562,6 +585,15 @@ fn SharedLog.commit(edit self) {
 
   held = @lock.take()  // It's dropped if the next line fails.
   @segments.commit(edit @frame)
+  @lock = held
+}
+
+// Saves the seal, and stops the log if it can't.
+fn SharedLog.seal(edit self) {
+  claim if fails { @lock is none }
+
+  held = @lock.take()
+  @segments.seal()
   @lock = held
 }
 

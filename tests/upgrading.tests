@@ -87,6 +87,19 @@ test "an old log loses nothing if any call fails as it takes its first new recor
   check_old_contents(tenantlog.open())
 }
 
+test "a tenant can be removed from an old log, even one that has checkpointed everything" {
+  make_old_log(is_closed: each(true, false))
+  var log = tenantlog.open()
+  for tenant in [1, 9] { log.remove(u32(tenant)) }
+  Storage.cut_power()
+
+  log = tenantlog.open()
+  expect recovered(log, 1).is_empty() and recovered(log, 9).is_empty()
+  expect recovered(log, 2, after: 6) == ["kept"]
+  expect log.reclaim(_ => none).segments_deleted == 1
+  expect log.usage().on_disk == Storage.bytes_used()
+}
+
 test "a bad record in an old log's newest segment is still reported, by refusing to open" {
   make_old_log(is_closed: each(true, false))
   damage_record("a newer one")
