@@ -31,6 +31,7 @@ type OpenSegment {
   size: Size,
   is_first_format: Bool = false,
   is_sealed: Bool = false,  // whether the seal covers all of its batches
+  has_unsealed_removal: Bool = false,
   // The segments that its unsealed batches copied from. Opening could still drop those as torn.
   originals: Set<SegmentId> = Set(),
   // The segment's index so far, with each tenant's part already encoded.
@@ -82,6 +83,12 @@ pub fn Segments.load(max_size: Size) -> Segments {
 
   // This also syncs. After a crash, the last batch may be readable and yet not durable.
   disk.truncate(id, segments.open.size)
+
+  // This finishes a `remove` that was cut short. A full disk has to open all the same.
+  if segments.open.has_unsealed_removal {
+    segments.seal() catch _ {}
+  }
+
   segments.older = Older.measure(ids, guess: max_size)
   segments
 }
@@ -118,6 +125,7 @@ pub fn Segments.seal(edit self) {
 
 fn OpenSegment.note_sealed(edit self) {
   @is_sealed = true
+  @has_unsealed_removal = false
   @originals.clear()
 }
 
@@ -258,6 +266,7 @@ fn Segments.apply(edit self, body: [u8]) fails Malformed {
     if entry.action is :remove {
       // The id's next owner will use the same positions, and mustn't find these records there.
       _ = @open.extents.swap_remove(entry.tenant)
+      @open.has_unsealed_removal = true
       continue
     }
 

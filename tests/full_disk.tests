@@ -3,7 +3,7 @@
 import tenantlog { FailedDeletion, Options, Reclaimed }
 import ../simulated_disk { SimulatedDisk }
 import ../storage { Error, SegmentId, Storage }
-import ./helpers { churn, drain, recovered, restart, write }
+import ./helpers { NoRoomForSeal, churn, drain, recovered, restart, write }
 
 with Storage = SimulatedDisk.new()
 
@@ -29,14 +29,6 @@ SmallDisk is Storage {
     if not @has_room(bytes) { fail full() }
     Storage.append(segment, at, bytes)
   }
-}
-
-type NoRoomForSeal {}
-
-NoRoomForSeal is Storage {
-  forward lock, unlock, list, size, read, create, append, sync, truncate, remove, load_seal
-
-  fn save_seal(self, _bytes: [u8]) -> Storage.save_seal { :failed(full()) }
 }
 
 // Every batch gets a segment of its own.
@@ -97,6 +89,17 @@ test "a full disk opens, and until the seal can be saved, only checkpoints free 
 
   expect log.reclaim(_ => none) == Reclaimed { segments_deleted: 1 }
   expect Storage.segments() == [4] and recovered(log, 1) == ["quiet one"]
+}
+
+test "a removal that a full disk can't seal still lets the log open, and frees its segment" {
+  var log = tenantlog.open(tiny)
+  _ = write(edit log, 1, "x".repeat(100))
+  with Storage = NoRoomForSeal {} {
+    expect log.remove(1) fails Error { .. }
+    log = tenantlog.open(tiny)
+    expect log.status(1).durable == 0
+    expect log.reclaim(_ => none) == Reclaimed { segments_deleted: 1 }
+  }
 }
 
 test "with a limit, copying 200 MiB needs little more room than one segment" {

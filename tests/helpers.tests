@@ -69,3 +69,11 @@ pub HidesSize is Storage {
     Storage.size(segment)
   }
 }
+
+pub data NoRoomForSeal {}
+
+pub NoRoomForSeal is Storage {
+  forward lock, unlock, list, size, read, create, append, sync, truncate, remove, load_seal
+
+  fn save_seal(self, _bytes: [u8]) -> Storage.save_seal { :failed(Error { message: "it's full" }) }
+}

@@ -1,12 +1,12 @@
 // A client that has left is removed, and its id is free for another.
 
 import tenantlog {
-  Ack, CheckpointRequest, Full, Holding, NeedsReopening, Options, OutOfRange, OverQuota, Reclaimed,
-  SharedLog, Status,
+  Ack, CheckpointRequest, Damaged, Full, Holding, NeedsReopening, Options, OutOfRange, OverQuota,
+  Reclaimed, SharedLog, Status,
 }
 import ../simulated_disk { SimulatedDisk }
 import ../storage { Storage }
-import ./helpers { damage_record, drain, recovered, restart, write }
+import ./helpers { NoRoomForSeal, damage_record, drain, recovered, restart, write }
 
 with Storage = SimulatedDisk.new()
 
@@ -132,6 +132,31 @@ test "whichever call fails, the tenant has all of its durable records or is remo
     log.recover(2, 0, (lsn, record) => records.push((lsn, record.utf8_lossy())))
     expect records == [(101, record_of(2, 1)), (202, record_of(2, 2))]
   }
+}
+
+test "a damaged removal is reported, even if its call failed and only an opening showed it" {
+  var log = two_tenants()
+  start = Storage.size(1)
+  if each(true, false) {
+    log.remove(1)
+  } else {
+    with Storage = NoRoomForSeal {} { expect log.remove(1) fails storage.Error { .. } }
+    log = tenantlog.open()
+  }
+
+  expect log.status(1) == unused
+  Storage.cut_power()
+  Storage.damage(1, each(start..Storage.size(1)))
+  expect tenantlog.open() fails Damaged { segment: 1 }
+}
+
+test "a removal costs two flushes, and adds none to the next opening" {
+  var log = two_tenants()
+  flushes = Storage.usage.flushes
+  log.remove(1)
+  expect Storage.usage.flushes == flushes + 2
+  _ = restart()
+  expect Storage.usage.flushes == flushes + 3
 }
 
 test "an id's new owner never sees the old one's records, even from the same segment" {
