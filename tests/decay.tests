@@ -22,6 +22,7 @@ type Step =
   | batch(Tenants)
   | damage(u8, u8)  // It picks a record, counting from the newest, and one of its bytes.
   | checkpoint(Tenant)
+  | remove(Tenant)
   | reclaim
   | close
   // The power fails, maybe during a write, and again after that many calls of the next opening.
@@ -55,6 +56,11 @@ fn World.take_step(edit self, take log: SharedLog, step: Step) -> SharedLog {
       log.checkpoint(tenant, log.status(tenant).durable)
       drain(edit log)
       @records.retain(record => record.tenant != tenant)
+    }
+    :remove(tenant) => {
+      log.remove(tenant)
+      @records.retain(record => record.tenant != tenant)
+      expect log.status(tenant).durable == 0
     }
     :reclaim => _ = log.reclaim(_ => none)
     :close => {
@@ -141,12 +147,13 @@ test "a tenant gets all of its records, or is told if its own are damaged" (
 test "and through a long run" (seed: u64) {
   set_time_limit(120s)
   var rng = random.new(seed)
-  steps = List.filled_by(200, _ => match rng.below(16) {
+  steps = List.filled_by(200, _ => match rng.below(17) {
     0..=4 => Step.batch(List.filled_by(rng.between(1, 4), _ => u32(rng.below(tenant_count))))
     5..=6 => :damage(u8(rng.below(8)), u8(rng.below(1 << 8)))
     7..=8 => :checkpoint(u32(rng.below(tenant_count)))
     9..=10 => :reclaim
     11 => :close
+    12 => :remove(u32(rng.below(tenant_count)))
     else => :crash(rng.chance(0.5), rng.below(16))
   })
 

@@ -151,6 +151,23 @@ test "those power cuts cover the whole run" {
   expect work().size == 3 and Disk.changes_tried <= max_changes
 }
 
+test "a removal that returned survives failed and lost calls, and then a power cut" {
+  io.make_folders("log")
+  var log = tenantlog.open(options)
+  for tenant in [1, 2] { _ = write(edit log, u32(tenant), "x".repeat(100)) }
+  has_returned = simulate(() => {
+    log.remove(1) catch storage.Error(_) { return false }
+    true
+  })
+
+  Disk.restart(Sim.below(9))
+  _ = take log
+  reopened = tenantlog.open(options)
+  records = recovered(reopened, 1)
+  expect records.is_empty() or (not has_returned and records == ["x".repeat(100)])
+  expect recovered(reopened, 2) == ["x".repeat(100)]
+}
+
 test "another program is kept out of the folder until the first log is dropped or killed" {
   io.make_folders("log")
   var first = tenantlog.open()

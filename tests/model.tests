@@ -38,6 +38,7 @@ type SizeChoice = Int where 0 <= it < record_sizes.size
 type Step =
   | append(Tenant, SizeChoice)
   | set_quota(Tenant, Few)
+  | remove(Tenant)
   | flush
   // It leaves that many of the acknowledged records, and then that many bytes of one more.
   | checkpoint(Tenant, Few, Few)
@@ -202,6 +203,8 @@ unique type World {
   watcher: Watcher = Watcher { segment_size: settings[0].segment_size },
   options: Options = settings[0],
   databases: List<Database> = List.filled(tenant_count, Database {}),
+  removed_records: List<Record> = [],  // They still count toward the segments' ages.
+  leaving: Tenant? = none,             // the tenant whose removal has just failed
   records_made: Int = 0,
   bytes_copied: Int = 0,
   requests: Int = 0,
@@ -263,6 +266,7 @@ fn World.take_step(edit self, step: Step) {
       @databases[tenant].quota = choice * 67
       @log.set_quota(u32(tenant), choice * 67)
     }
+    :remove(tenant) => @remove(tenant)
     :flush => @flush()
     :checkpoint(tenant, left, short) => {
       edit database = @databases[tenant]
@@ -332,6 +336,28 @@ fn World.append(edit self, tenant: Tenant, size: Size) {
   }
 }
 
+fn World.remove(edit self, tenant: Tenant) {
+  (calls, segments) = (Storage.usage.calls, Storage.segments())
+  @databases[tenant].noted = @databases[tenant].released
+  @leaving = tenant
+  with Storage = edit @watcher { @log.remove(u32(tenant)) }
+  @leaving = none
+
+  if @databases[tenant].acked == 0 {
+    expect Storage.usage.calls == calls
+  } else {
+    for edit database in @databases { database.write_checkpoint() }
+  }
+
+  expect Set.of(Storage.segments()).has_all(Set.of(segments))
+  @forget(tenant)
+}
+
+fn World.forget(edit self, tenant: Tenant) {
+  @removed_records += @databases[tenant].durable_after(0)
+  @databases[tenant] = Database { quota: @options.quota }
+}
+
 fn checkpoint_cost(choice: Few) -> Size? {
   if choice == 7 { none } else { choice * 40 }
 }
@@ -384,11 +410,12 @@ fn World.flush(edit self) {
 }
 
 fn World.is_old(self, segment: Size) -> Bool {
-  logged_after = @databases.sum(database => {
-    database.records.sum(record => if record.origin > segment { record.size() } else { 0 })
-  })
+  logged_after = @databases.sum(database => size_after(segment, database.records))
+  logged_after + size_after(segment, @removed_records) >= @options.max_age
+}
 
-  logged_after >= @options.max_age
+fn size_after(segment: Size, records: [Record]) -> Int {
+  records.sum(record => if record.origin > segment { record.size() } else { 0 })
 }
 
 // Returns the tenant's records that keep old segments alive.
@@ -639,6 +666,7 @@ fn World.restart(edit self, is_in_doubt: Bool = false) {
   Storage.fail_after(none)
   @watcher.has_batches = has_batches(newest_segment())
   @not_deleted.clear()
+  if @leaving.take() is some(tenant) and @log.status(u32(tenant)).durable == 0 { @forget(tenant) }
   for tenant, edit database in @databases {
     Status { checkpoint, durable, .. } = @log.status(u32(tenant))
     expect durable == database.acked or (is_in_doubt and durable > database.acked)
@@ -698,7 +726,7 @@ fn any_spot(edit rng: random.Rng) -> Spot {
 // Tenant 0 is busy and checkpoints often. The others write now and then, and seldom checkpoint.
 fn workload(seed: u64, size: Size, has_faults: Bool) -> List<Step> {
   var rng = random.new(seed)
-  List.filled_by(size, _ => match rng.below(if has_faults { 38 } else { 29 }) {
+  List.filled_by(size, _ => match rng.below(if has_faults { 39 } else { 29 }) {
     0..=8 => Step.append(0, rng.below(record_sizes.size))
     9..=11 => :append(rng.between(1, tenant_count - 1), rng.below(4))
     12 => :append(rng.between(1, tenant_count - 1), rng.below(record_sizes.size))
@@ -714,6 +742,7 @@ fn workload(seed: u64, size: Size, has_faults: Bool) -> List<Step> {
     34 => :refuse_deletions(u8(rng.below(1 << 8)))
     35 => :set_quota(rng.below(tenant_count), rng.below(8))
     36 => :answer_requests(rng.below(8))
+    37 => :remove(rng.below(tenant_count))
     else => :cut_power
   })
 }
@@ -735,10 +764,12 @@ test "and through a long run with faults" (seed: u64) {
   }
 }
 
-test "and when any one call to the disk fails, in a run that copies, asks and deletes" {
+test "and when any one call to the disk fails, in a run that copies, asks, deletes and removes" {
   set_time_limit(120s)
   start: List<Step> = each([], [:restart(6)], [:restart(7)])  // The last two have tight limits.
-  steps = start + workload(1, 150, false) + [:append(1, 0), :checkpoint(0, 0, 0), :close(0)]
+  turnover: List<Step> = [:checkpoint(3, 0, 0), :remove(2), :append(2, 0), :flush, :reclaim(7)]
+  steps =
+    start + workload(1, 150, false) + turnover + [:append(1, 0), :checkpoint(0, 0, 0), :close(0)]
   calls = with Storage = SimulatedDisk.new() {
     var world = World.new()
     world.run(steps)
