@@ -249,6 +249,32 @@ spec fn SharedLog.saved(self, tenant: TenantId) -> Int {
 // this also writes the others' waiting checkpoints, and otherwise it doesn't touch the disk.
 pub fn SharedLog.remove(edit self, tenant: TenantId) fails NeedsReopening | storage.Error
     uses Storage, Random {
+  spec was_durable = old @segments.catalog.durable(tenant) > 0
+
+  // Only a failed write, now or earlier, can stop it.
+  claim (fails NeedsReopening) == (old @lock is none)
+  claim succeeds == (@lock is not none)
+  claim if succeeds {
+    @backlog.waiting(tenant).size == 0
+      and @backlog.end(tenant) == 0
+      and not @checkpoints.has(tenant)
+      and not @quotas.has(tenant)
+  }
+
+  // It costs nobody else a waiting record, a place in the line or a quota.
+  claim if succeeds { (old @backlog).loses_only(tenant, @backlog) }
+  claim every other: TenantId { other == tenant or @quota(other) == (old self).quota(other) }
+
+  // It reads and deletes nothing, and writes only if it has to.
+  claim Storage.read never called and Storage.remove never called
+  claim if not was_durable { Segments.commit never called and Segments.seal never called }
+
+  // Then it doesn't return until its batch is synced and sealed.
+  claim if succeeds and was_durable { Segments.commit returned _ }
+  claim if succeeds {
+    after Segments.commit returned _ { Segments.seal returned _ }
+  }
+
   @check_usable()
   _ = @checkpoints.swap_remove(tenant)
   durable = @segments.catalog.durable(tenant)

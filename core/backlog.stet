@@ -92,9 +92,19 @@ pub fn Backlog.push(edit self, tenant: TenantId, record: [u8]) -> Lsn {
 
 // Drops the tenant's waiting records, and starts its stream again from 0.
 pub fn Backlog.remove(edit self, tenant: TenantId) {
+  claim @waiting(tenant).size == 0 and @end(tenant) == 0
+  claim (old self).loses_only(tenant, self)
+
   queue = @queues.swap_remove(tenant) else return
   @size -= queue.size()
   if not queue.buffer.is_empty() { @line.retain(other => other != tenant) }
+}
+
+// Whether every other tenant has the same records in `later`, and the same order in its line.
+pub spec fn Backlog.loses_only(self, tenant: TenantId, later: Backlog) -> Bool {
+  later.line == @line.filter(other => other != tenant) and every other: TenantId {
+    other == tenant or (later.waiting(other) == @waiting(other) and later.end(other) == @end(other))
+  }
 }
 
 // Removes a batch of at most `limit` bytes, or of one record that's larger. It passes each tenant's
