@@ -1,4 +1,4 @@
-// A log in the first format has to open, and to carry on.
+// A log in an earlier format has to open, and to carry on.
 
 import codec
 import tenantlog { Damaged, NeedsReopening, Options, SharedLog, Status }
@@ -10,9 +10,9 @@ import ./helpers { damage_record, recovered, write }
 
 with Storage = SimulatedDisk.new()
 
-// The last version to write that format wrote these. Tenants 2 and 9 have checkpointed, segment 2
-// has been deleted, and the last batch is a copy of tenant 1's first record.
-const old_segments: List<(Size, Text)> = [
+// The last version to write the first format wrote these. Tenants 2 and 9 have checkpointed,
+// segment 2 has been deleted, and the last batch is a copy of tenant 1's first record.
+const first_segments: List<(Size, Text)> = [
   (
     1,
     "54454e4c4f47310a057dc945e8cbb18cc10200000000000000d27761f1000043cf96c3b21700000000000000"
@@ -37,12 +37,53 @@ const old_segments: List<(Size, Text)> = [
 ]
 
 // What its `close` added to segment 4.
-const old_closing = "2baf00e8b2000000000000000000000000"
+const first_closing = "2baf00e8b2000000000000000000000000"
 
-fn make_old_log(is_closed: Bool) {
-  for (id, hex) in old_segments {
-    closing = if is_closed and id == 4 { old_closing } else { "" }
-    disk.create(id, codec.from_hex(hex + closing) else panic("it's hex"))
+// The last version to write the second format wrote these. They hold the same, and tenant 4 has
+// come and been removed.
+const second_segments: List<(Size, Text)> = [
+  (
+    1,
+    "54454e4c4f47320a243b3390a89b81a0c10200000000000000d27761f10000b71e96ccb21f00000000000000"
+      + "828d49e900010004036f6c6480609bb50002000b057361766564046b657074317523dd93848686d320000000"
+      + "000000003feeccf200340480c1edac0b00400bb1ea8de90d0160088089af8201026808f4fad1a90c454e440a",
+  ),
+  (
+    3,
+    "54454e4c4f47320a56e63d3f44fe0b15c127000000000000005061c2176002017010f595e0d10a0f02b70109"
+      + "b0ace3db056001000001010402000001010b0900000102510d618011b23b00000000000000929cc3a4000300"
+      + "3332696e206120796f756e67207365676d656e742e2e2e2e2e2e2e2e2e2e2e2e2e2e2e2e2e2e2e2e2e2e2e2e"
+      + "2e2e2e2e2e2e2e2ea90c056961ccff64d31100000000000000c6d671c3005933a99994c80603a10108b0e1b5"
+      + "f90f454e440a",
+  ),
+  (
+    4,
+    "54454e4c4f47320acbb112dab94a284dc13900000000000000225621e8930103017010f595e0d10a0f02b701"
+      + "09b0ace3db056003a9010998f3f5b206930101000001010402000001010b090000010251030000010333cc9d"
+      + "c178b20d000000000000008ae98e530004000504676f6e65b02a448a80ff89dab208000000000000005cac49"
+      + "af0304050000000000840d5121b21000000000000000bb95925e010951000000000001020600000000009b0e"
+      + "9677b20c00000000000000c26e860802010004036f6c6480609bb5118791d5b2140000000000000076def68f"
+      + "0001040c0b61206e65776572206f6e656ed47b26",
+  ),
+]
+
+// Its seal before and after `close`.
+const second_seal = "0400000000000000cb00000000000000e4e80a33"
+const second_closed_seal = "0400000000000000f0000000000000007a070323"
+
+type OldFormat = first | second
+
+fn from_hex(hex: Str) -> List<u8> { codec.from_hex(hex) else panic("it's hex") }
+
+fn make_old_log(format: OldFormat, is_closed: Bool) {
+  match format {
+    :first => for (id, hex) in first_segments {
+      disk.create(id, from_hex(hex + if is_closed and id == 4 { first_closing } else { "" }))
+    }
+    :second => {
+      for (id, hex) in second_segments { disk.create(id, from_hex(hex)) }
+      Storage.seal = from_hex(if is_closed { second_closed_seal } else { second_seal })
+    }
   }
 }
 
@@ -59,7 +100,7 @@ fn check_old_contents(log: SharedLog) {
 }
 
 test "an old log opens as it was, closed or not, takes new records, and can be closed again" {
-  make_old_log(is_closed: each(true, false))
+  make_old_log(each(OldFormat.all), is_closed: each(true, false))
   var log = tenantlog.open(Options { segment_size: each(1, 1000) })
   check_old_contents(log)
 
@@ -75,7 +116,7 @@ test "an old log opens as it was, closed or not, takes new records, and can be c
 }
 
 test "an old log loses nothing if any call fails as it takes its first new record" {
-  make_old_log(is_closed: each(true, false))
+  make_old_log(each(OldFormat.all), is_closed: each(true, false))
   Storage.fail_after(each(0..20))
   {
     var log = tenantlog.open()
@@ -88,8 +129,8 @@ test "an old log loses nothing if any call fails as it takes its first new recor
 }
 
 test "a tenant can be removed from an old log, even one that has checkpointed everything" {
-  make_old_log(is_closed: each(true, false))
-  var log = tenantlog.open()
+  make_old_log(each(OldFormat.all), is_closed: each(true, false))
+  var log = tenantlog.open(Options { segment_size: 100 })
   for tenant in [1, 9] { log.remove(u32(tenant)) }
   Storage.cut_power()
 
@@ -101,9 +142,17 @@ test "a tenant can be removed from an old log, even one that has checkpointed ev
 }
 
 test "a bad record in an old log's newest segment is still reported, by refusing to open" {
-  make_old_log(is_closed: each(true, false))
+  make_old_log(:first, is_closed: each(true, false))
   damage_record("a newer one")
   expect tenantlog.open() fails Damaged { segment: 4 }
+}
+
+test "or, in the second format, to its tenant alone" {
+  make_old_log(:second, is_closed: true)
+  damage_record("a newer one")
+  log = tenantlog.open()
+  expect recovered(log, 1) fails Damaged { segment: 4 }
+  expect recovered(log, 2, after: 6) == ["kept"]
 }
 
 test "an old log whose open segment nobody needs is sealed before that's closed to make room" {
