@@ -4,15 +4,9 @@ import tenantlog { Damaged, Options, Status }
 import ../core/disk
 import ../simulated_disk { SimulatedDisk }
 import ../storage { Storage }
-import ./helpers { recovered, snapshot, write }
+import ./helpers { check_refused, recovered, snapshot, write }
 
 with Storage = SimulatedDisk.new()
-
-fn check_refused(segment: Size) {
-  before = snapshot()
-  expect tenantlog.open() fails Damaged { segment }
-  expect snapshot() == before
-}
 
 test "a closed log that's cut short, or has no segment, is refused until its end is put back" {
   records = List.filled_by(5, n => "{n}".repeat(1000))

@@ -1,4 +1,4 @@
-import tenantlog { Lsn, Options, SharedLog, TenantId }
+import tenantlog { Damaged, Lsn, Options, SharedLog, TenantId }
 import ../format/seals { Seal }
 import ../simulated_disk { SimulatedDisk }
 import ../storage { Error, SegmentId, Storage }
@@ -44,6 +44,13 @@ pub fn snapshot() -> Snapshot {
     segments: Map.of(Storage.segments(), id => (id, Storage.read(id, 0, Storage.size(id)))),
     seal: Storage.seal,
   }
+}
+
+// Opening names that segment as damaged, and changes nothing.
+pub fn check_refused(segment: SegmentId) {
+  before = snapshot()
+  expect tenantlog.open() fails Damaged { segment }
+  expect snapshot() == before
 }
 
 // Gives the disk a new log's seal, which any segments that a test makes up will satisfy.
