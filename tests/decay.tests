@@ -3,10 +3,9 @@
 
 import random
 import tenantlog { Damaged, Lsn, Options, SharedLog }
-import ../core/disk
 import ../simulated_disk { SimulatedDisk }
 import ../storage { Storage }
-import ./helpers { damage_record, drain, recovered, restart, snapshot, write }
+import ./helpers { damage_record, drain, recovered, restart, restore, snapshot, write }
 
 with Storage = SimulatedDisk.new()
 
@@ -210,8 +209,7 @@ test "wherever reclaim stops, no bad byte after a crash costs a record of an ear
   newest = Storage.segments().max() else panic("a log has a segment")
   for at in 0..Storage.size(newest) {
     with Storage = SimulatedDisk.new() {
-      for id, bytes in crashed.segments { disk.create(id, bytes) }
-      Storage.seal = crashed.seal
+      restore(crashed)
       Storage.damage(newest, at)
       check_earlier_records()
     }

@@ -1,4 +1,5 @@
 import tenantlog { Damaged, Lsn, Options, SharedLog, TenantId }
+import ../core/disk
 import ../format/seals { Seal }
 import ../simulated_disk { SimulatedDisk }
 import ../storage { Error, SegmentId, Storage }
@@ -44,6 +45,12 @@ pub fn snapshot() -> Snapshot {
     segments: Map.of(Storage.segments(), id => (id, Storage.read(id, 0, Storage.size(id)))),
     seal: Storage.seal,
   }
+}
+
+// Puts a snapshot on an empty disk.
+pub fn restore(saved: Snapshot) {
+  for id, bytes in saved.segments { disk.create(id, bytes) }
+  Storage.seal = saved.seal
 }
 
 // Opening names that segment as damaged, and changes nothing.

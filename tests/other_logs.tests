@@ -1,12 +1,14 @@
 // A segment of another log never passes for one of this log's.
 
-import tenantlog { Damaged, Options }
+import clock { FakeRandom }
+import tenantlog { Options, SharedLog }
 import ../core/disk
 import ../simulated_disk { SimulatedDisk }
 import ../storage { Storage }
-import ./helpers { check_refused, recovered, write }
+import ./helpers { Snapshot, check_refused, drain, recovered, restore, snapshot, write }
 
-with Storage = SimulatedDisk.new()
+// Generated random numbers are mostly 0, which would make two logs alike.
+with Storage = SimulatedDisk.new(), Random = FakeRandom.new()
 
 // Every batch gets a segment of its own.
 const tiny = Options { segment_size: 1, max_age: 1 }
@@ -32,6 +34,77 @@ test "a new log is refused while a power cut has brought back a segment of the o
     for _ in 0..2 {
       expect recovered(log, 2) == ["new b"] and recovered(log, 3) == ["new c"]
       _ = log.reclaim(_ => none)
+    }
+  }
+}
+
+const tenant_count = 3
+const options = Options { segment_size: 100, max_age: 20 }
+
+type Tenant = u32 where it < tenant_count
+type Step = write(Tenant) | checkpoint(Tenant) | reclaim | cut_power | close
+type Steps = List<Step> where it.size <= 30
+
+// A log's disk, and the records that each tenant hasn't checkpointed.
+data History {
+  disk: Snapshot = Snapshot { segments: Map(), seal: none },
+  unsaved: List<List<Text>> = List.filled(tenant_count, List<Text>()),
+}
+
+// Takes the steps on a disk of its own. Each record has the name in it.
+fn History.after(self, steps: [Step], name: Str) -> History {
+  with Storage = SimulatedDisk.new() {
+    restore(@disk)
+    var log = tenantlog.open(options), unsaved = @unsaved
+    for n, step in steps {
+      match step {
+        :write(tenant) => {
+          _ = write(edit log, tenant, "{name} {n}")
+          unsaved[tenant].push("{name} {n}")
+        }
+        :checkpoint(tenant) => {
+          log.checkpoint(tenant, log.status(tenant).durable)
+          drain(edit log)
+          unsaved[tenant].clear()
+        }
+        :reclaim => _ = log.reclaim(_ => none)
+        :cut_power | :close => {
+          if step is :close { log.close() } else { Storage.cut_power() }
+          log = tenantlog.open(options)
+        }
+      }
+    }
+
+    History { disk: snapshot(), unsaved }
+  }
+}
+
+fn History.check(self, log: SharedLog) {
+  for tenant, unsaved in @unsaved {
+    expect recovered(log, u32(tenant), log.status(u32(tenant)).checkpoint) == unsaved
+  }
+}
+
+test "whichever segment of another log turns up, the log is itself, or is refused until that goes" (
+  own_steps: Steps,
+  other_steps: Steps,
+) {
+  own = History {}.after(own_steps, "Mazur")
+  other = History {}.after(other_steps, "Nowak")
+  for id, bytes in other.disk.segments {
+    if own.disk.segments.has(id) { continue }
+    with Storage = SimulatedDisk.new() {
+      restore(own.disk)
+      disk.create(id, bytes)
+      if id == Storage.segments().max() {
+        check_refused(id)
+        disk.remove(id)
+      }
+
+      var log = tenantlog.open(options)
+      own.check(log)
+      _ = log.reclaim(_ => none)
+      own.check(log)
     }
   }
 }

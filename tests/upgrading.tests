@@ -6,7 +6,7 @@ import ../core/disk
 import ../format/frames
 import ../simulated_disk { SimulatedDisk }
 import ../storage { Storage }
-import ./helpers { damage_record, recovered, write }
+import ./helpers { check_refused, damage_record, recovered, snapshot, write }
 
 with Storage = SimulatedDisk.new()
 
@@ -174,4 +174,35 @@ test "an old log whose open segment nobody needs is sealed before that's closed 
   _ = log.reclaim(_ => none)
   expect Storage.segments() == [2] and log.usage().on_disk == Storage.bytes_used()
   expect log.status(1) == Status { checkpoint: 5, durable: 5, appended: 5 }
+}
+
+// Makes a log that ends in that segment, in the present format.
+fn make_new_log(newest: Size) {
+  var log = tenantlog.open(Options { segment_size: 1 })
+  for _ in 0..newest { _ = write(edit log, 1, "new") }
+}
+
+test "an old log's segment doesn't pass for a new log's newest" {
+  earlier = with Storage = SimulatedDisk.new() {
+    make_old_log(each(OldFormat.all), is_closed: true)
+    snapshot()
+  }
+
+  make_new_log(1)
+  if each(true, false) { tenantlog.open().close() }
+  id = each(3, 4)
+  disk.create(id, earlier.segments[id])
+  check_refused(id)
+}
+
+test "nor does a new log's for an old log's, even once this version has sealed that" {
+  later = with Storage = SimulatedDisk.new() {
+    make_new_log(5)
+    snapshot()
+  }
+
+  make_old_log(:second, is_closed: true)
+  if each(true, false) { tenantlog.open().close() }
+  disk.create(5, later.segments[5])
+  check_refused(5)
 }
