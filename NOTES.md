@@ -39,6 +39,7 @@ None.
 - If such a batch is followed only by a torn write, opening saves the seal to keep the batch, and fails if it can't.
 - Other damage in the newest segment stops the log from opening, as does any damage there if it's in the first format. So does that segment's loss, unless a crash or a failed write came just as it was made, and kept the one before from being marked.
 - A damaged or missing seal stops the log from opening, with `Damaged` for segment 0. To start a new log on a disk, remove the seal as well as the segments. An opening that's refused changes nothing.
+- If the newest segment on the disk is another log's, opening fails with `Damaged` for it. One that's older, and has a number that the log doesn't need, is deleted by the next `reclaim`.
 - Damage in a closed segment affects only tenants that have records in it. If `reclaim` can't read some of a tenant's records, whether from damage or a failed read, it copies the rest and asks for a checkpoint that covers those.
 - `reclaim` deletes what it can before it writes a batch, so it frees space on a full disk. Checkpoints and copies still need room, and so does closing a segment. Unless use is high, a cost of 0 gets requests with no copying.
 - `reclaim` saves the seal before it deletes and after it copies, for up to three extra flushes. With a limit, it also writes a batch and saves the seal for each segment that it copies from. What the seal covers is then protected as if by `close`.
@@ -50,7 +51,7 @@ None.
 - Making room tries again to read what the same call couldn't copy out of an old segment. The `unreadable` request stands even if that works.
 - Requests are listed in the order that their tenants were first asked: about old segments, then to make room, and then about quotas.
 - Nothing is copied or deleted except in `reclaim`. It deletes the open segment only to make room, and starts the next one first.
-- The first batch that's added to a log in the first format seals it and closes its segment, so that one batch costs those flushes too.
+- The first batch that's added to a log in an earlier format seals it and closes its segment, so that one batch costs those flushes too.
 - A tenant is remembered until it's removed. Once it has checkpointed everything, it costs a few bytes in each segment's catalog. A segment that `remove` itself has to start still has it, and later ones don't.
 - `remove` doesn't touch the disk if the id has had no durable record since it was last removed. Otherwise it writes one batch, with the other tenants' waiting checkpoints and none of their records, and saves the seal. So damage to that batch stops the log from opening, and doesn't bring the tenant back.
 - No quota, limit or damaged record stops `remove`. If its batch or the seal can't be written, it fails and stops the log, and the tenant either has all of its durable records or is removed.

@@ -5,6 +5,7 @@ import ../format/entries
 import ../format/fields { Malformed, Reader, TenantId }
 import ../format/frames { Damaged }
 import ../format/index { Block, Extent }
+import ../format/preambles { LogId, Preamble }
 import ../format/seals { Seal }
 import ../storage { SegmentId, Storage }
 import ./catalog { Catalog }
@@ -12,11 +13,12 @@ import ./disk
 import ./older { Older }
 
 pub unique type Segments {
+  log: LogId,
   pub readonly catalog: Catalog,
   open: OpenSegment,
   // The other segments on the disk. A power cut may have brought back deleted ones.
   pub readonly older: Older = Older.new(),
-  has_seal: Bool,  // A log in the first format may have none.
+  seal_size: Size,  // A log in the first format may have no seal.
   max_size: Size,
 }
   // Recovery can find the index of every segment that's needed.
@@ -26,10 +28,9 @@ pub unique type Segments {
 
 type OpenSegment {
   id: SegmentId,
-  salt: u32,
+  preamble: Preamble,
   batches_start: Size,
   size: Size,
-  is_first_format: Bool = false,
   is_sealed: Bool = false,  // whether the seal covers all of its batches
   has_unsealed_removal: Bool = false,
   // The segments that its unsealed batches copied from. Opening could still drop those as torn.
@@ -56,6 +57,15 @@ pub fn Segments.load(max_size: Size) -> Segments {
     }
   }
 
+  // It's the log that the seal names, and its newest segment names no other.
+  claim if succeeds {
+    every read_seal returned found {
+      if found is some(seal) and seal.log is some(named) { result.log == named }
+    }
+  }
+
+  claim if succeeds and result.open.preamble.format is :third(named) { result.log == named }
+
   // A log that's refused is left as it is.
   claim if fails Damaged {
     Storage.create never called and Storage.truncate never called and Storage.save_seal never called
@@ -65,17 +75,12 @@ pub fn Segments.load(max_size: Size) -> Segments {
   var ids = disk.list().sorted()
   id = ids.pop() else {
     check_end(seal, 0, 0)
-
-    // The seal comes first, so that a log with none has lost it.
-    disk.save_seal(Seal { segment: 0, size: 0 }.encode())
-    catalog = Catalog.new()
-    return Segments { open: create(1, catalog), catalog, has_seal: true, max_size }
+    return Segments.start(max_size)
   }
 
   bytes = Storage.read(id, 0, Storage.size(id))
   replayed = replay(id, bytes, seal, max_size) catch Malformed(_) { fail Damaged { segment: id } }
   var segments = take replayed.segments
-  if seal is none and not segments.open.is_first_format { fail Damaged { segment: 0 } }
   check_end(seal, id, segments.open.size)
 
   // Only what's about to be cut off shows that the last batch isn't torn, so the seal takes over.
@@ -93,9 +98,19 @@ pub fn Segments.load(max_size: Size) -> Segments {
   segments
 }
 
-pub fn Segments.bytes_on_disk(self) -> Int {
-  @older.total + @open.size + if @has_seal { seals.encoded_size } else { 0 }
+fn Segments.start(max_size: Size) -> Segments {
+  log = new_log_id()
+
+  // The seal comes first, so that a log with none has lost it.
+  seal = Seal { segment: 0, size: 0, log }
+  disk.save_seal(seal.encode())
+  catalog = Catalog.new()
+  Segments { log, open: create(log, 1, catalog), catalog, seal_size: seal.encoded_size(), max_size }
 }
+
+fn new_log_id() -> LogId { LogId.of(Random.bytes(preambles.id_size)) }
+
+pub fn Segments.bytes_on_disk(self) -> Int { @older.total + @open.size + @seal_size }
 
 // Asks again for the sizes that opening couldn't get.
 pub fn Segments.measure(edit self) { @older.correct_guesses() }
@@ -115,11 +130,12 @@ fn check_end(seal: Seal?, newest: SegmentId, size: Size) {
 pub fn Segments.seal(edit self) {
   claim if succeeds {
     last Storage.save_seal(bytes) returned :done
-      and Seal.decode(bytes) == Seal { segment: @open.id, size: @open.size }
+      and Seal.decode(bytes) == Seal { segment: @open.id, size: @open.size, log: @log }
   }
 
-  disk.save_seal(Seal { segment: @open.id, size: @open.size }.encode())
-  @has_seal = true
+  seal = Seal { segment: @open.id, size: @open.size, log: @log }
+  disk.save_seal(seal.encode())
+  @seal_size = seal.encoded_size()
   @open.note_sealed()
 }
 
@@ -129,18 +145,19 @@ fn OpenSegment.note_sealed(edit self) {
   @originals.clear()
 }
 
-fn create(id: SegmentId, catalog: Catalog) -> OpenSegment {
+fn create(log: LogId, id: SegmentId, catalog: Catalog) -> OpenSegment {
   claim if succeeds { result.id == id and Storage.create(id) returned :done }
+  claim if succeeds { result.preamble.format == :third(log) }
 
   // Each segment draws a salt of its own, which a tenant can't know.
   claim if succeeds {
-    last Random.below(range) returned drawn and range == 1 << 32 and result.salt == drawn
+    last Random.below(range) returned drawn and range == 1 << 32 and result.preamble.salt == drawn
   }
 
-  salt = u32(Random.below(1 << 32))
-  bytes = frames.opening(id, salt, catalog.encode())
+  preamble = Preamble { format: :third(log), salt: u32(Random.below(1 << 32)) }
+  bytes = frames.opening(id, preamble, catalog.encode())
   disk.create(id, bytes)
-  OpenSegment { id, salt, batches_start: bytes.size, size: bytes.size }
+  OpenSegment { id, preamble, batches_start: bytes.size, size: bytes.size }
 }
 
 // `ends_in_damage` says that the last batch that was kept has bad records, and isn't sealed.
@@ -148,20 +165,19 @@ unique type Replayed { segments: Segments, ends_in_damage: Bool }
 
 fn replay(id: SegmentId, bytes: [u8], seal: Seal?, max_size: Size) -> Replayed {
   contents = frames.scan(id, bytes)
+  is_first_format = contents.preamble.format is :first
+  if seal is none and not is_first_format { fail Damaged { segment: 0 } }
+  if seal is some(sealed) and not sealed.admits(id, contents) { fail Damaged { segment: id } }
+
   first = contents.frames.first() else fail Malformed {}
   if first.kind != :catalog { fail Malformed {} }
 
   size = first.end()
   var segments = Segments {
+    log: seal?.log else new_log_id(),  // An old log keeps this from its next seal on.
     catalog: Catalog.decode(first.body),
-    open: OpenSegment {
-      id,
-      salt: contents.salt,
-      batches_start: size,
-      size,
-      is_first_format: contents.is_first_format,
-    },
-    has_seal: seal is not none,
+    open: OpenSegment { id, preamble: contents.preamble, batches_start: size, size },
+    seal_size: seal?.encoded_size() else 0,
     max_size,
   }
 
@@ -172,8 +188,7 @@ fn replay(id: SegmentId, bytes: [u8], seal: Seal?, max_size: Size) -> Replayed {
     match frame.kind {
       :batch => {
         is_sealed = seal is some(sealed) and sealed.is_past(id, frame.at)
-        looks_torn =
-          not is_sealed and not contents.is_first_format and entries.has_bad_bytes(frame.body)
+        looks_torn = not is_sealed and not is_first_format and entries.has_bad_bytes(frame.body)
 
         // If anything follows it, it was once durable.
         if looks_torn and frame.end() == bytes.size { break }
@@ -213,7 +228,7 @@ pub fn Segments.commit(edit self, edit frame: [u8]) {
   }
 
   used = @open.size - @open.batches_start
-  if @open.is_first_format or (used > 0 and used + frame.size > @max_size) { @roll() }
+  if @open.preamble.is_old() or (used > 0 and used + frame.size > @max_size) { @roll() }
 
   @write(edit frame, :batch)
   @apply(frame[frames.head_size..]) catch _ { panic("the log wrote a batch that it can't replay") }
@@ -230,15 +245,15 @@ pub fn Segments.is_open_one_spent(self) -> Bool {
 pub fn Segments.roll(edit self) {
   claim before Storage.create(_, _) { last Storage.sync(id) returned :done and id == old @open.id }
 
-  // The first format had no seal, and the next segment needs one.
-  if @open.is_first_format { @seal() }
+  // The next segment needs a seal that has the log's id.
+  if @open.preamble.is_old() { @seal() }
 
   var frame = List<u8>()
   frames.begin(edit frame)
   directory = index.put(edit frame, @open.size, @open.extents)
   @write(edit frame, :index)
   @catalog.close(@open.id, directory)
-  closed = replace(edit @open, create(@open.id + 1, @catalog))
+  closed = replace(edit @open, create(@log, @open.id + 1, @catalog))
   @older.put(closed.id, closed.size + frame.size + frames.end_mark.size)
 
   // Without this, losing the new segment would look like a crash just before it was made.
@@ -247,7 +262,7 @@ pub fn Segments.roll(edit self) {
 }
 
 fn Segments.write(self, edit frame: [u8], kind: frames.Kind) {
-  frames.finish(edit frame, kind, @open.salt, @open.id, @open.size)
+  frames.finish(edit frame, kind, @open.preamble, @open.id, @open.size)
   Storage.append(@open.id, @open.size, frame)
   disk.sync(@open.id)
 }
@@ -258,9 +273,10 @@ fn Segments.apply(edit self, body: [u8]) fails Malformed {
 
   @open.size += frames.head_size + body.size
   @open.is_sealed = false
+  is_first_format = @open.preamble.format is :first
   var reader = Reader.new(body)
   while reader.has_more() {
-    (entry, written_crc) = entries.next(edit reader, @open.is_first_format)
+    (entry, written_crc) = entries.next(edit reader, is_first_format)
     if @catalog.original_of(entry) is some(segment) { @open.originals.add(segment) }
     @catalog.apply(@open.id, entry)
     if entry.action is :remove {
@@ -270,7 +286,7 @@ fn Segments.apply(edit self, body: [u8]) fails Malformed {
       continue
     }
 
-    end = @open.size - reader.rest.size - if @open.is_first_format { 0 } else { entries.crc_size }
+    end = @open.size - reader.rest.size - if is_first_format { 0 } else { entries.crc_size }
     block = Block { at: end - entry.bytes.size, size: entry.bytes.size, crc: written_crc }
     edit extents = @open.extents.get_or_insert(entry.tenant, [])
     index.put_extent(edit extents, Extent { start: entry.position, block })

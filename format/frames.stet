@@ -1,26 +1,23 @@
 // The layout of a segment: a preamble, and then frames, each of which is synced before the next one
 // is written. So only the last frame can be torn.
 //
-//     preamble   magic (8 bytes), salt (4)
-//     frame      head's CRC (4), kind (1), body's size (8), body's CRC (4), body
+//     frame   head's CRC (4 bytes), kind (1), body's size (8), body's CRC (4), body
 //
 // Once the next segment exists, a closed segment gets an end mark after its last frame.
 //
 // A batch's CRC leaves out the tenants' bytes, which have CRCs of their own, so that damage to one
 // tenant's doesn't spoil the frame.
 //
-// A head's CRC also covers the salt, the segment's number and the frame's offset. The salt is
-// random, so a tenant can't write a record that looks like a frame.
+// A head's CRC also covers the salt, the log's id, the segment's number and the frame's offset. The
+// salt is random, so a tenant can't write a record that looks like a frame.
 
 must only panic explicitly
 
 import crc
 import ../storage { SegmentId }
 import ./entries
+import ./preambles { Preamble }
 
-const magic = "TENLOG2\n"
-const first_magic = "TENLOG1\n"  // The first format is still read, but never written.
-const preamble_size = 12
 pub const head_size = 17
 pub const end_mark = "END\n"
 
@@ -36,7 +33,7 @@ pub data Frame { kind: Kind, at: Size, body: [u8] }
 pub fn Frame.end(self) -> Int { @at + head_size + @body.size }
 
 // `size` is where the last whole frame ends.
-pub data Contents { salt: u32, frames: List<Frame>, size: Size, is_first_format: Bool }
+pub data Contents { preamble: Preamble, frames: List<Frame>, size: Size }
 
 // The segment 0 stands for the seal.
 pub data Damaged { segment: SegmentId }
@@ -54,85 +51,89 @@ pub fn begin(edit frame: List<u8>) {
 }
 
 // Fills in the head of a frame that will be written at the offset `at`.
-pub fn finish(edit frame: [u8], kind: Kind, salt: u32, segment: SegmentId, at: Size) {
+pub fn finish(edit frame: [u8], kind: Kind, preamble: Preamble, segment: SegmentId, at: Size) {
   require frame.size >= head_size
 
   frame[4] = kind.tag
   frame.store_le64(5, u64(frame.size - head_size))
-  frame.store_le32(13, body_crc(frame[head_size..], kind, is_first_format: false))
-  frame.store_le32(0, head_crc(frame[4..head_size], salt, segment, at))
+  frame.store_le32(13, body_crc(frame[head_size..], kind, preamble))
+  frame.store_le32(0, head_crc(frame[4..head_size], preamble, segment, at))
 }
 
 // Returns what a new segment starts with.
-pub fn opening(segment: SegmentId, salt: u32, catalog: [u8]) -> List<u8> {
-  var bytes = copy magic.bytes
-  bytes.put_le32(salt)
+pub fn opening(segment: SegmentId, preamble: Preamble, catalog: [u8]) -> List<u8> {
+  var bytes = preamble.encode()
+  at = bytes.size
   bytes.grow_by(head_size, 0)
   bytes.extend(catalog)
-  finish(edit bytes[preamble_size..], :catalog, salt, segment, preamble_size)
+  finish(edit bytes[at..], :catalog, preamble, segment, at)
   bytes
 }
 
 // Splits a segment into frames, and leaves out a torn one at its end. A bad frame that has anything
 // after it was once durable, so that's damage.
 pub fn scan(segment: SegmentId, bytes: [u8]) -> Contents fails Damaged {
-  is_first_format = bytes.starts_with(first_magic)
-  if bytes.size < preamble_size or not (bytes.starts_with(magic) or is_first_format) {
-    fail Damaged { segment }
-  }
-
-  salt = bytes.load_le32(magic.size)
-
-  var frames = List<Frame>(), size: Size = preamble_size
-  while frame_at(bytes, salt, segment, size, is_first_format) is some(frame) {
+  preamble = Preamble.decode(bytes) else fail Damaged { segment }
+  var frames = List<Frame>(), size = preamble.size()
+  while frame_at(bytes, preamble, segment, size) is some(frame) {
     decreases bytes.size - size
 
     size += head_size + frame.body.size
     frames.push(frame)
   }
 
+  // A segment is made whole with its first frame, so that one can't be torn.
+  if frames.is_empty() { fail Damaged { segment } }
+
   // If the bad frame's head is sound, it says where the frame ends.
-  if head_at(bytes, salt, segment, size) is not none
+  if head_at(bytes, preamble, segment, size) is not none
       and bytes.load_le64(size + 5) < u64(bytes.size - size - head_size) {
     fail Damaged { segment }
   }
 
   // Otherwise, only a later head can show that something came after it.
   for at in size + 1..bytes.size {
-    if head_at(bytes, salt, segment, at) is not none { fail Damaged { segment } }
+    if head_at(bytes, preamble, segment, at) is not none { fail Damaged { segment } }
   }
 
-  Contents { salt, frames, size, is_first_format }
+  Contents { preamble, frames, size }
 }
 
-fn frame_at(bytes: [u8], salt: u32, segment: SegmentId, at: Size, is_first_format: Bool) -> Frame? {
+fn frame_at(bytes: [u8], preamble: Preamble, segment: SegmentId, at: Size) -> Frame? {
+  from bytes
   claim if result is some(frame) { at + head_size + frame.body.size <= bytes.size }
 
-  kind = try head_at(bytes, salt, segment, at)
+  kind = try head_at(bytes, preamble, segment, at)
   rest = bytes[at + head_size..]
   size = try Size.of(bytes.load_le64(at + 5))
   body = try rest.slice(0, size)
-  if body_crc(body, kind, is_first_format) != bytes.load_le32(at + 13) { return none }
+  if body_crc(body, kind, preamble) != bytes.load_le32(at + 13) { return none }
   Frame { kind, at, body }
 }
 
-fn body_crc(body: [u8], kind: Kind, is_first_format: Bool) -> u32 {
-  if kind is :batch and not is_first_format {
+fn body_crc(body: [u8], kind: Kind, preamble: Preamble) -> u32 {
+  if kind is :batch and preamble.format is not :first {
     entries.bookkeeping_crc(body)
   } else {
     crc.crc32c(0, body)
   }
 }
 
-fn head_at(bytes: [u8], salt: u32, segment: SegmentId, at: Size) -> Kind? {
+fn head_at(bytes: [u8], preamble: Preamble, segment: SegmentId, at: Size) -> Kind? {
   claim if result is not none { at + head_size <= bytes.size }
 
   head = try bytes.slice(at, at + head_size)
   kind = try Kind.all.first_where(kind => kind.tag == head[4])
-  if head.load_le32(0) == head_crc(head[4..], salt, segment, at) { kind } else { none }
+  if head.load_le32(0) == head_crc(head[4..], preamble, segment, at) { kind } else { none }
 }
 
-fn head_crc(fields: [u8], salt: u32, segment: SegmentId, at: Size) -> u32 {
-  place = crc.crc32c(crc.crc32c(salt, u64(segment).le_bytes()), u64(at).le_bytes())
+fn head_crc(fields: [u8], preamble: Preamble, segment: SegmentId, at: Size) -> u32 {
+  seed = if preamble.format is :third(log) {
+    crc.crc32c(preamble.salt, log.bytes)
+  } else {
+    preamble.salt
+  }
+
+  place = crc.crc32c(crc.crc32c(seed, u64(segment).le_bytes()), u64(at).le_bytes())
   crc.crc32c(place, fields)
 }

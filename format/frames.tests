@@ -1,15 +1,16 @@
 const salt: u32 = 0x1234_5678
+const own = Preamble { format: :third(preambles.LogId { bytes: [7; 16] }), salt }
 
 fn add_batch(edit segment: List<u8>, body: [u8]) {
   var frame = List<u8>()
   begin(edit frame)
   frame.extend(body)
-  finish(edit frame, :batch, salt, 1, segment.size)
+  finish(edit frame, :batch, own, 1, segment.size)
   segment.extend(frame)
 }
 
 fn segment_with(bodies: [List<u8>]) -> List<u8> {
-  var segment = opening(1, salt, "catalog")
+  var segment = opening(1, own, "catalog")
   for body in bodies { add_batch(edit segment, body) }
   segment
 }
@@ -17,7 +18,7 @@ fn segment_with(bodies: [List<u8>]) -> List<u8> {
 test "frames read back as they were written" (bodies: List<List<u8>>) {
   segment = segment_with(bodies)
   contents = scan(1, segment)
-  expect contents.size == segment.size and contents.salt == salt
+  expect contents.size == segment.size and contents.preamble == own
   expect contents.frames[0].kind == :catalog and contents.frames[0].body == "catalog".bytes
   expect contents.frames[1..].map(frame => copy frame.body) == bodies
 }
@@ -39,30 +40,24 @@ test "a bad byte in an earlier frame is damage, even if the last frame is torn" 
   size = segment.size
   add_batch(edit segment, "last")
   for at in 0..size {
-    // With a wrong salt no frame is valid, and the caller finds no catalog.
-    is_salt = magic.size <= at < preamble_size
     segment[at] ^= 1
     for bytes in [segment[..], segment[..segment.size - 1]] {
-      if is_salt {
-        expect scan(1, bytes).frames.is_empty()
-      } else {
-        expect scan(1, bytes) fails Damaged { segment: 1 }
-      }
+      expect scan(1, bytes) fails Damaged { segment: 1 }
     }
 
     segment[at] ^= 1
   }
 }
 
-test "a segment under another number has no valid frames" {
-  expect scan(2, segment_with([[1]])).frames.is_empty()
+test "a segment under another number is damaged" {
+  expect scan(2, segment_with([[1]])) fails Damaged { segment: 2 }
 }
 
 test "a frame that's forged inside a torn one isn't believed" {
   var segment = segment_with([]), forged = List<u8>()
   size = segment.size
   begin(edit forged)
-  finish(edit forged, :batch, salt + 1, 1, size + head_size)
+  finish(edit forged, :batch, Preamble { ..own, salt: salt + 1 }, 1, size + head_size)
   add_batch(edit segment, forged)
   segment[size] ^= 1
   expect scan(1, segment).size == size

@@ -9,9 +9,10 @@ import ../format/entries { Entry }
 import ../format/fields { Reader }
 import ../format/frames
 import ../format/index { Block, Extent }
+import ../format/preambles { Preamble }
 import ../simulated_disk { SimulatedDisk }
 import ../storage { Storage }
-import ./helpers { forge_seal, recovered, restart, write }
+import ./helpers { forge_seal, forged, recovered, restart, write }
 
 with Storage = SimulatedDisk.new()
 
@@ -51,10 +52,10 @@ fn with_crcs(batch: [u8]) -> List<u8> {
 
 // Makes segment 9 from a catalog and one batch, with valid CRCs.
 fn forge(catalog: [u8], batch: [u8]) {
-  var bytes = frames.opening(9, 0, catalog), frame = List<u8>()
+  var bytes = frames.opening(9, forged, catalog), frame = List<u8>()
   frames.begin(edit frame)
   frame.extend(with_crcs(batch))
-  frames.finish(edit frame, :batch, 0, 9, bytes.size)
+  frames.finish(edit frame, :batch, forged, 9, bytes.size)
   forge_seal()
   disk.create(9, bytes + frame)
 }
@@ -102,11 +103,11 @@ test "a catalog that can't be right is damage" {
 }
 
 test "so is a segment that doesn't start with its one catalog" {
-  var bytes = copy frames.opening(9, 0, [])[..12], frame = List<u8>()
+  var bytes = forged.encode(), frame = List<u8>()
   for kind in each([frames.Kind.batch, :index], [:catalog, :catalog]) {
     frames.begin(edit frame)
     frame.extend([0, 0])
-    frames.finish(edit frame, kind, 0, 9, bytes.size)
+    frames.finish(edit frame, kind, forged, 9, bytes.size)
     bytes.extend(frame)
   }
 
@@ -166,9 +167,10 @@ test "a record that imitates a frame isn't believed, unless it has its own segme
   // The record will come after a head, an entry's four numbers, and its own size.
   size = Storage.size(2)
   salt = each(0, salt_of(1), salt_of(2))
+  own = Preamble.decode(Storage.read(2, 0, size)) else panic("it has a preamble")
   var imitation = List<u8>()
   frames.begin(edit imitation)
-  frames.finish(edit imitation, :batch, salt, 2, size + frames.head_size + 5)
+  frames.finish(edit imitation, :batch, Preamble { ..own, salt }, 2, size + frames.head_size + 5)
 
   log = restart()
   _ = log.append(2, imitation)

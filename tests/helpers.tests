@@ -1,5 +1,6 @@
 import tenantlog { Damaged, Lsn, Options, SharedLog, TenantId }
 import ../core/disk
+import ../format/preambles { LogId, Preamble }
 import ../format/seals { Seal }
 import ../simulated_disk { SimulatedDisk }
 import ../storage { Error, SegmentId, Storage }
@@ -60,8 +61,13 @@ pub fn check_refused(segment: SegmentId) {
   expect snapshot() == before
 }
 
-// Gives the disk a new log's seal, which any segments that a test makes up will satisfy.
-pub fn forge_seal() { Storage.seal = Seal { segment: 0, size: 0 }.encode() }
+const forged_id = LogId { bytes: [7; 16] }
+pub const forged = Preamble { format: :third(forged_id), salt: 0 }
+
+// Gives the disk a new log's seal, which any segments that start with `forged` will satisfy.
+pub fn forge_seal() {
+  Storage.seal = Seal { segment: 0, size: 0, log: forged_id }.encode()
+}
 
 // Flips a bit in the newest copy of a record. Its length prefix ends at -1.
 pub fn damage_record(record: Str, at: Int = 0) {

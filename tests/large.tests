@@ -6,7 +6,7 @@ import ../format/fields { put_size }
 import ../format/frames
 import ../simulated_disk { SimulatedDisk }
 import ../storage { Storage }
-import ./helpers { churn, drain, forge_seal, recovered, restart, write }
+import ./helpers { churn, drain, forge_seal, forged, recovered, restart, write }
 
 with Storage = SimulatedDisk.new()
 
@@ -31,7 +31,7 @@ test "a log carries on as its LSNs, its clock and its segments' numbers pass a p
   var catalog = List<u8>()
   for n in [start, 0, 1, start, 0, 0] { put_size(edit catalog, n) }
   forge_seal()
-  disk.create(start, frames.opening(start, 0, catalog))
+  disk.create(start, frames.opening(start, forged, catalog))
 
   options = Options { segment_size: 1, max_age: 1 }
   var log = tenantlog.open(options)

@@ -4,6 +4,7 @@ import codec
 import tenantlog { Damaged, NeedsReopening, Options, SharedLog, Status }
 import ../core/disk
 import ../format/frames
+import ../format/preambles { Preamble }
 import ../simulated_disk { SimulatedDisk }
 import ../storage { Storage }
 import ./helpers { check_refused, damage_record, recovered, snapshot, write }
@@ -157,10 +158,10 @@ test "or, in the second format, to its tenant alone" {
 
 test "an old log whose open segment nobody needs is sealed before that's closed to make room" {
   // In this catalog, tenant 1 has checkpointed its 5 bytes. An empty batch closed the log.
-  var bytes = frames.opening(1, 0, [5, 0, 1, 5, 0, 0]), closing = List<u8>()
-  bytes[..8].copy_from("TENLOG1\n")
+  preamble = Preamble { format: :first, salt: 0 }
+  var bytes = frames.opening(1, preamble, [5, 0, 1, 5, 0, 0]), closing = List<u8>()
   frames.begin(edit closing)
-  frames.finish(edit closing, :batch, 0, 1, bytes.size)
+  frames.finish(edit closing, :batch, preamble, 1, bytes.size)
   disk.create(1, bytes + closing)
 
   options = Options { disk_limit: 0 }
