@@ -1,7 +1,8 @@
 // A segment of another log never passes for one of this log's.
 
 import clock { FakeRandom }
-import tenantlog { Options, SharedLog }
+import crc
+import tenantlog { CheckpointRequest, Damaged, Options, SharedLog }
 import ../core/disk
 import ../simulated_disk { SimulatedDisk }
 import ../storage { Storage }
@@ -36,6 +37,65 @@ test "a new log is refused while a power cut has brought back a segment of the o
       _ = log.reclaim(_ => none)
     }
   }
+}
+
+// The CRC-32C of any such record depends only on its size.
+fn with_own_crc(text: Str) -> List<u8> { concat([text, crc.crc32c(0, text).le_bytes()]) }
+
+// Starts a log, and flushes each record by itself.
+fn log_of(records: [(u32, List<u8>)], settings: Options) -> SharedLog {
+  var log = tenantlog.open(settings)
+  for (tenant, record) in records {
+    _ = log.append(tenant, record)
+    drain(edit log)
+  }
+
+  log
+}
+
+fn replace_segment(id: Size, bytes: [u8]) {
+  disk.remove(id)
+  disk.create(id, bytes)
+}
+
+// Replaces segment 1 with that of a closed log that has these records.
+fn restore_by_mistake(records: [(u32, List<u8>)], settings: Options) {
+  other = with Storage = SimulatedDisk.new() {
+    log_of(records, settings).close()
+    snapshot()
+  }
+
+  replace_segment(1, other.segments[1])
+}
+
+fn check_tenant_1_gets_nothing(log: SharedLog) {
+  expect log.recover(1, 0, (_, _) => panic("it was given a record")) fails Damaged { segment: 1 }
+}
+
+test "a segment that's replaced under an open log gives nobody its records" {
+  log = log_of([(1, with_own_crc("Mazur 9999"))], tiny)
+  restore_by_mistake([(7, with_own_crc("Nowak 4000"))], tiny)
+  check_tenant_1_gets_nothing(log)
+}
+
+test "a closed segment that's replaced between openings is neither recovered nor copied" {
+  log_of([(1, with_own_crc("Mazur 9999")), (2, ['x'])], tiny).close()
+  restore_by_mistake([(1, with_own_crc("Nowak 4000")), (2, ['x'])], tiny)
+
+  var log = tenantlog.open(tiny)
+  expect recovered(log, 2) == ["x"]
+  check_tenant_1_gets_nothing(log)
+
+  reclaimed = log.reclaim(_ => none)
+  reason: tenantlog.Reason = :unreadable("segment 1 is damaged")
+  expect reclaimed.bytes_copied == 0
+  expect reclaimed.requests == [CheckpointRequest { tenant: 1, through: 15, reason }]
+}
+
+test "a log whose newest segment is replaced between openings is refused" {
+  log_of([(1, copy "Mazur 9999".bytes)], Options {}).close()
+  restore_by_mistake([(1, copy "Nowak 4000".bytes)], Options {})
+  check_refused(1)
 }
 
 const tenant_count = 3
