@@ -108,19 +108,22 @@ type Steps = List<Step> where it.size <= 30
 // A log's disk, and the records that each tenant hasn't checkpointed.
 data History {
   disk: Snapshot = Snapshot { segments: Map(), seal: none },
-  unsaved: List<List<Text>> = List.filled(tenant_count, List<Text>()),
+  unsaved: List<List<List<u8>>> = List.filled(tenant_count, List<List<u8>>()),
 }
 
 // Takes the steps on a disk of its own. Each record has the name in it.
-fn History.after(self, steps: [Step], name: Str) -> History {
+fn History.after(self, steps: [Step], name: Str, has_own_crc: Bool = false) -> History {
   with Storage = SimulatedDisk.new() {
     restore(@disk)
     var log = tenantlog.open(options), unsaved = @unsaved
     for n, step in steps {
       match step {
         :write(tenant) => {
-          _ = write(edit log, tenant, "{name} {n}")
-          unsaved[tenant].push("{name} {n}")
+          text = "{name} {n}"
+          record = if has_own_crc { with_own_crc(text) } else { text.into_bytes() }
+          _ = log.append(tenant, record)
+          drain(edit log)
+          unsaved[tenant].push(record)
         }
         :checkpoint(tenant) => {
           log.checkpoint(tenant, log.status(tenant).durable)
@@ -139,9 +142,20 @@ fn History.after(self, steps: [Step], name: Str) -> History {
   }
 }
 
-fn History.check(self, log: SharedLog) {
+// Each tenant gets its own records, and all of them unless it's told of a replaced one of its
+// homes.
+fn History.check(self, log: SharedLog, replaced: Size? = none) {
   for tenant, unsaved in @unsaved {
-    expect recovered(log, u32(tenant), log.status(u32(tenant)).checkpoint) == unsaved
+    var seen = List<List<u8>>()
+    after = log.status(u32(tenant)).checkpoint
+    log.recover(u32(tenant), after, (_, record) => seen.push(record)) catch Damaged(damage) {
+      expect damage.segment == replaced and seen == unsaved.first_items(seen.size)
+      expect log.usage().tenants
+        .any(one => one.tenant == tenant and one.segments.has(damage.segment))
+      continue
+    }
+
+    expect seen == unsaved
   }
 }
 
@@ -166,5 +180,46 @@ test "whichever segment of another log turns up, the log is itself, or is refuse
       _ = log.reclaim(_ => none)
       own.check(log)
     }
+  }
+}
+
+fn History.check_replacement(self, id: Size, bytes: [u8]) {
+  for is_open in [true, false] {
+    with Storage = SimulatedDisk.new() {
+      restore(@disk)
+      if not is_open { replace_segment(id, bytes) }
+      if not is_open and id == Storage.segments().max() {
+        check_refused(id)
+      } else {
+        var log = tenantlog.open(Options { ..options, max_age: 1 })
+        if is_open { replace_segment(id, bytes) }
+        @check(log, id)
+        _ = log.reclaim(_ => none)
+        @check(log, id)
+      }
+    }
+  }
+}
+
+test "whichever segment is replaced by its twin from another log, nobody gets a wrong record" (
+  steps: Steps,
+  has_own_crc: Bool,
+) {
+  own = History {}.after(steps, "Mazur", has_own_crc)
+  other = History {}.after(steps, "Nowak", has_own_crc)
+  for id, bytes in other.disk.segments { own.check_replacement(id, bytes) }
+}
+
+test "nor if that log began as a copy of this one's disk, within README.md's limits" (
+  earlier: Steps,
+  steps: Steps,
+  has_own_crc: Bool,
+) {
+  common = History {}.after(earlier, "Kowal", has_own_crc)
+  own = common.after(steps + [:close], "Mazur", has_own_crc)
+  other = common.after(steps + [:close], "Nowak", has_own_crc)
+  for id, bytes in other.disk.segments {
+    if bytes == own.disk.segments[id] or (has_own_crc and common.disk.segments.has(id)) { continue }
+    own.check_replacement(id, bytes)
   }
 }
