@@ -16,7 +16,8 @@ pub type Catalog {
   logged: Size = 0,
 }
 
-pub data ClosedSegment { directory: Block, closed_at: Size }
+// Only a segment in the present format has a stamp.
+pub data ClosedSegment { directory: Block, stamp: u32?, closed_at: Size }
 
 pub fn Catalog.new() -> Catalog { Catalog {} }
 
@@ -196,22 +197,22 @@ pub fn Catalog.old_segments(self, max_age: Size) -> Set<SegmentId> {
 }
 
 // Notes where a segment's index is, and forgets the segments that nobody needs.
-pub fn Catalog.close(edit self, segment: SegmentId, directory: Block) {
+pub fn Catalog.close(edit self, segment: SegmentId, directory: Block, stamp: u32?) {
   claim identical(@ledgers, old @ledgers) and @logged == old @logged
 
-  // Each segment that's needed keeps its index and its age.
+  // Each segment that's needed keeps its index, its stamp and its age.
   claim every id: SegmentId {
     @closed.get(id)
       == if not @needs(id) {
         none
       } else if id == segment {
-        ClosedSegment { directory, closed_at: @logged }
+        ClosedSegment { directory, stamp, closed_at: @logged }
       } else {
         (old @closed).get(id)
       }
   }
 
-  @closed[segment] = ClosedSegment { directory, closed_at: @logged }
+  @closed[segment] = ClosedSegment { directory, stamp, closed_at: @logged }
   needed = @needed_segments()
   @closed.retain((id, _) => needed.has(id))
 }
@@ -224,6 +225,7 @@ pub fn Catalog.encode(self) -> List<u8> {
     put_size(edit out, id)
     index.put_block(edit out, segment.directory)
     put_size(edit out, segment.closed_at)
+    put_stamp(edit out, segment.stamp)
   }
 
   for tenant, ledger in @ledgers {
@@ -240,7 +242,20 @@ pub fn Catalog.encode(self) -> List<u8> {
   out
 }
 
-pub fn Catalog.decode(bytes: [u8]) -> Catalog fails Malformed {
+fn put_stamp(edit out: List<u8>, stamp: u32?) {
+  put_size(edit out, if stamp is none { 0 } else { 1 })
+  if stamp is some(number) { out.put_le32(number) }
+}
+
+fn next_stamp(edit reader: Reader) -> u32? {
+  match reader.size() {
+    0 => none
+    1 => reader.le32()
+    else => fail Malformed {}
+  }
+}
+
+pub fn Catalog.decode(bytes: [u8], is_old_format: Bool = false) -> Catalog fails Malformed {
   claim if succeeds {
     every id: SegmentId {
       if result.needs(id) { result.closed.has(id) }
@@ -251,7 +266,9 @@ pub fn Catalog.decode(bytes: [u8]) -> Catalog fails Malformed {
   for _ in 0..reader.size() {
     id = reader.size()
     directory = index.next_block(edit reader)
-    catalog.closed[id] = ClosedSegment { directory, closed_at: reader.size() }
+    closed_at = reader.size()
+    stamp = if is_old_format { none } else { next_stamp(edit reader) }
+    catalog.closed[id] = ClosedSegment { directory, stamp, closed_at }
   }
 
   while reader.has_more() {

@@ -5,7 +5,14 @@ fn Number.value(self, max_bits: Int = 56) -> Size {
   (Int(@low) << (Int(@shift) % (max_bits - 15))) + Int(@low) % 128
 }
 
-data SampleSegment { id: Number, at: Number, size: Number, crc: u32, closed_at: Number }
+data SampleSegment {
+  id: Number,
+  at: Number,
+  size: Number,
+  crc: u32,
+  stamp: u32?,
+  closed_at: Number,
+}
 
 // Each span is a choice among the closed segments, and a size.
 data SampleLedger { tenant: TenantId, checkpoint: Number, copied: Number, spans: SampleSpans }
@@ -21,6 +28,7 @@ test "any catalog reads back as it was saved" (
   for sample in segments {
     catalog.closed[sample.id.value()] = ClosedSegment {
       directory: Block { at: sample.at.value(), size: sample.size.value(), crc: sample.crc },
+      stamp: sample.stamp,
       closed_at: sample.closed_at.value(),
     }
   }
@@ -44,7 +52,11 @@ test "and so does one of hundreds of tenants and segments, with the largest numb
   var catalog = Catalog { logged: top }
   for n in 0..300 {
     directory = Block { at: top - n, size: top - 2 * n, crc: u32(0xffff_ffff - n) }
-    catalog.closed[top - n] = ClosedSegment { directory, closed_at: top - 3 * n }
+    catalog.closed[top - n] = ClosedSegment {
+      directory,
+      stamp: u32(0xffff_ffff - n),
+      closed_at: top - 3 * n,
+    }
   }
 
   for n in 0..300 {

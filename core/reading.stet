@@ -20,8 +20,9 @@ pub fn each_record<E>(
 
   damaged = Damaged { segment: span.segment }
   extents = segments.extents(tenant, span.segment) catch Malformed(_) { fail damaged }
+  stamp = segments.stamp(span.segment)
   for extent in covering(extents, from, span.end) else fail damaged {
-    bytes = read_block(span.segment, extent.block)
+    bytes = read_block(span.segment, extent.block, stamp)
     var reader = Reader.new(bytes)
     while reader.has_more() {
       record = reader.bytes() catch _ { fail damaged }

@@ -175,7 +175,7 @@ fn replay(id: SegmentId, bytes: [u8], seal: Seal?, max_size: Size) -> Replayed {
   size = first.end()
   var segments = Segments {
     log: seal?.log else new_log_id(),  // An old log keeps this from its next seal on.
-    catalog: Catalog.decode(first.body),
+    catalog: Catalog.decode(first.body, contents.preamble.is_old()),
     open: OpenSegment { id, preamble: contents.preamble, batches_start: size, size },
     seal_size: seal?.encoded_size() else 0,
     max_size,
@@ -183,12 +183,14 @@ fn replay(id: SegmentId, bytes: [u8], seal: Seal?, max_size: Size) -> Replayed {
 
   if segments.catalog.closed.any((closed, _) => closed >= id) { fail Malformed {} }
 
+  stamp = contents.preamble.stamp()
   var ends_in_damage = false
   for frame in contents.frames[1..] {
     match frame.kind {
       :batch => {
         is_sealed = seal is some(sealed) and sealed.is_past(id, frame.at)
-        looks_torn = not is_sealed and not is_first_format and entries.has_bad_bytes(frame.body)
+        looks_torn =
+          not is_sealed and not is_first_format and entries.has_bad_bytes(frame.body, stamp)
 
         // If anything follows it, it was once durable.
         if looks_torn and frame.end() == bytes.size { break }
@@ -252,7 +254,7 @@ pub fn Segments.roll(edit self) {
   frames.begin(edit frame)
   directory = index.put(edit frame, @open.size, @open.extents)
   @write(edit frame, :index)
-  @catalog.close(@open.id, directory)
+  @catalog.close(@open.id, directory, @open.preamble.stamp())
   closed = replace(edit @open, create(@log, @open.id + 1, @catalog))
   @older.put(closed.id, closed.size + frame.size + frames.end_mark.size)
 
@@ -274,6 +276,7 @@ fn Segments.apply(edit self, body: [u8]) fails Malformed {
   @open.size += frames.head_size + body.size
   @open.is_sealed = false
   is_first_format = @open.preamble.format is :first
+  stamp = @open.preamble.stamp()
   var reader = Reader.new(body)
   while reader.has_more() {
     (entry, written_crc) = entries.next(edit reader, is_first_format)
@@ -287,7 +290,12 @@ fn Segments.apply(edit self, body: [u8]) fails Malformed {
     }
 
     end = @open.size - reader.rest.size - if is_first_format { 0 } else { entries.crc_size }
-    block = Block { at: end - entry.bytes.size, size: entry.bytes.size, crc: written_crc }
+    block = Block {
+      at: end - entry.bytes.size,
+      size: entry.bytes.size,
+      crc: entries.unstamped(written_crc, stamp),
+    }
+
     edit extents = @open.extents.get_or_insert(entry.tenant, [])
     index.put_extent(edit extents, Extent { start: entry.position, block })
   }
@@ -366,12 +374,21 @@ pub fn Segments.extents(self, tenant: TenantId, segment: SegmentId) -> List<Exte
   index.extents(read_block(segment, block))
 }
 
-pub fn read_block(segment: SegmentId, block: Block) -> List<u8> {
+// Returns the stamp of a segment that holds some records.
+pub fn Segments.stamp(self, segment: SegmentId) -> u32? {
+  if segment == @open.id { @open.preamble.stamp() } else { @catalog.closed[segment].stamp }
+}
+
+// With a stamp, the block has to be followed by its CRC under that stamp.
+pub fn read_block(segment: SegmentId, block: Block, stamp: u32? = none) -> List<u8> {
   claim if succeeds {
     result.size == block.size and crc.crc32c(0, result) == block.crc
   }
 
-  bytes = Storage.read(segment, block.at, block.size)
+  var bytes =
+    Storage.read(segment, block.at, block.size + if stamp is none { 0 } else { entries.crc_size })
+  if stamp is some(own) and bytes.le32(block.size) != block.crc ^ own { fail Damaged { segment } }
+  bytes.truncate(block.size)
   if Block.of(bytes, block.at) != block { fail Damaged { segment } }
   bytes
 }

@@ -1,6 +1,9 @@
 // The body of a batch is a run of entries. Each is a tag, a tenant, a position in that tenant's
 // stream, some bytes, and their CRC, which the first format didn't have.
 //
+// On the disk, the CRC is XORed with its segment's stamp. A tenant can give its bytes any CRC, and
+// does so just by ending each record in its own, so only the stamp shows whose segment they're in.
+//
 // The CRC comes last, so that a batch never ends in a tenant's bytes. Damage that ran from those to
 // the segment's end would pass for a bad record and then a torn write, however many batches it
 // took.
@@ -29,13 +32,28 @@ pub fn put(edit out: List<u8>, entry: Entry) {
   out.put_le32(crc.crc32c(0, entry.bytes))
 }
 
-// Returns an entry, and the CRC that its bytes had when they were written.
+// Marks each of a batch's entries as belonging to the segment with that stamp.
+pub fn stamp_all(edit body: [u8], stamp: u32) {
+  var end: Size = 0
+  while end < body.size {
+    decreases body.size - end
+
+    var reader = Reader.new(body[end..])
+    (_, plain_crc) = next(edit reader) catch _ { return }
+    end = body.size - reader.rest.size
+    body.store_le32(end - crc_size, plain_crc ^ stamp)
+  }
+}
+
+// Returns an entry, and the CRC that was written with it, which has any stamp in it.
 pub fn next(edit reader: Reader, is_first_format: Bool = false) -> (Entry, u32) fails Malformed {
   tag = reader.size()
   action = Action.all.first_where(action => action.tag == tag) else fail Malformed {}
   entry = Entry { action, tenant: reader.u32(), position: reader.size(), bytes: reader.bytes() }
   (entry, if is_first_format { crc.crc32c(0, entry.bytes) } else { reader.le32() })
 }
+
+pub fn unstamped(written_crc: u32, stamp: u32?) -> u32 { written_crc ^ (stamp else 0) }
 
 // Returns the CRC of all of a batch's body but its entries' bytes.
 pub fn bookkeeping_crc(body: [u8]) -> u32 {
@@ -52,11 +70,11 @@ pub fn bookkeeping_crc(body: [u8]) -> u32 {
   crc.crc32c(sum, body[from..])
 }
 
-pub fn has_bad_bytes(body: [u8]) -> Bool fails Malformed {
+pub fn has_bad_bytes(body: [u8], stamp: u32?) -> Bool fails Malformed {
   var reader = Reader.new(body)
   while reader.has_more() {
     (entry, written_crc) = next(edit reader)
-    if crc.crc32c(0, entry.bytes) != written_crc { return true }
+    if crc.crc32c(0, entry.bytes) != unstamped(written_crc, stamp) { return true }
   }
 
   false

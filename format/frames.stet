@@ -50,9 +50,13 @@ pub fn begin(edit frame: List<u8>) {
   frame.grow_by(head_size, 0)
 }
 
-// Fills in the head of a frame that will be written at the offset `at`.
+// Fills in the head of a frame that will be written at the offset `at`, and stamps its entries.
 pub fn finish(edit frame: [u8], kind: Kind, preamble: Preamble, segment: SegmentId, at: Size) {
   require frame.size >= head_size
+
+  if kind is :batch and preamble.stamp() is some(stamp) {
+    entries.stamp_all(edit frame[head_size..], stamp)
+  }
 
   frame[4] = kind.tag
   frame.store_le64(5, u64(frame.size - head_size))

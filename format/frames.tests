@@ -15,12 +15,19 @@ fn segment_with(bodies: [List<u8>]) -> List<u8> {
   segment
 }
 
-test "frames read back as they were written" (bodies: List<List<u8>>) {
+// Stamping a second time undoes the first.
+fn without_stamps(body: [u8]) -> List<u8> {
+  var plain = copy body
+  entries.stamp_all(edit plain, own.stamp() else panic("it has a stamp"))
+  plain
+}
+
+test "frames read back as they were written, but for their stamps" (bodies: List<List<u8>>) {
   segment = segment_with(bodies)
   contents = scan(1, segment)
   expect contents.size == segment.size and contents.preamble == own
   expect contents.frames[0].kind == :catalog and contents.frames[0].body == "catalog".bytes
-  expect contents.frames[1..].map(frame => copy frame.body) == bodies
+  expect contents.frames[1..].map(frame => without_stamps(frame.body)) == bodies
 }
 
 test "a last frame that's cut short or garbled is left out" {

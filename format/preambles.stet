@@ -6,6 +6,8 @@
 
 must only panic explicitly
 
+import siphash
+
 const magic_size = 8
 const salt_end = magic_size + 4
 pub const id_size = 16
@@ -29,6 +31,12 @@ pub fn Preamble.is_old(self) -> Bool { @format is not :third(_) }
 
 pub fn Preamble.size(self) -> Size {
   if @is_old() { salt_end } else { salt_end + id_size }
+}
+
+// Returns the number that marks this segment's entries as its own. The older formats had none.
+pub fn Preamble.stamp(self) -> u32? {
+  :third(log) = @format else return none
+  u32.wrap(siphash.siphash(log.bytes, @salt.le_bytes()))
 }
 
 pub fn Preamble.encode(self) -> List<u8> {

@@ -132,7 +132,7 @@ fn forge_index(stretches: [(Int, Int)], owner: u32 = 1) {
 
   var catalog = Catalog.new()
   catalog.apply(8, Entry { action: :add, tenant: 1, position: 0, bytes: stream[..6] })
-  catalog.close(8, directory)
+  catalog.close(8, directory, stamp: none)
   forge(catalog.encode(), [])
 }
 

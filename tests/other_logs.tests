@@ -194,7 +194,13 @@ fn History.check_replacement(self, id: Size, bytes: [u8]) {
         var log = tenantlog.open(Options { ..options, max_age: 1 })
         if is_open { replace_segment(id, bytes) }
         @check(log, id)
-        _ = log.reclaim(_ => none)
+        _ = log.reclaim(_ => none) catch storage.Error(_) {
+          // The disk refuses to append to an open segment whose size has changed.
+          expect id == Storage.segments().max() and bytes.size != @disk.segments[id].size
+          check_refused(id)
+          continue
+        }
+
         @check(log, id)
       }
     }
