@@ -17,6 +17,7 @@ None.
 11. On a working disk, if every request is answered, repeated `reclaim` ends with use not high, or with only waiting records and one empty segment.
 12. Once `remove` has returned, no crash, power cut or reopening undoes it.
 13. Removing another tenant costs me no record, and no place in the line for a batch.
+14. I'm never given a record from another log, whatever my records hold. README.md lists the swaps that nothing shows.
 
 ## Other rules
 - A batch takes one record from each waiting tenant before it shares out the bytes that are left, so a tenant with large records gets more bytes.

@@ -6,7 +6,7 @@ import ../format/fields { Malformed, Reader, TenantId }
 import ../format/frames { Damaged }
 import ../format/index { Block, Extent }
 import ../format/preambles { LogId, Preamble }
-import ../format/seals { Seal }
+import ../format/seals { Owner, Seal }
 import ../storage { SegmentId, Storage }
 import ./catalog { Catalog }
 import ./disk
@@ -31,6 +31,7 @@ type OpenSegment {
   preamble: Preamble,
   batches_start: Size,
   size: Size,
+  digest: u64,
   is_sealed: Bool = false,  // whether the seal covers all of its batches
   has_unsealed_removal: Bool = false,
   // The segments that its unsealed batches copied from. Opening could still drop those as torn.
@@ -60,7 +61,7 @@ pub fn Segments.load(max_size: Size) -> Segments {
   // It's the log that the seal names, and its newest segment names no other.
   claim if succeeds {
     every read_seal returned found {
-      if found is some(seal) and seal.log is some(named) { result.log == named }
+      if found is some(seal) and seal.owner is some(owner) { result.log == owner.log }
     }
   }
 
@@ -102,7 +103,7 @@ fn Segments.start(max_size: Size) -> Segments {
   log = new_log_id()
 
   // The seal comes first, so that a log with none has lost it.
-  seal = Seal { segment: 0, size: 0, log }
+  seal = Seal { segment: 0, size: 0, owner: Owner { log, digest: 0 } }
   disk.save_seal(seal.encode())
   catalog = Catalog.new()
   Segments { log, open: create(log, 1, catalog), catalog, seal_size: seal.encoded_size(), max_size }
@@ -130,10 +131,19 @@ fn check_end(seal: Seal?, newest: SegmentId, size: Size) {
 pub fn Segments.seal(edit self) {
   claim if succeeds {
     last Storage.save_seal(bytes) returned :done
-      and Seal.decode(bytes) == Seal { segment: @open.id, size: @open.size, log: @log }
+      and Seal.decode(bytes) == Seal {
+        segment: @open.id,
+        size: @open.size,
+        owner: Owner { log: @log, digest: @open.digest },
+      }
   }
 
-  seal = Seal { segment: @open.id, size: @open.size, log: @log }
+  seal = Seal {
+    segment: @open.id,
+    size: @open.size,
+    owner: Owner { log: @log, digest: @open.digest },
+  }
+
   disk.save_seal(seal.encode())
   @seal_size = seal.encoded_size()
   @open.note_sealed()
@@ -157,7 +167,8 @@ fn create(log: LogId, id: SegmentId, catalog: Catalog) -> OpenSegment {
   preamble = Preamble { format: :third(log), salt: u32(Random.below(1 << 32)) }
   bytes = frames.opening(id, preamble, catalog.encode())
   disk.create(id, bytes)
-  OpenSegment { id, preamble, batches_start: bytes.size, size: bytes.size }
+  digest = frames.add_to_digest(0, bytes[preamble.size()..][..frames.head_size])
+  OpenSegment { id, preamble, batches_start: bytes.size, size: bytes.size, digest }
 }
 
 // `ends_in_damage` says that the last batch that was kept has bad records, and isn't sealed.
@@ -174,9 +185,15 @@ fn replay(id: SegmentId, bytes: [u8], seal: Seal?, max_size: Size) -> Replayed {
 
   size = first.end()
   var segments = Segments {
-    log: seal?.log else new_log_id(),  // An old log keeps this from its next seal on.
+    log: seal?.owner?.log else new_log_id(),  // An old log keeps this from its next seal on.
     catalog: Catalog.decode(first.body, contents.preamble.is_old()),
-    open: OpenSegment { id, preamble: contents.preamble, batches_start: size, size },
+    open: OpenSegment {
+      id,
+      preamble: contents.preamble,
+      batches_start: size,
+      size,
+      digest: contents.digest(size),
+    },
     seal_size: seal?.encoded_size() else 0,
     max_size,
   }
@@ -194,7 +211,7 @@ fn replay(id: SegmentId, bytes: [u8], seal: Seal?, max_size: Size) -> Replayed {
 
         // If anything follows it, it was once durable.
         if looks_torn and frame.end() == bytes.size { break }
-        segments.apply(frame.body)
+        segments.apply(frame.head, frame.body)
         if is_sealed { segments.open.note_sealed() }
         ends_in_damage = looks_torn
       }
@@ -212,12 +229,12 @@ fn replay(id: SegmentId, bytes: [u8], seal: Seal?, max_size: Size) -> Replayed {
 // Makes a batch durable with one flush, and then applies it. `frames.begin` starts the frame.
 pub fn Segments.commit(edit self, edit frame: [u8]) {
   // The catalog decides what's deleted, so it must never be ahead of the disk.
-  claim before Segments.apply(segments, _) {
+  claim before Segments.apply(segments, _, _) {
     last Storage.sync(id) returned :done and id == segments.open.id
   }
 
   // The segment that's synced is the one that was given the batch.
-  claim before Segments.apply(segments, body) {
+  claim before Segments.apply(segments, _, body) {
     last Storage.append(id, at, bytes) returned _
       and id == segments.open.id
       and at == segments.open.size
@@ -233,7 +250,9 @@ pub fn Segments.commit(edit self, edit frame: [u8]) {
   if @open.preamble.is_old() or (used > 0 and used + frame.size > @max_size) { @roll() }
 
   @write(edit frame, :batch)
-  @apply(frame[frames.head_size..]) catch _ { panic("the log wrote a batch that it can't replay") }
+  @apply(frame[..frames.head_size], frame[frames.head_size..]) catch _ {
+    panic("the log wrote a batch that it can't replay")
+  }
 }
 
 pub fn Segments.open_id(self) -> SegmentId { @open.id }
@@ -269,11 +288,12 @@ fn Segments.write(self, edit frame: [u8], kind: frames.Kind) {
   disk.sync(@open.id)
 }
 
-// Takes in the body of the batch that comes next in the open segment.
-fn Segments.apply(edit self, body: [u8]) fails Malformed {
+// Takes in the batch that comes next in the open segment.
+fn Segments.apply(edit self, head: [u8], body: [u8]) fails Malformed {
   claim before Catalog.apply(_, home, _) { home == old @open.id }
 
-  @open.size += frames.head_size + body.size
+  @open.size += head.size + body.size
+  @open.digest = frames.add_to_digest(@open.digest, head)
   @open.is_sealed = false
   is_first_format = @open.preamble.format is :first
   stamp = @open.preamble.stamp()

@@ -28,12 +28,25 @@ pub table Kind | tag: u8 {
   index        | 0xd3
 }
 
-pub data Frame { kind: Kind, at: Size, body: [u8] }
+pub data Frame { kind: Kind, at: Size, head: [u8], body: [u8] }
 
-pub fn Frame.end(self) -> Int { @at + head_size + @body.size }
+pub fn Frame.end(self) -> Int { @at + @head.size + @body.size }
 
 // `size` is where the last whole frame ends.
 pub data Contents { preamble: Preamble, frames: List<Frame>, size: Size }
+
+// A segment's digest sums up its frames so far, by their heads. It starts at 0.
+pub fn add_to_digest(digest: u64, head: [u8]) -> u64 { crc.crc64(digest, head) }
+
+// Returns the digest of the frames that end by that offset.
+pub fn Contents.digest(self, end: Size) -> u64 {
+  var digest: u64 = 0
+  for frame in @frames {
+    if frame.end() <= end { digest = add_to_digest(digest, frame.head) }
+  }
+
+  digest
+}
 
 // The segment 0 stands for the seal.
 pub data Damaged { segment: SegmentId }
@@ -112,7 +125,7 @@ fn frame_at(bytes: [u8], preamble: Preamble, segment: SegmentId, at: Size) -> Fr
   size = try Size.of(bytes.load_le64(at + 5))
   body = try rest.slice(0, size)
   if body_crc(body, kind, preamble) != bytes.load_le32(at + 13) { return none }
-  Frame { kind, at, body }
+  Frame { kind, at, head: bytes[at..at + head_size], body }
 }
 
 fn body_crc(body: [u8], kind: Kind, preamble: Preamble) -> u32 {

@@ -1,9 +1,9 @@
 // The seal says which log is on the disk, and how far it's known to have come. It's kept apart from
 // the segments, so that it isn't lost with their end.
 //
-//     seal   segment's number (8 bytes), its size (8), log's id (16), CRC (4)
+//     seal   segment's number (8 bytes), its size (8), log's id (16), segment's digest (8), CRC (4)
 //
-// The second format's had no id, and the first format had no seal.
+// The second format's had no id or digest, and the first format had no seal.
 
 must only panic explicitly
 
@@ -13,10 +13,13 @@ import ./frames { Contents }
 import ./preambles { LogId }
 
 const old_size = 20
-const present_size = 36
+const present_size = 44
 
 // That segment's first `size` bytes were durable, and so was all that came before them.
-pub data Seal { segment: SegmentId, size: Size, log: LogId? }
+pub data Seal { segment: SegmentId, size: Size, owner: Owner? }
+
+// The digest tells the sealed bytes from those of a log with no id, or of one that began as a copy.
+pub data Owner { log: LogId, digest: u64 }
 
 // Whether a log whose newest segment has that number and size has lost some of what's sealed.
 pub fn Seal.is_past(self, segment: SegmentId, size: Int) -> Bool {
@@ -25,22 +28,28 @@ pub fn Seal.is_past(self, segment: SegmentId, size: Int) -> Bool {
 
 // Whether that can be the newest segment of the log that saved the seal.
 pub fn Seal.admits(self, segment: SegmentId, contents: Contents) -> Bool {
+  owner = @owner else return contents.preamble.is_old()
+  if segment == @segment and contents.digest(@size) != owner.digest { return false }
   match contents.preamble.format {
-    :third(log) => @log == log
+    :third(log) => log == owner.log
     // Once a log has an id, it starts no segment without one.
-    :first | :second => @log is none or segment <= @segment
+    :first | :second => segment <= @segment
   }
 }
 
 pub fn Seal.encoded_size(self) -> Size {
-  if @log is none { old_size } else { present_size }
+  if @owner is none { old_size } else { present_size }
 }
 
 pub fn Seal.encode(self) -> List<u8> {
   var bytes = List<u8>()
   bytes.put_le64(u64(@segment))
   bytes.put_le64(u64(@size))
-  if @log is some(log) { bytes.extend(log.bytes) }
+  if @owner is some(owner) {
+    bytes.extend(owner.log.bytes)
+    bytes.put_le64(owner.digest)
+  }
+
   bytes.put_le32(crc.crc32c(0, bytes))
   bytes
 }
@@ -51,6 +60,10 @@ pub fn Seal.decode(bytes: [u8]) -> Seal? {
   Seal {
     segment: try Size.of(bytes.load_le64(0)),
     size: try Size.of(bytes.load_le64(8)),
-    log: if bytes.size == old_size { none } else { LogId.of(bytes[16..32]) },
+    owner: if bytes.size == old_size {
+      none
+    } else {
+      Owner { log: LogId.of(bytes[16..32]), digest: bytes.load_le64(32) }
+    },
   }
 }

@@ -1,7 +1,7 @@
 import tenantlog { Damaged, Lsn, Options, SharedLog, TenantId }
 import ../core/disk
 import ../format/preambles { LogId, Preamble }
-import ../format/seals { Seal }
+import ../format/seals { Owner, Seal }
 import ../simulated_disk { SimulatedDisk }
 import ../storage { Error, SegmentId, Storage }
 
@@ -66,7 +66,7 @@ pub const forged = Preamble { format: :third(forged_id), salt: 0 }
 
 // Gives the disk a new log's seal, which any segments that start with `forged` will satisfy.
 pub fn forge_seal() {
-  Storage.seal = Seal { segment: 0, size: 0, log: forged_id }.encode()
+  Storage.seal = Seal { segment: 0, size: 0, owner: Owner { log: forged_id, digest: 0 } }.encode()
 }
 
 // Flips a bit in the newest copy of a record. Its length prefix ends at -1.

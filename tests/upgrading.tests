@@ -207,3 +207,16 @@ test "nor does a new log's for an old log's, even once this version has sealed t
   disk.create(5, later.segments[5])
   check_refused(5)
 }
+
+test "once this version has sealed an old log, another old log's newest segment is refused" {
+  make_old_log(:second, is_closed: true)
+  tenantlog.open().close()
+
+  // This one has the same number, and reaches past the seal.
+  preamble = Preamble { format: :second, salt: 0 }
+  var catalog: List<u8> = [0, 0]
+  for tenant in 0..100 { catalog.extend([u8(tenant), 0, 0, 0]) }
+  disk.remove(4)
+  disk.create(4, frames.opening(4, preamble, catalog))
+  check_refused(4)
+}
