@@ -6,6 +6,7 @@ import sim
 import system { FakeDisk }
 import tenantlog { InUse, Options }
 import unix { FileControl }
+import ../core/disk
 import ../storage { Error, LockId, SegmentId, Storage }
 import ./helpers { recovered, write }
 
@@ -177,4 +178,32 @@ test "another program is kept out of the folder until the first log is dropped o
 
   if each(true, false) { _ = take first } else { Disk.kill_process() }
   with Storage = Files {} { expect recovered(tenantlog.open(), 1) == ["kept"] }
+}
+
+test "a log that has filled its disk opens, gives back its records, and frees room" {
+  set_time_limit(120s)
+  io.make_folders("log")
+  Disk.free_bytes = 60_000_000
+  record = "x".repeat(999_997)
+  var log = tenantlog.open(), acked = 0
+  for _ in 0..35 { _ = write(edit log, 1, record) }
+  log.checkpoint(1, 35_000_000)
+  _ = write(edit log, 2, "payroll")
+  loop {
+    _ = write(edit log, 1, record) catch Error(error) {
+      expect error.message.contains("the disk is full")
+      break
+    }
+
+    acked += 1
+  }
+
+  if each(true, false) { Disk.free_bytes = 0 }
+  log = tenantlog.open()
+  expect recovered(log, 2) == ["payroll"]
+  expect acked > 0 and recovered(log, 1, 35_000_000) == List.filled(acked, record)
+  expect log.reclaim(_ => 0).segments_deleted == 2 and disk.list().min() == 3
+  _ = write(edit log, 2, "bonus")
+  Disk.restart(0)
+  expect recovered(tenantlog.open(), 2) == ["payroll", "bonus"]
 }

@@ -3,7 +3,7 @@
 import tenantlog { FailedDeletion, Options, Reclaimed }
 import ../simulated_disk { SimulatedDisk }
 import ../storage { Error, SegmentId, Storage }
-import ./helpers { NoRoomForSeal, churn, drain, recovered, restart, write }
+import ./helpers { NoRoomForSeal, churn, damage_record, drain, recovered, restart, write }
 
 with Storage = SimulatedDisk.new()
 
@@ -100,6 +100,29 @@ test "a removal that a full disk can't seal still lets the log open, and frees i
     expect log.status(1).durable == 0
     expect log.reclaim(_ => none) == Reclaimed { segments_deleted: 1 }
   }
+}
+
+test "a full disk opens even if a damaged record is followed only by a torn write" {
+  var log = tenantlog.open()
+  _ = log.append(1, "goes bad")
+  _ = write(edit log, 2, "payroll")
+  Storage.append(1, Storage.size(1), "a torn write")
+  damage_record("goes bad")
+
+  for _ in 0..2 {
+    Storage.kill_program()
+    with Storage = NoRoomForSeal {} { log = tenantlog.open(each(tiny, Options {})) }
+    expect recovered(log, 2) == ["payroll"] and log.usage().on_disk == Storage.bytes_used()
+  }
+
+  // Once there's room, the batch is kept wherever the next write stops.
+  calls = each(0..=9)
+  Storage.fail_after(calls)
+  _ = write(edit log, 3, "later") catch Error(_) { expect calls < 9 }
+  if Storage.is_failure_ahead() { expect log.usage().on_disk == Storage.bytes_used() }
+  Storage.fail_after(none)
+  Storage.cut_power()
+  expect recovered(tenantlog.open(), 2) == ["payroll"]
 }
 
 test "with a limit, copying 200 MiB needs little more room than one segment" {
