@@ -5,7 +5,9 @@ import random
 import tenantlog { Damaged, Lsn, Options, SharedLog }
 import ../simulated_disk { SimulatedDisk }
 import ../storage { Storage }
-import ./helpers { damage_record, drain, recovered, restart, restore, snapshot, write }
+import ./helpers {
+  NoRoomForSeal, damage_record, drain, recovered, restart, restore, snapshot, write,
+}
 
 with Storage = SimulatedDisk.new()
 
@@ -26,6 +28,7 @@ type Step =
   | close
   // The power fails, maybe during a write, and again after that many calls of the next opening.
   | crash(Bool, Calls)
+  | fill_up  // A write is torn, and the next opening has no room for a seal.
 
 type Steps = List<Step> where it.size <= 40
 
@@ -78,6 +81,12 @@ fn World.take_step(edit self, take log: SharedLog, step: Step) -> SharedLog {
       _ = tenantlog.open(options) catch storage.Error(_) {}
       return @open_after_power_cut()
     }
+    :fill_up => {
+      Storage.fail_after(0)
+      expect write(edit log, bystander, "torn") fails storage.Error { .. }
+      with Storage = NoRoomForSeal {} { log = tenantlog.open(options) }
+      @note_dropped_batch(log)
+    }
   }
 
   log
@@ -97,12 +106,15 @@ fn World.open_after_power_cut(edit self) -> SharedLog {
   Storage.fail_after(none)
   Storage.cut_power()
   log = tenantlog.open(options)
+  @note_dropped_batch(log)
+  log
+}
+
+fn World.note_dropped_batch(edit self, log: SharedLog) {
   if @droppable_batch.take() is some(batch)
       and @records.any(record => record.lsn > log.status(record.tenant).durable) {
     @records.retain(record => record.batch != batch)
   }
-
-  log
 }
 
 fn World.check(self, log: SharedLog) {
@@ -146,13 +158,14 @@ test "a tenant gets all of its records, or is told if its own are damaged" (
 test "and through a long run" (seed: u64) {
   set_time_limit(120s)
   var rng = random.new(seed)
-  steps = List.filled_by(200, _ => match rng.below(17) {
+  steps = List.filled_by(200, _ => match rng.below(19) {
     0..=4 => Step.batch(List.filled_by(rng.between(1, 4), _ => u32(rng.below(tenant_count))))
     5..=6 => :damage(u8(rng.below(8)), u8(rng.below(1 << 8)))
     7..=8 => :checkpoint(u32(rng.below(tenant_count)))
     9..=10 => :reclaim
     11 => :close
     12 => :remove(u32(rng.below(tenant_count)))
+    13..=14 => :fill_up
     else => :crash(rng.chance(0.5), rng.below(16))
   })
 

@@ -2,9 +2,10 @@
 // of failing owe nothing to SimulatedDisk's.
 
 import io
+import random
 import sim
 import system { FakeDisk }
-import tenantlog { InUse, Options }
+import tenantlog { InUse, Options, SharedLog }
 import unix { FileControl }
 import ../core/disk
 import ../storage { Error, LockId, SegmentId, Storage }
@@ -206,4 +207,94 @@ test "a log that has filled its disk opens, gives back its records, and frees ro
   _ = write(edit log, 2, "bonus")
   Disk.restart(0)
   expect recovered(tenantlog.open(), 2) == ["payroll", "bonus"]
+}
+
+type Tenant = u32 where it < 2
+type Few = Int where 0 <= it < 8
+
+type Step =
+  | write(Tenant, Few)
+  | checkpoint(Tenant)
+  | reclaim
+  | leave_room(Few)
+  | fail_syncs_after(Few)
+  | kill
+  | cut_power(Few)
+
+type Steps = List<Step> where it.size <= 30
+
+// The records that a tenant was told are durable, by a flush or an opening, and one that may be.
+data Database { records: List<(Size, Text)> = [], in_doubt: (Size, Text)? = none, saved: Size = 0 }
+
+// Records of this size cross the fake disk's blocks.
+const unit = 1500
+const roomy = Options { segment_size: 10 * unit, max_age: 10 * unit }
+
+// Something else takes all the room that's left, for as long as the opening and recovery last.
+fn open_on_full_disk(edit databases: [Database]) -> SharedLog {
+  Disk.kill_process()
+  Disk.syncs_before_failure = none
+  taken = replace(edit Disk.free_bytes, 0)
+  log = tenantlog.open(roomy)
+  for tenant, edit database in databases {
+    if database.in_doubt.take() is some(record) and log.status(u32(tenant)).durable == record.0 {
+      database.records.push(record)
+    }
+
+    expect recovered(log, u32(tenant), database.saved) == database.records.map(record => record.1)
+  }
+
+  Disk.free_bytes += taken
+  log
+}
+
+fn run(steps: [Step]) {
+  io.make_folders("log")
+  var log = tenantlog.open(roomy), databases = List.filled(2, Database {})
+  for n, step in steps {
+    {
+      match step {
+        :write(tenant, units) => {
+          text = "{n}".pad_end(units * unit, '-')
+          record = (log.append(tenant, text), text)
+          databases[tenant].in_doubt = record
+          _ = log.flush()
+          databases[tenant].in_doubt = none
+          databases[tenant].records.push(record)
+        }
+        :checkpoint(tenant) => {
+          databases[tenant] = Database { saved: log.status(tenant).durable }
+          log.checkpoint(tenant, databases[tenant].saved)
+        }
+        :reclaim => _ = log.reclaim(_ => none)
+        :leave_room(units) => Disk.free_bytes = units * unit
+        :fail_syncs_after(syncs) => Disk.syncs_before_failure = syncs
+        :kill => log = open_on_full_disk(edit databases)
+        :cut_power(seed) => {
+          Disk.restart(seed)
+          log = open_on_full_disk(edit databases)
+        }
+      }
+    } catch Error(_) {
+      expect step is not :kill | :cut_power(_)
+      log = open_on_full_disk(edit databases)
+    }
+  }
+}
+
+test "whatever came before, a full disk opens, and what it shows is durable" (steps: Steps) {
+  run(steps + [:kill, :cut_power(0)])
+}
+
+test "and through a long run" (seed: u64) {
+  set_time_limit(120s)
+  var rng = random.new(seed)
+  run(List.filled_by(100, _ => match rng.below(14) {
+    0..=5 => Step.write(u32(rng.below(2)), rng.below(8))
+    6..=7 => :checkpoint(u32(rng.below(2)))
+    8..=9 => :reclaim
+    10 => if rng.chance(0.2) { :leave_room(rng.below(8)) } else { :kill }
+    11 => :fail_syncs_after(rng.below(8))
+    else => :cut_power(rng.below(8))
+  }))
 }
