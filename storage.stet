@@ -43,7 +43,8 @@ pub port Storage {
   sync(segment: SegmentId) keeps within forever -> done | failed(Error)
 
   // Keeps the first `size` bytes, and makes the segment and all of those durable, even if an
-  // earlier sync failed. It's called once each time that the log is opened.
+  // earlier sync failed. It's called each time that the log is opened, so it mustn't fail for want
+  // of room. If it has none, it may just sync, and do the rest by the next sync or seal.
   truncate(segment: SegmentId, size: Size) keeps within forever -> done | failed(Error)
 
   // Succeeds if the segment is already gone. A power cut may bring it back.

@@ -12,11 +12,47 @@ import ../storage { Error, LockId, SegmentId, Storage }
 import ./helpers { recovered, write }
 
 // The lock is an flock on the log's folder, which lasts for as long as `locked` is open.
-type Files { locked: io.Folder? = none, locks_given: Int = 0 }
+type Files { locked: io.Folder? = none, locks_given: Int = 0, put_off: Truncation? = none }
+
+// A truncation that's waiting for room, and what has been appended since.
+data Truncation { segment: SegmentId, size: Size, appended: List<u8> = [] }
 
 fn path(segment: SegmentId) -> Path { "log/{segment}" }
 
 fn failure(error: io.Error) -> Error { Error { message: "{error}" } }
+
+fn check_end(segment: SegmentId, size: Int, at: Size) {
+  if size != at {
+    fail Error { message: "segment {segment} doesn't end at {at}" }
+  }
+}
+
+// The reserve is as large as the newest segment, and gives up its room when a full disk has to copy
+// that. It needn't be durable, since no failed sync outlasts a power cut.
+fn keep_reserve(size: Size, may_shrink: Bool = false) {
+  file = io.Folder.open_to_edit("log").open_to_write("reserve", durable: false)
+  reserved = file.size()
+  if reserved < size { file.write_at(reserved, List.filled(size - reserved, u8(0))) }
+  if reserved > size and may_shrink { file.resize(size) }
+}
+
+// After a failed sync, bytes can be readable that no later sync will save. A new file is safe, so
+// nothing is written after those bytes, and they aren't sealed, until they're in one.
+fn Files.finish_truncation(edit self) {
+  cut = @put_off else return
+  var bytes = io.read(path(cut.segment))
+  bytes.truncate(cut.size)
+  bytes.extend(cut.appended)
+  io.save(path(cut.segment), bytes) catch io.Error { reason: :full, .. } {
+    io.remove("log/reserve")
+    io.save(path(cut.segment), bytes)
+  }
+
+  @put_off = none
+
+  // If there's no room for this, the next append has to find it.
+  keep_reserve(bytes.size, may_shrink: true) catch io.Error { reason: :full, .. } {}
+}
 
 Files is Storage {
   fn lock(edit self) -> LockId? fails Error {
@@ -27,6 +63,7 @@ Files is Storage {
       :failed(reason) => fail failure(io.error("log", reason))
     }
 
+    @put_off = none
     @locks_given += 1
     @locks_given
   }
@@ -58,26 +95,38 @@ Files is Storage {
     :done
   }
 
-  fn append(self, segment: SegmentId, at: Size, bytes: [u8]) fails Error {
-    if @size(segment) != at {
-      fail Error { message: "segment {segment} doesn't end at {at}" }
+  fn append(edit self, segment: SegmentId, at: Size, bytes: [u8]) fails Error {
+    if edit @put_off is some(cut) and cut.segment == segment {
+      check_end(segment, cut.size + cut.appended.size, at)
+      cut.appended.extend(bytes)
+      return
     }
 
     {
-      io.Folder.open_to_edit("log").open_to_write("{segment}", create: false).write_at(at, bytes)
-    } catch e {
+      file = io.Folder.open_to_edit("log").open_to_write("{segment}", create: false)
+      check_end(segment, file.size(), at)
+      keep_reserve(at + bytes.size)
+      file.write_at(at, bytes)
+    } catch io.Error(e) {
       fail failure(e)
     }
   }
 
-  fn sync(self, segment: SegmentId) -> Storage.sync {
+  fn sync(edit self, segment: SegmentId) -> Storage.sync {
+    @finish_truncation() catch e { return :failed(failure(e)) }
     io.sync(path(segment)) catch e { return :failed(failure(e)) }
     :done
   }
 
-  // After a failed sync, bytes can be readable that no later sync will save. A new file is safe.
-  fn truncate(self, segment: SegmentId, size: Size) -> Storage.truncate {
-    io.save(path(segment), io.read(path(segment))[..size]) catch e { return :failed(failure(e)) }
+  fn truncate(edit self, segment: SegmentId, size: Size) -> Storage.truncate {
+    @put_off = Truncation { segment, size }
+    {
+      // Even with no reserve, the log has to open, so that it can be read and can free some room.
+      @finish_truncation() catch io.Error { reason: :full, .. } { io.sync(path(segment)) }
+    } catch e {
+      return :failed(failure(e))
+    }
+
     :done
   }
 
@@ -86,7 +135,8 @@ Files is Storage {
     :done
   }
 
-  fn save_seal(self, bytes: [u8]) -> Storage.save_seal {
+  fn save_seal(edit self, bytes: [u8]) -> Storage.save_seal {
+    @finish_truncation() catch e { return :failed(failure(e)) }
     io.save("log/seal", bytes) catch e { return :failed(failure(e)) }
     :done
   }
@@ -104,7 +154,7 @@ Files is Storage {
 with Fs, Disk, FileInfo, FileControl = FakeDisk.new(), Storage = Files {}
 
 const options = Options { segment_size: 100, max_age: 100 }
-const max_changes = 160
+const max_changes = 170
 
 // Tenant 1 writes once in each of three sessions, and tenant 2 pushes its records into old
 // segments.
@@ -207,6 +257,46 @@ test "a log that has filled its disk opens, gives back its records, and frees ro
   _ = write(edit log, 2, "bonus")
   Disk.restart(0)
   expect recovered(tenantlog.open(), 2) == ["payroll", "bonus"]
+}
+
+test "with its reserve gone too, it opens, and adds nothing to a lost write until it has room" {
+  io.make_folders("log")
+  var log = tenantlog.open(Options { segment_size: 20_000 })
+  log.checkpoint(1, write(edit log, 1, "x".repeat(20_000)))
+  _ = write(edit log, 2, "payroll")
+  Disk.failing_syncs = 1
+  in_doubt = "y".repeat(10_000)
+  expect write(edit log, 2, in_doubt) fails Error { .. }
+  io.remove("log/reserve")
+  Disk.free_bytes = 0
+
+  log = tenantlog.open()
+  expect recovered(log, 2) == ["payroll", in_doubt]
+  Disk.free_bytes = 1000
+  if each(true, false) {
+    expect log.close() fails Error { .. }
+  } else {
+    expect write(edit log, 2, "refused") fails Error { .. }
+  }
+
+  has_lost_power = each(true, false)
+  if has_lost_power { Disk.restart(0) }
+  Disk.free_bytes = 0
+  log = tenantlog.open()
+  expect log.reclaim(_ => 0).segments_deleted == 1
+  _ = write(edit log, 2, "bonus")
+  Disk.restart(0)
+  expect recovered(tenantlog.open(), 2)
+    == if has_lost_power { ["payroll", "bonus"] } else { ["payroll", in_doubt, "bonus"] }
+}
+
+test "a disk that refuses every write opens" {
+  io.make_folders("log")
+  var log = tenantlog.open()
+  _ = write(edit log, 2, "payroll")
+  Disk.fullness = :filling
+  expect write(edit log, 1, "refused") fails Error { .. }
+  expect recovered(tenantlog.open(), 2) == ["payroll"]
 }
 
 type Tenant = u32 where it < 2
