@@ -18,6 +18,7 @@ None.
 12. Once `remove` has returned, no crash, power cut or reopening undoes it.
 13. Removing another tenant costs me no record, and no place in the line for a batch.
 14. I'm never given a record from another log, whatever my records hold. README.md lists the swaps that nothing shows.
+15. A full disk never keeps me from my undamaged, acknowledged records.
 
 ## Other rules
 - A batch takes one record from each waiting tenant before it shares out the bytes that are left, so a tenant with large records gets more bytes.
@@ -37,7 +38,7 @@ None.
 - After a failed write, each call that can fail does, until the log is opened again. A failed read or deletion doesn't stop the log.
 - One `reclaim` tries each deletion once. It lists those that failed, oldest first, and the next call tries them again.
 - Damage within a tenant's records, or their length prefixes, costs it its share of that batch. It keeps its LSNs and can append, and `recover` fails with `Damaged` on reaching that share, until it starts or checkpoints past it.
-- If such a batch is followed only by a torn write, opening saves the seal to keep the batch, and fails if it can't.
+- If such a batch is followed only by a torn write, opening saves the seal to keep the batch. If it can't, it opens and keeps one torn byte, and the next write first saves the seal and cuts that off.
 - Other damage in the newest segment stops the log from opening, as does any damage there if it's in the first format. So does that segment's loss, unless a crash or a failed write came just as it was made, and kept the one before from being marked.
 - A damaged or missing seal stops the log from opening, with `Damaged` for segment 0. To start a new log on a disk, remove the seal as well as the segments. An opening that's refused changes nothing.
 - If the newest segment on the disk is another log's, opening fails with `Damaged` for it. One that's older, and has a number that the log doesn't need, is deleted by the next `reclaim`.

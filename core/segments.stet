@@ -34,6 +34,8 @@ type OpenSegment {
   digest: u64,
   is_sealed: Bool = false,  // whether the seal covers all of its batches
   has_unsealed_removal: Bool = false,
+  // What's left of a torn write, past `size`. It shows that a damaged last batch was once durable.
+  torn_size: Size = 0,
   // The segments that its unsealed batches copied from. Opening could still drop those as torn.
   originals: Set<SegmentId> = Set(),
   // The segment's index so far, with each tenant's part already encoded.
@@ -45,7 +47,7 @@ pub fn Segments.load(max_size: Size) -> Segments {
   // What the log shows from now on is durable.
   claim if succeeds {
     Storage.create(result.open.id) returned :done
-      or Storage.truncate(result.open.id, result.open.size) returned :done
+      or Storage.truncate(result.open.id, result.open.size + result.open.torn_size) returned :done
   }
 
   // It reaches at least as far as the seal says.
@@ -85,10 +87,13 @@ pub fn Segments.load(max_size: Size) -> Segments {
   check_end(seal, id, segments.open.size)
 
   // Only what's about to be cut off shows that the last batch isn't torn, so the seal takes over.
-  if replayed.ends_in_damage { segments.seal() }
+  // If the disk has no room for that, one torn byte stays until the next write.
+  if replayed.ends_in_damage {
+    segments.seal() catch _ { segments.open.torn_size = 1 }
+  }
 
   // This also syncs. After a crash, the last batch may be readable and yet not durable.
-  disk.truncate(id, segments.open.size)
+  disk.truncate(id, segments.open.size + segments.open.torn_size)
 
   // This finishes a `remove` that was cut short. A full disk has to open all the same.
   if segments.open.has_unsealed_removal {
@@ -111,7 +116,9 @@ fn Segments.start(max_size: Size) -> Segments {
 
 fn new_log_id() -> LogId { LogId.of(Random.bytes(preambles.id_size)) }
 
-pub fn Segments.bytes_on_disk(self) -> Int { @older.total + @open.size + @seal_size }
+pub fn Segments.bytes_on_disk(self) -> Int {
+  @older.total + @open.size + @open.torn_size + @seal_size
+}
 
 // Asks again for the sizes that opening couldn't get.
 pub fn Segments.measure(edit self) { @older.correct_guesses() }
@@ -282,7 +289,13 @@ pub fn Segments.roll(edit self) {
   disk.sync(closed.id)
 }
 
-fn Segments.write(self, edit frame: [u8], kind: frames.Kind) {
+fn Segments.write(edit self, edit frame: [u8], kind: frames.Kind) {
+  if @open.torn_size > 0 {
+    @seal()
+    disk.truncate(@open.id, @open.size)
+    @open.torn_size = 0
+  }
+
   frames.finish(edit frame, kind, @open.preamble, @open.id, @open.size)
   Storage.append(@open.id, @open.size, frame)
   disk.sync(@open.id)
