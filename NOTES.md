@@ -18,7 +18,7 @@ None.
 12. Once `remove` has returned, no crash, power cut or reopening undoes it.
 13. Removing another tenant costs me no record, and no place in the line for a batch.
 14. I'm never given a record from another log, whatever my records hold. README.md lists the swaps that nothing shows.
-15. A full disk never keeps me from my undamaged, acknowledged records.
+15. Neither a full disk, nor what's in another tenant's torn write, keeps me from my undamaged, acknowledged records.
 
 ## Other rules
 - A batch takes one record from each waiting tenant before it shares out the bytes that are left, so a tenant with large records gets more bytes.

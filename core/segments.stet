@@ -277,7 +277,7 @@ pub fn Segments.roll(edit self) {
   if @open.preamble.is_old() { @seal() }
 
   var frame = List<u8>()
-  frames.begin(edit frame)
+  frames.begin(edit frame, frames.head_size_in(@open.preamble))
   directory = index.put(edit frame, @open.size, @open.extents)
   @write(edit frame, :index)
   @catalog.close(@open.id, directory, @open.preamble.stamp())

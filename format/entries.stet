@@ -55,19 +55,20 @@ pub fn next(edit reader: Reader, is_first_format: Bool = false) -> (Entry, u32) 
 
 pub fn unstamped(written_crc: u32, stamp: u32?) -> u32 { written_crc ^ (stamp else 0) }
 
-// Returns the CRC of all of a batch's body but its entries' bytes.
-pub fn bookkeeping_crc(body: [u8]) -> u32 {
-  var reader = Reader.new(body), sum: u32 = 0, from = 0
+// Returns all of a batch's body but its entries' bytes.
+pub fn bookkeeping(body: [u8]) -> List<u8> {
+  var reader = Reader.new(body), found = List<u8>(), from = 0
   while reader.has_more() {
     (entry, _) = next(edit reader) catch _ { break }
     end = body.size - reader.rest.size - crc_size
-    bookkeeping =
+    found.extend(
       body.slice(from, end - entry.bytes.size) else panic("an entry is inside its batch")
-    sum = crc.crc32c(sum, bookkeeping)
+    )
     from = end
   }
 
-  crc.crc32c(sum, body[from..])
+  found.extend(body[from..])
+  found
 }
 
 pub fn has_bad_bytes(body: [u8], stamp: u32?) -> Bool fails Malformed {

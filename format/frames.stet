@@ -1,24 +1,29 @@
 // The layout of a segment: a preamble, and then frames, each of which is synced before the next one
 // is written. So only the last frame can be torn.
 //
-//     frame   head's CRC (4 bytes), kind (1), body's size (8), body's CRC (4), body
+//     frame   head's check (8 bytes), kind (1), body's size (8), body's check (4), body
 //
 // Once the next segment exists, a closed segment gets an end mark after its last frame.
 //
-// A batch's CRC leaves out the tenants' bytes, which have CRCs of their own, so that damage to one
-// tenant's doesn't spoil the frame.
+// A batch's check leaves out the tenants' bytes, which have CRCs of their own, so that damage to
+// one tenant's doesn't spoil the frame.
 //
-// A head's CRC also covers the salt, the log's id, the segment's number and the frame's offset. The
-// salt is random, so a tenant can't write a record that looks like a frame.
+// A head's check also covers the salt, the segment's number and the frame's offset. Both that and a
+// batch's check are hashes whose key is the log's id, which no tenant knows. So a torn write passes
+// for a batch once in 2^32 times, and any one place in it passes for a head once in 2^64. In the
+// older formats both were CRCs, of 4 bytes.
 
 must only panic explicitly
 
 import crc
+import siphash
 import ../storage { SegmentId }
 import ./entries
 import ./preambles { Preamble }
 
-pub const head_size = 17
+pub const head_size = 21
+const old_head_size = 17
+const fields_size = 13  // all of a head but its check
 pub const end_mark = "END\n"
 
 // A segment holds a catalog, then any number of batches, and an index if it has been closed.
@@ -27,6 +32,8 @@ pub table Kind | tag: u8 {
   batch        | 0xb2
   index        | 0xd3
 }
+
+type Head { kind: Kind, body_size: Size, body_check: u32 }
 
 pub data Frame { kind: Kind, at: Size, head: [u8], body: [u8] }
 
@@ -57,31 +64,38 @@ Damaged is Shown {
   }
 }
 
+pub fn head_size_in(preamble: Preamble) -> Size {
+  if preamble.is_old() { old_head_size } else { head_size }
+}
+
 // Empties the buffer and leaves room for a head. Add the body, and then call `finish`.
-pub fn begin(edit frame: List<u8>) {
+pub fn begin(edit frame: List<u8>, room: Size = head_size) {
   frame.clear()
-  frame.grow_by(head_size, 0)
+  frame.grow_by(room, 0)
 }
 
 // Fills in the head of a frame that will be written at the offset `at`, and stamps its entries.
 pub fn finish(edit frame: [u8], kind: Kind, preamble: Preamble, segment: SegmentId, at: Size) {
-  require frame.size >= head_size
+  require frame.size >= head_size_in(preamble)
 
+  start = head_size_in(preamble)
   if kind is :batch and preamble.stamp() is some(stamp) {
-    entries.stamp_all(edit frame[head_size..], stamp)
+    entries.stamp_all(edit frame[start..], stamp)
   }
 
-  frame[4] = kind.tag
-  frame.store_le64(5, u64(frame.size - head_size))
-  frame.store_le32(13, body_crc(frame[head_size..], kind, preamble))
-  frame.store_le32(0, head_crc(frame[4..head_size], preamble, segment, at))
+  check_size = start - fields_size
+  frame[check_size] = kind.tag
+  frame.store_le64(check_size + 1, u64(frame.size - start))
+  frame.store_le32(check_size + 9, body_check(frame[start..], kind, preamble))
+  check = head_check(frame[check_size..start], preamble, segment, at).le_bytes()
+  frame[..check_size].copy_from(check[..check_size])
 }
 
 // Returns what a new segment starts with.
 pub fn opening(segment: SegmentId, preamble: Preamble, catalog: [u8]) -> List<u8> {
   var bytes = preamble.encode()
   at = bytes.size
-  bytes.grow_by(head_size, 0)
+  bytes.grow_by(head_size_in(preamble), 0)
   bytes.extend(catalog)
   finish(edit bytes[at..], :catalog, preamble, segment, at)
   bytes
@@ -95,7 +109,7 @@ pub fn scan(segment: SegmentId, bytes: [u8]) -> Contents fails Damaged {
   while frame_at(bytes, preamble, segment, size) is some(frame) {
     decreases bytes.size - size
 
-    size += head_size + frame.body.size
+    size += frame.head.size + frame.body.size
     frames.push(frame)
   }
 
@@ -103,8 +117,8 @@ pub fn scan(segment: SegmentId, bytes: [u8]) -> Contents fails Damaged {
   if frames.is_empty() { fail Damaged { segment } }
 
   // If the bad frame's head is sound, it says where the frame ends.
-  if head_at(bytes, preamble, segment, size) is not none
-      and bytes.load_le64(size + 5) < u64(bytes.size - size - head_size) {
+  if head_at(bytes, preamble, segment, size) is some(head)
+      and head.body_size < bytes.size - size - head_size_in(preamble) {
     fail Damaged { segment }
   }
 
@@ -118,39 +132,44 @@ pub fn scan(segment: SegmentId, bytes: [u8]) -> Contents fails Damaged {
 
 fn frame_at(bytes: [u8], preamble: Preamble, segment: SegmentId, at: Size) -> Frame? {
   from bytes
-  claim if result is some(frame) { at + head_size + frame.body.size <= bytes.size }
+  claim if result is some(frame) {
+    frame.head.size > 0 and at + frame.head.size + frame.body.size <= bytes.size
+  }
 
-  kind = try head_at(bytes, preamble, segment, at)
-  rest = bytes[at + head_size..]
-  size = try Size.of(bytes.load_le64(at + 5))
-  body = try rest.slice(0, size)
-  if body_crc(body, kind, preamble) != bytes.load_le32(at + 13) { return none }
-  Frame { kind, at, head: bytes[at..at + head_size], body }
+  head = try head_at(bytes, preamble, segment, at)
+  start = at + head_size_in(preamble)
+  body = try bytes[start..].slice(0, head.body_size)
+  if body_check(body, head.kind, preamble) != head.body_check { return none }
+  Frame { kind: head.kind, at, head: bytes[at..start], body }
 }
 
-fn body_crc(body: [u8], kind: Kind, preamble: Preamble) -> u32 {
-  if kind is :batch and preamble.format is not :first {
-    entries.bookkeeping_crc(body)
-  } else {
-    crc.crc32c(0, body)
+fn body_check(body: [u8], kind: Kind, preamble: Preamble) -> u32 {
+  match preamble.format {
+    :third(log) if kind is :batch =>
+      u32.wrap(siphash.siphash13(log.bytes, preamble.salt, entries.bookkeeping(body)))
+    :second if kind is :batch => crc.crc32c(0, entries.bookkeeping(body))
+    else => crc.crc32c(0, body)
   }
 }
 
-fn head_at(bytes: [u8], preamble: Preamble, segment: SegmentId, at: Size) -> Kind? {
-  claim if result is not none { at + head_size <= bytes.size }
+fn head_at(bytes: [u8], preamble: Preamble, segment: SegmentId, at: Size) -> Head? {
+  claim if result is not none { at + head_size_in(preamble) <= bytes.size }
 
-  head = try bytes.slice(at, at + head_size)
-  kind = try Kind.all.first_where(kind => kind.tag == head[4])
-  if head.load_le32(0) == head_crc(head[4..], preamble, segment, at) { kind } else { none }
+  head = try bytes.slice(at, at + head_size_in(preamble))
+  check_size = head.size - fields_size
+  fields = head[check_size..]
+  kind = try Kind.all.first_where(kind => kind.tag == fields[0])
+
+  // No run of one byte has both a kind and a size, which protects the older formats too.
+  body_size = try Size.of(fields.load_le64(1))
+  check = head_check(fields, preamble, segment, at).le_bytes()
+  if head[..check_size] != check[..check_size] { return none }
+  Head { kind, body_size, body_check: fields.load_le32(9) }
 }
 
-fn head_crc(fields: [u8], preamble: Preamble, segment: SegmentId, at: Size) -> u32 {
-  seed = if preamble.format is :third(log) {
-    crc.crc32c(preamble.salt, log.bytes)
-  } else {
-    preamble.salt
-  }
-
-  place = crc.crc32c(crc.crc32c(seed, u64(segment).le_bytes()), u64(at).le_bytes())
-  crc.crc32c(place, fields)
+fn head_check(fields: [u8], preamble: Preamble, segment: SegmentId, at: Size) -> u64 {
+  var covered = concat([u64(segment).le_bytes(), u64(at).le_bytes(), fields])
+  :third(log) = preamble.format else return crc.crc32c(preamble.salt, covered)
+  covered.put_le32(preamble.salt)
+  siphash.siphash(log.bytes, covered)
 }

@@ -12,7 +12,7 @@ const magic_size = 8
 const salt_end = magic_size + 4
 pub const id_size = 16
 
-// Each log draws its own at random.
+// Each log draws its own at random. It's also the key of the log's checks, so no tenant may see it.
 pub data LogId { bytes: [u8; id_size] }
 
 pub fn LogId.of(bytes: [u8]) -> LogId {

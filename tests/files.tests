@@ -154,7 +154,7 @@ Files is Storage {
 with Fs, Disk, FileInfo, FileControl = FakeDisk.new(), Storage = Files {}
 
 const options = Options { segment_size: 100, max_age: 100 }
-const max_changes = 170
+const max_changes = 200
 
 // Tenant 1 writes once in each of three sessions, and tenant 2 pushes its records into old
 // segments.

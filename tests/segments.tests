@@ -52,18 +52,18 @@ test "a segment is filled before it's closed" {
   var log = tenantlog.open(Options { segment_size: 1000 })
 
   // With its frame, each of these takes over 100 bytes and under 111.
-  for _ in 0..18 { _ = write(edit log, 1, "x".repeat(80)) }
+  for _ in 0..18 { _ = write(edit log, 1, "x".repeat(76)) }
   expect Storage.segments() == [1, 2]
 }
 
 test "a segment's batches may come to its size exactly, and no more, even across a restart" {
-  // With its head and its entry, each of these batches takes 27 bytes.
-  options = Options { segment_size: each(53, 54) }
+  // With its head and its entry, each of these batches takes 31 bytes.
+  options = Options { segment_size: each(61, 62) }
   var log = tenantlog.open(options)
   _ = write(edit log, 1, "a")
   if each(true, false) { log = restart(options) }
   _ = write(edit log, 1, "b")
-  expect Storage.segments().size == if options.segment_size == 54 { 1 } else { 2 }
+  expect Storage.segments().size == if options.segment_size == 62 { 1 } else { 2 }
 }
 
 test "a failure at any step of closing a segment loses nothing" {

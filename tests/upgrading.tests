@@ -160,7 +160,7 @@ test "an old log whose open segment nobody needs is sealed before that's closed 
   // In this catalog, tenant 1 has checkpointed its 5 bytes. An empty batch closed the log.
   preamble = Preamble { format: :first, salt: 0 }
   var bytes = frames.opening(1, preamble, [5, 0, 1, 5, 0, 0]), closing = List<u8>()
-  frames.begin(edit closing)
+  frames.begin(edit closing, frames.head_size_in(preamble))
   frames.finish(edit closing, :batch, preamble, 1, bytes.size)
   disk.create(1, bytes + closing)
 
