@@ -1,0 +1,37 @@
+// `recover` and `reclaim` read in proportion to what they return or copy.
+
+import tenantlog { Options, SharedLog }
+import ../simulated_disk { SimulatedDisk, Usage }
+import ../storage { Storage }
+import ./helpers { write }
+
+with Storage = SimulatedDisk.new()
+
+const busy: u32 = 999
+
+fn record_of(tenant: Int, round: Int) -> Text { "{tenant.zero_pad(3)}.{round.zero_pad(4)}" }
+
+fn run_round(edit log: SharedLog, round: Int) {
+  for tenant in 0..100 { _ = log.append(u32(tenant), record_of(tenant, round)) }
+  log.checkpoint(busy, write(edit log, busy, "x".repeat(20_000)))
+  expect log.reclaim(_ => 50 << 20).requests.is_empty()
+}
+
+test "a hundred tenants that write 8 bytes in every segment stay cheap to recover and to copy" {
+  set_time_limit(300s)
+  var log = tenantlog.open(Options { segment_size: 20_000, max_age: 80_000 })
+  for round in 0..500 { run_round(edit log, round) }
+
+  Storage.usage = Usage {}
+  for tenant in 0..100 {
+    var records = List<(Int, Text)>()
+    log.recover(u32(tenant), 0, (lsn, record) => records.push((lsn, record.utf8_lossy())))
+    expect records == List.filled_by(500, round => (9 * round + 9, record_of(tenant, round)))
+  }
+
+  expect Storage.usage.bytes_read < 5_000_000
+
+  Storage.usage = Usage {}
+  for round in 500..600 { run_round(edit log, round) }
+  expect Storage.usage.bytes_read < 150_000_000
+}
