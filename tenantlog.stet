@@ -12,6 +12,7 @@ import ./core/reading
 import ./core/requests
 import ./core/segments { Segments }
 import ./core/space { Piece }
+import ./core/windows { Window }
 import ./format/entries { Entry }
 import ./format/fields
 import ./format/frames
@@ -21,7 +22,7 @@ import ./storage { SegmentId, Storage }
 claim never uses Storage.remove except [Segments.delete_unneeded]
 
 // All that's used has its CRC checked: frame by frame on opening, and block by block after that.
-claim never uses Storage.read except [Segments.load, segments.read_block]
+claim never uses Storage.read except [Segments.load, Window.read]
 
 // Any number will do. A tenant exists from its first record until it's removed.
 pub type TenantId = fields.TenantId

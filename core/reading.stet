@@ -5,7 +5,8 @@ import ../format/frames { Damaged }
 import ../format/index { Extent }
 import ../storage
 import ./ledger { Lsn, Span }
-import ./segments { Segments, read_block }
+import ./segments { Segments }
+import ./windows { Window }
 
 // Visits each of the span's records that ends past `after`, in order.
 pub fn each_record<E>(
@@ -22,8 +23,8 @@ pub fn each_record<E>(
   extents = segments.extents(tenant, span.segment) catch Malformed(_) { fail damaged }
   stamp = segments.stamp(span.segment)
   for extent in covering(extents, from, span.end) else fail damaged {
-    bytes = read_block(span.segment, extent.block, stamp)
-    var reader = Reader.new(bytes)
+    window = Window.read(span.segment, extent.block.at, extent.block.size)
+    var reader = Reader.new(window.block(extent.block, stamp))
     while reader.has_more() {
       record = reader.bytes() catch _ { fail damaged }
       lsn = extent.end() - reader.rest.size

@@ -1,6 +1,5 @@
 // The segments on the disk. The newest is open, and takes every batch.
 
-import crc
 import ../format/entries
 import ../format/fields { Malformed, Reader, TenantId }
 import ../format/frames { Damaged }
@@ -8,9 +7,10 @@ import ../format/index { Block, Extent }
 import ../format/preambles { LogId, Preamble }
 import ../format/seals { Owner, Seal }
 import ../storage { SegmentId, Storage }
-import ./catalog { Catalog }
+import ./catalog { Catalog, ClosedSegment }
 import ./disk
 import ./older { Older }
+import ./windows { Window }
 
 pub unique type Segments {
   log: LogId,
@@ -278,7 +278,7 @@ pub fn Segments.roll(edit self) {
 
   var frame = List<u8>()
   frames.begin(edit frame, frames.head_size_in(@open.preamble))
-  directory = index.put(edit frame, @open.size, @open.extents)
+  directory = index.put(edit frame, @open.size, @open.extents, @open.preamble.stamp())
   @write(edit frame, :index)
   @catalog.close(@open.id, directory, @open.preamble.stamp())
   closed = replace(edit @open, create(@log, @open.id + 1, @catalog))
@@ -402,26 +402,20 @@ fn Segments.delete_unneeded(edit self, edit failures: Map<SegmentId, storage.Err
 pub fn Segments.extents(self, tenant: TenantId, segment: SegmentId) -> List<Extent> {
   if segment == @open.id { return index.extents(@open.extents[tenant]) }
 
-  directory = read_block(segment, @catalog.closed[segment].directory)
-  block = index.find(directory, tenant) else fail Malformed {}
-  index.extents(read_block(segment, block))
+  bucket = bucket_of(tenant, segment, @catalog.closed[segment])
+  block = index.find(Window.read(segment, bucket.at, bucket.size).block(bucket), tenant)
+    else fail Malformed {}
+  index.extents(Window.read(segment, block.at, block.size).block(block))
+}
+
+// Returns the part of a closed segment's directory that lists the tenant.
+fn bucket_of(tenant: TenantId, segment: SegmentId, closed: ClosedSegment) -> Block {
+  stamp = index.slot_stamp(closed.directory, closed.stamp else return closed.directory)
+  at = index.slot_at(closed.directory, tenant)
+  index.bucket_in(Window.read(segment, at, index.slot_size).stamped(at, index.slot_size, stamp))
 }
 
 // Returns the stamp of a segment that holds some records.
 pub fn Segments.stamp(self, segment: SegmentId) -> u32? {
   if segment == @open.id { @open.preamble.stamp() } else { @catalog.closed[segment].stamp }
-}
-
-// With a stamp, the block has to be followed by its CRC under that stamp.
-pub fn read_block(segment: SegmentId, block: Block, stamp: u32? = none) -> List<u8> {
-  claim if succeeds {
-    result.size == block.size and crc.crc32c(0, result) == block.crc
-  }
-
-  var bytes =
-    Storage.read(segment, block.at, block.size + if stamp is none { 0 } else { entries.crc_size })
-  if stamp is some(own) and bytes.le32(block.size) != block.crc ^ own { fail Damaged { segment } }
-  bytes.truncate(block.size)
-  if Block.of(bytes, block.at) != block { fail Damaged { segment } }
-  bytes
 }

@@ -1,9 +1,19 @@
-// A segment's index, which says where each tenant's records are in it. It has a block of
-// extents for each tenant, and then a directory of those blocks. Recovering a tenant reads the
-// directory, its own block, and its own records.
+// A segment's index, which says where each tenant's records are in it. It has a block of extents
+// for each tenant, then a directory of those blocks, which is grouped into buckets by a hash of the
+// tenant, and then a slot for each bucket.
+//
+//     slot   bucket's offset (8 bytes), its size (8), its CRC (4), the slot's stamped CRC (4)
+//
+// Recovering a tenant reads one slot, one bucket, its own block, and its own records. A segment in
+// an older format has no slots, so all of its directory is read.
 
 import crc
+import splitmix
+import ./entries { crc_size }
 import ./fields { Malformed, Reader, TenantId, put_size }
+
+pub const slot_size = 20     // without its own CRC
+const mean_bucket_size = 24  // That's about two tenants.
 
 // Some bytes of a segment, with their CRC, so that they can be read and checked by themselves.
 pub data Block { at: Size, size: Size, crc: u32 }
@@ -44,20 +54,70 @@ pub fn extents(bytes: [u8]) -> List<Extent> fails Malformed {
 }
 
 // Adds an index to `out`, which will be written at the offset `at`, and returns its directory.
-pub fn put(edit out: List<u8>, at: Size, extents_by_tenant: Map<TenantId, List<u8>>) -> Block {
-  var directory = List<u8>()
+pub fn put(
+  edit out: List<u8>,
+  at: Size,
+  extents_by_tenant: Map<TenantId, List<u8>>,
+  stamp: u32?,
+) -> Block {
+  var lines = List<(TenantId, List<u8>)>()
   for tenant, encoded in extents_by_tenant {
-    put_size(edit directory, tenant)
-    put_block(edit directory, Block.of(encoded, at + out.size))
+    var line = List<u8>()
+    put_size(edit line, tenant)
+    put_block(edit line, Block.of(encoded, at + out.size))
+    lines.push((tenant, line))
     out.extend(encoded)
   }
 
-  block = Block.of(directory, at + out.size)
-  out.extend(directory)
-  block
+  var buckets = List.filled(bucket_count(lines.sum(((_, line)) => line.size)), List<u8>())
+  for (tenant, line) in lines { buckets[bucket_of(tenant, buckets.size)].extend(line) }
+
+  start = out.size
+  var blocks = List<Block>()
+  for bucket in buckets {
+    blocks.push(Block.of(bucket, at + out.size))
+    out.extend(bucket)
+  }
+
+  directory = Block.of(out[start..], at + start)
+  if stamp is some(own) {
+    for block in blocks { put_slot(edit out, block, slot_stamp(directory, own)) }
+  }
+
+  directory
 }
 
-// Returns the block that has a tenant's extents.
+fn bucket_count(directory_size: Size) -> Size { directory_size / mean_bucket_size + 1 }
+
+fn bucket_of(tenant: TenantId, count: Size) -> Size { Size(splitmix.mix(tenant) % u64(count)) }
+
+// The directory's CRC ties a slot to the index that the catalog knows.
+pub fn slot_stamp(directory: Block, segment_stamp: u32) -> u32 { segment_stamp ^ directory.crc }
+
+fn put_slot(edit out: List<u8>, bucket: Block, stamp: u32) {
+  out.put_le64(u64(bucket.at))
+  out.put_le64(u64(bucket.size))
+  out.put_le32(bucket.crc)
+  out.put_le32(crc.crc32c(0, out.last_items(slot_size)) ^ stamp)
+}
+
+// Returns the offset of the slot for a tenant's bucket.
+pub fn slot_at(directory: Block, tenant: TenantId) -> Size fails Malformed {
+  bucket = bucket_of(tenant, bucket_count(directory.size))
+  Size.of(directory.at + directory.size + bucket * (slot_size + crc_size)) else fail Malformed {}
+}
+
+pub fn bucket_in(slot: [u8]) -> Block fails Malformed {
+  require slot.size == slot_size
+
+  Block {
+    at: Size.of(slot.load_le64(0)) else fail Malformed {},
+    size: Size.of(slot.load_le64(8)) else fail Malformed {},
+    crc: slot.load_le32(16),
+  }
+}
+
+// Returns the block that has a tenant's extents, given its bucket or the whole directory.
 pub fn find(directory: [u8], tenant: TenantId) -> Block? fails Malformed {
   var reader = Reader.new(directory)
   while reader.has_more() {

@@ -127,7 +127,7 @@ fn forge_index(stretches: [(Int, Int)], owner: u32 = 1) {
     index.put_extent(edit extents, Extent { start, block: Block.of(stream[start..end], start) })
   }
 
-  directory = index.put(edit bytes, 0, Map.of_pairs([(owner, extents)]))
+  directory = index.put(edit bytes, 0, Map.of_pairs([(owner, extents)]), stamp: none)
   disk.create(8, bytes)
 
   var catalog = Catalog.new()

@@ -215,8 +215,9 @@ test "a read that fails holds up only that tenant, and only until the next recla
   _ = write(edit log, 2, "quiet two")
   pass(edit log)
 
-  // After a seal and a deletion, tenant 1's copy reads the directory, its extents and its records.
-  Storage.fail_after(each(2..5))
+  // After a seal and a deletion, tenant 1's copy reads a slot, a bucket, its extents and its
+  // records.
+  Storage.fail_after(each(2..6))
   reclaimed = log.reclaim(_ => none)
   reason: tenantlog.Reason = :unreadable("the disk failed: a simulated failure")
   expect reclaimed.requests == [CheckpointRequest { tenant: 1, through: 10, reason }]
