@@ -5,10 +5,10 @@ pub module
 
 import leb128
 import ./core/backlog { Backlog }
-import ./core/ledger
+import ./core/ledger { Span }
 import ./core/lock { Lock }
 import ./core/pins { Pin }
-import ./core/reading
+import ./core/reading { Cursor }
 import ./core/requests
 import ./core/segments { Segments }
 import ./core/space { Piece }
@@ -378,7 +378,8 @@ pub fn SharedLog.recover<E>(self, tenant: TenantId, after: Lsn, visit: fn(Lsn, [
   }
 
   ledger = @segments.catalog.ledgers.get(tenant) else return
-  for span in ledger.spans { reading.each_record(@segments, tenant, span, after, visit) }
+  var cursor = Cursor.new(tenant)
+  for span in ledger.spans { cursor.each_record(@segments, span, after, visit) }
 }
 
 // Frees disk space. It writes any waiting checkpoints, deals with each tenant that keeps an old
@@ -485,6 +486,7 @@ fn SharedLog.copy_forward(
 ) {
   has_limit = @options.disk_limit is not none
   checkpoint = @segments.catalog.checkpoint(pin.tenant)
+  var cursor = Cursor.new(pin.tenant)
   for span in pin.spans {
     // Only reading the first span shows whether a checkpoint has split a record, which is copied
     // whole. That has to be known before any of the tenant's other spans is copied.
@@ -495,7 +497,7 @@ fn SharedLog.copy_forward(
       continue
     }
 
-    bytes = @read_for_copy(piece, edit progress) else continue
+    bytes = @read_for_copy(edit cursor, span, edit progress) else continue
     if may_cost_more
         and pin.remedy(checkpoint_cost, bytes.size - span.size()) is :ask_for_checkpoint {
       progress.asked.push(cheaper_checkpoint(pin))
@@ -529,8 +531,10 @@ fn SharedLog.is_use_high(self) -> Bool { @excess() > 0 }
 // Copies pieces out of one segment, and deletes it if nobody needs it then.
 fn SharedLog.empty_segment(edit self, pieces: [Piece], edit progress: Progress) {
   @begin_batch()
-  for piece in pieces {
-    if @read_for_copy(piece, edit progress) is some(bytes) {
+  for own in pieces.chunks_by(piece => piece.tenant) {
+    var cursor = Cursor.new(own[0].tenant)
+    for piece in own {
+      bytes = @read_for_copy(edit cursor, piece.span, edit progress) else continue
       @add_copy(piece, bytes, edit progress)
     }
   }
@@ -541,9 +545,14 @@ fn SharedLog.empty_segment(edit self, pieces: [Piece], edit progress: Progress) 
 
 // A piece that can't be read mustn't hold up the rest, so this asks for a checkpoint that covers
 // it.
-fn SharedLog.read_for_copy(self, piece: Piece, edit progress: Progress) -> List<u8>? {
-  Piece { tenant, span } = piece
-  reading.encoded(@segments, tenant, span) catch e {
+fn SharedLog.read_for_copy(
+  self,
+  edit cursor: Cursor,
+  span: Span,
+  edit progress: Progress,
+) -> List<u8>? {
+  tenant = cursor.tenant
+  cursor.encoded(@segments, span) catch e {
     progress.asked.push(CheckpointRequest { tenant, through: span.end, reason: :unreadable("{e}") })
     return none
   }

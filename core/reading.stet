@@ -3,15 +3,29 @@
 import ../format/fields { Malformed, Reader, TenantId, put_bytes }
 import ../format/frames { Damaged }
 import ../format/index { Extent }
-import ../storage
+import ../storage { SegmentId }
 import ./ledger { Lsn, Span }
 import ./segments { Segments }
 import ./windows { Window }
 
+// One read takes in extents that are this close, as a tenant's copies in one batch are, up to this
+// many bytes.
+const max_gap = 32
+const max_read_ahead = 64 << 10
+
+// Reads one tenant's spans in order, while the segments that they're in don't change. A quiet
+// tenant has thousands, which take turns among a few segments, so this keeps its place in each.
+pub type Cursor { pub readonly tenant: TenantId, homes: Map<SegmentId, Home> = Map() }
+
+// The tenant's extents in one segment, and the latest read of them.
+type Home { extents: List<Extent>, stamp: u32?, window: Window? = none }
+
+pub fn Cursor.new(tenant: TenantId) -> Cursor { Cursor { tenant } }
+
 // Visits each of the span's records that ends past `after`, in order.
-pub fn each_record<E>(
+pub fn Cursor.each_record<E>(
+  edit self,
   segments: Segments,
-  tenant: TenantId,
   span: Span,
   after: Lsn,
   visit: fn(Lsn, [u8]) fails E,
@@ -19,31 +33,56 @@ pub fn each_record<E>(
   from = max(after, span.start)
   if from >= span.end { return }
 
+  if not @homes.has(span.segment) {
+    // A damaged index covers no span, and isn't read again for the next.
+    extents = segments.extents(@tenant, span.segment) catch Malformed(_) | Damaged(_) { [] }
+    @homes[span.segment] = Home { extents, stamp: segments.stamp(span.segment) }
+  }
+
   damaged = Damaged { segment: span.segment }
-  extents = segments.extents(tenant, span.segment) catch Malformed(_) { fail damaged }
-  stamp = segments.stamp(span.segment)
-  for extent in covering(extents, from, span.end) else fail damaged {
-    window = Window.read(span.segment, extent.block.at, extent.block.size)
-    var reader = Reader.new(window.block(extent.block, stamp))
+  edit home = @homes[span.segment]
+  for extent in covering(home.extents, from, span.end) else fail damaged {
+    window = match home.window.take() {
+      some(latest) if latest.covers(extent.block) => latest
+      else => Window.read(span.segment, extent.block.at, run_size(home.extents, extent))
+    }
+
+    var reader = Reader.new(window.block(extent.block, home.stamp))
     while reader.has_more() {
       record = reader.bytes() catch _ { fail damaged }
       lsn = extent.end() - reader.rest.size
       if lsn > from { visit(lsn, record) }
     }
+
+    if extent.block.size < max_read_ahead { home.window = window }
   }
+
+  if home.extents.last()?.end() == span.end { _ = @homes.swap_remove(span.segment) }
 }
 
 // Returns the span's records, encoded as they are in a batch.
-pub fn encoded(segments: Segments, tenant: TenantId, span: Span) -> List<u8>
+pub fn Cursor.encoded(edit self, segments: Segments, span: Span) -> List<u8>
     fails Damaged | storage.Error {
   var bytes = List<u8>()
-  each_record(segments, tenant, span, span.start, (_, record) => put_bytes(edit bytes, record))
+  @each_record(segments, span, span.start, (_, record) => put_bytes(edit bytes, record))
   bytes
+}
+
+// Returns how many bytes to read for an extent and the run of those that follow it closely.
+fn run_size(extents: [Extent], first: Extent) -> Size {
+  var size = first.block.size
+  for next in extents[extents.partition_point(extent => extent.start <= first.start)..] {
+    offset = next.block.at - first.block.at
+    if not (size <= offset <= size + max_gap) or offset + next.block.size > max_read_ahead { break }
+    size = offset + next.block.size
+  }
+
+  size
 }
 
 // Picks the extents that hold the stream from `from` up to `to`, or returns none if they leave a
 // gap or overlap. The rest have been released or moved, or belong to another span.
-fn covering(extents: [Extent], from: Lsn, to: Lsn) -> List<Extent>? {
+fn covering(extents: [Extent], from: Lsn, to: Lsn) -> [Extent]? {
   // Read in this order, they give each byte once, and end just where they should.
   claim if result is some(chain) {
     chain.size > 0
@@ -55,7 +94,8 @@ fn covering(extents: [Extent], from: Lsn, to: Lsn) -> List<Extent>? {
       and every extent in chain { extents.has(extent) }
   }
 
-  picked = extents.filter(extent => extent.end() > from and extent.start < to)
+  later = extents[extents.partition_point(extent => extent.end() <= from)..]
+  picked = later[..later.partition_point(extent => extent.start < to)]
   if (try picked.first()).start > from or (try picked.last()).end() != to { return none }
   for i in 1..picked.size {
     if picked[i].start != picked[i - 1].end() { return none }

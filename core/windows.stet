@@ -15,6 +15,10 @@ pub fn Window.read(segment: SegmentId, at: Size, size: Size) -> Window {
   Window { segment, at, bytes: Storage.read(segment, at, with_crc) }
 }
 
+pub fn Window.covers(self, block: Block) -> Bool {
+  @at <= block.at and block.at + block.size + crc_size <= @at + @bytes.size
+}
+
 // With a stamp, the block also has to be followed by its CRC under that stamp.
 pub fn Window.block(self, block: Block, stamp: u32? = none) -> [u8] {
   from self

@@ -42,13 +42,15 @@ pub fn put_extent(edit out: List<u8>, extent: Extent) {
   put_block(edit out, extent.block)
 }
 
-// Decodes one tenant's extents, and puts them in its stream's order.
+// Decodes one tenant's extents, and puts them in its stream's order. Those of its checkpoints are
+// empty, and are left out.
 pub fn extents(bytes: [u8]) -> List<Extent> fails Malformed {
   var reader = Reader.new(bytes), found = List<Extent>()
   while reader.has_more() {
     found.push(Extent { start: reader.size(), block: next_block(edit reader) })
   }
 
+  found.retain(extent => extent.block.size > 0)
   found.sort_by(extent => extent.start)
   found
 }
