@@ -119,7 +119,7 @@ pub fn Catalog.apply(edit self, segment: SegmentId, entry: Entry) fails Malforme
     }
     :move => {
       // The copy starts before its span if the checkpoint is in the middle of a record.
-      at = ledger.spans.find_where(span => span.end == end) else fail Malformed {}
+      at = ledger.find_end(end) else fail Malformed {}
       if max(entry.position, ledger.checkpoint) != ledger.spans[at].start { fail Malformed {} }
       ledger.relocate(at, segment, entry.bytes.size)
     }
@@ -143,7 +143,7 @@ pub fn Catalog.original_of(self, entry: Entry) -> SegmentId? {
 
   if entry.action is not :move { return none }
   ledger = try @ledgers.get(entry.tenant)
-  ledger.spans.first_where(span => span.end == entry.position + entry.bytes.size)?.segment
+  ledger.spans[try ledger.find_end(entry.position + entry.bytes.size)].segment
 }
 
 // Whether that segment is the home of any byte that a tenant hasn't released.

@@ -52,6 +52,17 @@ pub fn Ledger.new(checkpoint: Lsn = 0, copied: Size = 0) -> Ledger {
 // Returns how many of the stream's bytes are durable and not checkpointed.
 pub fn Ledger.live(self) -> Int { @durable - @checkpoint }
 
+// Returns the index of the span that ends there. A quiet tenant has thousands, all to be copied.
+pub fn Ledger.find_end(self, end: Int) -> Size? {
+  claim if result is some(at) { at < @spans.size and @spans[at].end == end }
+  claim if result is none {
+    every span in @spans { span.end != end }
+  }
+
+  at = @spans.partition_point(span => span.end < end)
+  if @spans.get(at)?.end == end { at } else { none }
+}
+
 // Notes that the stream has grown to `end`, in that segment.
 pub fn Ledger.extend(edit self, segment: SegmentId, end: Lsn) {
   require end > @durable
