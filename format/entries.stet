@@ -46,7 +46,8 @@ pub fn stamp_all(edit body: [u8], stamp: u32) {
 }
 
 // Returns an entry, and the CRC that was written with it, which has any stamp in it.
-pub fn next(edit reader: Reader, is_first_format: Bool = false) -> (Entry, u32) fails Malformed {
+pub inline fn next(edit reader: Reader, is_first_format: Bool = false) -> (Entry, u32)
+    fails Malformed {
   tag = reader.size()
   action = Action.all.first_where(action => action.tag == tag) else fail Malformed {}
   entry = Entry { action, tenant: reader.u32(), position: reader.size(), bytes: reader.bytes() }
