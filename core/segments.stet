@@ -60,8 +60,8 @@ pub fn Segments.load(max_size: Size) -> Segments {
     }
   }
 
-  // It's the log that the seal names, and its newest segment names no other.
-  claim if succeeds {
+  // Unless it's new, it's the log that the seal names. Its newest segment names no other.
+  claim if succeeds and Storage.create never called {
     every read_seal returned found {
       if found is some(seal) and seal.owner is some(owner) { result.log == owner.log }
     }
@@ -104,6 +104,7 @@ pub fn Segments.load(max_size: Size) -> Segments {
   segments
 }
 
+// The id is new even if an empty seal was left, since that log's segments may yet come back.
 fn Segments.start(max_size: Size) -> Segments {
   log = new_log_id()
 

@@ -39,6 +39,15 @@ test "a new log is refused while a power cut has brought back a segment of the o
   }
 }
 
+test "and so it is if the old log's seal, which covered nothing, was left on the disk" {
+  _ = log_of([(1, ['a']), (2, ['b'])], tiny)
+  removed = snapshot()
+  for segment in [1, 2] { disk.remove(segment) }
+  _ = log_of([(3, ['c'])], tiny)
+  disk.create(2, removed.segments[2])
+  check_refused(2)
+}
+
 // The CRC-32C of any such record depends only on its size.
 fn with_own_crc(text: Str) -> List<u8> { concat([text, crc.crc32c(0, text).le_bytes()]) }
 
