@@ -41,7 +41,7 @@ fn keep_reserve(size: Size, may_shrink: Bool = false) {
 fn Files.finish_truncation(edit self) {
   cut = @put_off else return
   var bytes = io.read(path(cut.segment))
-  bytes.truncate(cut.size)
+  bytes.remove_range(cut.size, bytes.size)
   bytes.extend(cut.appended)
   io.save(path(cut.segment), bytes) catch io.Error { reason: :full, .. } {
     io.remove("log/reserve")
