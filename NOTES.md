@@ -38,12 +38,13 @@ None.
 - After a failed write, each call that can fail does, until the log is opened again. A failed read or deletion doesn't stop the log.
 - One `reclaim` tries each deletion once. It lists those that failed, oldest first, and the next call tries them again.
 - Damage within a tenant's records, or their length prefixes, costs it its share of that batch. It keeps its LSNs and can append, and `recover` fails with `Damaged` on reaching that share, until it starts or checkpoints past it.
-- If such a batch is followed only by a torn write, opening saves the seal to keep the batch. If it can't, it opens and keeps one torn byte, and the next write first saves the seal and cuts that off.
+- A copy has a single CRC, so damage within it costs its tenant all of that copy.
+- If a batch with a damaged share is followed only by a torn write, opening saves the seal to keep the batch. If it can't, it opens and keeps one torn byte, and the next write first saves the seal and cuts that off.
 - Other damage in the newest segment stops the log from opening, as does any damage there if it's in the first format. So does that segment's loss, unless a crash or a failed write came just as it was made, and kept the one before from being marked.
 - A damaged or missing seal stops the log from opening, with `Damaged` for segment 0. To start a new log on a disk, remove the seal as well as the segments. An opening that's refused changes nothing.
 - If the newest segment on the disk is another log's, opening fails with `Damaged` for it. One that's older, and has a number that the log doesn't need, is deleted by the next `reclaim`.
 - Damage in a closed segment affects only tenants that have records in it. If `reclaim` can't read some of a tenant's records, whether from damage or a failed read, it copies the rest and asks for a checkpoint that covers those.
-- `reclaim` deletes what it can before it writes a batch, so it frees space on a full disk. Checkpoints and copies still need room, and so does closing a segment. Unless use is high, a cost of 0 gets requests with no copying.
+- `reclaim` deletes what it can before it writes a batch, so it frees space on a full disk. Checkpoints and copies still need room, and so does closing a segment, and none is reserved for them. Unless use is high, a cost of 0 gets requests with no copying.
 - `reclaim` saves the seal before it deletes and after it copies, for up to three extra flushes. With a limit, it also writes a batch and saves the seal for each segment that it copies from. What the seal covers is then protected as if by `close`.
 - If `reclaim` can't save the seal, it doesn't fail or stop the log. It deletes what checkpoints alone have freed, and lists the originals of unsealed copies as not deleted. If a crash and a damaged last batch then undo such a checkpoint, its tenant still recovers from the LSN that it saved, but gets an error from any earlier one.
 - One `reclaim` splits its copies into batches of about `segment_size`. It never splits what a tenant has in a row in one segment, so a batch may be larger.
@@ -52,10 +53,12 @@ None.
 - The excess is use less three quarters of the limit. A tenant with no live bytes is never asked for `space`, and one that's asked for another reason too still takes its turn and counts toward the excess.
 - Making room tries again to read what the same call couldn't copy out of an old segment. The `unreadable` request stands even if that works.
 - Requests are listed in the order that their tenants were first asked: about old segments, then to make room, and then about quotas.
+- One read may take in up to 64 KiB of a tenant's neighboring shares, so if it fails, the first of those counts as unreadable.
 - Nothing is copied or deleted except in `reclaim`. It deletes the open segment only to make room, and starts the next one first.
 - The first batch that's added to a log in an earlier format seals it and closes its segment, so that one batch costs those flushes too.
 - A tenant is remembered until it's removed. Once it has checkpointed everything, it costs a few bytes in each segment's catalog. A segment that `remove` itself has to start still has it, and later ones don't.
 - `remove` doesn't touch the disk if the id has had no durable record since it was last removed. Otherwise it writes one batch, with the other tenants' waiting checkpoints and none of their records, and saves the seal. So damage to that batch stops the log from opening, and doesn't bring the tenant back.
+- A second `remove` of an id doesn't save the seal, even if the first one couldn't.
 - No quota, limit or damaged record stops `remove`. If its batch or the seal can't be written, it fails and stops the log, and the tenant either has all of its durable records or is removed.
 - If opening finds a removal that isn't sealed, it tries to save the seal, and opens even if it can't. Until a seal covers it, `reclaim` and damage treat that removal as they do a checkpoint.
 - A removed tenant's durable records still count toward the age of the segments before them.

@@ -1,4 +1,5 @@
 # Reviews
+Bugs 1, 2, 6, 7 and 8 have been fixed, and so has the gap where one tenant's bad bit on a full disk shuts out the others. Bugs 3, 4 and 5 are open. The owner has settled three questions as things stand: a second `remove` needn't seal, a copy may have a single CRC, and no room need be reserved for a checkpoint.
 
 ## 2027-01-07, of commit 6a7ae60
 I read all of the package's code, and tried it through tests and callers that aren't committed: torn writes of ordinary content, lost and returning segments, a removal that can't be sealed, the options' extremes, README.md's advice on spare disk, and up to 100,000 tenants. I also ran the provider of tests/files.tests on real files, from another package, with 20 tenants appending, checkpointing, reclaiming and being removed. Through 600 runs under `kill -9` and 15,000 removals, each tenant got back just its own records. No real power cut was tried.
