@@ -273,6 +273,7 @@ pub fn Segments.is_open_one_spent(self) -> Bool {
 // Closes the open segment, and starts the next. The index is durable before a catalog points to it.
 pub fn Segments.roll(edit self) {
   claim before Storage.create(_, _) { last Storage.sync(id) returned :done and id == old @open.id }
+  claim if succeeds { @open.preamble.format == :third(old @log) }
 
   // The next segment needs a seal that has the log's id.
   if @open.preamble.is_old() { @seal() }
