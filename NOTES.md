@@ -40,7 +40,7 @@ None.
 - Damage within a tenant's records, or their length prefixes, costs it its share of that batch. It keeps its LSNs and can append, and `recover` fails with `Damaged` on reaching that share, until it starts or checkpoints past it.
 - A copy has a single CRC, so damage within it costs its tenant all of that copy.
 - If a batch with a damaged share is followed only by a torn write, opening saves the seal to keep the batch. If it can't, it opens and keeps one torn byte, and the next write first saves the seal and cuts that off.
-- Other damage in the newest segment stops the log from opening, as does any damage there if it's in the first format. So does that segment's loss, unless a crash or a failed write came just as it was made, and kept the one before from being marked.
+- Other damage in the newest segment stops the log from opening, as does any damage there if it's in the first format. So does that segment's loss, with two exceptions while no seal covers it: it's a new log's only segment, or a crash or a failed write came just as it was made, and kept the one before from being marked.
 - A damaged or missing seal stops the log from opening, with `Damaged` for segment 0. To start a new log on a disk, remove the seal as well as the segments. An opening that's refused changes nothing.
 - If the newest segment on the disk is another log's, opening fails with `Damaged` for it. One that's older, and has a number that the log doesn't need, is deleted by the next `reclaim`.
 - Damage in a closed segment affects only tenants that have records in it. If `reclaim` can't read some of a tenant's records, whether from damage or a failed read, it copies the rest and asks for a checkpoint that covers those.
