@@ -12,7 +12,10 @@ import ../format/index { Block, Extent }
 import ../format/preambles { Preamble }
 import ../simulated_disk { SimulatedDisk }
 import ../storage { Storage }
-import ./helpers { forge_seal, forged, recovered, restart, write }
+import ./helpers {
+  forge_seal, forged, recovered, recovered_with_lsns, restart, restore, snapshot, write,
+}
+import ./saved_logs
 
 with Storage = SimulatedDisk.new()
 
@@ -38,6 +41,29 @@ test "a log in the first format can be read" {
   expect recovered(log, 1) == ["old", "a newer one"]
   expect recovered(log, 2, after: 6) == ["kept"]
   expect log.status(2) == Status { checkpoint: 6, durable: 11, appended: 11 }
+}
+
+test "a saved log in the present format gives each of sixty tenants its own record" {
+  restore(saved_logs.sixty_tenants())
+  log = tenantlog.open()
+  for tenant in 0..60 {
+    expect recovered_with_lsns(log, u32(tenant)) == [(3, tenant.zero_pad(2))]
+  }
+
+  expect recovered(log, 60) == ["x"]
+}
+
+test "given the same id and salts, that log is written again byte for byte" {
+  saved = saved_logs.sixty_tenants()
+  Random.bytes.answer_next(copy saved.segments[1][12..28])
+  for _, bytes in saved.segments { Random.below.answer_next(bytes.load_le32(8)) }
+
+  var log = tenantlog.open(Options { segment_size: 1 })
+  for tenant in 0..60 { _ = log.append(u32(tenant), tenant.zero_pad(2)) }
+  _ = log.flush()
+  _ = write(edit log, 60, "x")
+  log.close()
+  expect snapshot() == saved
 }
 
 // Puts its CRC after each entry, up to the first that can't be read.

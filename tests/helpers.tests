@@ -30,6 +30,12 @@ pub fn recovered(log: SharedLog, tenant: TenantId, after: Lsn = 0) -> List<Text>
   records
 }
 
+pub fn recovered_with_lsns(log: SharedLog, tenant: TenantId) -> List<(Lsn, Text)> {
+  var records = List<(Lsn, Text)>()
+  log.recover(tenant, 0, (lsn, record) => records.push((lsn, record.utf8_lossy())))
+  records
+}
+
 // Has the tenant log that many MiB, in records of 16 KiB, and checkpoint them all.
 pub fn churn(edit log: SharedLog, tenant: TenantId, mebibytes: Size) {
   record = List.filled(16 << 10, u8(0))
