@@ -86,3 +86,24 @@ test "a bad bit in one copy, after a crash, costs no other tenant its old record
 
   expect recovered(log, 1) fails Damaged { .. }
 }
+
+test "a bad bit costs its tenant all of a copy, but only one batch's share of the originals" {
+  var log = tenantlog.open()
+  for record in ["first", "second", "third"] { _ = write(edit log, 1, record) }
+  log.close()
+
+  log = tenantlog.open(Options { segment_size: 1, max_age: 1 })
+  _ = write(edit log, 2, "x")
+  is_copied = each(true, false)
+  if is_copied { expect log.reclaim(_ => none).bytes_copied == 19 }
+  log.close()
+  damage_record("first")
+
+  log = tenantlog.open()
+  expect recovered(log, 2) == ["x"]
+  if is_copied {
+    expect log.recover(1, 6, (_, _) => panic("it was given a record")) fails Damaged { segment: 3 }
+  } else {
+    expect recovered(log, 1, after: 6) == ["second", "third"]
+  }
+}

@@ -139,6 +139,31 @@ test "a segment that's just half live is emptied, and one with a byte more isn't
   expect log.reclaim(_ => 0).bytes_copied == if extra == 0 { end } else { 0 }
 }
 
+test "a large segment that's all live isn't emptied, and its tenant is asked" {
+  options = Options { segment_size: 1 }
+  var log = tenantlog.open(options)
+  _ = write(edit log, 1, "x".repeat(2_999_996))
+  _ = write(edit log, 2, "x")
+  log.close()
+
+  log = tenantlog.open(Options { ..options, disk_limit: 3_500_000 })
+  expect log.reclaim(_ => none) == Reclaimed { requests: [ask(1, 3_000_000, :space)] }
+}
+
+test "requests about old segments come first, then those for space, and then those for quotas" {
+  options = Options { segment_size: 1, max_age: 1 }
+  var log = tenantlog.open(options)
+  _ = write(edit log, 7, "x".repeat(998))
+  _ = log.append(3, "x".repeat(99))
+  _ = write(edit log, 5, "x".repeat(9998))
+  log.close()
+
+  log = tenantlog.open(Options { ..options, disk_limit: 12_000 })
+  log.set_quota(3, 100)
+  requests = [ask(7, 1000, :cheaper), ask(5, 10_000, :space), ask(3, 100, :quota)]
+  expect log.reclaim(_ => 0) == Reclaimed { requests }
+}
+
 test "a copy that made room shortens a cheaper request, and counts toward the cost of the next" {
   options = Options { segment_size: 1, max_age: 1 }
   var log = tenantlog.open(options)

@@ -87,6 +87,13 @@ test "a segment that's replaced under an open log gives nobody its records" {
   check_tenant_1_gets_nothing(log)
 }
 
+test "nor does it if the records are large" {
+  settings = Options { segment_size: 1 }
+  log = log_of([(1, with_own_crc("Mazur".pad_end(100_000, '-')))], settings)
+  restore_by_mistake([(7, with_own_crc("Nowak".pad_end(100_000, '-')))], settings)
+  check_tenant_1_gets_nothing(log)
+}
+
 test "a closed segment that's replaced between openings is neither recovered nor copied" {
   log_of([(1, with_own_crc("Mazur 9999")), (2, ['x'])], tiny).close()
   restore_by_mistake([(1, with_own_crc("Nowak 4000")), (2, ['x'])], tiny)

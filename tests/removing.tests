@@ -150,6 +150,21 @@ test "a damaged removal is reported, even if its call failed and only an opening
   expect tenantlog.open() fails Damaged { segment: 1 }
 }
 
+test "a second removal doesn't touch the disk, even if nothing could seal the first" {
+  var log = tenantlog.open()
+  _ = write(edit log, 1, "old client")
+  _ = write(edit log, 2, "other")
+  with Storage = NoRoomForSeal {} {
+    expect log.remove(1) fails storage.Error { .. }
+    log = tenantlog.open()
+  }
+
+  calls = Storage.usage.calls
+  log.remove(1)
+  expect Storage.usage.calls == calls
+  expect log.status(1) == unused and recovered(log, 2) == ["other"]
+}
+
 test "a removal costs two flushes, and adds none to the next opening" {
   var log = two_tenants()
   flushes = Storage.usage.flushes

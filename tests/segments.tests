@@ -117,6 +117,30 @@ test "a bad byte in an index never gives a tenant the records of one that's just
   }
 }
 
+test "a bad bit near the end of an index costs at most ten tenants of 300" {
+  records = List.filled_by(300, tenant => "<{tenant}>".pad_end(100, '-'))
+  var log = tenantlog.open(tiny)
+  for tenant, record in records { _ = log.append(u32(tenant), record) }
+  expect log.flush().size == 300
+  _ = write(edit log, 999, "x")
+
+  for at in Storage.size(1) - 200..Storage.size(1) {
+    Storage.damage(1, at)
+    var told = 0
+    for tenant, record in records {
+      own = recovered(log, u32(tenant)) catch Damaged { segment: 1 } {
+        told += 1
+        continue
+      }
+
+      expect own == [record]
+    }
+
+    expect told <= 10
+    Storage.damage(1, at)
+  }
+}
+
 test "without close, a bad byte in the last batch costs that batch and nothing else" {
   var log = tenantlog.open()
   _ = write(edit log, 1, "first")
