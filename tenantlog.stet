@@ -512,8 +512,8 @@ fn SharedLog.copy_forward(
 // was open when `reclaim` began. It and any later ones may have this call's copies, so they aren't
 // copied.
 fn SharedLog.make_room(edit self, first_open: SegmentId, edit progress: Progress) {
-  all = space.contents(@segments.catalog)
-  for sparse in space.worth_emptying(all, @segments.older.sizes, first_open) {
+  all = space.live_segments(@segments.catalog)
+  for sparse in space.worth_emptying(all, @segments.closed_files.sizes, first_open) {
     @empty_segment(sparse.pieces, edit progress)
     if not @is_use_high() { return }
   }
@@ -584,10 +584,10 @@ fn SharedLog.still_due(self, asked: [CheckpointRequest]) -> List<CheckpointReque
 }
 
 fn SharedLog.space_requests(self) -> List<CheckpointRequest> {
-  holders = space.holders(@segments.catalog)
-  holders[..space.enough(holders, @excess())].map(holder => CheckpointRequest {
-    tenant: holder.tenant,
-    through: holder.durable,
+  largest_first = space.live_tenants(@segments.catalog)
+  largest_first[..space.enough(largest_first, @excess())].map(large => CheckpointRequest {
+    tenant: large.tenant,
+    through: large.durable,
     reason: :space,
   })
 }

@@ -9,7 +9,7 @@ import ../format/seals { Owner, Seal }
 import ../storage { SegmentId, Storage }
 import ./catalog { Catalog, ClosedSegment }
 import ./disk
-import ./older { Older }
+import ./closed_files { ClosedFiles }
 import ./windows { Window }
 
 pub unique type Segments {
@@ -17,7 +17,7 @@ pub unique type Segments {
   pub readonly catalog: Catalog,
   open: OpenSegment,
   // The other segments on the disk. A power cut may have brought back deleted ones.
-  pub readonly older: Older = Older.new(),
+  pub readonly closed_files: ClosedFiles = ClosedFiles.new(),
   seal_size: Size,  // A log in the first format may have no seal.
   max_size: Size,
 }
@@ -100,7 +100,7 @@ pub fn Segments.load(max_size: Size) -> Segments {
     segments.seal() catch _ {}
   }
 
-  segments.older = Older.measure(ids, guess: max_size)
+  segments.closed_files = ClosedFiles.measure(ids, guess: max_size)
   segments
 }
 
@@ -118,11 +118,11 @@ fn Segments.start(max_size: Size) -> Segments {
 fn new_log_id() -> LogId { LogId.of(Random.bytes(preambles.id_size)) }
 
 pub fn Segments.bytes_on_disk(self) -> Int {
-  @older.total + @open.size + @open.torn_size + @seal_size
+  @closed_files.total + @open.size + @open.torn_size + @seal_size
 }
 
 // Asks again for the sizes that opening couldn't get.
-pub fn Segments.measure(edit self) { @older.correct_guesses() }
+pub fn Segments.measure(edit self) { @closed_files.correct_guesses() }
 
 fn read_seal() -> Seal? {
   bytes = try disk.load_seal()
@@ -183,24 +183,24 @@ fn create(log: LogId, id: SegmentId, catalog: Catalog) -> OpenSegment {
 unique type Replayed { segments: Segments, ends_in_damage: Bool }
 
 fn replay(id: SegmentId, bytes: [u8], seal: Seal?, max_size: Size) -> Replayed {
-  contents = frames.scan(id, bytes)
-  is_first_format = contents.preamble.format is :first
+  scanned = frames.scan(id, bytes)
+  is_first_format = scanned.preamble.format is :first
   if seal is none and not is_first_format { fail Damaged { segment: 0 } }
-  if seal is some(sealed) and not sealed.admits(id, contents) { fail Damaged { segment: id } }
+  if seal is some(sealed) and not sealed.admits(id, scanned) { fail Damaged { segment: id } }
 
-  first = contents.frames.first() else fail Malformed {}
+  first = scanned.frames.first() else fail Malformed {}
   if first.kind != :catalog { fail Malformed {} }
 
   size = first.end()
   var segments = Segments {
     log: seal?.owner?.log else new_log_id(),  // An old log keeps this from its next seal on.
-    catalog: Catalog.decode(first.body, contents.preamble.is_old()),
+    catalog: Catalog.decode(first.body, scanned.preamble.is_old()),
     open: OpenSegment {
       id,
-      preamble: contents.preamble,
+      preamble: scanned.preamble,
       batches_start: size,
       size,
-      digest: contents.digest(size),
+      digest: scanned.digest(size),
     },
     seal_size: seal?.encoded_size() else 0,
     max_size,
@@ -208,9 +208,9 @@ fn replay(id: SegmentId, bytes: [u8], seal: Seal?, max_size: Size) -> Replayed {
 
   if segments.catalog.closed.any((closed, _) => closed >= id) { fail Malformed {} }
 
-  stamp = contents.preamble.stamp()
+  stamp = scanned.preamble.stamp()
   var ends_in_damage = false
-  for frame in contents.frames[1..] {
+  for frame in scanned.frames[1..] {
     match frame.kind {
       :batch => {
         is_sealed = seal is some(sealed) and sealed.is_past(id, frame.at)
@@ -284,7 +284,7 @@ pub fn Segments.roll(edit self) {
   @write(edit frame, :index)
   @catalog.close(@open.id, directory, @open.preamble.stamp())
   closed = replace(edit @open, create(@log, @open.id + 1, @catalog))
-  @older.put(closed.id, closed.size + frame.size + frames.end_mark.size)
+  @closed_files.put(closed.id, closed.size + frame.size + frames.end_mark.size)
 
   // Without this, losing the new segment would look like a crash just before it was made.
   Storage.append(closed.id, closed.size + frame.size, frames.end_mark)
@@ -360,11 +360,11 @@ pub fn Segments.free_space(edit self, edit failures: Map<SegmentId, storage.Erro
 
 fn Segments.unneeded(self) -> List<SegmentId> {
   claim every id: SegmentId {
-    result.has(id) == (@older.sizes.has(id) and id != @open.id and not @catalog.needs(id))
+    result.has(id) == (@closed_files.sizes.has(id) and id != @open.id and not @catalog.needs(id))
   }
 
   needed = @catalog.needed_segments()
-  @older.sizes.keys().filter(id => id != @open.id and not needed.has(id))
+  @closed_files.sizes.keys().filter(id => id != @open.id and not needed.has(id))
 }
 
 spec fn Segments.must_keep(self, id: SegmentId) -> Bool {
@@ -374,15 +374,15 @@ spec fn Segments.must_keep(self, id: SegmentId) -> Bool {
 fn Segments.delete_unneeded(edit self, edit failures: Map<SegmentId, storage.Error>) -> Size {
   claim before Storage.remove(id) { not (old self).must_keep(id) }
   claim identical(@catalog, old @catalog)
-  claim every id, _ in old @older.sizes {
+  claim every id, _ in old @closed_files.sizes {
     @must_keep(id) or (old failures).has(id) or Storage.remove(id) called
   }
 
   // One that wasn't deleted is reported, and remembered for the next time.
-  claim every id, _ in old @older.sizes {
+  claim every id, _ in old @closed_files.sizes {
     @must_keep(id)
       or Storage.remove(id) returned :done
-      or (failures.has(id) and @older.sizes.has(id))
+      or (failures.has(id) and @closed_files.sizes.has(id))
   }
 
   unneeded = @unneeded().filter(id => not @open.originals.has(id) and not failures.has(id))
@@ -396,7 +396,7 @@ fn Segments.delete_unneeded(edit self, edit failures: Map<SegmentId, storage.Err
   }
 
   deleted = Set.of(unneeded.filter(id => not failures.has(id)))
-  @older.forget(deleted)
+  @closed_files.forget(deleted)
   deleted.size
 }
 
@@ -404,14 +404,14 @@ fn Segments.delete_unneeded(edit self, edit failures: Map<SegmentId, storage.Err
 pub fn Segments.extents(self, tenant: TenantId, segment: SegmentId) -> List<Extent> {
   if segment == @open.id { return index.extents(@open.extents[tenant]) }
 
-  bucket = bucket_of(tenant, segment, @catalog.closed[segment])
+  bucket = find_bucket(tenant, segment, @catalog.closed[segment])
   block = index.find(Window.read(segment, bucket.at, bucket.size).block(bucket), tenant)
     else fail Malformed {}
   index.extents(Window.read(segment, block.at, block.size).block(block))
 }
 
 // Returns the part of a closed segment's directory that lists the tenant.
-fn bucket_of(tenant: TenantId, segment: SegmentId, closed: ClosedSegment) -> Block {
+fn find_bucket(tenant: TenantId, segment: SegmentId, closed: ClosedSegment) -> Block {
   stamp = index.slot_stamp(closed.directory, closed.stamp else return closed.directory)
   at = index.slot_at(closed.directory, tenant)
   index.bucket_in(Window.read(segment, at, index.slot_size).stamped(at, index.slot_size, stamp))

@@ -19,14 +19,18 @@ pub fn excess(bytes: Int, limit: Size?) -> Int {
 }
 
 // All that's live in one segment.
-pub data Contents { segment: SegmentId, live: Int, pieces: List<Piece> }
+pub data LiveSegment { segment: SegmentId, live: Int, pieces: List<Piece> }
 
-pub fn contents(catalog: Catalog) -> List<Contents> {
-  var found = Map<SegmentId, Contents>()
+pub fn live_segments(catalog: Catalog) -> List<LiveSegment> {
+  var found = Map<SegmentId, LiveSegment>()
   for tenant, ledger in catalog.ledgers {
     for span in ledger.spans {
-      edit home =
-        found.get_or_insert(span.segment, Contents { segment: span.segment, live: 0, pieces: [] })
+      edit home = found.get_or_insert(span.segment, LiveSegment {
+        segment: span.segment,
+        live: 0,
+        pieces: [],
+      })
+
       home.live += span.size()
       home.pieces.push(Piece { tenant, span })
     }
@@ -37,11 +41,11 @@ pub fn contents(catalog: Catalog) -> List<Contents> {
 
 // Picks the segments before `first_open` that are at most half live, in the order to empty them.
 pub fn worth_emptying(
-  take all: List<Contents>,
+  take all: List<LiveSegment>,
   sizes: Map<SegmentId, Size>,
   first_open: SegmentId,
-) -> List<Contents> {
-  claim every one: Contents {
+) -> List<LiveSegment> {
+  claim every one: LiveSegment {
     result.has(one)
       == ((old all).has(one)
         and one.segment < first_open
@@ -63,18 +67,18 @@ pub fn worth_emptying(
   all
 }
 
-pub data Holder { tenant: TenantId, live: Size, durable: Lsn }
+pub data LiveTenant { tenant: TenantId, live: Size, durable: Lsn }
 
 // Returns the tenants that have live bytes, those with most first, and then by id.
-pub fn holders(catalog: Catalog) -> List<Holder> {
+pub fn live_tenants(catalog: Catalog) -> List<LiveTenant> {
   claim every tenant, ledger in catalog.ledgers {
-    ledger.checkpoint == ledger.durable or any holder in result { holder.tenant == tenant }
+    ledger.checkpoint == ledger.durable or any one in result { one.tenant == tenant }
   }
 
-  claim every holder in result {
-    holder.durable == catalog.durable(holder.tenant)
-      and holder.live == holder.durable - catalog.checkpoint(holder.tenant)
-      and holder.live > 0
+  claim every one in result {
+    one.durable == catalog.durable(one.tenant)
+      and one.live == one.durable - catalog.checkpoint(one.tenant)
+      and one.live > 0
   }
 
   claim every i in 1..result.size {
@@ -83,24 +87,24 @@ pub fn holders(catalog: Catalog) -> List<Holder> {
   }
 
   catalog.ledgers
-    .map((tenant, ledger) => Holder { tenant, live: ledger.live(), durable: ledger.durable })
-    .filter(holder => holder.live > 0)
-    .sorted_by(holder => (-holder.live, holder.tenant))
+    .map((tenant, ledger) => LiveTenant { tenant, live: ledger.live(), durable: ledger.durable })
+    .filter(one => one.live > 0)
+    .sorted_by(one => (-one.live, one.tenant))
 }
 
-// Returns how many of the holders it takes, from the first, to cover the excess.
-pub fn enough(holders: [Holder], excess: Int) -> Size {
-  claim result <= holders.size
-  claim result == holders.size or holders[..result].sum(holder => holder.live) >= excess
+// Returns how many of the tenants it takes, from the first, to cover the excess.
+pub fn enough(tenants: [LiveTenant], excess: Int) -> Size {
+  claim result <= tenants.size
+  claim result == tenants.size or tenants[..result].sum(one => one.live) >= excess
 
   // Nobody is asked for nothing.
-  claim every fewer in 0..result { holders[..fewer].sum(holder => holder.live) < excess }
+  claim every fewer in 0..result { tenants[..fewer].sum(one => one.live) < excess }
 
   var covered = 0
-  for count, holder in holders {
+  for count, one in tenants {
     if covered >= excess { return count }
-    covered += holder.live
+    covered += one.live
   }
 
-  holders.size
+  tenants.size
 }

@@ -40,13 +40,13 @@ pub data Frame { kind: Kind, at: Size, head: [u8], body: [u8] }
 pub fn Frame.end(self) -> Int { @at + @head.size + @body.size }
 
 // `size` is where the last whole frame ends.
-pub data Contents { preamble: Preamble, frames: List<Frame>, size: Size }
+pub data Scan { preamble: Preamble, frames: List<Frame>, size: Size }
 
 // A segment's digest sums up its frames so far, by their heads. It starts at 0.
 pub fn add_to_digest(digest: u64, head: [u8]) -> u64 { crc.crc64(digest, head) }
 
 // Returns the digest of the frames that end by that offset.
-pub fn Contents.digest(self, end: Size) -> u64 {
+pub fn Scan.digest(self, end: Size) -> u64 {
   var digest: u64 = 0
   for frame in @frames {
     if frame.end() <= end { digest = add_to_digest(digest, frame.head) }
@@ -103,7 +103,7 @@ pub fn opening(segment: SegmentId, preamble: Preamble, catalog: [u8]) -> List<u8
 
 // Splits a segment into frames, and leaves out a torn one at its end. A bad frame that has anything
 // after it was once durable, so that's damage.
-pub fn scan(segment: SegmentId, bytes: [u8]) -> Contents fails Damaged {
+pub fn scan(segment: SegmentId, bytes: [u8]) -> Scan fails Damaged {
   preamble = Preamble.decode(bytes) else fail Damaged { segment }
   var frames = List<Frame>(), size = preamble.size()
   while frame_at(bytes, preamble, segment, size) is some(frame) {
@@ -127,7 +127,7 @@ pub fn scan(segment: SegmentId, bytes: [u8]) -> Contents fails Damaged {
     if head_at(bytes, preamble, segment, at) is not none { fail Damaged { segment } }
   }
 
-  Contents { preamble, frames, size }
+  Scan { preamble, frames, size }
 }
 
 fn frame_at(bytes: [u8], preamble: Preamble, segment: SegmentId, at: Size) -> Frame? {

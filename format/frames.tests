@@ -24,10 +24,10 @@ fn without_stamps(body: [u8]) -> List<u8> {
 
 test "frames read back as they were written, but for their stamps" (bodies: List<List<u8>>) {
   segment = segment_with(bodies)
-  contents = scan(1, segment)
-  expect contents.size == segment.size and contents.preamble == own
-  expect contents.frames[0].kind == :catalog and contents.frames[0].body == "catalog".bytes
-  expect contents.frames[1..].map(frame => without_stamps(frame.body)) == bodies
+  scanned = scan(1, segment)
+  expect scanned.size == segment.size and scanned.preamble == own
+  expect scanned.frames[0].kind == :catalog and scanned.frames[0].body == "catalog".bytes
+  expect scanned.frames[1..].map(frame => without_stamps(frame.body)) == bodies
 }
 
 test "a last frame that's cut short or garbled is left out" {

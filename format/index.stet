@@ -72,7 +72,7 @@ pub fn put(
   }
 
   var buckets = List.filled(bucket_count(lines.sum(((_, line)) => line.size)), List<u8>())
-  for (tenant, line) in lines { buckets[bucket_of(tenant, buckets.size)].extend(line) }
+  for (tenant, line) in lines { buckets[bucket_number(tenant, buckets.size)].extend(line) }
 
   start = out.size
   var blocks = List<Block>()
@@ -91,7 +91,7 @@ pub fn put(
 
 fn bucket_count(directory_size: Size) -> Size { directory_size / mean_bucket_size + 1 }
 
-fn bucket_of(tenant: TenantId, count: Size) -> Size { Size(splitmix.mix(tenant) % u64(count)) }
+fn bucket_number(tenant: TenantId, count: Size) -> Size { Size(splitmix.mix(tenant) % u64(count)) }
 
 // The directory's CRC ties a slot to the index that the catalog knows.
 pub fn slot_stamp(directory: Block, segment_stamp: u32) -> u32 { segment_stamp ^ directory.crc }
@@ -105,7 +105,7 @@ fn put_slot(edit out: List<u8>, bucket: Block, stamp: u32) {
 
 // Returns the offset of the slot for a tenant's bucket.
 pub fn slot_at(directory: Block, tenant: TenantId) -> Size fails Malformed {
-  bucket = bucket_of(tenant, bucket_count(directory.size))
+  bucket = bucket_number(tenant, bucket_count(directory.size))
   Size.of(directory.at + directory.size + bucket * (slot_size + crc_size)) else fail Malformed {}
 }
 

@@ -9,7 +9,7 @@ must only panic explicitly
 
 import crc
 import ../storage { SegmentId }
-import ./frames { Contents }
+import ./frames { Scan }
 import ./preambles { LogId }
 
 const old_size = 20
@@ -27,10 +27,10 @@ pub fn Seal.is_past(self, segment: SegmentId, size: Int) -> Bool {
 }
 
 // Whether that can be the newest segment of the log that saved the seal.
-pub fn Seal.admits(self, segment: SegmentId, contents: Contents) -> Bool {
-  owner = @owner else return contents.preamble.is_old()
-  if segment == @segment and contents.digest(@size) != owner.digest { return false }
-  match contents.preamble.format {
+pub fn Seal.admits(self, segment: SegmentId, scanned: Scan) -> Bool {
+  owner = @owner else return scanned.preamble.is_old()
+  if segment == @segment and scanned.digest(@size) != owner.digest { return false }
+  match scanned.preamble.format {
     :third(log) => log == owner.log
     // Once a log has an id, it starts no segment without one.
     :first | :second => segment <= @segment

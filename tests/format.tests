@@ -20,7 +20,7 @@ import ./saved_logs
 with Storage = SimulatedDisk.new()
 
 // Segments 1 to 3 of a log with every kind of frame and entry. If a change can't read them, it
-// needs a new magic in format/frames.stet.
+// needs a new magic in format/preambles.stet.
 const first_format: List<Text> = [
   "54454e4c4f47310a38e049ecd7a6643ac10200000000000000d27761f100007ca24375b21700000000000000"
     + "501db33e00010004036f6c640002000b057361766564046b6570748b53819cd3200000000000000000438523"

@@ -199,7 +199,7 @@ test "copies fill one segment after another" {
   pass(edit log, 1000)
   newest = Storage.segments().max() else panic("a log has a segment")
 
-  // With its entry, each copy takes 207 bytes, so four fit in a segment and five don't.
+  // With its entry and its CRC, each copy takes 211 bytes, so four fit in a segment and five don't.
   expect log.reclaim(_ => none).bytes_copied == 20 * 202
   copies = Storage.segments().filter(id => id >= newest).map(id => {
     Storage.read(id, 0, Storage.size(id)).utf8_lossy().count("x".repeat(200))

@@ -2,7 +2,7 @@
 
 import ../storage { SegmentId, Storage }
 
-pub type Older {
+pub type ClosedFiles {
   pub readonly sizes: Map<SegmentId, Size> = Map(),  // oldest first
   pub readonly total: Int = 0,
   guessed: Set<SegmentId> = Set(),  // those whose size the disk has yet to give
@@ -10,16 +10,16 @@ pub type Older {
   claim @total == @sizes.values().sum()
 
 // Asks the disk for each segment's size, and counts `guess` for any that it won't give.
-pub fn Older.measure(ids: [SegmentId], guess: Size) -> Older {
-  var older = Older { guessed: Set.of(ids) }
-  for id in ids { older.put(id, guess) }
-  older.correct_guesses()
-  older
+pub fn ClosedFiles.measure(ids: [SegmentId], guess: Size) -> ClosedFiles {
+  var files = ClosedFiles { guessed: Set.of(ids) }
+  for id in ids { files.put(id, guess) }
+  files.correct_guesses()
+  files
 }
 
-pub fn Older.new() -> Older { Older {} }
+pub fn ClosedFiles.new() -> ClosedFiles { ClosedFiles {} }
 
-pub fn Older.correct_guesses(edit self) {
+pub fn ClosedFiles.correct_guesses(edit self) {
   for id in @guessed.keys() {
     size = Storage.size(id) catch _ { continue }
     @put(id, size)
@@ -27,12 +27,12 @@ pub fn Older.correct_guesses(edit self) {
   }
 }
 
-pub fn Older.put(edit self, id: SegmentId, size: Size) {
+pub fn ClosedFiles.put(edit self, id: SegmentId, size: Size) {
   @total += size - (@sizes.get(id) else 0)
   @sizes[id] = size
 }
 
-pub fn Older.forget(edit self, deleted: Set<SegmentId>) {
+pub fn ClosedFiles.forget(edit self, deleted: Set<SegmentId>) {
   @sizes.retain((id, _) => not deleted.has(id))
   @guessed.retain(id => not deleted.has(id))
   @total = @sizes.values().sum()
