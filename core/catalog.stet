@@ -6,6 +6,7 @@
 import ../format/entries { Entry }
 import ../format/fields { Malformed, Reader, TenantId, put_size }
 import ../format/index { Block }
+import ../format/stamps { Stamp }
 import ../storage { SegmentId }
 import ./ledger { Ledger, Lsn }
 
@@ -17,7 +18,7 @@ pub type Catalog {
 }
 
 // Only a segment in the present format has a stamp.
-pub data ClosedSegment { directory: Block, stamp: u32?, closed_at: Size }
+pub data ClosedSegment { directory: Block, stamp: Stamp?, closed_at: Size }
 
 pub fn Catalog.new() -> Catalog { Catalog {} }
 
@@ -197,7 +198,7 @@ pub fn Catalog.old_segments(self, max_age: Size) -> Set<SegmentId> {
 }
 
 // Notes where a segment's index is, and forgets the segments that nobody needs.
-pub fn Catalog.close(edit self, segment: SegmentId, directory: Block, stamp: u32?) {
+pub fn Catalog.close(edit self, segment: SegmentId, directory: Block, stamp: Stamp?) {
   claim identical(@ledgers, old @ledgers) and @logged == old @logged
 
   // Each segment that's needed keeps its index, its stamp and its age.
@@ -242,15 +243,15 @@ pub fn Catalog.encode(self) -> List<u8> {
   out
 }
 
-fn put_stamp(edit out: List<u8>, stamp: u32?) {
+fn put_stamp(edit out: List<u8>, stamp: Stamp?) {
   put_size(edit out, if stamp is none { 0 } else { 1 })
-  if stamp is some(number) { out.put_le32(number) }
+  if stamp is some(own) { out.put_le32(own.bits) }
 }
 
-fn next_stamp(edit reader: Reader) -> u32? {
+fn next_stamp(edit reader: Reader) -> Stamp? {
   match reader.size() {
     0 => none
-    1 => reader.le32()
+    1 => Stamp { bits: reader.le32() }
     else => fail Malformed {}
   }
 }

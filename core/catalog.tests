@@ -10,7 +10,7 @@ data SampleSegment {
   at: Number,
   size: Number,
   crc: u32,
-  stamp: u32?,
+  stamp: Stamp?,
   closed_at: Number,
 }
 
@@ -54,7 +54,7 @@ test "and so does one of hundreds of tenants and segments, with the largest numb
     directory = Block { at: top - n, size: top - 2 * n, crc: u32(0xffff_ffff - n) }
     catalog.closed[top - n] = ClosedSegment {
       directory,
-      stamp: u32(0xffff_ffff - n),
+      stamp: Stamp { bits: u32(0xffff_ffff - n) },
       closed_at: top - 3 * n,
     }
   }

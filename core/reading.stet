@@ -3,6 +3,7 @@
 import ../format/fields { Malformed, Reader, TenantId, put_bytes }
 import ../format/frames { Damaged }
 import ../format/index { Extent }
+import ../format/stamps { Stamp }
 import ../storage { SegmentId }
 import ./ledger { Lsn, Span }
 import ./segments { Segments }
@@ -18,7 +19,7 @@ const max_read_ahead = 64 << 10
 pub type Cursor { pub readonly tenant: TenantId, homes: Map<SegmentId, Home> = Map() }
 
 // The tenant's extents in one segment, and the latest read of them.
-type Home { extents: List<Extent>, stamp: u32?, window: Window? = none }
+type Home { extents: List<Extent>, stamp: Stamp?, window: Window? = none }
 
 pub fn Cursor.new(tenant: TenantId) -> Cursor { Cursor { tenant } }
 
@@ -47,7 +48,11 @@ pub fn Cursor.each_record<E>(
       else => Window.read(span.segment, extent.block.at, run_size(home.extents, extent))
     }
 
-    var reader = Reader.new(window.block(extent.block, home.stamp))
+    var reader = Reader.new(match home.stamp {
+      some(stamp) => window.stamped_block(extent.block, stamp)
+      none => window.block(extent.block)
+    })
+
     while reader.has_more() {
       record = reader.bytes() catch _ { fail damaged }
       lsn = extent.end() - reader.rest.size

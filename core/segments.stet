@@ -6,6 +6,7 @@ import ../format/frames { Damaged }
 import ../format/index { Block, Extent }
 import ../format/preambles { LogId, Preamble }
 import ../format/seals { Owner, Seal }
+import ../format/stamps { Stamp }
 import ../storage { SegmentId, Storage }
 import ./catalog { Catalog, ClosedSegment }
 import ./disk
@@ -418,6 +419,6 @@ fn find_bucket(tenant: TenantId, segment: SegmentId, closed: ClosedSegment) -> B
 }
 
 // Returns the stamp of a segment that holds some records.
-pub fn Segments.stamp(self, segment: SegmentId) -> u32? {
+pub fn Segments.stamp(self, segment: SegmentId) -> Stamp? {
   if segment == @open.id { @open.preamble.stamp() } else { @catalog.closed[segment].stamp }
 }

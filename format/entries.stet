@@ -1,8 +1,7 @@
 // The body of a batch is a run of entries. Each is a tag, a tenant, a position in that tenant's
 // stream, some bytes, and their CRC, which the first format didn't have.
 //
-// On the disk, the CRC is XORed with its segment's stamp. A tenant can give its bytes any CRC, and
-// does so just by ending each record in its own, so only the stamp shows whose segment they're in.
+// On the disk, the CRC has its segment's stamp on it.
 //
 // The CRC comes last, so that a batch never ends in a tenant's bytes. Damage that ran from those to
 // the segment's end would pass for a bad record and then a torn write, however many batches it
@@ -12,6 +11,7 @@ must only panic explicitly
 
 import crc
 import ./fields { Malformed, Reader, TenantId, put_bytes, put_size }
+import ./stamps { Stamp }
 
 pub const crc_size = 4
 
@@ -33,7 +33,7 @@ pub fn put(edit out: List<u8>, entry: Entry) {
 }
 
 // Marks each of a batch's entries as belonging to the segment with that stamp.
-pub fn stamp_all(edit body: [u8], stamp: u32) {
+pub fn stamp_all(edit body: [u8], stamp: Stamp) {
   var end: Size = 0
   while end < body.size {
     decreases body.size - end
@@ -41,7 +41,7 @@ pub fn stamp_all(edit body: [u8], stamp: u32) {
     var reader = Reader.new(body[end..])
     (_, plain_crc) = next(edit reader) catch _ { return }
     end = body.size - reader.rest.size
-    body.store_le32(end - crc_size, plain_crc ^ stamp)
+    body.store_le32(end - crc_size, stamp.put_on(plain_crc))
   }
 }
 
@@ -54,7 +54,9 @@ pub inline fn next(edit reader: Reader, is_first_format: Bool = false) -> (Entry
   (entry, if is_first_format { crc.crc32c(0, entry.bytes) } else { reader.le32() })
 }
 
-pub fn unstamped(written_crc: u32, stamp: u32?) -> u32 { written_crc ^ (stamp else 0) }
+pub fn unstamped(written_crc: u32, stamp: Stamp?) -> u32 {
+  (stamp else stamps.blank).take_off(written_crc)
+}
 
 // Returns all of a batch's body but its entries' bytes.
 pub fn bookkeeping(body: [u8]) -> List<u8> {
@@ -72,7 +74,7 @@ pub fn bookkeeping(body: [u8]) -> List<u8> {
   found
 }
 
-pub fn has_bad_bytes(body: [u8], stamp: u32?) -> Bool fails Malformed {
+pub fn has_bad_bytes(body: [u8], stamp: Stamp?) -> Bool fails Malformed {
   var reader = Reader.new(body)
   while reader.has_more() {
     (entry, written_crc) = next(edit reader)

@@ -11,6 +11,7 @@ import crc
 import splitmix
 import ./entries { crc_size }
 import ./fields { Malformed, Reader, TenantId, put_size }
+import ./stamps { Stamp }
 
 pub const slot_size = 20     // without its own CRC
 const mean_bucket_size = 24  // That's about two tenants.
@@ -60,7 +61,7 @@ pub fn put(
   edit out: List<u8>,
   at: Size,
   extents_by_tenant: Map<TenantId, List<u8>>,
-  stamp: u32?,
+  stamp: Stamp?,
 ) -> Block {
   var lines = List<(TenantId, List<u8>)>()
   for tenant, encoded in extents_by_tenant {
@@ -94,13 +95,15 @@ fn bucket_count(directory_size: Size) -> Size { directory_size / mean_bucket_siz
 fn bucket_number(tenant: TenantId, count: Size) -> Size { Size(splitmix.mix(tenant) % u64(count)) }
 
 // The directory's CRC ties a slot to the index that the catalog knows.
-pub fn slot_stamp(directory: Block, segment_stamp: u32) -> u32 { segment_stamp ^ directory.crc }
+pub fn slot_stamp(directory: Block, segment_stamp: Stamp) -> Stamp {
+  segment_stamp.tied_to(directory.crc)
+}
 
-fn put_slot(edit out: List<u8>, bucket: Block, stamp: u32) {
+fn put_slot(edit out: List<u8>, bucket: Block, stamp: Stamp) {
   out.put_le64(u64(bucket.at))
   out.put_le64(u64(bucket.size))
   out.put_le32(bucket.crc)
-  out.put_le32(crc.crc32c(0, out.last_items(slot_size)) ^ stamp)
+  out.put_le32(stamp.put_on(crc.crc32c(0, out.last_items(slot_size))))
 }
 
 // Returns the offset of the slot for a tenant's bucket.

@@ -7,6 +7,7 @@
 must only panic explicitly
 
 import siphash
+import ./stamps { Stamp }
 
 const magic_size = 8
 const salt_end = magic_size + 4
@@ -34,9 +35,9 @@ pub fn Preamble.size(self) -> Size {
 }
 
 // Returns the number that marks this segment's entries as its own. The older formats had none.
-pub fn Preamble.stamp(self) -> u32? {
+pub fn Preamble.stamp(self) -> Stamp? {
   :third(log) = @format else return none
-  u32.wrap(siphash.siphash(log.bytes, @salt.le_bytes()))
+  Stamp { bits: u32.wrap(siphash.siphash(log.bytes, @salt.le_bytes())) }
 }
 
 pub fn Preamble.encode(self) -> List<u8> {
