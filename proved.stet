@@ -8,6 +8,7 @@ import ./core/pins
 import ./format/entries { Entry }
 import ./format/fields { Reader, TenantId }
 import ./format/index { Block }
+import ./format/stamps
 import ./simulated_disk
 import ./storage { SegmentId }
 import ./tenantlog
@@ -50,8 +51,8 @@ pub fn entry_reads_back(entry: Entry, rest: [u8]) -> Bool {
   var out = List<u8>()
   entries.put(edit out, entry)
   out.extend(rest)
-  var reader = Reader.new(out)
-  entries.next(edit reader) == (entry, crc.crc32c(0, entry.bytes)) and reader.rest == rest
+  placed = entries.read(out, 0, stamps.blank)
+  placed.entry == entry and placed.crc == crc.crc32c(0, entry.bytes) and out[placed.end..] == rest
 }
 
 // So does a block's place, size and CRC, which an index and the catalog are made of.

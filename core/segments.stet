@@ -1,7 +1,8 @@
 // The segments on the disk. The newest is open, and takes every batch.
 
-import ../format/entries
-import ../format/fields { Malformed, Reader, TenantId }
+import crc
+import ../format/entries { Placed }
+import ../format/fields { Malformed, TenantId }
 import ../format/frames { Damaged }
 import ../format/index { Block, Extent }
 import ../format/preambles { LogId, Preamble }
@@ -209,7 +210,7 @@ fn replay(id: SegmentId, bytes: [u8], seal: Seal?, max_size: Size) -> Replayed {
 
   if segments.catalog.closed.any((closed, _) => closed >= id) { fail Malformed {} }
 
-  stamp = scanned.preamble.stamp()
+  stamp = scanned.preamble.stamp() else stamps.blank
   var ends_in_damage = false
   for frame in scanned.frames[1..] {
     match frame.kind {
@@ -308,14 +309,22 @@ fn Segments.write(edit self, edit frame: [u8], kind: frames.Kind) {
 fn Segments.apply(edit self, head: [u8], body: [u8]) fails Malformed {
   claim before Catalog.apply(_, home, _) { home == old @open.id }
 
-  @open.size += head.size + body.size
+  body_at = @open.size + head.size
+  @open.size = body_at + body.size
   @open.digest = frames.add_to_digest(@open.digest, head)
   @open.is_sealed = false
   is_first_format = @open.preamble.format is :first
-  stamp = @open.preamble.stamp()
-  var reader = Reader.new(body)
-  while reader.has_more() {
-    (entry, written_crc) = entries.next(edit reader, is_first_format)
+  stamp = @open.preamble.stamp() else stamps.blank
+  var at: Size = 0
+  while at < body.size {
+    placed = if is_first_format {
+      read_without_crc(body, at)
+    } else {
+      entries.read(body, at, stamp)
+    }
+
+    at = placed.end
+    entry = placed.entry
     if @catalog.original_of(entry) is some(segment) { @open.originals.add(segment) }
     @catalog.apply(@open.id, entry)
     if entry.action is :remove {
@@ -325,16 +334,15 @@ fn Segments.apply(edit self, head: [u8], body: [u8]) fails Malformed {
       continue
     }
 
-    end = @open.size - reader.rest.size - if is_first_format { 0 } else { entries.crc_size }
-    block = Block {
-      at: end - entry.bytes.size,
-      size: entry.bytes.size,
-      crc: entries.unstamped(written_crc, stamp),
-    }
-
+    block = Block { at: body_at + placed.bytes_at, size: entry.bytes.size, crc: placed.crc }
     edit extents = @open.extents.get_or_insert(entry.tenant, [])
     index.put_extent(edit extents, Extent { start: entry.position, block })
   }
+}
+
+fn read_without_crc(body: [u8], at: Size) -> Placed {
+  (entry, bytes_at) = entries.read_up_to_crc(body, at)
+  Placed { entry, bytes_at, crc: crc.crc32c(0, entry.bytes), end: bytes_at + entry.bytes.size }
 }
 
 // Deletes the closed segments that nobody needs, and returns how many went. One that can't be

@@ -32,53 +32,67 @@ pub fn put(edit out: List<u8>, entry: Entry) {
   out.put_le32(crc.crc32c(0, entry.bytes))
 }
 
-// Marks each of a batch's entries as belonging to the segment with that stamp.
-pub fn stamp_all(edit body: [u8], stamp: Stamp) {
-  var end: Size = 0
-  while end < body.size {
-    decreases body.size - end
+// An entry as it lies in a batch's body. The offsets count from the body's start, and `crc` is the
+// plain CRC that its bytes should have.
+pub data Placed { entry: Entry, bytes_at: Size, crc: u32, end: Size }
 
-    var reader = Reader.new(body[end..])
-    (_, plain_crc) = next(edit reader) catch _ { return }
-    end = body.size - reader.rest.size
-    body.store_le32(end - crc_size, stamp.put_on(plain_crc))
-  }
+fn Placed.crc_at(self) -> Int { @bytes_at + @entry.bytes.size }
+
+// Reads the entry at that offset in a batch's body.
+pub inline fn read(body: [u8], at: Size, stamp: Stamp) -> Placed fails Malformed {
+  require at <= body.size
+
+  (entry, bytes_at) = read_up_to_crc(body, at)
+  crc_at = bytes_at + entry.bytes.size
+  written_crc = body.le32(crc_at) else fail Malformed {}
+  Placed { entry, bytes_at, crc: stamp.take_off(written_crc), end: crc_at + crc_size }
 }
 
-// Returns an entry, and the CRC that was written with it, which has any stamp in it.
-pub inline fn next(edit reader: Reader, is_first_format: Bool = false) -> (Entry, u32)
-    fails Malformed {
+// Returns the entry at that offset, and the offset of its bytes.
+pub inline fn read_up_to_crc(body: [u8], at: Size) -> (Entry, Size) fails Malformed {
+  require at <= body.size
+
+  var reader = Reader.new(body[at..])
   tag = reader.size()
   action = Action.all.first_where(action => action.tag == tag) else fail Malformed {}
-  entry = Entry { action, tenant: reader.u32(), position: reader.size(), bytes: reader.bytes() }
-  (entry, if is_first_format { crc.crc32c(0, entry.bytes) } else { reader.le32() })
+  (tenant, position, size) = (reader.u32(), reader.size(), reader.size())
+  bytes = reader.rest.slice(0, size) else fail Malformed {}
+  (Entry { action, tenant, position, bytes }, body.size - reader.rest.size)
 }
 
-pub fn unstamped(written_crc: u32, stamp: Stamp?) -> u32 {
-  (stamp else stamps.blank).take_off(written_crc)
+// Marks each of a batch's entries as belonging to the segment with that stamp.
+pub fn stamp_all(edit body: [u8], stamp: Stamp) {
+  var at: Size = 0
+  while at < body.size {
+    decreases body.size - at
+
+    placed = read(body, at, stamps.blank) catch _ { return }
+    at = placed.end
+    body.store_le32(placed.crc_at(), stamp.put_on(placed.crc))
+  }
 }
 
 // Returns all of a batch's body but its entries' bytes.
 pub fn bookkeeping(body: [u8]) -> List<u8> {
-  var reader = Reader.new(body), found = List<u8>(), from = 0
-  while reader.has_more() {
-    (entry, _) = next(edit reader) catch _ { break }
-    end = body.size - reader.rest.size - crc_size
-    found.extend(
-      body.slice(from, end - entry.bytes.size) else panic("an entry is inside its batch")
-    )
-    from = end
+  var found = List<u8>(), at: Size = 0
+  while at < body.size {
+    placed = read(body, at, stamps.blank) catch _ { break }
+    found.extend(body[at..placed.bytes_at])
+    found.put_le32(placed.crc)
+    at = placed.end
   }
 
-  found.extend(body[from..])
+  found.extend(body[at..])
   found
 }
 
-pub fn has_bad_bytes(body: [u8], stamp: Stamp?) -> Bool fails Malformed {
-  var reader = Reader.new(body)
-  while reader.has_more() {
-    (entry, written_crc) = next(edit reader)
-    if crc.crc32c(0, entry.bytes) != unstamped(written_crc, stamp) { return true }
+// Whether any of a batch's entries has bytes that don't match its CRC.
+pub fn has_bad_bytes(body: [u8], stamp: Stamp) -> Bool fails Malformed {
+  var at: Size = 0
+  while at < body.size {
+    placed = read(body, at, stamp)
+    if crc.crc32c(0, placed.entry.bytes) != placed.crc { return true }
+    at = placed.end
   }
 
   false

@@ -6,7 +6,6 @@ import tenantlog { Damaged, Options, Status }
 import ../core/catalog { Catalog }
 import ../core/disk
 import ../format/entries { Entry }
-import ../format/fields { Reader }
 import ../format/frames
 import ../format/index { Block, Extent }
 import ../format/preambles { Preamble }
@@ -68,11 +67,11 @@ test "given the same id and salts, that log is written again byte for byte" {
 
 // Puts its CRC after each entry, up to the first that can't be read.
 fn with_crcs(batch: [u8]) -> List<u8> {
-  var reader = Reader.new(batch), body = List<u8>()
+  var body = List<u8>(), at: Size = 0
   loop {
-    rest = reader.rest
-    (entry, _) = entries.next(edit reader, is_first_format: true) catch _ { return body + rest }
+    (entry, bytes_at) = entries.read_up_to_crc(batch, at) catch _ { return body + batch[at..] }
     entries.put(edit body, entry)
+    at = bytes_at + entry.bytes.size
   }
 }
 
