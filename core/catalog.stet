@@ -5,8 +5,8 @@
 
 import ../format/entries { Entry }
 import ../format/fields { Malformed, Reader, TenantId, put_size }
+import ../format/formats { ClosedFormat, Format }
 import ../format/index { Block }
-import ../format/stamps { Stamp }
 import ../storage { SegmentId }
 import ./ledger { Ledger, Lsn }
 
@@ -17,8 +17,7 @@ pub type Catalog {
   logged: Size = 0,
 }
 
-// Only a segment in the present format has a stamp.
-pub data ClosedSegment { directory: Block, stamp: Stamp?, closed_at: Size }
+pub data ClosedSegment { directory: Block, format: ClosedFormat, closed_at: Size }
 
 pub fn Catalog.new() -> Catalog { Catalog {} }
 
@@ -198,22 +197,22 @@ pub fn Catalog.old_segments(self, max_age: Size) -> Set<SegmentId> {
 }
 
 // Notes where a segment's index is, and forgets the segments that nobody needs.
-pub fn Catalog.close(edit self, segment: SegmentId, directory: Block, stamp: Stamp?) {
+pub fn Catalog.close(edit self, segment: SegmentId, directory: Block, format: ClosedFormat) {
   claim identical(@ledgers, old @ledgers) and @logged == old @logged
 
-  // Each segment that's needed keeps its index, its stamp and its age.
+  // Each segment that's needed keeps its index, its format and its age.
   claim every id: SegmentId {
     @closed.get(id)
       == if not @needs(id) {
         none
       } else if id == segment {
-        ClosedSegment { directory, stamp, closed_at: @logged }
+        ClosedSegment { directory, format, closed_at: @logged }
       } else {
         (old @closed).get(id)
       }
   }
 
-  @closed[segment] = ClosedSegment { directory, stamp, closed_at: @logged }
+  @closed[segment] = ClosedSegment { directory, format, closed_at: @logged }
   needed = @needed_segments()
   @closed.retain((id, _) => needed.has(id))
 }
@@ -226,7 +225,7 @@ pub fn Catalog.encode(self) -> List<u8> {
     put_size(edit out, id)
     index.put_block(edit out, segment.directory)
     put_size(edit out, segment.closed_at)
-    put_stamp(edit out, segment.stamp)
+    formats.put_closed(edit out, segment.format)
   }
 
   for tenant, ledger in @ledgers {
@@ -243,20 +242,7 @@ pub fn Catalog.encode(self) -> List<u8> {
   out
 }
 
-fn put_stamp(edit out: List<u8>, stamp: Stamp?) {
-  put_size(edit out, if stamp is none { 0 } else { 1 })
-  if stamp is some(own) { out.put_le32(own.bits) }
-}
-
-fn next_stamp(edit reader: Reader) -> Stamp? {
-  match reader.size() {
-    0 => none
-    1 => Stamp { bits: reader.le32() }
-    else => fail Malformed {}
-  }
-}
-
-pub fn Catalog.decode(bytes: [u8], is_old_format: Bool = false) -> Catalog fails Malformed {
+pub fn Catalog.decode(bytes: [u8], own_format: Format) -> Catalog fails Malformed {
   claim if succeeds {
     every id: SegmentId {
       if result.needs(id) { result.closed.has(id) }
@@ -268,8 +254,8 @@ pub fn Catalog.decode(bytes: [u8], is_old_format: Bool = false) -> Catalog fails
     id = reader.size()
     directory = index.next_block(edit reader)
     closed_at = reader.size()
-    stamp = if is_old_format { none } else { next_stamp(edit reader) }
-    catalog.closed[id] = ClosedSegment { directory, stamp, closed_at }
+    format = own_format.next_closed(edit reader)
+    catalog.closed[id] = ClosedSegment { directory, format, closed_at }
   }
 
   while reader.has_more() {

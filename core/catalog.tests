@@ -1,3 +1,8 @@
+import ../format/preambles { LogId, Preamble }
+import ../format/stamps { Stamp }
+
+const present = Format.present(Preamble.new(LogId { bytes: [7; 16] }, salt: 0))
+
 // Generated numbers lean small, so each is moved to some width of varint, up to `max_bits`.
 data Number { low: u16, shift: u8 }
 
@@ -10,7 +15,7 @@ data SampleSegment {
   at: Number,
   size: Number,
   crc: u32,
-  stamp: Stamp?,
+  format: ClosedFormat,
   closed_at: Number,
 }
 
@@ -28,7 +33,7 @@ test "any catalog reads back as it was saved" (
   for sample in segments {
     catalog.closed[sample.id.value()] = ClosedSegment {
       directory: Block { at: sample.at.value(), size: sample.size.value(), crc: sample.crc },
-      stamp: sample.stamp,
+      format: sample.format,
       closed_at: sample.closed_at.value(),
     }
   }
@@ -44,7 +49,7 @@ test "any catalog reads back as it was saved" (
     catalog.ledgers[sample.tenant] = ledger
   }
 
-  expect Catalog.decode(catalog.encode()) == catalog
+  expect Catalog.decode(catalog.encode(), present) == catalog
 }
 
 test "and so does one of hundreds of tenants and segments, with the largest numbers" {
@@ -54,7 +59,7 @@ test "and so does one of hundreds of tenants and segments, with the largest numb
     directory = Block { at: top - n, size: top - 2 * n, crc: u32(0xffff_ffff - n) }
     catalog.closed[top - n] = ClosedSegment {
       directory,
-      stamp: Stamp { bits: u32(0xffff_ffff - n) },
+      format: :present(Stamp { bits: u32(0xffff_ffff - n) }),
       closed_at: top - 3 * n,
     }
   }
@@ -68,5 +73,5 @@ test "and so does one of hundreds of tenants and segments, with the largest numb
     catalog.ledgers[u32(0xffff_ffff - n)] = ledger
   }
 
-  expect Catalog.decode(catalog.encode()) == catalog
+  expect Catalog.decode(catalog.encode(), present) == catalog
 }

@@ -1,9 +1,9 @@
 // Reads a tenant's records back from the segments that its ledger names.
 
 import ../format/fields { Malformed, Reader, TenantId, put_bytes }
+import ../format/formats { ClosedFormat }
 import ../format/frames { Damaged }
 import ../format/index { Extent }
-import ../format/stamps { Stamp }
 import ../storage { SegmentId }
 import ./ledger { Lsn, Span }
 import ./segments { Segments }
@@ -19,7 +19,7 @@ const max_read_ahead = 64 << 10
 pub type Cursor { pub readonly tenant: TenantId, homes: Map<SegmentId, Home> = Map() }
 
 // The tenant's extents in one segment, and the latest read of them.
-type Home { extents: List<Extent>, stamp: Stamp?, window: Window? = none }
+type Home { extents: List<Extent>, format: ClosedFormat, window: Window? = none }
 
 pub fn Cursor.new(tenant: TenantId) -> Cursor { Cursor { tenant } }
 
@@ -37,7 +37,7 @@ pub fn Cursor.each_record<E>(
   if not @homes.has(span.segment) {
     // A damaged index covers no span, and isn't read again for the next.
     extents = segments.extents(@tenant, span.segment) catch Malformed(_) | Damaged(_) { [] }
-    @homes[span.segment] = Home { extents, stamp: segments.stamp(span.segment) }
+    @homes[span.segment] = Home { extents, format: segments.format_of(span.segment) }
   }
 
   damaged = Damaged { segment: span.segment }
@@ -48,9 +48,9 @@ pub fn Cursor.each_record<E>(
       else => Window.read(span.segment, extent.block.at, run_size(home.extents, extent))
     }
 
-    var reader = Reader.new(match home.stamp {
-      some(stamp) => window.stamped_block(extent.block, stamp)
-      none => window.block(extent.block)
+    var reader = Reader.new(match home.format {
+      :present(stamp) => window.stamped_block(extent.block, stamp)
+      :legacy => window.block(extent.block)
     })
 
     while reader.has_more() {

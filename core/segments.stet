@@ -1,13 +1,11 @@
 // The segments on the disk. The newest is open, and takes every batch.
 
-import crc
-import ../format/entries { Placed }
 import ../format/fields { Malformed, TenantId }
+import ../format/formats { ClosedFormat, Format }
 import ../format/frames { Damaged }
 import ../format/index { Block, Extent }
 import ../format/preambles { LogId, Preamble }
 import ../format/seals { Owner, Seal }
-import ../format/stamps { Stamp }
 import ../storage { SegmentId, Storage }
 import ./catalog { Catalog, ClosedSegment }
 import ./disk
@@ -30,7 +28,7 @@ pub unique type Segments {
 
 type OpenSegment {
   id: SegmentId,
-  preamble: Preamble,
+  format: Format,
   batches_start: Size,
   size: Size,
   digest: u64,
@@ -69,7 +67,7 @@ pub fn Segments.load(max_size: Size) -> Segments {
     }
   }
 
-  claim if succeeds and result.open.preamble.format is :third(named) { result.log == named }
+  claim if succeeds and result.open.format is :present(preamble) { result.log == preamble.log }
 
   // A log that's refused is left as it is.
   claim if fails Damaged {
@@ -167,28 +165,42 @@ fn OpenSegment.note_sealed(edit self) {
 
 fn create(log: LogId, id: SegmentId, catalog: Catalog) -> OpenSegment {
   claim if succeeds { result.id == id and Storage.create(id) returned :done }
-  claim if succeeds { result.preamble.format == :third(log) }
+  claim if succeeds { result.format is :present(made) and made.log == log }
 
   // Each segment draws a salt of its own, which a tenant can't know.
   claim if succeeds {
-    last Random.below(range) returned drawn and range == 1 << 32 and result.preamble.salt == drawn
+    last Random.below(range) returned drawn
+      and range == 1 << 32
+      and result.format is :present(made)
+      and made.salt == drawn
   }
 
-  preamble = Preamble { format: :third(log), salt: u32(Random.below(1 << 32)) }
+  preamble = Preamble.new(log, salt: u32(Random.below(1 << 32)))
   bytes = frames.opening(id, preamble, catalog.encode())
   disk.create(id, bytes)
-  digest = frames.add_to_digest(0, bytes[preamble.size()..][..frames.head_size])
-  OpenSegment { id, preamble, batches_start: bytes.size, size: bytes.size, digest }
+  digest = frames.add_to_digest(0, bytes[preambles.encoded_size..][..frames.head_size])
+  OpenSegment {
+    id,
+    format: :present(preamble),
+    batches_start: bytes.size,
+    size: bytes.size,
+    digest,
+  }
 }
 
 // `ends_in_damage` says that the last batch that was kept has bad records, and isn't sealed.
 unique type Replayed { segments: Segments, ends_in_damage: Bool }
 
 fn replay(id: SegmentId, bytes: [u8], seal: Seal?, max_size: Size) -> Replayed {
-  scanned = frames.scan(id, bytes)
-  is_first_format = scanned.preamble.format is :first
-  if seal is none and not is_first_format { fail Damaged { segment: 0 } }
-  if seal is some(sealed) and not sealed.admits(id, scanned) { fail Damaged { segment: id } }
+  format = Format.decode(bytes) else fail Damaged { segment: id }
+  scanned = format.scan(id, bytes)
+  if seal is none and not (format is :legacy(preamble) and preamble.version is :first) {
+    fail Damaged { segment: 0 }
+  }
+
+  if seal is some(sealed) and not sealed.admits(id, format, scanned) {
+    fail Damaged { segment: id }
+  }
 
   first = scanned.frames.first() else fail Malformed {}
   if first.kind != :catalog { fail Malformed {} }
@@ -196,28 +208,20 @@ fn replay(id: SegmentId, bytes: [u8], seal: Seal?, max_size: Size) -> Replayed {
   size = first.end()
   var segments = Segments {
     log: seal?.owner?.log else new_log_id(),  // An old log keeps this from its next seal on.
-    catalog: Catalog.decode(first.body, scanned.preamble.is_old()),
-    open: OpenSegment {
-      id,
-      preamble: scanned.preamble,
-      batches_start: size,
-      size,
-      digest: scanned.digest(size),
-    },
+    catalog: Catalog.decode(first.body, format),
+    open: OpenSegment { id, format, batches_start: size, size, digest: scanned.digest(size) },
     seal_size: seal?.encoded_size() else 0,
     max_size,
   }
 
   if segments.catalog.closed.any((closed, _) => closed >= id) { fail Malformed {} }
 
-  stamp = scanned.preamble.stamp() else stamps.blank
   var ends_in_damage = false
   for frame in scanned.frames[1..] {
     match frame.kind {
       :batch => {
         is_sealed = seal is some(sealed) and sealed.is_past(id, frame.at)
-        looks_torn =
-          not is_sealed and not is_first_format and entries.has_bad_bytes(frame.body, stamp)
+        looks_torn = not is_sealed and format.has_bad_bytes(frame.body)
 
         // If anything follows it, it was once durable.
         if looks_torn and frame.end() == bytes.size { break }
@@ -257,7 +261,7 @@ pub fn Segments.commit(edit self, edit frame: [u8]) {
   }
 
   used = @open.size - @open.batches_start
-  if @open.preamble.is_old() or (used > 0 and used + frame.size > @max_size) { @roll() }
+  if @open.format is :legacy(_) or (used > 0 and used + frame.size > @max_size) { @roll() }
 
   @write(edit frame, :batch)
   @apply(frame[..frames.head_size], frame[frames.head_size..]) catch _ {
@@ -275,16 +279,17 @@ pub fn Segments.is_open_one_spent(self) -> Bool {
 // Closes the open segment, and starts the next. The index is durable before a catalog points to it.
 pub fn Segments.roll(edit self) {
   claim before Storage.create(_, _) { last Storage.sync(id) returned :done and id == old @open.id }
-  claim if succeeds { @open.preamble.format == :third(old @log) }
+  claim if succeeds {
+    @open.format is :present(preamble) and preamble.log == old @log
+  }
 
   // The next segment needs a seal that has the log's id.
-  if @open.preamble.is_old() { @seal() }
+  if @open.format is :legacy(_) { @seal() }
 
   var frame = List<u8>()
-  frames.begin(edit frame, frames.head_size_in(@open.preamble))
-  directory = index.put(edit frame, @open.size, @open.extents, @open.preamble.stamp())
+  directory = @open.format.begin_index(edit frame, @open.size, @open.extents)
   @write(edit frame, :index)
-  @catalog.close(@open.id, directory, @open.preamble.stamp())
+  @catalog.close(@open.id, directory, @open.format.closed())
   closed = replace(edit @open, create(@log, @open.id + 1, @catalog))
   @closed_files.put(closed.id, closed.size + frame.size + frames.end_mark.size)
 
@@ -300,7 +305,7 @@ fn Segments.write(edit self, edit frame: [u8], kind: frames.Kind) {
     @open.torn_size = 0
   }
 
-  frames.finish(edit frame, kind, @open.preamble, @open.id, @open.size)
+  @open.format.finish(edit frame, kind, @open.id, @open.size)
   Storage.append(@open.id, @open.size, frame)
   disk.sync(@open.id)
 }
@@ -313,16 +318,9 @@ fn Segments.apply(edit self, head: [u8], body: [u8]) fails Malformed {
   @open.size = body_at + body.size
   @open.digest = frames.add_to_digest(@open.digest, head)
   @open.is_sealed = false
-  is_first_format = @open.preamble.format is :first
-  stamp = @open.preamble.stamp() else stamps.blank
   var at: Size = 0
   while at < body.size {
-    placed = if is_first_format {
-      read_without_crc(body, at)
-    } else {
-      entries.read(body, at, stamp)
-    }
-
+    placed = @open.format.read_entry(body, at)
     at = placed.end
     entry = placed.entry
     if @catalog.original_of(entry) is some(segment) { @open.originals.add(segment) }
@@ -338,11 +336,6 @@ fn Segments.apply(edit self, head: [u8], body: [u8]) fails Malformed {
     edit extents = @open.extents.get_or_insert(entry.tenant, [])
     index.put_extent(edit extents, Extent { start: entry.position, block })
   }
-}
-
-fn read_without_crc(body: [u8], at: Size) -> Placed {
-  (entry, bytes_at) = entries.read_up_to_crc(body, at)
-  Placed { entry, bytes_at, crc: crc.crc32c(0, entry.bytes), end: bytes_at + entry.bytes.size }
 }
 
 // Deletes the closed segments that nobody needs, and returns how many went. One that can't be
@@ -421,12 +414,17 @@ pub fn Segments.extents(self, tenant: TenantId, segment: SegmentId) -> List<Exte
 
 // Returns the part of a closed segment's directory that lists the tenant.
 fn find_bucket(tenant: TenantId, segment: SegmentId, closed: ClosedSegment) -> Block {
-  stamp = index.slot_stamp(closed.directory, closed.stamp else return closed.directory)
-  at = index.slot_at(closed.directory, tenant)
-  index.bucket_in(Window.read(segment, at, index.slot_size).stamped(at, index.slot_size, stamp))
+  match closed.format {
+    :present(segment_stamp) => {
+      stamp = index.slot_stamp(closed.directory, segment_stamp)
+      at = index.slot_at(closed.directory, tenant)
+      index.bucket_in(Window.read(segment, at, index.slot_size).stamped(at, index.slot_size, stamp))
+    }
+    :legacy => closed.directory  // It has no slots, so all of it is read.
+  }
 }
 
-// Returns the stamp of a segment that holds some records.
-pub fn Segments.stamp(self, segment: SegmentId) -> Stamp? {
-  if segment == @open.id { @open.preamble.stamp() } else { @catalog.closed[segment].stamp }
+// Returns the format of a segment that holds some records.
+pub fn Segments.format_of(self, segment: SegmentId) -> ClosedFormat {
+  if segment == @open.id { @open.format.closed() } else { @catalog.closed[segment].format }
 }

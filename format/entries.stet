@@ -1,5 +1,5 @@
 // The body of a batch is a run of entries. Each is a tag, a tenant, a position in that tenant's
-// stream, some bytes, and their CRC, which the first format didn't have.
+// stream, some bytes, and their CRC.
 //
 // On the disk, the CRC has its segment's stamp on it.
 //

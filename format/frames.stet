@@ -10,8 +10,7 @@
 //
 // A head's check also covers the salt, the segment's number and the frame's offset. Both that and a
 // batch's check are hashes whose key is the log's id, which no tenant knows. So a torn write passes
-// for a batch once in 2^32 times, and any one place in it passes for a head once in 2^64. In the
-// older formats both were CRCs, of 4 bytes.
+// for a batch once in 2^32 times, and any one place in it passes for a head once in 2^64.
 
 must only panic explicitly
 
@@ -21,9 +20,8 @@ import ../storage { SegmentId }
 import ./entries
 import ./preambles { Preamble }
 
-pub const head_size = 21
-const old_head_size = 17
 const fields_size = 13  // all of a head but its check
+pub const head_size = 8 + fields_size
 pub const end_mark = "END\n"
 
 // A segment holds a catalog, then any number of batches, and an index if it has been closed.
@@ -40,7 +38,7 @@ pub data Frame { kind: Kind, at: Size, head: [u8], body: [u8] }
 pub fn Frame.end(self) -> Int { @at + @head.size + @body.size }
 
 // `size` is where the last whole frame ends.
-pub data Scan { preamble: Preamble, frames: List<Frame>, size: Size }
+pub data Scan { frames: List<Frame>, size: Size }
 
 // A segment's digest sums up its frames so far, by their heads. It starts at 0.
 pub fn add_to_digest(digest: u64, head: [u8]) -> u64 { crc.crc64(digest, head) }
@@ -64,30 +62,54 @@ Damaged is Shown {
   }
 }
 
-pub fn head_size_in(preamble: Preamble) -> Size {
-  if preamble.is_old() { old_head_size } else { head_size }
+pub type HeadSize = Size where fields_size < it <= head_size
+
+// What a segment's preamble decides about its frames.
+pub trait Framing {
+  first_frame_at(self) -> Size
+  head_size(self) -> HeadSize
+  head_check(self, take covered: List<u8>) -> u64
+  batch_check(self, body: [u8]) -> u32
+}
+
+pub Preamble is Framing {
+  fn first_frame_at(self) -> Size { preambles.encoded_size }
+
+  fn head_size(self) -> HeadSize { head_size }
+
+  fn head_check(self, take covered: List<u8>) -> u64 {
+    covered.put_le32(@salt)
+    siphash.siphash(@log.bytes, covered)
+  }
+
+  fn batch_check(self, body: [u8]) -> u32 {
+    u32.wrap(siphash.siphash13(@log.bytes, @salt, entries.bookkeeping(body)))
+  }
 }
 
 // Empties the buffer and leaves room for a head. Add the body, and then call `finish`.
-pub fn begin(edit frame: List<u8>, room: Size = head_size) {
+pub fn begin(edit frame: List<u8>) {
   frame.clear()
-  frame.grow_by(room, 0)
+  frame.grow_by(head_size, 0)
 }
 
 // Fills in the head of a frame that will be written at the offset `at`, and stamps its entries.
 pub fn finish(edit frame: [u8], kind: Kind, preamble: Preamble, segment: SegmentId, at: Size) {
-  require frame.size >= head_size_in(preamble)
+  require frame.size >= head_size
 
-  start = head_size_in(preamble)
-  if kind is :batch and preamble.stamp() is some(stamp) {
-    entries.stamp_all(edit frame[start..], stamp)
-  }
+  if kind is :batch { entries.stamp_all(edit frame[head_size..], preamble.stamp) }
+  fill_head(edit frame, kind, preamble, segment, at)
+}
 
+pub fn fill_head(edit frame: [u8], kind: Kind, framing: any Framing, segment: SegmentId, at: Size) {
+  require frame.size >= framing.head_size()
+
+  start = framing.head_size()
   check_size = start - fields_size
   frame[check_size] = kind.tag
   frame.store_le64(check_size + 1, u64(frame.size - start))
-  frame.store_le32(check_size + 9, body_check(frame[start..], kind, preamble))
-  check = head_check(frame[check_size..start], preamble, segment, at).le_bytes()
+  frame.store_le32(check_size + 9, body_check(frame[start..], kind, framing))
+  check = check_of_head(frame[check_size..start], framing, segment, at).le_bytes()
   frame[..check_size].copy_from(check[..check_size])
 }
 
@@ -95,7 +117,7 @@ pub fn finish(edit frame: [u8], kind: Kind, preamble: Preamble, segment: Segment
 pub fn opening(segment: SegmentId, preamble: Preamble, catalog: [u8]) -> List<u8> {
   var bytes = preamble.encode()
   at = bytes.size
-  bytes.grow_by(head_size_in(preamble), 0)
+  bytes.grow_by(head_size, 0)
   bytes.extend(catalog)
   finish(edit bytes[at..], :catalog, preamble, segment, at)
   bytes
@@ -103,10 +125,11 @@ pub fn opening(segment: SegmentId, preamble: Preamble, catalog: [u8]) -> List<u8
 
 // Splits a segment into frames, and leaves out a torn one at its end. A bad frame that has anything
 // after it was once durable, so that's damage.
-pub fn scan(segment: SegmentId, bytes: [u8]) -> Scan fails Damaged {
-  preamble = Preamble.decode(bytes) else fail Damaged { segment }
-  var frames = List<Frame>(), size = preamble.size()
-  while frame_at(bytes, preamble, segment, size) is some(frame) {
+pub fn scan(segment: SegmentId, bytes: [u8], framing: any Framing) -> Scan fails Damaged {
+  from bytes
+
+  var frames = List<Frame>(), size = framing.first_frame_at()
+  while frame_at(bytes, framing, segment, size) is some(frame) {
     decreases bytes.size - size
 
     size += frame.head.size + frame.body.size
@@ -117,59 +140,51 @@ pub fn scan(segment: SegmentId, bytes: [u8]) -> Scan fails Damaged {
   if frames.is_empty() { fail Damaged { segment } }
 
   // If the bad frame's head is sound, it says where the frame ends.
-  if head_at(bytes, preamble, segment, size) is some(head)
-      and head.body_size < bytes.size - size - head_size_in(preamble) {
+  if head_at(bytes, framing, segment, size) is some(head)
+      and head.body_size < bytes.size - size - framing.head_size() {
     fail Damaged { segment }
   }
 
   // Otherwise, only a later head can show that something came after it.
   for at in size + 1..bytes.size {
-    if head_at(bytes, preamble, segment, at) is not none { fail Damaged { segment } }
+    if head_at(bytes, framing, segment, at) is not none { fail Damaged { segment } }
   }
 
-  Scan { preamble, frames, size }
+  Scan { frames, size }
 }
 
-fn frame_at(bytes: [u8], preamble: Preamble, segment: SegmentId, at: Size) -> Frame? {
+fn frame_at(bytes: [u8], framing: any Framing, segment: SegmentId, at: Size) -> Frame? {
   from bytes
   claim if result is some(frame) {
     frame.head.size > 0 and at + frame.head.size + frame.body.size <= bytes.size
   }
 
-  head = try head_at(bytes, preamble, segment, at)
-  start = at + head_size_in(preamble)
+  head = try head_at(bytes, framing, segment, at)
+  start = at + framing.head_size()
   body = try bytes[start..].slice(0, head.body_size)
-  if body_check(body, head.kind, preamble) != head.body_check { return none }
+  if body_check(body, head.kind, framing) != head.body_check { return none }
   Frame { kind: head.kind, at, head: bytes[at..start], body }
 }
 
-fn body_check(body: [u8], kind: Kind, preamble: Preamble) -> u32 {
-  match preamble.format {
-    :third(log) if kind is :batch =>
-      u32.wrap(siphash.siphash13(log.bytes, preamble.salt, entries.bookkeeping(body)))
-    :second if kind is :batch => crc.crc32c(0, entries.bookkeeping(body))
-    else => crc.crc32c(0, body)
-  }
+fn body_check(body: [u8], kind: Kind, framing: any Framing) -> u32 {
+  if kind is :batch { framing.batch_check(body) } else { crc.crc32c(0, body) }
 }
 
-fn head_at(bytes: [u8], preamble: Preamble, segment: SegmentId, at: Size) -> Head? {
-  claim if result is not none { at + head_size_in(preamble) <= bytes.size }
+fn head_at(bytes: [u8], framing: any Framing, segment: SegmentId, at: Size) -> Head? {
+  claim if result is not none { at + framing.head_size() <= bytes.size }
 
-  head = try bytes.slice(at, at + head_size_in(preamble))
+  head = try bytes.slice(at, at + framing.head_size())
   check_size = head.size - fields_size
   fields = head[check_size..]
   kind = try Kind.all.first_where(kind => kind.tag == fields[0])
 
-  // No run of one byte has both a kind and a size, which protects the older formats too.
+  // No run of one byte has both a kind and a size, however weak the check is.
   body_size = try Size.of(fields.load_le64(1))
-  check = head_check(fields, preamble, segment, at).le_bytes()
+  check = check_of_head(fields, framing, segment, at).le_bytes()
   if head[..check_size] != check[..check_size] { return none }
   Head { kind, body_size, body_check: fields.load_le32(9) }
 }
 
-fn head_check(fields: [u8], preamble: Preamble, segment: SegmentId, at: Size) -> u64 {
-  var covered = concat([u64(segment).le_bytes(), u64(at).le_bytes(), fields])
-  :third(log) = preamble.format else return crc.crc32c(preamble.salt, covered)
-  covered.put_le32(preamble.salt)
-  siphash.siphash(log.bytes, covered)
+fn check_of_head(fields: [u8], framing: any Framing, segment: SegmentId, at: Size) -> u64 {
+  framing.head_check(concat([u64(segment).le_bytes(), u64(at).le_bytes(), fields]))
 }

@@ -4,8 +4,7 @@
 //
 //     slot   bucket's offset (8 bytes), its size (8), its CRC (4), the slot's stamped CRC (4)
 //
-// Recovering a tenant reads one slot, one bucket, its own block, and its own records. A segment in
-// an older format has no slots, so all of its directory is read.
+// Recovering a tenant reads one slot, one bucket, its own block, and its own records.
 
 import crc
 import splitmix
@@ -61,8 +60,21 @@ pub fn put(
   edit out: List<u8>,
   at: Size,
   extents_by_tenant: Map<TenantId, List<u8>>,
-  stamp: Stamp?,
+  stamp: Stamp,
 ) -> Block {
+  Directory { whole, buckets } = put_up_to_slots(edit out, at, extents_by_tenant)
+  for bucket in buckets { put_slot(edit out, bucket, slot_stamp(whole, stamp)) }
+  whole
+}
+
+pub data Directory { whole: Block, buckets: List<Block> }
+
+// Adds the tenants' extents and their directory.
+pub fn put_up_to_slots(
+  edit out: List<u8>,
+  at: Size,
+  extents_by_tenant: Map<TenantId, List<u8>>,
+) -> Directory {
   var lines = List<(TenantId, List<u8>)>()
   for tenant, encoded in extents_by_tenant {
     var line = List<u8>()
@@ -82,12 +94,7 @@ pub fn put(
     out.extend(bucket)
   }
 
-  directory = Block.of(out[start..], at + start)
-  if stamp is some(own) {
-    for block in blocks { put_slot(edit out, block, slot_stamp(directory, own)) }
-  }
-
-  directory
+  Directory { whole: Block.of(out[start..], at + start), buckets: blocks }
 }
 
 fn bucket_count(directory_size: Size) -> Size { directory_size / mean_bucket_size + 1 }
@@ -122,7 +129,7 @@ pub fn bucket_in(slot: [u8]) -> Block fails Malformed {
   }
 }
 
-// Returns the block that has a tenant's extents, given its bucket or the whole directory.
+// Returns the block that has a tenant's extents, given a part of the directory that lists it.
 pub fn find(directory: [u8], tenant: TenantId) -> Block? fails Malformed {
   var reader = Reader.new(directory)
   while reader.has_more() {

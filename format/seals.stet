@@ -9,6 +9,7 @@ must only panic explicitly
 
 import crc
 import ../storage { SegmentId }
+import ./formats { Format }
 import ./frames { Scan }
 import ./preambles { LogId }
 
@@ -27,13 +28,13 @@ pub fn Seal.is_past(self, segment: SegmentId, size: Int) -> Bool {
 }
 
 // Whether that can be the newest segment of the log that saved the seal.
-pub fn Seal.admits(self, segment: SegmentId, scanned: Scan) -> Bool {
-  owner = @owner else return scanned.preamble.is_old()
+pub fn Seal.admits(self, segment: SegmentId, format: Format, scanned: Scan) -> Bool {
+  owner = @owner else return format is :legacy(_)
   if segment == @segment and scanned.digest(@size) != owner.digest { return false }
-  match scanned.preamble.format {
-    :third(log) => log == owner.log
+  match format {
+    :present(preamble) => preamble.log == owner.log
     // Once a log has an id, it starts no segment without one.
-    :first | :second => segment <= @segment
+    :legacy(_) => segment <= @segment
   }
 }
 

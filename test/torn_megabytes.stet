@@ -42,7 +42,7 @@ fn lookalikes(at: Size, edit rng: random.Rng) -> List<u8> {
   var record = List<u8>(), head = List<u8>()
   while record.size < record_size {
     log = LogId.of(rng.bytes(preambles.id_size))
-    guess = Preamble { format: :third(log), salt: u32(rng.below(1 << 32)) }
+    guess = Preamble.new(log, salt: u32(rng.below(1 << 32)))
     frames.begin(edit head)
     frames.finish(edit head, :batch, guess, 1, at + record.size)
     record.extend(head)

@@ -152,12 +152,12 @@ fn forge_index(stretches: [(Int, Int)], owner: u32 = 1) {
     index.put_extent(edit extents, Extent { start, block: Block.of(stream[start..end], start) })
   }
 
-  directory = index.put(edit bytes, 0, Map.of_pairs([(owner, extents)]), stamp: none)
+  directory = index.put_up_to_slots(edit bytes, 0, Map.of_pairs([(owner, extents)])).whole
   disk.create(8, bytes)
 
   var catalog = Catalog.new()
   catalog.apply(8, Entry { action: :add, tenant: 1, position: 0, bytes: stream[..6] })
-  catalog.close(8, directory, stamp: none)
+  catalog.close(8, directory, :legacy)
   forge(catalog.encode(), [])
 }
 
@@ -195,7 +195,7 @@ test "a record that imitates a frame isn't believed, unless it has its own segme
   own = Preamble.decode(Storage.read(2, 0, size)) else panic("it has a preamble")
   var imitation = List<u8>()
   frames.begin(edit imitation)
-  frames.finish(edit imitation, :batch, Preamble { ..own, salt }, 2, size + frames.head_size + 5)
+  frames.finish(edit imitation, :batch, Preamble.new(own.log, salt), 2, size + frames.head_size + 5)
 
   log = restart()
   _ = log.append(2, imitation)

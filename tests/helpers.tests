@@ -68,7 +68,7 @@ pub fn check_refused(segment: SegmentId) {
 }
 
 const forged_id = LogId { bytes: [7; 16] }
-pub const forged = Preamble { format: :third(forged_id), salt: 0 }
+pub const forged = Preamble.new(forged_id, salt: 0)
 
 // Gives the disk a new log's seal, which any segments that start with `forged` will satisfy.
 pub fn forge_seal() {

@@ -6,6 +6,7 @@ import tenantlog {
   CheckpointRequest, Damaged, Full, Holding, Options, OverQuota, Reclaimed, SharedLog, Status,
 }
 import ../format/frames
+import ../format/preambles { Preamble }
 import ../simulated_disk { SimulatedDisk, Usage }
 import ../storage { Storage }
 
@@ -134,7 +135,9 @@ fn Database.locate(edit self, damaged: Size? = none) -> Int {
 fn newest_segment() -> Size { Storage.segments().max() else panic("a log has a segment") }
 
 fn has_batches(segment: Size) -> Bool {
-  frames.scan(segment, Storage.read(segment, 0, Storage.size(segment))).frames.size > 1
+  bytes = Storage.read(segment, 0, Storage.size(segment))
+  preamble = Preamble.decode(bytes) else panic("it has a preamble")
+  frames.scan(segment, bytes, preamble).frames.size > 1
 }
 
 data Read { bytes: List<u8>, on_disk: Int }

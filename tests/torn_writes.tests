@@ -50,9 +50,9 @@ test "of 400,000 logs, none would take another's head for its own" {
   set_time_limit(120s)
   var rng = random.new(1), heads = Set<List<u8>>(), head = List<u8>()
   for _ in 0..400_000 {
-    format: preambles.Format = :third(LogId.of(rng.bytes(preambles.id_size)))
+    id = LogId.of(rng.bytes(preambles.id_size))
     frames.begin(edit head)
-    frames.finish(edit head, :index, Preamble { format, salt: u32(rng.below(1 << 32)) }, 1, 1000)
+    frames.finish(edit head, :index, Preamble.new(id, salt: u32(rng.below(1 << 32))), 1, 1000)
     heads.add(head)
   }
 

@@ -3,8 +3,8 @@
 import codec
 import tenantlog { Damaged, NeedsReopening, Options, SharedLog, Status }
 import ../core/disk
-import ../format/frames
-import ../format/preambles { Preamble }
+import ../format/formats { LegacyPreamble, LegacyVersion }
+import ../format/frames { Framing, Kind }
 import ../simulated_disk { SimulatedDisk }
 import ../storage { Storage }
 import ./helpers { check_refused, damage_record, recovered, snapshot, write }
@@ -72,11 +72,9 @@ const second_segments: List<(Size, Text)> = [
 const second_seal = "0400000000000000cb00000000000000e4e80a33"
 const second_closed_seal = "0400000000000000f0000000000000007a070323"
 
-type OldFormat = first | second
-
 fn from_hex(hex: Str) -> List<u8> { codec.from_hex(hex) else panic("it's hex") }
 
-fn make_old_log(format: OldFormat, is_closed: Bool) {
+fn make_old_log(format: LegacyVersion, is_closed: Bool) {
   match format {
     :first => for (id, hex) in first_segments {
       disk.create(id, from_hex(hex + if is_closed and id == 4 { first_closing } else { "" }))
@@ -101,7 +99,7 @@ fn check_old_contents(log: SharedLog) {
 }
 
 test "an old log opens as it was, closed or not, takes new records, and can be closed again" {
-  make_old_log(each(OldFormat.all), is_closed: each(true, false))
+  make_old_log(each(LegacyVersion.all), is_closed: each(true, false))
   var log = tenantlog.open(Options { segment_size: each(1, 1000) })
   check_old_contents(log)
 
@@ -117,7 +115,7 @@ test "an old log opens as it was, closed or not, takes new records, and can be c
 }
 
 test "an old log loses nothing if any call fails as it takes its first new record" {
-  make_old_log(each(OldFormat.all), is_closed: each(true, false))
+  make_old_log(each(LegacyVersion.all), is_closed: each(true, false))
   Storage.fail_after(each(0..20))
   {
     var log = tenantlog.open()
@@ -130,7 +128,7 @@ test "an old log loses nothing if any call fails as it takes its first new recor
 }
 
 test "a tenant can be removed from an old log, even one that has checkpointed everything" {
-  make_old_log(each(OldFormat.all), is_closed: each(true, false))
+  make_old_log(each(LegacyVersion.all), is_closed: each(true, false))
   var log = tenantlog.open(Options { segment_size: 100 })
   for tenant in [1, 9] { log.remove(u32(tenant)) }
   Storage.cut_power()
@@ -156,13 +154,22 @@ test "or, in the second format, to its tenant alone" {
   expect recovered(log, 2, after: 6) == ["kept"]
 }
 
+// Makes a segment that has these frames, with valid checks.
+fn forge_segment(version: LegacyVersion, id: Size, parts: [(Kind, List<u8>)]) {
+  preamble = LegacyPreamble { version, salt: 0 }
+  var bytes = concat([version.magic, preamble.salt.le_bytes()])
+  for (kind, body) in parts {
+    var frame = List.filled(preamble.head_size(), u8(0)) + body
+    frames.fill_head(edit frame, kind, preamble, id, bytes.size)
+    bytes.extend(frame)
+  }
+
+  disk.create(id, bytes)
+}
+
 test "an old log whose open segment nobody needs is sealed before that's closed to make room" {
   // In this catalog, tenant 1 has checkpointed its 5 bytes. An empty batch closed the log.
-  preamble = Preamble { format: :first, salt: 0 }
-  var bytes = frames.opening(1, preamble, [5, 0, 1, 5, 0, 0]), closing = List<u8>()
-  frames.begin(edit closing, frames.head_size_in(preamble))
-  frames.finish(edit closing, :batch, preamble, 1, bytes.size)
-  disk.create(1, bytes + closing)
+  forge_segment(:first, 1, [(:catalog, [5, 0, 1, 5, 0, 0]), (:batch, [])])
 
   options = Options { disk_limit: 0 }
   var log = tenantlog.open(options)
@@ -185,7 +192,7 @@ fn make_new_log(newest: Size) {
 
 test "an old log's segment doesn't pass for a new log's newest" {
   earlier = with Storage = SimulatedDisk.new() {
-    make_old_log(each(OldFormat.all), is_closed: true)
+    make_old_log(each(LegacyVersion.all), is_closed: true)
     snapshot()
   }
 
@@ -213,10 +220,9 @@ test "once this version has sealed an old log, another old log's newest segment 
   tenantlog.open().close()
 
   // This one has the same number, and reaches past the seal.
-  preamble = Preamble { format: :second, salt: 0 }
   var catalog: List<u8> = [0, 0]
   for tenant in 0..100 { catalog.extend([u8(tenant), 0, 0, 0]) }
   disk.remove(4)
-  disk.create(4, frames.opening(4, preamble, catalog))
+  forge_segment(:second, 4, [(:catalog, catalog)])
   check_refused(4)
 }
