@@ -1,11 +1,11 @@
 // The segments on the disk. The newest is open, and takes every batch.
 
 import ../format/fields { Malformed, TenantId }
-import ../format/formats { ClosedFormat, Format }
+import ../format/formats { ClosedFormat, Format, StoredSeal }
 import ../format/frames { Damaged }
 import ../format/index { Block, Extent }
 import ../format/preambles { LogId, Preamble }
-import ../format/seals { Owner, Seal }
+import ../format/seals { Reach, Seal }
 import ../storage { SegmentId, Storage }
 import ./catalog { Catalog, ClosedSegment }
 import ./disk
@@ -18,7 +18,7 @@ pub unique type Segments {
   open: OpenSegment,
   // The other segments on the disk. A power cut may have brought back deleted ones.
   pub readonly closed_files: ClosedFiles = ClosedFiles.new(),
-  seal_size: Size,  // A log in the first format may have no seal.
+  seal_size: Size,
   max_size: Size,
 }
   // Recovery can find the index of every segment that's needed.
@@ -53,9 +53,10 @@ pub fn Segments.load(max_size: Size) -> Segments {
   // It reaches at least as far as the seal says.
   claim if succeeds {
     every read_seal returned found {
-      if found is some(seal) {
-        result.open.id > seal.segment
-          or (result.open.id == seal.segment and result.open.size >= seal.size)
+      match found {
+        :present(Seal { reach, .. }) | :legacy(reach) => result.open.id > reach.segment
+          or (result.open.id == reach.segment and result.open.size >= reach.size)
+        :missing => true
       }
     }
   }
@@ -63,7 +64,7 @@ pub fn Segments.load(max_size: Size) -> Segments {
   // Unless it's new, it's the log that the seal names. Its newest segment names no other.
   claim if succeeds and Storage.create never called {
     every read_seal returned found {
-      if found is some(seal) and seal.owner is some(owner) { result.log == owner.log }
+      if found is :present(seal) { result.log == seal.log }
     }
   }
 
@@ -77,14 +78,14 @@ pub fn Segments.load(max_size: Size) -> Segments {
   seal = read_seal()
   var ids = disk.list().sorted()
   id = ids.pop() else {
-    check_end(seal, 0, 0)
+    check_end(seal.reach(), 0, 0)
     return Segments.start(max_size)
   }
 
   bytes = Storage.read(id, 0, Storage.size(id))
   replayed = replay(id, bytes, seal, max_size) catch Malformed(_) { fail Damaged { segment: id } }
   var segments = take replayed.segments
-  check_end(seal, id, segments.open.size)
+  check_end(seal.reach(), id, segments.open.size)
 
   // Only what's about to be cut off shows that the last batch isn't torn, so the seal takes over.
   // If the disk has no room for that, one torn byte stays until the next write.
@@ -109,10 +110,9 @@ fn Segments.start(max_size: Size) -> Segments {
   log = new_log_id()
 
   // The seal comes first, so that a log with none has lost it.
-  seal = Seal { segment: 0, size: 0, owner: Owner { log, digest: 0 } }
-  disk.save_seal(seal.encode())
+  disk.save_seal(Seal { reach: seals.nothing, log, digest: 0 }.encode())
   catalog = Catalog.new()
-  Segments { log, open: create(log, 1, catalog), catalog, seal_size: seal.encoded_size(), max_size }
+  Segments { log, open: create(log, 1, catalog), catalog, seal_size: seals.encoded_size, max_size }
 }
 
 fn new_log_id() -> LogId { LogId.of(Random.bytes(preambles.id_size)) }
@@ -124,15 +124,13 @@ pub fn Segments.bytes_on_disk(self) -> Int {
 // Asks again for the sizes that opening couldn't get.
 pub fn Segments.measure(edit self) { @closed_files.correct_guesses() }
 
-fn read_seal() -> Seal? {
-  bytes = try disk.load_seal()
-  Seal.decode(bytes) else fail Damaged { segment: 0 }
+fn read_seal() -> StoredSeal {
+  bytes = disk.load_seal() else return :missing
+  StoredSeal.decode(bytes) else fail Damaged { segment: 0 }
 }
 
-fn check_end(seal: Seal?, newest: SegmentId, size: Size) {
-  if seal is some(sealed) and sealed.is_past(newest, size) {
-    fail Damaged { segment: sealed.segment }
-  }
+fn check_end(sealed: Reach, newest: SegmentId, size: Size) {
+  if sealed.is_past(newest, size) { fail Damaged { segment: sealed.segment } }
 }
 
 // Records how far the log has come, so that no loss before there can pass for a torn write.
@@ -140,20 +138,15 @@ pub fn Segments.seal(edit self) {
   claim if succeeds {
     last Storage.save_seal(bytes) returned :done
       and Seal.decode(bytes) == Seal {
-        segment: @open.id,
-        size: @open.size,
-        owner: Owner { log: @log, digest: @open.digest },
+        reach: Reach { segment: @open.id, size: @open.size },
+        log: @log,
+        digest: @open.digest,
       }
   }
 
-  seal = Seal {
-    segment: @open.id,
-    size: @open.size,
-    owner: Owner { log: @log, digest: @open.digest },
-  }
-
-  disk.save_seal(seal.encode())
-  @seal_size = seal.encoded_size()
+  reach = Reach { segment: @open.id, size: @open.size }
+  disk.save_seal(Seal { reach, log: @log, digest: @open.digest }.encode())
+  @seal_size = seals.encoded_size
   @open.note_sealed()
 }
 
@@ -191,26 +184,21 @@ fn create(log: LogId, id: SegmentId, catalog: Catalog) -> OpenSegment {
 // `ends_in_damage` says that the last batch that was kept has bad records, and isn't sealed.
 unique type Replayed { segments: Segments, ends_in_damage: Bool }
 
-fn replay(id: SegmentId, bytes: [u8], seal: Seal?, max_size: Size) -> Replayed {
+fn replay(id: SegmentId, bytes: [u8], seal: StoredSeal, max_size: Size) -> Replayed {
   format = Format.decode(bytes) else fail Damaged { segment: id }
   scanned = format.scan(id, bytes)
-  if seal is none and not (format is :legacy(preamble) and preamble.version is :first) {
-    fail Damaged { segment: 0 }
-  }
-
-  if seal is some(sealed) and not sealed.admits(id, format, scanned) {
-    fail Damaged { segment: id }
-  }
+  seal.check_newest(id, format, scanned)
 
   first = scanned.frames.first() else fail Malformed {}
   if first.kind != :catalog { fail Malformed {} }
 
   size = first.end()
   var segments = Segments {
-    log: seal?.owner?.log else new_log_id(),  // An old log keeps this from its next seal on.
+    // A legacy log keeps its new id from its next seal on.
+    log: if seal is :present(own) { own.log } else { new_log_id() },
     catalog: Catalog.decode(first.body, format),
     open: OpenSegment { id, format, batches_start: size, size, digest: scanned.digest(size) },
-    seal_size: seal?.encoded_size() else 0,
+    seal_size: seal.size(),
     max_size,
   }
 
@@ -220,7 +208,7 @@ fn replay(id: SegmentId, bytes: [u8], seal: Seal?, max_size: Size) -> Replayed {
   for frame in scanned.frames[1..] {
     match frame.kind {
       :batch => {
-        is_sealed = seal is some(sealed) and sealed.is_past(id, frame.at)
+        is_sealed = seal.reach().is_past(id, frame.at)
         looks_torn = not is_sealed and format.has_bad_bytes(frame.body)
 
         // If anything follows it, it was once durable.

@@ -10,6 +10,7 @@
 //     entry's CRC      none                  plain                    stamped
 //     index            no slots              no slots                 a slot for each bucket
 //     catalog          no formats            no formats               each closed segment's format
+//     seal             none                  its reach                its reach, log's id and digest
 
 must only panic explicitly
 
@@ -20,6 +21,7 @@ import ./fields { Malformed, Reader, TenantId, put_size }
 import ./frames { Damaged, Framing, HeadSize, Kind, Scan }
 import ./index { Block }
 import ./preambles { Preamble }
+import ./seals { Reach, Seal }
 import ./stamps { Stamp }
 
 // A segment's format, as its first bytes give it.
@@ -27,6 +29,10 @@ pub type Format = present(Preamble) | legacy(LegacyPreamble)
 
 // What a catalog keeps of a closed segment's format, which is all that it takes to read records.
 pub type ClosedFormat = present(Stamp) | legacy
+
+// The seal that's found on a disk. A log's first new seal is in the present format, even if its
+// segments aren't.
+pub type StoredSeal = present(Seal) | legacy(Reach) | missing
 
 pub table LegacyVersion | magic: Str {
   first                 | "TENLOG1\n"
@@ -36,6 +42,7 @@ pub table LegacyVersion | magic: Str {
 pub data LegacyPreamble { version: LegacyVersion, salt: u32 }
 
 const legacy_magic_size = 8
+const legacy_seal_size = 20
 
 pub LegacyPreamble is Framing {
   fn first_frame_at(self) -> Size { legacy_magic_size + 4 }
@@ -155,4 +162,41 @@ pub fn Format.next_closed(self, edit reader: Reader) -> ClosedFormat fails Malfo
     0 => :legacy
     else => fail Malformed {}
   }
+}
+
+pub fn StoredSeal.decode(bytes: [u8]) -> StoredSeal? {
+  if bytes.size == legacy_seal_size { return :legacy(try Reach.decode(bytes)) }
+  :present(try Seal.decode(bytes))
+}
+
+pub fn StoredSeal.size(self) -> Size {
+  match self {
+    :present(_) => seals.encoded_size
+    :legacy(_) => legacy_seal_size
+    :missing => 0
+  }
+}
+
+pub fn StoredSeal.reach(self) -> Reach {
+  match self {
+    :present(seal) => seal.reach
+    :legacy(reach) => reach
+    :missing => seals.nothing
+  }
+}
+
+// Fails unless that can be the newest segment of the log that left this seal.
+pub fn StoredSeal.check_newest(self, segment: SegmentId, format: Format, scanned: Scan)
+    fails Damaged {
+  is_own = match (self, format) {
+    (:present(seal), _) if seal.disagrees_with(segment, scanned) => false
+    (:present(seal), :present(preamble)) => preamble.log == seal.log
+    // Once a log has an id, it starts no segment without one.
+    (:present(seal), :legacy(_)) => segment <= seal.reach.segment
+    (:legacy(_), _) => format is :legacy(_)
+    (:missing, :legacy(LegacyPreamble { version: :first, .. })) => true
+    (:missing, _) => fail Damaged { segment: 0 }
+  }
+
+  if not is_own { fail Damaged { segment } }
 }

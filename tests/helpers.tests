@@ -1,7 +1,7 @@
 import tenantlog { Damaged, Lsn, Options, SharedLog, TenantId }
 import ../core/disk
 import ../format/preambles { LogId, Preamble }
-import ../format/seals { Owner, Seal }
+import ../format/seals { Seal }
 import ../simulated_disk { SimulatedDisk }
 import ../storage { Error, SegmentId, Storage }
 
@@ -72,7 +72,7 @@ pub const forged = Preamble.new(forged_id, salt: 0)
 
 // Gives the disk a new log's seal, which any segments that start with `forged` will satisfy.
 pub fn forge_seal() {
-  Storage.seal = Seal { segment: 0, size: 0, owner: Owner { log: forged_id, digest: 0 } }.encode()
+  Storage.seal = Seal { reach: seals.nothing, log: forged_id, digest: 0 }.encode()
 }
 
 // Flips a bit in the newest copy of a record. Its length prefix ends at -1.
