@@ -4,12 +4,13 @@ import ../format/fields { Malformed, TenantId }
 import ../format/formats { ClosedFormat, Format, StoredSeal }
 import ../format/frames { Damaged }
 import ../format/index { Block, Extent }
-import ../format/preambles { LogId, Preamble }
+import ../format/preambles { LogId }
 import ../format/seals { Reach, Seal }
 import ../storage { SegmentId, Storage }
 import ./catalog { Catalog, ClosedSegment }
 import ./disk
 import ./closed_files { ClosedFiles }
+import ./open_segment { OpenSegment, Unsealed }
 import ./windows { Window }
 
 pub unique type Segments {
@@ -26,28 +27,15 @@ pub unique type Segments {
     if @catalog.needs(id) { id == @open.id or @catalog.closed.has(id) }
   }
 
-type OpenSegment {
-  id: SegmentId,
-  format: Format,
-  batches_start: Size,
-  size: Size,
-  digest: u64,
-  is_sealed: Bool = false,  // whether the seal covers all of its batches
-  has_unsealed_removal: Bool = false,
-  // What's left of a torn write, past `size`. It shows that a damaged last batch was once durable.
-  torn_size: Size = 0,
-  // The segments that its unsealed batches copied from. Opening could still drop those as torn.
-  originals: Set<SegmentId> = Set(),
-  // The segment's index so far, with each tenant's part already encoded.
-  extents: Map<TenantId, List<u8>> = Map(),
-}
-
 // Starts a log on an empty disk, or else replays the newest segment and cuts off its torn end.
 pub fn Segments.load(max_size: Size) -> Segments {
   // What the log shows from now on is durable.
   claim if succeeds {
     Storage.create(result.open.id) returned :done
-      or Storage.truncate(result.open.id, result.open.size + result.open.torn_size) returned :done
+      or Storage.truncate(
+        result.open.id,
+        result.open.size + if result.open.has_torn_byte { 1 } else { 0 },
+      ) returned :done
   }
 
   // It reaches at least as far as the seal says.
@@ -83,21 +71,23 @@ pub fn Segments.load(max_size: Size) -> Segments {
   }
 
   bytes = Storage.read(id, 0, Storage.size(id))
-  replayed = replay(id, bytes, seal, max_size) catch Malformed(_) { fail Damaged { segment: id } }
-  var segments = take replayed.segments
+  var segments = replay(id, bytes, seal, max_size) catch Malformed(_) {
+    fail Damaged { segment: id }
+  }
+
   check_end(seal.reach(), id, segments.open.size)
 
   // Only what's about to be cut off shows that the last batch isn't torn, so the seal takes over.
   // If the disk has no room for that, one torn byte stays until the next write.
-  if replayed.ends_in_damage {
-    segments.seal() catch _ { segments.open.torn_size = 1 }
+  if segments.open.unsealed is some(Unsealed { ends_in_damage: true, .. }) {
+    segments.seal() catch _ { segments.open.has_torn_byte = true }
   }
 
   // This also syncs. After a crash, the last batch may be readable and yet not durable.
-  disk.truncate(id, segments.open.size + segments.open.torn_size)
+  disk.truncate(id, segments.open.size_on_disk())
 
   // This finishes a `remove` that was cut short. A full disk has to open all the same.
-  if segments.open.has_unsealed_removal {
+  if segments.open.unsealed is some(Unsealed { has_removal: true, .. }) {
     segments.seal() catch _ {}
   }
 
@@ -112,13 +102,19 @@ fn Segments.start(max_size: Size) -> Segments {
   // The seal comes first, so that a log with none has lost it.
   disk.save_seal(Seal { reach: seals.nothing, log, digest: 0 }.encode())
   catalog = Catalog.new()
-  Segments { log, open: create(log, 1, catalog), catalog, seal_size: seals.encoded_size, max_size }
+  Segments {
+    log,
+    open: OpenSegment.create(log, 1, catalog),
+    catalog,
+    seal_size: seals.encoded_size,
+    max_size,
+  }
 }
 
 fn new_log_id() -> LogId { LogId.of(Random.bytes(preambles.id_size)) }
 
 pub fn Segments.bytes_on_disk(self) -> Int {
-  @closed_files.total + @open.size + @open.torn_size + @seal_size
+  @closed_files.total + @open.size_on_disk() + @seal_size
 }
 
 // Asks again for the sizes that opening couldn't get.
@@ -150,41 +146,7 @@ pub fn Segments.seal(edit self) {
   @open.note_sealed()
 }
 
-fn OpenSegment.note_sealed(edit self) {
-  @is_sealed = true
-  @has_unsealed_removal = false
-  @originals.clear()
-}
-
-fn create(log: LogId, id: SegmentId, catalog: Catalog) -> OpenSegment {
-  claim if succeeds { result.id == id and Storage.create(id) returned :done }
-  claim if succeeds { result.format is :present(made) and made.log == log }
-
-  // Each segment draws a salt of its own, which a tenant can't know.
-  claim if succeeds {
-    last Random.below(range) returned drawn
-      and range == 1 << 32
-      and result.format is :present(made)
-      and made.salt == drawn
-  }
-
-  preamble = Preamble.new(log, salt: u32(Random.below(1 << 32)))
-  bytes = frames.opening(id, preamble, catalog.encode())
-  disk.create(id, bytes)
-  digest = frames.add_to_digest(0, bytes[preambles.encoded_size..][..frames.head_size])
-  OpenSegment {
-    id,
-    format: :present(preamble),
-    batches_start: bytes.size,
-    size: bytes.size,
-    digest,
-  }
-}
-
-// `ends_in_damage` says that the last batch that was kept has bad records, and isn't sealed.
-unique type Replayed { segments: Segments, ends_in_damage: Bool }
-
-fn replay(id: SegmentId, bytes: [u8], seal: StoredSeal, max_size: Size) -> Replayed {
+fn replay(id: SegmentId, bytes: [u8], seal: StoredSeal, max_size: Size) -> Segments {
   format = Format.decode(bytes) else fail Damaged { segment: id }
   scanned = format.scan(id, bytes)
   seal.check_newest(id, format, scanned)
@@ -192,19 +154,17 @@ fn replay(id: SegmentId, bytes: [u8], seal: StoredSeal, max_size: Size) -> Repla
   first = scanned.frames.first() else fail Malformed {}
   if first.kind != :catalog { fail Malformed {} }
 
-  size = first.end()
   var segments = Segments {
     // A legacy log keeps its new id from its next seal on.
     log: if seal is :present(own) { own.log } else { new_log_id() },
     catalog: Catalog.decode(first.body, format),
-    open: OpenSegment { id, format, batches_start: size, size, digest: scanned.digest(size) },
+    open: OpenSegment.resume(id, format, first),
     seal_size: seal.size(),
     max_size,
   }
 
   if segments.catalog.closed.any((closed, _) => closed >= id) { fail Malformed {} }
 
-  var ends_in_damage = false
   for frame in scanned.frames[1..] {
     match frame.kind {
       :batch => {
@@ -213,9 +173,8 @@ fn replay(id: SegmentId, bytes: [u8], seal: StoredSeal, max_size: Size) -> Repla
 
         // If anything follows it, it was once durable.
         if looks_torn and frame.end() == bytes.size { break }
-        segments.apply(frame.head, frame.body)
+        segments.open.apply(edit segments.catalog, frame.head, frame.body, is_damaged: looks_torn)
         if is_sealed { segments.open.note_sealed() }
-        ends_in_damage = looks_torn
       }
       // Even a torn end mark shows that the next segment was made, so it has been lost.
       :index if frame.end() < bytes.size => fail Damaged { segment: id + 1 }
@@ -225,21 +184,21 @@ fn replay(id: SegmentId, bytes: [u8], seal: StoredSeal, max_size: Size) -> Repla
     }
   }
 
-  Replayed { segments, ends_in_damage }
+  segments
 }
 
 // Makes a batch durable with one flush, and then applies it. `frames.begin` starts the frame.
 pub fn Segments.commit(edit self, edit frame: [u8]) {
   // The catalog decides what's deleted, so it must never be ahead of the disk.
-  claim before Segments.apply(segments, _, _) {
-    last Storage.sync(id) returned :done and id == segments.open.id
+  claim before OpenSegment.apply(open, _, _, _, _) {
+    last Storage.sync(id) returned :done and id == open.id
   }
 
   // The segment that's synced is the one that was given the batch.
-  claim before Segments.apply(segments, _, body) {
+  claim before OpenSegment.apply(open, _, _, body, _) {
     last Storage.append(id, at, bytes) returned _
-      and id == segments.open.id
-      and at == segments.open.size
+      and id == open.id
+      and at == open.size
       and bytes.size >= frames.head_size
       and bytes[frames.head_size..] == body
   }
@@ -248,11 +207,11 @@ pub fn Segments.commit(edit self, edit frame: [u8]) {
     after Storage.append(id, _, _) returned _ { Storage.sync(id) returned :done }
   }
 
-  used = @open.size - @open.batches_start
+  used = @open.size_of_batches()
   if @open.format is :legacy(_) or (used > 0 and used + frame.size > @max_size) { @roll() }
 
   @write(edit frame, :batch)
-  @apply(frame[..frames.head_size], frame[frames.head_size..]) catch _ {
+  @open.apply(edit @catalog, frame[..frames.head_size], frame[frames.head_size..]) catch _ {
     panic("the log wrote a batch that it can't replay")
   }
 }
@@ -261,7 +220,7 @@ pub fn Segments.open_id(self) -> SegmentId { @open.id }
 
 // Whether the open segment has batches, and nobody needs any of them.
 pub fn Segments.is_open_one_spent(self) -> Bool {
-  @open.size > @open.batches_start and not @catalog.needed_segments().has(@open.id)
+  @open.size_of_batches() > 0 and not @catalog.needed_segments().has(@open.id)
 }
 
 // Closes the open segment, and starts the next. The index is durable before a catalog points to it.
@@ -278,7 +237,7 @@ pub fn Segments.roll(edit self) {
   directory = @open.format.begin_index(edit frame, @open.size, @open.extents)
   @write(edit frame, :index)
   @catalog.close(@open.id, directory, @open.format.closed())
-  closed = replace(edit @open, create(@log, @open.id + 1, @catalog))
+  closed = replace(edit @open, OpenSegment.create(@log, @open.id + 1, @catalog))
   @closed_files.put(closed.id, closed.size + frame.size + frames.end_mark.size)
 
   // Without this, losing the new segment would look like a crash just before it was made.
@@ -287,43 +246,15 @@ pub fn Segments.roll(edit self) {
 }
 
 fn Segments.write(edit self, edit frame: [u8], kind: frames.Kind) {
-  if @open.torn_size > 0 {
+  if @open.has_torn_byte {
     @seal()
     disk.truncate(@open.id, @open.size)
-    @open.torn_size = 0
+    @open.has_torn_byte = false
   }
 
   @open.format.finish(edit frame, kind, @open.id, @open.size)
   Storage.append(@open.id, @open.size, frame)
   disk.sync(@open.id)
-}
-
-// Takes in the batch that comes next in the open segment.
-fn Segments.apply(edit self, head: [u8], body: [u8]) fails Malformed {
-  claim before Catalog.apply(_, home, _) { home == old @open.id }
-
-  body_at = @open.size + head.size
-  @open.size = body_at + body.size
-  @open.digest = frames.add_to_digest(@open.digest, head)
-  @open.is_sealed = false
-  var at: Size = 0
-  while at < body.size {
-    placed = @open.format.read_entry(body, at)
-    at = placed.end
-    entry = placed.entry
-    if @catalog.original_of(entry) is some(segment) { @open.originals.add(segment) }
-    @catalog.apply(@open.id, entry)
-    if entry.action is :remove {
-      // The id's next owner will use the same positions, and mustn't find these records there.
-      _ = @open.extents.swap_remove(entry.tenant)
-      @open.has_unsealed_removal = true
-      continue
-    }
-
-    block = Block { at: body_at + placed.bytes_at, size: entry.bytes.size, crc: placed.crc }
-    edit extents = @open.extents.get_or_insert(entry.tenant, [])
-    index.put_extent(edit extents, Extent { start: entry.position, block })
-  }
 }
 
 // Deletes the closed segments that nobody needs, and returns how many went. One that can't be
@@ -334,7 +265,7 @@ fn Segments.apply(edit self, head: [u8], body: [u8]) fails Malformed {
 // anyway.
 pub fn Segments.free_space(edit self, edit failures: Map<SegmentId, storage.Error>) -> Size {
   var deleted: Size = 0
-  if not @open.is_sealed and (@open.originals.size > 0 or @unneeded().size > 0) {
+  if @open.unsealed is some(unsealed) and (unsealed.originals.size > 0 or @unneeded().size > 0) {
     @seal() catch _ {
       deleted = @delete_unneeded(edit failures)
       @seal() catch error {
@@ -358,7 +289,9 @@ fn Segments.unneeded(self) -> List<SegmentId> {
 }
 
 spec fn Segments.must_keep(self, id: SegmentId) -> Bool {
-  id == @open.id or @catalog.needs(id) or @open.originals.has(id)
+  id == @open.id
+    or @catalog.needs(id)
+    or (@open.unsealed is some(unsealed) and unsealed.originals.has(id))
 }
 
 fn Segments.delete_unneeded(edit self, edit failures: Map<SegmentId, storage.Error>) -> Size {
@@ -375,7 +308,7 @@ fn Segments.delete_unneeded(edit self, edit failures: Map<SegmentId, storage.Err
       or (failures.has(id) and @closed_files.sizes.has(id))
   }
 
-  unneeded = @unneeded().filter(id => not @open.originals.has(id) and not failures.has(id))
+  unneeded = @unneeded().filter(id => not @open.has_unsealed_copy_from(id) and not failures.has(id))
   for done, id in unneeded {
     invariant every failed, _ in old failures { failures.has(failed) }
     invariant every tried in unneeded[..done] {
