@@ -390,7 +390,7 @@ pub fn SharedLog.reclaim(edit self, checkpoint_cost: fn(TenantId) -> Size?) -> R
     fails NeedsReopening | storage.Error uses Storage, Random {
   @check_usable()
   @segments.measure()
-  first_open = @segments.open_id()
+  first_open = @segments.open.id
 
   // The disk may be full, so what can go is deleted before the checkpoints and before the copies.
   var progress = Progress {}

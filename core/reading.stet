@@ -6,6 +6,7 @@ import ../format/frames { Damaged }
 import ../format/index { Extent }
 import ../storage { SegmentId }
 import ./ledger { Lsn, Span }
+import ./lookup
 import ./segments { Segments }
 import ./windows { Window }
 
@@ -36,7 +37,7 @@ pub fn Cursor.each_record<E>(
 
   if not @homes.has(span.segment) {
     // A damaged index covers no span, and isn't read again for the next.
-    extents = segments.extents(@tenant, span.segment) catch Malformed(_) | Damaged(_) { [] }
+    extents = lookup.extents(segments, @tenant, span.segment) catch Malformed(_) | Damaged(_) { [] }
     @homes[span.segment] = Home { extents, format: segments.format_of(span.segment) }
   }
 

@@ -1,22 +1,22 @@
 // The segments on the disk. The newest is open, and takes every batch.
 
-import ../format/fields { Malformed, TenantId }
+part segments/deleting
+
+import ../format/fields { Malformed }
 import ../format/formats { ClosedFormat, Format, StoredSeal }
 import ../format/frames { Damaged }
-import ../format/index { Block, Extent }
 import ../format/preambles { LogId }
 import ../format/seals { Reach, Seal }
 import ../storage { SegmentId, Storage }
-import ./catalog { Catalog, ClosedSegment }
-import ./disk
+import ./catalog { Catalog }
 import ./closed_files { ClosedFiles }
+import ./disk
 import ./open_segment { OpenSegment, Unsealed }
-import ./windows { Window }
 
 pub unique type Segments {
   log: LogId,
   pub readonly catalog: Catalog,
-  open: OpenSegment,
+  pub readonly open: OpenSegment,
   // The other segments on the disk. A power cut may have brought back deleted ones.
   pub readonly closed_files: ClosedFiles = ClosedFiles.new(),
   seal_size: Size,
@@ -216,7 +216,10 @@ pub fn Segments.commit(edit self, edit frame: [u8]) {
   }
 }
 
-pub fn Segments.open_id(self) -> SegmentId { @open.id }
+// Returns the format of a segment that holds some records.
+pub fn Segments.format_of(self, segment: SegmentId) -> ClosedFormat {
+  if segment == @open.id { @open.format.closed() } else { @catalog.closed[segment].format }
+}
 
 // Whether the open segment has batches, and nobody needs any of them.
 pub fn Segments.is_open_one_spent(self) -> Bool {
@@ -255,97 +258,4 @@ fn Segments.write(edit self, edit frame: [u8], kind: frames.Kind) {
   @open.format.finish(edit frame, kind, @open.id, @open.size)
   Storage.append(@open.id, @open.size, frame)
   disk.sync(@open.id)
-}
-
-// Deletes the closed segments that nobody needs, and returns how many went. One that can't be
-// deleted is added to `failures`, and those that are already there aren't tried.
-//
-// The batches that freed them are sealed first, so that opening can't drop those as torn. But a
-// full disk may have no room for the seal, so if that fails, what checkpoints alone have freed goes
-// anyway.
-pub fn Segments.free_space(edit self, edit failures: Map<SegmentId, storage.Error>) -> Size {
-  var deleted: Size = 0
-  if @open.unsealed is some(unsealed) and (unsealed.originals.size > 0 or @unneeded().size > 0) {
-    @seal() catch _ {
-      deleted = @delete_unneeded(edit failures)
-      @seal() catch error {
-        for id in @unneeded() {
-          if not failures.has(id) { failures[id] = error }
-        }
-      }
-    }
-  }
-
-  deleted + @delete_unneeded(edit failures)
-}
-
-fn Segments.unneeded(self) -> List<SegmentId> {
-  claim every id: SegmentId {
-    result.has(id) == (@closed_files.sizes.has(id) and id != @open.id and not @catalog.needs(id))
-  }
-
-  needed = @catalog.needed_segments()
-  @closed_files.sizes.keys().filter(id => id != @open.id and not needed.has(id))
-}
-
-spec fn Segments.must_keep(self, id: SegmentId) -> Bool {
-  id == @open.id
-    or @catalog.needs(id)
-    or (@open.unsealed is some(unsealed) and unsealed.originals.has(id))
-}
-
-fn Segments.delete_unneeded(edit self, edit failures: Map<SegmentId, storage.Error>) -> Size {
-  claim before Storage.remove(id) { not (old self).must_keep(id) }
-  claim identical(@catalog, old @catalog)
-  claim every id, _ in old @closed_files.sizes {
-    @must_keep(id) or (old failures).has(id) or Storage.remove(id) called
-  }
-
-  // One that wasn't deleted is reported, and remembered for the next time.
-  claim every id, _ in old @closed_files.sizes {
-    @must_keep(id)
-      or Storage.remove(id) returned :done
-      or (failures.has(id) and @closed_files.sizes.has(id))
-  }
-
-  unneeded = @unneeded().filter(id => not @open.has_unsealed_copy_from(id) and not failures.has(id))
-  for done, id in unneeded {
-    invariant every failed, _ in old failures { failures.has(failed) }
-    invariant every tried in unneeded[..done] {
-      Storage.remove(tried) called and (Storage.remove(tried) returned :done or failures.has(tried))
-    }
-
-    disk.remove(id) catch error { failures[id] = error }
-  }
-
-  deleted = Set.of(unneeded.filter(id => not failures.has(id)))
-  @closed_files.forget(deleted)
-  deleted.size
-}
-
-// Returns where a tenant's records are in a segment that holds some, in its stream's order.
-pub fn Segments.extents(self, tenant: TenantId, segment: SegmentId) -> List<Extent> {
-  if segment == @open.id { return index.extents(@open.extents[tenant]) }
-
-  bucket = find_bucket(tenant, segment, @catalog.closed[segment])
-  block = index.find(Window.read(segment, bucket.at, bucket.size).block(bucket), tenant)
-    else fail Malformed {}
-  index.extents(Window.read(segment, block.at, block.size).block(block))
-}
-
-// Returns the part of a closed segment's directory that lists the tenant.
-fn find_bucket(tenant: TenantId, segment: SegmentId, closed: ClosedSegment) -> Block {
-  match closed.format {
-    :present(segment_stamp) => {
-      stamp = index.slot_stamp(closed.directory, segment_stamp)
-      at = index.slot_at(closed.directory, tenant)
-      index.bucket_in(Window.read(segment, at, index.slot_size).stamped(at, index.slot_size, stamp))
-    }
-    :legacy => closed.directory  // It has no slots, so all of it is read.
-  }
-}
-
-// Returns the format of a segment that holds some records.
-pub fn Segments.format_of(self, segment: SegmentId) -> ClosedFormat {
-  if segment == @open.id { @open.format.closed() } else { @catalog.closed[segment].format }
 }
