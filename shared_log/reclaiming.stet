@@ -14,63 +14,96 @@ fn SharedLog.free_space(edit self, edit progress: Progress) {
   progress.segments_deleted += @segments.free_space(edit progress.failures)
 }
 
-// Copies or asks each tenant that keeps an old segment alive. With no limit, the copies share as
-// few batches as they can. With one, they're put off until they can be made a segment at a time.
+// Copies or asks each tenant that keeps an old segment alive.
 fn SharedLog.free_old_segments(
   edit self,
   checkpoint_cost: fn(TenantId) -> Size?,
   edit progress: Progress,
 ) {
-  var put_off = List<Piece>()
+  if @options.disk_limit is none {
+    @copy_tenant_by_tenant(checkpoint_cost, edit progress)
+  } else {
+    @copy_segment_by_segment(checkpoint_cost, edit progress)
+  }
+}
+
+// This takes the fewest flushes, but deletes nothing until all of the copies are made.
+fn SharedLog.copy_tenant_by_tenant(
+  edit self,
+  checkpoint_cost: fn(TenantId) -> Size?,
+  edit progress: Progress,
+) {
   @begin_batch()
   for pin in pins.find(@segments.catalog, @options.max_age) {
-    cost = checkpoint_cost(pin.tenant)
-    match pin.remedy(cost) {
-      :copy_forward => @copy_forward(pin, cost, edit put_off, edit progress)
-      :ask_for_checkpoint => progress.asked.push(cheaper_checkpoint(pin))
+    var cursor = Cursor.new(pin.tenant)
+    var plan = @plan_or_ask(pin, checkpoint_cost(pin.tenant), edit cursor, edit progress)
+    for span in plan.spans {
+      bytes =
+        plan.first_bytes.take() else @read_for_copy(edit cursor, span, edit progress) else continue
+      @add_copy(Piece { tenant: pin.tenant, span }, bytes, edit progress)
     }
   }
 
   @commit()
   @free_space(edit progress)
+}
 
-  put_off.sort_by(piece => piece.span.segment)
-  for pieces in put_off.chunks_by(piece => piece.span.segment) {
-    @empty_segment(pieces, edit progress)
+// This takes the least spare disk, since it deletes each segment before it copies from the next.
+fn SharedLog.copy_segment_by_segment(
+  edit self,
+  checkpoint_cost: fn(TenantId) -> Size?,
+  edit progress: Progress,
+) {
+  var pieces = List<Piece>()
+  for pin in pins.find(@segments.catalog, @options.max_age) {
+    var cursor = Cursor.new(pin.tenant)
+    plan = @plan_or_ask(pin, checkpoint_cost(pin.tenant), edit cursor, edit progress)
+    for span in plan.spans { pieces.push(Piece { tenant: pin.tenant, span }) }
+  }
+
+  // If the seal couldn't be saved, this tries once more before the copies take room.
+  @free_space(edit progress)
+
+  pieces.sort_by(piece => piece.span.segment)
+  for together in pieces.chunks_by(piece => piece.span.segment) {
+    @empty_segment(together, edit progress)
   }
 }
 
-// Copies the pin's spans, or with a limit adds them to `put_off`. It asks for a checkpoint instead
-// if that turns out to be cheaper after all.
-fn SharedLog.copy_forward(
-  edit self,
+// The spans to copy for one tenant, with the first one's bytes if they've been read already.
+type CopyPlan { spans: [Span] = [], first_bytes: List<u8>? = none }
+
+// Plans a tenant's copies, or asks it for a checkpoint and plans none, whichever is cheaper.
+fn SharedLog.plan_or_ask(
+  self,
   pin: Pin,
   checkpoint_cost: Size?,
-  edit put_off: List<Piece>,
+  edit cursor: Cursor,
   edit progress: Progress,
-) {
-  has_limit = @options.disk_limit is not none
-  checkpoint = @segments.catalog.checkpoint(pin.tenant)
-  var cursor = Cursor.new(pin.tenant)
-  for span in pin.spans {
-    // Only reading the first span shows whether a checkpoint has split a record, which is copied
-    // whole. That has to be known before any of the tenant's other spans is copied.
-    piece = Piece { tenant: pin.tenant, span }
-    may_cost_more = checkpoint_cost is not none and checkpoint > 0 and span.start == checkpoint
-    if has_limit and not may_cost_more {
-      put_off.push(piece)
-      continue
-    }
+) -> CopyPlan {
+  from pin
 
-    bytes = @read_for_copy(edit cursor, span, edit progress) else continue
-    if may_cost_more
-        and pin.remedy(checkpoint_cost, bytes.size - span.size()) is :ask_for_checkpoint {
-      progress.asked.push(cheaper_checkpoint(pin))
-      return
-    }
+  var plan = CopyPlan { spans: pin.spans }, remedy = pin.remedy(checkpoint_cost)
 
-    if has_limit { put_off.push(piece) } else { @add_copy(piece, bytes, edit progress) }
+  // A record that a checkpoint has split is copied whole, and only reading it shows its size.
+  first = pin.spans[0]
+  may_be_split = first.start > 0 and first.start == @segments.catalog.checkpoint(pin.tenant)
+  if remedy is :copy_forward and may_be_split and checkpoint_cost is not none {
+    bytes = @read_for_copy(edit cursor, first, edit progress)
+      else return CopyPlan { spans: pin.spans[1..] }
+    remedy = pin.remedy(checkpoint_cost, overhang: bytes.size - first.size())
+    plan.first_bytes = bytes
   }
+
+  if remedy is :copy_forward { return plan }
+
+  progress.asked.push(CheckpointRequest {
+    tenant: pin.tenant,
+    through: pin.end(),
+    reason: :cheaper,
+  })
+
+  CopyPlan {}
 }
 
 // Frees what it can with no tenant's help, until use isn't high. `first_open` is the segment that
@@ -133,10 +166,6 @@ fn SharedLog.add_copy(edit self, piece: Piece, bytes: [u8], edit progress: Progr
   position = piece.span.end - bytes.size
   entries.put(edit @frame, Entry { action: :move, tenant: piece.tenant, position, bytes })
   progress.bytes_copied += bytes.size
-}
-
-fn cheaper_checkpoint(pin: Pin) -> CheckpointRequest {
-  CheckpointRequest { tenant: pin.tenant, through: pin.end(), reason: :cheaper }
 }
 
 // Making room may have copied some or all of what a `cheaper` request was for.
