@@ -1,5 +1,5 @@
-// The log on a provider that keeps each segment in a file. It runs on std's fake disk, whose ways
-// of failing owe nothing to SimulatedDisk's.
+// The log on the provider for real files. It runs on std's fake disk, whose ways of failing
+// owe nothing to SimulatedDisk's.
 
 import io
 import random
@@ -8,150 +8,11 @@ import system { FakeDisk }
 import tenantlog { InUse, Options, SharedLog }
 import unix { FileControl }
 import ../core/disk
-import ../storage { Error, LockId, SegmentId, Storage }
+import ../examples/files { Files }
+import ../storage { Error, Storage }
 import ./helpers { recovered, write }
 
-// The lock is an flock on the log's folder, which lasts for as long as `locked` is open.
-type Files { locked: io.Folder? = none, locks_given: Int = 0, put_off: Truncation? = none }
-
-// A truncation that's waiting for room, and what has been appended since.
-data Truncation { segment: SegmentId, size: Size, appended: List<u8> = [] }
-
-fn path(segment: SegmentId) -> Path { "log/{segment}" }
-
-fn failure(error: io.Error) -> Error { Error { message: "{error}" } }
-
-fn check_end(segment: SegmentId, size: Int, at: Size) {
-  if size != at {
-    fail Error { message: "segment {segment} doesn't end at {at}" }
-  }
-}
-
-// The reserve is as large as the newest segment, and gives up its room when a full disk has to copy
-// that. It needn't be durable, since no failed sync outlasts a power cut.
-fn keep_reserve(size: Size, may_shrink: Bool = false) {
-  file = io.Folder.open_to_edit("log").open_to_write("reserve", durable: false)
-  reserved = file.size()
-  if reserved < size { file.write_at(reserved, List.filled(size - reserved, u8(0))) }
-  if reserved > size and may_shrink { file.resize(size) }
-}
-
-// After a failed sync, bytes can be readable that no later sync will save. A new file is safe, so
-// nothing is written after those bytes, and they aren't sealed, until they're in one.
-fn Files.finish_truncation(edit self) {
-  cut = @put_off else return
-  var bytes = io.read(path(cut.segment))
-  bytes.remove_range(cut.size, bytes.size)
-  bytes.extend(cut.appended)
-  io.save(path(cut.segment), bytes) catch io.Error { reason: :full, .. } {
-    io.remove("log/reserve")
-    io.save(path(cut.segment), bytes)
-  }
-
-  @put_off = none
-
-  // If there's no room for this, the next append has to find it.
-  keep_reserve(bytes.size, may_shrink: true) catch io.Error { reason: :full, .. } {}
-}
-
-Files is Storage {
-  fn lock(edit self) -> LockId? fails Error {
-    folder = io.Folder.open_to_edit("log") catch e { fail failure(e) }
-    match FileControl.flock(folder.handle, :exclusive) {
-      :done => @locked = folder
-      :failed(:busy) => return none
-      :failed(reason) => fail failure(io.error("log", reason))
-    }
-
-    @put_off = none
-    @locks_given += 1
-    @locks_given
-  }
-
-  fn unlock(edit self, id: LockId) {
-    if id == @locks_given { @locked = none }
-  }
-
-  fn list(self) -> Storage.list {
-    names = io.list_names("log") catch e { return :failed(failure(e)) }
-    :ok(names.filter_map(name => Size.of(try name.to_int())))
-  }
-
-  fn size(self, segment: SegmentId) -> Size fails Error {
-    io.open(path(segment)).size() catch e { fail failure(e) }
-  }
-
-  fn read(self, segment: SegmentId, at: Size, size: Size) -> List<u8> fails Error {
-    {
-      file = io.open(path(segment))
-      file.read_exact(at, min(size, max(file.size() - at, 0))) else []
-    } catch e {
-      fail failure(e)
-    }
-  }
-
-  fn create(self, segment: SegmentId, bytes: [u8]) -> Storage.create {
-    io.save_new(path(segment), bytes) catch e { return :failed(failure(e)) }
-    :done
-  }
-
-  fn append(edit self, segment: SegmentId, at: Size, bytes: [u8]) fails Error {
-    if edit @put_off is some(cut) and cut.segment == segment {
-      check_end(segment, cut.size + cut.appended.size, at)
-      cut.appended.extend(bytes)
-      return
-    }
-
-    {
-      file = io.Folder.open_to_edit("log").open_to_write("{segment}", create: false)
-      check_end(segment, file.size(), at)
-      keep_reserve(at + bytes.size)
-      file.write_at(at, bytes)
-    } catch io.Error(e) {
-      fail failure(e)
-    }
-  }
-
-  fn sync(edit self, segment: SegmentId) -> Storage.sync {
-    @finish_truncation() catch e { return :failed(failure(e)) }
-    io.sync(path(segment)) catch e { return :failed(failure(e)) }
-    :done
-  }
-
-  fn truncate(edit self, segment: SegmentId, size: Size) -> Storage.truncate {
-    @put_off = Truncation { segment, size }
-    {
-      // Even with no reserve, the log has to open, so that it can be read and can free some room.
-      @finish_truncation() catch io.Error { reason: :full, .. } { io.sync(path(segment)) }
-    } catch e {
-      return :failed(failure(e))
-    }
-
-    :done
-  }
-
-  fn remove(self, segment: SegmentId) -> Storage.remove {
-    io.remove(path(segment), durable: false) catch e { return :failed(failure(e)) }
-    :done
-  }
-
-  fn save_seal(edit self, bytes: [u8]) -> Storage.save_seal {
-    @finish_truncation() catch e { return :failed(failure(e)) }
-    io.save("log/seal", bytes) catch e { return :failed(failure(e)) }
-    :done
-  }
-
-  fn load_seal(self) -> Storage.load_seal {
-    io.sync("log") catch e { return :failed(failure(e)) }
-    bytes = io.read("log/seal") catch e {
-      return if e.reason is :missing { :ok(none) } else { :failed(failure(e)) }
-    }
-
-    :ok(bytes)
-  }
-}
-
-with Fs, Disk, FileInfo, FileControl = FakeDisk.new(), Storage = Files {}
+with Fs, Disk, FileInfo, FileControl = FakeDisk.new(), Storage = Files.new()
 
 const options = Options { segment_size: 100, max_age: 100 }
 const max_changes = 200
@@ -223,12 +84,12 @@ test "a removal that returned survives failed and lost calls, and then a power c
 test "another program is kept out of the folder until the first log is dropped or killed" {
   io.make_folders("log")
   var first = tenantlog.open()
-  with Storage = Files {} { expect tenantlog.open() fails InUse {} }
+  with Storage = Files.new() { expect tenantlog.open() fails InUse {} }
   expect tenantlog.open() fails InUse {}
   _ = write(edit first, 1, "kept")
 
   if each(true, false) { _ = take first } else { Disk.kill_process() }
-  with Storage = Files {} { expect recovered(tenantlog.open(), 1) == ["kept"] }
+  with Storage = Files.new() { expect recovered(tenantlog.open(), 1) == ["kept"] }
 }
 
 test "a log that has filled its disk opens, gives back its records, and frees room" {
