@@ -5,6 +5,7 @@ import ../core/disk
 import ../simulated_disk { SimulatedDisk }
 import ../storage { Storage }
 import ./helpers { check_refused, recovered, snapshot, write }
+import ./histories { Steps }
 
 with Storage = SimulatedDisk.new()
 
@@ -53,12 +54,6 @@ test "closing costs one flush, and reopening one" {
   expect Storage.usage.flushes == flushes + 2
 }
 
-const tenant_count = 3
-
-type Tenant = u32 where it < tenant_count
-type Step = write(Tenant) | checkpoint(Tenant) | reclaim | cut_power | close
-type Steps = List<Step> where it.size <= 30
-
 // Segments are counted from the newest.
 type Loss = segment(u8) | end_of_segment(u8, u8) | seal
 
@@ -75,47 +70,13 @@ fn Loss.happen(self) {
   }
 }
 
-// `covered` is its status as of the last `close`.
-data Database {
-  unsaved: List<(Size, Text)> = [],
-  saved: Size = 0,
-  covered: Status = Status { checkpoint: 0, durable: 0, appended: 0 },
-}
-
-fn run(steps: [Step]) -> List<Database> {
-  options = Options { segment_size: 70, max_age: 20 }
-  var log = tenantlog.open(options), databases = List.filled(tenant_count, Database {})
-  for n, step in steps {
-    match step {
-      :write(tenant) =>
-        databases[tenant].unsaved.push((write(edit log, tenant, "record {n}"), "record {n}"))
-      :checkpoint(tenant) => {
-        databases[tenant].saved = log.status(tenant).durable
-        databases[tenant].unsaved.clear()
-        log.checkpoint(tenant, databases[tenant].saved)
-      }
-      :reclaim => _ = log.reclaim(_ => none)
-      :cut_power => {
-        Storage.cut_power()
-        log = tenantlog.open(options)
-      }
-      :close => {
-        log.close()
-        log = tenantlog.open(options)
-        for tenant, edit database in databases { database.covered = log.status(u32(tenant)) }
-      }
-    }
-  }
-
-  databases
-}
-
 test "whatever is lost, a tenant gets all that was covered by a close, or is told" (
   earlier: Steps,
   later: Steps,
   losses: List<Loss>,
 ) {
-  databases = run(earlier + [:close] + later)
+  options = Options { segment_size: 70, max_age: 20 }
+  databases = histories.run_new_log(earlier + [:close] + later, options)
   for loss in losses { loss.happen() }
 
   before = snapshot()
@@ -134,6 +95,7 @@ test "whatever is lost, a tenant gets all that was covered by a close, or is tol
       continue
     }
 
-    expect records == database.unsaved.filter(((lsn, _)) => lsn <= durable).map(((_, text)) => text)
+    kept = database.unsaved.filter(record => record.lsn <= durable)
+    expect records == kept.map(record => record.bytes.utf8_lossy())
   }
 }

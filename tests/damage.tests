@@ -8,6 +8,7 @@ import ../format/frames
 import ../simulated_disk { SimulatedDisk }
 import ../storage { Storage }
 import ./helpers { recovered, restart, write }
+import ./histories { Step, Steps }
 
 with Storage = SimulatedDisk.new()
 
@@ -54,34 +55,15 @@ test "any bad stretch of the newest segment is reported, unless it could be one 
   }
 }
 
-type Tenant = u32 where it < 3
-type Step = write(Tenant) | checkpoint(Tenant) | reclaim | cut_power
-type Steps = List<Step> where it.size <= 30
-
 test "whichever segments go missing, a tenant gets all of its records or is told" (
   steps: Steps,
   lost: List<u8>,
 ) {
   options = Options { segment_size: 50, max_age: 20 }
-  var log = tenantlog.open(options), unsaved = List.filled(3, List<Text>()), saved = [0; 3]
-  for n, step in steps {
-    match step {
-      :write(tenant) => {
-        _ = write(edit log, tenant, "record {n}")
-        unsaved[tenant].push("record {n}")
-      }
-      :checkpoint(tenant) => {
-        saved[tenant] = log.status(tenant).durable
-        log.checkpoint(tenant, saved[tenant])
-        unsaved[tenant].clear()
-      }
-      :reclaim => _ = log.reclaim(_ => none)
-      :cut_power => {
-        Storage.cut_power()
-        log = tenantlog.open(options)
-      }
-    }
-  }
+
+  // These losses have to show without the seal that a `close` would save.
+  unclosed = steps.map(step => if step is :close { Step.cut_power } else { step })
+  databases = histories.run_new_log(unclosed, options)
 
   // One segment stays, since a disk with none is a new log's.
   newest = Storage.segments().max()
@@ -95,12 +77,12 @@ test "whichever segments go missing, a tenant gets all of its records or is told
     return
   }
 
-  for tenant in 0..3 {
-    records = recovered(log, u32(tenant), saved[tenant]) catch storage.Error(_) {
+  for tenant, database in databases {
+    records = recovered(log, u32(tenant), database.saved) catch storage.Error(_) {
       expect not lost.is_empty()
       continue
     }
 
-    expect records == unsaved[tenant]
+    expect records == database.unsaved.map(record => record.bytes.utf8_lossy())
   }
 }

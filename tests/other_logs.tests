@@ -7,6 +7,7 @@ import ../core/disk
 import ../simulated_disk { SimulatedDisk }
 import ../storage { Storage }
 import ./helpers { Snapshot, check_refused, drain, recovered, restore, snapshot, write }
+import ./histories { Database, Step, Steps }
 
 // Generated random numbers are mostly 0, which would make two logs alike.
 with Storage = SimulatedDisk.new(), Random = FakeRandom.new()
@@ -114,54 +115,35 @@ test "a log whose newest segment is replaced between openings is refused" {
   check_refused(1)
 }
 
-const tenant_count = 3
 const options = Options { segment_size: 100, max_age: 20 }
 
-type Tenant = u32 where it < tenant_count
-type Step = write(Tenant) | checkpoint(Tenant) | reclaim | cut_power | close
-type Steps = List<Step> where it.size <= 30
-
-// A log's disk, and the records that each tenant hasn't checkpointed.
+// A log's disk, and what its tenants know.
 data History {
   disk: Snapshot = Snapshot { segments: Map(), seal: none },
-  unsaved: List<List<List<u8>>> = List.filled(tenant_count, List<List<u8>>()),
+  databases: List<Database> = histories.new_databases(),
 }
 
 // Takes the steps on a disk of its own. Each record has the name in it.
 fn History.after(self, steps: [Step], name: Str, has_own_crc: Bool = false) -> History {
   with Storage = SimulatedDisk.new() {
     restore(@disk)
-    var log = tenantlog.open(options), unsaved = @unsaved
-    for n, step in steps {
-      match step {
-        :write(tenant) => {
-          text = "{name} {n}"
-          record = if has_own_crc { with_own_crc(text) } else { text.into_bytes() }
-          _ = log.append(tenant, record)
-          drain(edit log)
-          unsaved[tenant].push(record)
-        }
-        :checkpoint(tenant) => {
-          log.checkpoint(tenant, log.status(tenant).durable)
-          drain(edit log)
-          unsaved[tenant].clear()
-        }
-        :reclaim => _ = log.reclaim(_ => none)
-        :cut_power | :close => {
-          if step is :close { log.close() } else { Storage.cut_power() }
-          log = tenantlog.open(options)
-        }
-      }
-    }
-
-    History { disk: snapshot(), unsaved }
+    var databases = @databases
+    histories.run(
+      steps,
+      options,
+      edit databases,
+      n => if has_own_crc { with_own_crc("{name} {n}") } else { "{name} {n}".into_bytes() },
+      flushes_checkpoints: true,
+    )
+    History { disk: snapshot(), databases }
   }
 }
 
 // Each tenant gets its own records, and all of them unless it's told of a replaced one of its
 // homes.
 fn History.check(self, log: SharedLog, replaced: Size? = none) {
-  for tenant, unsaved in @unsaved {
+  for tenant, database in @databases {
+    unsaved = database.unsaved.map(record => record.bytes)
     var seen = List<List<u8>>()
     after = log.status(u32(tenant)).checkpoint
     log.recover(u32(tenant), after, (_, record) => seen.push(record)) catch Damaged(damage) {
