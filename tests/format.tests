@@ -1,7 +1,6 @@
 // What's on the disk has to stay readable, and nonsense there is refused even if its CRCs are
 // right.
 
-import codec
 import tenantlog { Damaged, Options, Status }
 import ../core/catalog { Catalog }
 import ../core/disk
@@ -18,24 +17,8 @@ import ./saved_logs
 
 with Storage = SimulatedDisk.new()
 
-// Segments 1 to 3 of a log with every kind of frame and entry. If a change can't read them, it
-// needs a new magic in format/preambles.stet.
-const first_format: List<Text> = [
-  "54454e4c4f47310a38e049ecd7a6643ac10200000000000000d27761f100007ca24375b21700000000000000"
-    + "501db33e00010004036f6c640002000b057361766564046b6570748b53819cd3200000000000000000438523"
-    + "00340480c1edac0b003c0bb1ea8de90d0158088089af820102600897f7b8aa0f",
-  "54454e4c4f47310aeda03c12e31a6b92c11700000000000000eca925110f01016810dceaca9d0d0f01000001"
-    + "010402000001010b5ee3fabdb21400000000000000d0a93ba0010206000001040c0b61206e65776572206f6e"
-    + "653c3ee339d31c00000000000000cce0eb8e06490000044d0ceea8efb302026a04d7ebddb20d016e0887e8ceee06",
-  "54454e4c4f47310af68d226cb9ce5d7bc12200000000000000cc127d481b02016810dceaca9d0d0f027610a3"
-    + "b18dcd091b010000020104020c020600010105c8e66973b20800000000000000fbf1ea6b02010004036f6c64",
-]
-
 test "a log in the first format can be read" {
-  for at, hex in first_format {
-    disk.create(at + 1, codec.from_hex(hex) else panic("it's hex"))
-  }
-
+  restore(saved_logs.earliest())
   log = tenantlog.open()
   expect recovered(log, 1) == ["old", "a newer one"]
   expect recovered(log, 2, after: 6) == ["kept"]

@@ -1,7 +1,9 @@
 // Logs as released versions wrote them. Every later version has to read them, so never regenerate
-// these bytes.
+// these bytes. A change to what's stored needs a new magic in format/preambles.stet, and the format
+// that it replaces goes in format/formats.stet.
 
 import codec
+import ../format/formats { LegacyVersion }
 import ./helpers { Snapshot }
 
 fn from_hex(hex: Str) -> List<u8> { codec.from_hex(hex) else panic("it's hex") }
@@ -12,6 +14,118 @@ fn snapshot_of(segments: [(Size, Text)], seal: Str?) -> Snapshot {
     seal: seal.map(hex => from_hex(hex)),
   }
 }
+
+// A log in the first format, from before there were end marks, with every kind of frame and entry.
+pub fn earliest() -> Snapshot { snapshot_of(earliest_segments, seal: none) }
+
+const earliest_segments: List<(Size, Text)> = [
+  (
+    1,
+    "54454e4c4f47310a38e049ecd7a6643ac10200000000000000d27761f100007ca24375b21700000000000000"
+      + "501db33e00010004036f6c640002000b057361766564046b6570748b53819cd3200000000000000000438523"
+      + "00340480c1edac0b003c0bb1ea8de90d0158088089af820102600897f7b8aa0f",
+  ),
+  (
+    2,
+    "54454e4c4f47310aeda03c12e31a6b92c11700000000000000eca925110f01016810dceaca9d0d0f01000001"
+      + "010402000001010b5ee3fabdb21400000000000000d0a93ba0010206000001040c0b61206e65776572206f6e"
+      + "653c3ee339d31c00000000000000cce0eb8e06490000044d0ceea8efb302026a04d7ebddb20d016e0887e8ce"
+      + "ee06",
+  ),
+  (
+    3,
+    "54454e4c4f47310af68d226cb9ce5d7bc12200000000000000cc127d481b02016810dceaca9d0d0f027610a3"
+      + "b18dcd091b010000020104020c020600010105c8e66973b20800000000000000fbf1ea6b02010004036f6c64",
+  ),
+]
+
+// The same records in either legacy format.
+pub fn legacy(version: LegacyVersion, is_closed: Bool) -> Snapshot {
+  match version {
+    :first => {
+      var saved = snapshot_of(first_segments, seal: none)
+      if is_closed { saved.segments[4].extend(from_hex(first_closing)) }
+      saved
+    }
+    :second =>
+      snapshot_of(second_segments, if is_closed { second_closed_seal } else { second_seal })
+  }
+}
+
+// The last version to write the first format wrote these. Tenants 2 and 9 have checkpointed,
+// segment 2 has been deleted, and the last batch is a copy of tenant 1's first record.
+const first_segments: List<(Size, Text)> = [
+  (
+    1,
+    "54454e4c4f47310a057dc945e8cbb18cc10200000000000000d27761f1000043cf96c3b21700000000000000"
+      + "501db33e00010004036f6c640002000b057361766564046b657074b43e542ad3200000000000000000438523"
+      + "00340480c1edac0b003c0bb1ea8de90d0158088089af820102600897f7b8aa0f454e440a",
+  ),
+  (
+    3,
+    "54454e4c4f47310a5555b8a49316af24c12700000000000000342c4b706002016810dceaca9d0d0f02b30109"
+      + "dda895d3076001000001010402000001010b0900000102514b2afd06b237000000000000002c2362b6000300"
+      + "3332696e206120796f756e67207365676d656e742e2e2e2e2e2e2e2e2e2e2e2e2e2e2e2e2e2e2e2e2e2e2e2e"
+      + "2e2e2e2e2e2e2e2e66a92abad311000000000000005c3c2129005933a99994c806039d0108b0e1b5f90f454e"
+      + "440a",
+  ),
+  (
+    4,
+    "54454e4c4f47310a9ce6c973d1d01d2ec139000000000000006238ccb9930103016810dceaca9d0d0f02b301"
+      + "09dda895d3076003a5010982a6b6e008930101000001010402000001010b09000001025103000001033300e4"
+      + "6383b2180000000000000063111d3a01095100010206000001040c0b61206e65776572206f6e6546cc8f26b2"
+      + "0800000000000000fbf1ea6b02010004036f6c64",
+  ),
+]
+
+// What its `close` added to segment 4.
+const first_closing = "2baf00e8b2000000000000000000000000"
+
+// The last version to write the second format wrote these. They hold the same, and tenant 4 has
+// come and been removed.
+const second_segments: List<(Size, Text)> = [
+  (
+    1,
+    "54454e4c4f47320a243b3390a89b81a0c10200000000000000d27761f10000b71e96ccb21f00000000000000"
+      + "828d49e900010004036f6c6480609bb50002000b057361766564046b657074317523dd93848686d320000000"
+      + "000000003feeccf200340480c1edac0b00400bb1ea8de90d0160088089af8201026808f4fad1a90c454e440a",
+  ),
+  (
+    3,
+    "54454e4c4f47320a56e63d3f44fe0b15c127000000000000005061c2176002017010f595e0d10a0f02b70109"
+      + "b0ace3db056001000001010402000001010b0900000102510d618011b23b00000000000000929cc3a4000300"
+      + "3332696e206120796f756e67207365676d656e742e2e2e2e2e2e2e2e2e2e2e2e2e2e2e2e2e2e2e2e2e2e2e2e"
+      + "2e2e2e2e2e2e2e2ea90c056961ccff64d31100000000000000c6d671c3005933a99994c80603a10108b0e1b5"
+      + "f90f454e440a",
+  ),
+  (
+    4,
+    "54454e4c4f47320acbb112dab94a284dc13900000000000000225621e8930103017010f595e0d10a0f02b701"
+      + "09b0ace3db056003a9010998f3f5b206930101000001010402000001010b090000010251030000010333cc9d"
+      + "c178b20d000000000000008ae98e530004000504676f6e65b02a448a80ff89dab208000000000000005cac49"
+      + "af0304050000000000840d5121b21000000000000000bb95925e010951000000000001020600000000009b0e"
+      + "9677b20c00000000000000c26e860802010004036f6c6480609bb5118791d5b2140000000000000076def68f"
+      + "0001040c0b61206e65776572206f6e656ed47b26",
+  ),
+]
+
+// Its seal before and after `close`.
+const second_seal = "0400000000000000cb00000000000000e4e80a33"
+const second_closed_seal = "0400000000000000f0000000000000007a070323"
+
+// A log in the second format, whose salt is 2316818018. Tenant 1 has flushed "acked", and the
+// megabyte of 0xd3 that tenant 2 wrote next is torn.
+pub fn unlucky() -> Snapshot {
+  var saved = snapshot_of([(1, unlucky_segment)], unlucky_seal)
+  saved.segments[1].grow_to(600_000, 0xd3)
+  saved
+}
+
+const unlucky_segment =
+  "54454e4c4f47320a62d6178a09985fdac10200000000000000d27761f10000fc1c20e4b20e00000000000000"
+    + "10d72f9f000100060561636b65644f0f108f3ea6f795b24d420f000000000091707c33000200c3843dc0843d"
+
+const unlucky_seal = "00000000000000000000000000000000ea9a7042"
 
 // A closed log in the present format, whose first segment's index has many buckets. Tenants 0 to 59
 // each have their id there, as two digits, and tenant 60 has "x" in the second.
