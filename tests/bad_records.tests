@@ -3,11 +3,9 @@
 import tenantlog { CheckpointRequest, Damaged, Lsn, Options, SharedLog }
 import ../simulated_disk { SimulatedDisk }
 import ../storage { Storage }
-import ./helpers { churn, damage_record, recovered, restart, write }
+import ./helpers { churn, damage_record, record_of, recovered, restart, write }
 
 with Storage = SimulatedDisk.new()
-
-fn record_of(tenant: Int, round: Int) -> Text { "<{tenant}.{round}>".pad_end(100, '-') }
 
 // Each of 300 tenants has a record in each of three batches, and tenant 7's second is damaged.
 fn damaged_log(is_closed: Bool) -> SharedLog {

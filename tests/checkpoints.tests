@@ -1,15 +1,12 @@
 import tenantlog { FailedDeletion, Options, OutOfRange, Reclaimed, Status }
 import ../simulated_disk { SimulatedDisk }
 import ../storage { Storage }
-import ./helpers { recovered, restart, write }
+import ./helpers { recovered, restart, segment_per_batch, write }
 
 with Storage = SimulatedDisk.new()
 
-// Every batch gets a segment of its own.
-const tiny = Options { segment_size: 1 }
-
 test "a segment is deleted once the last of its tenants has checkpointed" {
-  var log = tenantlog.open(tiny)
+  var log = tenantlog.open(segment_per_batch)
   one = log.append(1, "a")
   two = write(edit log, 2, "b")
   log.checkpoint(1, one)
@@ -21,7 +18,7 @@ test "a segment is deleted once the last of its tenants has checkpointed" {
 }
 
 test "a segment goes even if an older one has to stay" {
-  var log = tenantlog.open(tiny)
+  var log = tenantlog.open(segment_per_batch)
   _ = write(edit log, 1, "quiet")
   log.checkpoint(2, write(edit log, 2, "busy"))
   _ = log.reclaim(_ => none)
@@ -29,12 +26,12 @@ test "a segment goes even if an older one has to stay" {
 }
 
 test "a checkpoint in the middle of a batch keeps the records after it" {
-  var log = tenantlog.open(tiny)
+  var log = tenantlog.open(segment_per_batch)
   first = log.append(1, "a")
   _ = write(edit log, 1, "b")
   log.checkpoint(1, first)
   _ = log.reclaim(_ => none)
-  log = restart(tiny)
+  log = restart(segment_per_batch)
   expect recovered(log, 1, first) == ["b"]
   for lsn in [0, 1, 5] {
     expect recovered(log, 1, lsn) fails OutOfRange { tenant: 1, lsn, low: 2, high: 4 }
@@ -60,7 +57,7 @@ test "a checkpoint can't pass what's durable, and never goes back" {
 }
 
 test "a checkpoint waits by itself, and flush, reclaim and close each write it" {
-  var log = tenantlog.open(each(tiny, Options {}))
+  var log = tenantlog.open(each(segment_per_batch, Options {}))
   lsn = write(edit log, 1, "a")
   log.checkpoint(1, lsn)
   expect log.has_waiting()
@@ -76,7 +73,7 @@ test "a checkpoint waits by itself, and flush, reclaim and close each write it" 
 }
 
 test "a tenant keeps its LSNs when all of its segments are gone" {
-  var log = tenantlog.open(tiny)
+  var log = tenantlog.open(segment_per_batch)
   lsn = write(edit log, 1, "a")
   log.checkpoint(1, lsn)
   _ = write(edit log, 2, "b")
@@ -87,7 +84,7 @@ test "a tenant keeps its LSNs when all of its segments are gone" {
 }
 
 test "nothing is deleted for a checkpoint that couldn't be written" {
-  var log = tenantlog.open(tiny)
+  var log = tenantlog.open(segment_per_batch)
   log.checkpoint(1, write(edit log, 1, "a"))
   Storage.fail_after(each(0..7))
   expect log.reclaim(_ => none) fails storage.Error { .. }
@@ -95,7 +92,7 @@ test "nothing is deleted for a checkpoint that couldn't be written" {
 }
 
 test "a failed deletion is tried again, and the log carries on" {
-  var log = tenantlog.open(tiny)
+  var log = tenantlog.open(segment_per_batch)
   log.checkpoint(1, write(edit log, 1, "a"))
   _ = log.flush()
   Storage.fail_after(1)  // The seal is saved first.

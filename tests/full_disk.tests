@@ -3,7 +3,9 @@
 import tenantlog { FailedDeletion, Options, Reclaimed }
 import ../simulated_disk { SimulatedDisk }
 import ../storage { Error, SegmentId, Storage }
-import ./helpers { NoRoomForSeal, churn, damage_record, drain, recovered, restart, write }
+import ./helpers {
+  NoRoomForSeal, churn, damage_record, drain, old_after, recovered, restart, write,
+}
 
 with Storage = SimulatedDisk.new()
 
@@ -31,11 +33,8 @@ SmallDisk is Storage {
   }
 }
 
-// Every batch gets a segment of its own.
-const tiny = Options { segment_size: 1, max_age: 100 }
-
 test "on a full disk, the segments that nobody needs make room for a copy" {
-  var log = tenantlog.open(tiny)
+  var log = tenantlog.open(old_after(100))
   _ = write(edit log, 1, "quiet one")
   log.checkpoint(2, write(edit log, 2, "x".repeat(10_000)))
   _ = log.flush()
@@ -48,7 +47,7 @@ test "on a full disk, the segments that nobody needs make room for a copy" {
 }
 
 test "however little room there is, no failed write keeps a checkpointed segment on the disk" {
-  var log = tenantlog.open(tiny)
+  var log = tenantlog.open(old_after(100))
   _ = write(edit log, 1, "x".repeat(300))
 
   // Tenants 2 and 3 have the segments with their numbers. Their checkpoints may still be waiting.
@@ -63,7 +62,7 @@ test "however little room there is, no failed write keeps a checkpointed segment
     _ = log.reclaim(_ => none) catch Error(_) {}
   }
 
-  log = restart(tiny)
+  log = restart(old_after(100))
   expect recovered(log, 1) == ["x".repeat(300)]
   for tenant in [2, 3] {
     expect Storage.segments().has(tenant) == (log.status(u32(tenant)).checkpoint == 0)
@@ -71,7 +70,7 @@ test "however little room there is, no failed write keeps a checkpointed segment
 }
 
 test "a full disk opens, and until the seal can be saved, only checkpoints free its segments" {
-  var log = tenantlog.open(tiny)
+  var log = tenantlog.open(old_after(100))
   _ = write(edit log, 1, "quiet one")
   log.checkpoint(2, write(edit log, 2, "x".repeat(100)))
 
@@ -83,7 +82,7 @@ test "a full disk opens, and until the seal can be saved, only checkpoints free 
 
   Storage.kill_program()
   with Storage = SmallDisk { capacity: Storage.bytes_used() } {
-    log = tenantlog.open(tiny)
+    log = tenantlog.open(old_after(100))
     expect log.reclaim(_ => none) == Reclaimed { not_deleted }
   }
 
@@ -92,11 +91,11 @@ test "a full disk opens, and until the seal can be saved, only checkpoints free 
 }
 
 test "a removal that a full disk can't seal still lets the log open, and frees its segment" {
-  var log = tenantlog.open(tiny)
+  var log = tenantlog.open(old_after(100))
   _ = write(edit log, 1, "x".repeat(100))
   with Storage = NoRoomForSeal {} {
     expect log.remove(1) fails Error { .. }
-    log = tenantlog.open(tiny)
+    log = tenantlog.open(old_after(100))
     expect log.status(1).durable == 0
     expect log.reclaim(_ => none) == Reclaimed { segments_deleted: 1 }
   }
@@ -111,7 +110,7 @@ test "a full disk opens even if a damaged record is followed only by a torn writ
 
   for _ in 0..2 {
     Storage.kill_program()
-    with Storage = NoRoomForSeal {} { log = tenantlog.open(each(tiny, Options {})) }
+    with Storage = NoRoomForSeal {} { log = tenantlog.open(each(old_after(100), Options {})) }
     expect recovered(log, 2) == ["payroll"] and log.usage().on_disk == Storage.bytes_used()
   }
 

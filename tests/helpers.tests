@@ -1,4 +1,4 @@
-import tenantlog { Damaged, Lsn, Options, SharedLog, TenantId }
+import tenantlog { Age, Damaged, Lsn, Options, SharedLog, TenantId }
 import ../core/disk
 import ../format/preambles { LogId, Preamble }
 import ../format/seals { Seal }
@@ -6,6 +6,15 @@ import ../simulated_disk { SimulatedDisk }
 import ../storage { Error, SegmentId, Storage }
 
 with Storage = SimulatedDisk.new()
+
+// Every batch gets a segment of its own.
+pub const segment_per_batch = Options { segment_size: 1 }
+
+// The same, and a segment is old once that many bytes have been logged after it.
+pub fn old_after(max_age: Age) -> Options { Options { ..segment_per_batch, max_age } }
+
+// Returns a tenant's nth record, of 100 bytes, which can be searched for.
+pub fn record_of(tenant: Int, n: Int) -> Text { "<{tenant}.{n}>".pad_end(100, '-') }
 
 // Opens the log as a new program would, once the last one had been killed.
 pub fn restart(options: Options = Options {}) -> SharedLog {
@@ -30,8 +39,8 @@ pub fn recovered(log: SharedLog, tenant: TenantId, after: Lsn = 0) -> List<Text>
   records
 }
 
-pub fn recovered_with_lsns(log: SharedLog, tenant: TenantId) -> List<(Lsn, Text)> {
-  var records = List<(Lsn, Text)>()
+pub fn recovered_with_lsns(log: SharedLog, tenant: TenantId) -> List<(Int, Text)> {
+  var records = List<(Int, Text)>()
   log.recover(tenant, 0, (lsn, record) => records.push((lsn, record.utf8_lossy())))
   records
 }
@@ -75,12 +84,18 @@ pub fn forge_seal() {
   Storage.seal = Seal { reach: seals.nothing, log: forged_id, digest: 0 }.encode()
 }
 
-// Flips a bit in the newest copy of a record. Its length prefix ends at -1.
-pub fn damage_record(record: Str, at: Int = 0) {
+// Returns the segment that has the newest copy of a record, and where it starts there.
+pub fn find_record(record: Str) -> (SegmentId, Size) {
   segment =
     Storage.segments().last_where(id => Storage.contains(id, record)) else panic("it's on the disk")
   start =
     Storage.read(segment, 0, Storage.size(segment)).find_bytes(record) else panic("it's there")
+  (segment, start)
+}
+
+// Flips a bit in the newest copy of a record. Its length prefix ends at -1.
+pub fn damage_record(record: Str, at: Int = 0) {
+  (segment, start) = find_record(record)
   Storage.damage(segment, start + at)
 }
 

@@ -6,7 +6,7 @@ import ../format/fields { put_size }
 import ../format/frames
 import ../simulated_disk { SimulatedDisk }
 import ../storage { Storage }
-import ./helpers { churn, drain, forge_seal, forged, recovered, restart, write }
+import ./helpers { churn, damage_record, drain, forge_seal, forged, recovered, restart, write }
 
 with Storage = SimulatedDisk.new()
 
@@ -110,7 +110,7 @@ test "damage to a full batch is reported, however far it is from the next one" {
     Storage.damage(1, start)
     expect tenantlog.open() fails Damaged { segment: 1 }
   } else {
-    Storage.damage(1, start + 100)
+    damage_record("x".repeat(100), at: 70)
     log = tenantlog.open()
     expect recovered(log, 1) fails Damaged { segment: 1 }
   }

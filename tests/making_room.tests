@@ -3,7 +3,7 @@
 import tenantlog { CheckpointRequest, FailedDeletion, Lsn, Options, Reason, Reclaimed, SharedLog }
 import ../simulated_disk { SimulatedDisk }
 import ../storage { Storage }
-import ./helpers { HidesSize, churn, damage_record, recovered, restart, write }
+import ./helpers { HidesSize, churn, damage_record, recovered, recovered_with_lsns, restart, write }
 
 with Storage = SimulatedDisk.new()
 
@@ -15,7 +15,7 @@ fn ask(tenant: u32, through: Lsn, take reason: Reason) -> CheckpointRequest {
 const shares = [30_000, 10_000, 60_000, 10_000, 5000]
 
 // Returns a record that takes that many bytes in the log.
-fn record_of(tenant: Int, size: Size) -> Text {
+fn sized_record(tenant: Int, size: Size) -> Text {
   "{tenant}".repeat(size - if size < 16_384 { 2 } else { 3 })
 }
 
@@ -23,8 +23,8 @@ fn record_of(tenant: Int, size: Size) -> Text {
 fn make_five_segments() {
   var log = tenantlog.open(Options { segment_size: 100_000 })
   for at, size in shares {
-    expect log.append(u32(at + 1), record_of(at + 1, size)) == size
-    _ = write(edit log, 9, record_of(9, 90_000 - size))
+    expect log.append(u32(at + 1), sized_record(at + 1, size)) == size
+    _ = write(edit log, 9, sized_record(9, 90_000 - size))
   }
 
   log.checkpoint(9, log.status(9).durable)
@@ -37,7 +37,7 @@ fn limited_to(disk_limit: Size) -> Options { Options { segment_size: 100_000, di
 fn check_five_tenants(log: SharedLog) {
   expect log.usage().on_disk == Storage.bytes_used()
   for at, size in shares {
-    expect recovered(log, u32(at + 1)) == [record_of(at + 1, size)]
+    expect recovered(log, u32(at + 1)) == [sized_record(at + 1, size)]
   }
 }
 
@@ -99,7 +99,7 @@ test "it moves on from a segment that can't be deleted, which still counts" {
 
 test "it moves on from a record that can't be read, and asks its tenant" {
   make_five_segments()
-  damage_record(record_of(2, 10_000))
+  damage_record(sized_record(2, 10_000))
   var log = tenantlog.open(limited_to(520_000))
   requests = [ask(2, 10_000, :unreadable("segment 2 is damaged"))]
   expect log.reclaim(_ => 0) == Reclaimed { segments_deleted: 1, bytes_copied: 10_000, requests }
@@ -183,7 +183,7 @@ test "a copy that made room shortens a cheaper request, and counts toward the co
 test "tenants are asked by size and then by id, until they cover the excess or none are left" {
   var log = tenantlog.open()
   for (tenant, size) in [(8, 300), (5, 200), (2, 300), (9, 400)] {
-    _ = write(edit log, u32(tenant), record_of(tenant, size))
+    _ = write(edit log, u32(tenant), sized_record(tenant, size))
   }
 
   (excess, count) = each((0, 0), (1, 1), (400, 1), (401, 2), (700, 2), (701, 3), (1201, 4))
@@ -214,8 +214,6 @@ test "thirty tenants that ignore requests can't fill the disk" {
   }
 
   for tenant in 0..30 {
-    var records = List<(Lsn, Text)>()
-    log.recover(u32(tenant), 0, (lsn, bytes) => records.push((lsn, bytes.utf8_lossy())))
-    expect records == [(101, record)]
+    expect recovered_with_lsns(log, u32(tenant)) == [(101, record)]
   }
 }

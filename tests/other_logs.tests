@@ -6,18 +6,17 @@ import tenantlog { CheckpointRequest, Damaged, Options, SharedLog }
 import ../core/disk
 import ../simulated_disk { SimulatedDisk }
 import ../storage { Storage }
-import ./helpers { Snapshot, check_refused, drain, recovered, restore, snapshot, write }
+import ./helpers {
+  Snapshot, check_refused, drain, old_after, recovered, restore, segment_per_batch, snapshot, write,
+}
 import ./histories { Database, Step, Steps }
 
 // Generated random numbers are mostly 0, which would make two logs alike.
 with Storage = SimulatedDisk.new(), Random = FakeRandom.new()
 
-// Every batch gets a segment of its own.
-const tiny = Options { segment_size: 1, max_age: 1 }
-
 test "a new log is refused while a power cut has brought back a segment of the old one" {
   with Storage = SimulatedDisk.new(each(0, 3)) {
-    var log = tenantlog.open(tiny)
+    var log = tenantlog.open(old_after(1))
     log.checkpoint(1, write(edit log, 1, "old a"))
     _ = write(edit log, 2, "old b")
     log.close()
@@ -41,10 +40,10 @@ test "a new log is refused while a power cut has brought back a segment of the o
 }
 
 test "and so it is if the old log's seal, which covered nothing, was left on the disk" {
-  _ = log_of([(1, ['a']), (2, ['b'])], tiny)
+  _ = log_of([(1, ['a']), (2, ['b'])], old_after(1))
   removed = snapshot()
   for segment in [1, 2] { disk.remove(segment) }
-  _ = log_of([(3, ['c'])], tiny)
+  _ = log_of([(3, ['c'])], old_after(1))
   disk.create(2, removed.segments[2])
   check_refused(2)
 }
@@ -83,23 +82,22 @@ fn check_tenant_1_gets_nothing(log: SharedLog) {
 }
 
 test "a segment that's replaced under an open log gives nobody its records" {
-  log = log_of([(1, with_own_crc("Mazur 9999"))], tiny)
-  restore_by_mistake([(7, with_own_crc("Nowak 4000"))], tiny)
+  log = log_of([(1, with_own_crc("Mazur 9999"))], old_after(1))
+  restore_by_mistake([(7, with_own_crc("Nowak 4000"))], old_after(1))
   check_tenant_1_gets_nothing(log)
 }
 
 test "nor does it if the records are large" {
-  settings = Options { segment_size: 1 }
-  log = log_of([(1, with_own_crc("Mazur".pad_end(100_000, '-')))], settings)
-  restore_by_mistake([(7, with_own_crc("Nowak".pad_end(100_000, '-')))], settings)
+  log = log_of([(1, with_own_crc("Mazur".pad_end(100_000, '-')))], segment_per_batch)
+  restore_by_mistake([(7, with_own_crc("Nowak".pad_end(100_000, '-')))], segment_per_batch)
   check_tenant_1_gets_nothing(log)
 }
 
 test "a closed segment that's replaced between openings is neither recovered nor copied" {
-  log_of([(1, with_own_crc("Mazur 9999")), (2, ['x'])], tiny).close()
-  restore_by_mistake([(1, with_own_crc("Nowak 4000")), (2, ['x'])], tiny)
+  log_of([(1, with_own_crc("Mazur 9999")), (2, ['x'])], old_after(1)).close()
+  restore_by_mistake([(1, with_own_crc("Nowak 4000")), (2, ['x'])], old_after(1))
 
-  var log = tenantlog.open(tiny)
+  var log = tenantlog.open(old_after(1))
   expect recovered(log, 2) == ["x"]
   check_tenant_1_gets_nothing(log)
 

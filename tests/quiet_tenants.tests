@@ -4,16 +4,16 @@ import random
 import tenantlog { Options, SharedLog }
 import ../simulated_disk { SimulatedDisk, Usage }
 import ../storage { Storage }
-import ./helpers { drain, recovered, write }
+import ./helpers { drain, recovered, recovered_with_lsns, write }
 
 with Storage = SimulatedDisk.new()
 
 const busy: u32 = 999
 
-fn record_of(tenant: Int, round: Int) -> Text { "{tenant.zero_pad(3)}.{round.zero_pad(4)}" }
+fn short_record(tenant: Int, round: Int) -> Text { "{tenant.zero_pad(3)}.{round.zero_pad(4)}" }
 
 fn run_round(edit log: SharedLog, round: Int) {
-  for tenant in 0..100 { _ = log.append(u32(tenant), record_of(tenant, round)) }
+  for tenant in 0..100 { _ = log.append(u32(tenant), short_record(tenant, round)) }
   log.checkpoint(busy, write(edit log, busy, "x".repeat(20_000)))
   expect log.reclaim(_ => 50 << 20).requests.is_empty()
 }
@@ -25,9 +25,8 @@ test "a hundred tenants that write 8 bytes in every segment stay cheap to recove
 
   Storage.usage = Usage {}
   for tenant in 0..100 {
-    var records = List<(Int, Text)>()
-    log.recover(u32(tenant), 0, (lsn, record) => records.push((lsn, record.utf8_lossy())))
-    expect records == List.filled_by(500, round => (9 * round + 9, record_of(tenant, round)))
+    expect recovered_with_lsns(log, u32(tenant))
+      == List.filled_by(500, round => (9 * round + 9, short_record(tenant, round)))
   }
 
   expect Storage.usage.bytes_read < 5_000_000
@@ -57,8 +56,8 @@ test "however records are spread over tenants and time, no call reads out of pro
   for round in 0..4 + 512 / tenant_count {
     for tenant, edit records in written {
       if not rng.chance(chance) { continue }
-      records.push(record_of(tenant, round))
-      _ = log.append(u32(tenant), record_of(tenant, round))
+      records.push(short_record(tenant, round))
+      _ = log.append(u32(tenant), short_record(tenant, round))
     }
 
     drain(edit log)

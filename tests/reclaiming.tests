@@ -2,12 +2,10 @@ import tenantlog { CheckpointRequest, Options, Reclaimed, SharedLog }
 import ../core/disk
 import ../simulated_disk { SimulatedDisk }
 import ../storage { Storage }
-import ./helpers { damage_record, recovered, restart, write }
+import ./helpers { damage_record, find_record, old_after, recovered, restart, write }
 
 with Storage = SimulatedDisk.new()
 
-// Every batch gets a segment of its own.
-const tiny = Options { segment_size: 1, max_age: 100 }
 const busy: u32 = 99
 
 // Has the busy tenant log that many bytes, and checkpoint them.
@@ -18,7 +16,7 @@ fn pass(edit log: SharedLog, bytes: Int = 100) {
 
 // Each of these records takes 10 bytes.
 fn log_with_quiet_tenant() -> SharedLog {
-  var log = tenantlog.open(tiny)
+  var log = tenantlog.open(old_after(100))
   _ = write(edit log, 1, "quiet one")
   pass(edit log)
   log
@@ -46,7 +44,7 @@ test "a cheaper checkpoint is asked for until it comes, and the segment stays ti
 
 // Tenant 1 has 10 bytes in each of segments 1 to 3, which are old, and in 6, which is young.
 fn log_with_scattered_tenant() -> SharedLog {
-  var log = tenantlog.open(tiny)
+  var log = tenantlog.open(old_after(100))
   for n in 1..=3 { _ = write(edit log, 1, "scatter {n}") }
   pass(edit log)
   _ = write(edit log, 1, "scatter 4")
@@ -77,15 +75,15 @@ test "the checkpoint that's asked for frees all of a tenant's old segments, and 
 
 test "damage to a tenant's second old segment leaves the copies of the others sound" {
   var log = log_with_scattered_tenant()
-  at = Storage.read(2, 0, 999).find_bytes("scatter") else panic("it's in segment 2")
-  Storage.damage(2, at)
+  (segment, at) = find_record("scatter 2")
+  damage_record("scatter 2")
 
   reclaimed = log.reclaim(_ => none)
   reason: tenantlog.Reason = :unreadable("segment 2 is damaged")
   expect reclaimed.requests == [CheckpointRequest { tenant: 1, through: 20, reason }]
   expect reclaimed.bytes_copied == 20 and Storage.segments() == [2, 6, 7, 8]
 
-  Storage.damage(2, at)
+  Storage.damage(segment, at)  // This flips the bit back.
   expect recovered(restart(), 1) == scattered
 }
 
@@ -100,28 +98,28 @@ test "with two of a tenant's old segments lost, the checkpoint that's asked for 
 }
 
 test "a segment that isn't old yet is left alone" {
-  var log = tenantlog.open(tiny)
+  var log = tenantlog.open(old_after(100))
   _ = write(edit log, 1, "quiet one")
   pass(edit log, 99)
   reclaimed = log.reclaim(_ => each(0, 1000))
   expect reclaimed.bytes_copied == 0 and reclaimed.requests.is_empty()
 
   // Its age survives a restart.
-  log = restart(tiny)
+  log = restart(old_after(100))
   pass(edit log, 1)
   expect log.reclaim(_ => 1000).bytes_copied == 10
 }
 
 test "a segment's age is exact after a restart, however much was logged before it" {
-  var log = tenantlog.open(tiny)
+  var log = tenantlog.open(old_after(100))
   pass(edit log, 100_000)
   _ = write(edit log, 1, "quiet one")
   pass(edit log, 99)
-  log = restart(tiny)
+  log = restart(old_after(100))
   expect log.reclaim(_ => none).bytes_copied == 0
 
   pass(edit log, 1)
-  log = restart(tiny)
+  log = restart(old_after(100))
   expect log.reclaim(_ => none).bytes_copied == 10
 }
 
@@ -130,7 +128,7 @@ test "copying stops when it would have cost more than a checkpoint, even across 
   for _ in 0..3 {
     expect log.reclaim(_ => 35).bytes_copied == 10
     pass(edit log)
-    log = restart(tiny)
+    log = restart(old_after(100))
   }
 
   expect log.reclaim(_ => 35).requests.size == 1
@@ -150,14 +148,14 @@ test "copies that land after newer records still come back first, and once" {
   for _ in 0..8 {
     _ = log.reclaim(_ => none)
     Storage.cut_power()
-    log = tenantlog.open(tiny)
+    log = tenantlog.open(old_after(100))
     expect recovered(log, 1) == ["quiet one", "quiet two"]
     pass(edit log, 60)
   }
 }
 
 test "only the records after the checkpoint are copied, even if it splits one" {
-  var log = tenantlog.open(tiny)
+  var log = tenantlog.open(old_after(100))
   _ = log.append(1, "quiet one")
   _ = write(edit log, 1, "quiet two")
   checkpoint = each(10, 15)
@@ -168,7 +166,7 @@ test "only the records after the checkpoint are copied, even if it splits one" {
 }
 
 test "a record that a checkpoint splits costs its whole size to copy, each time" {
-  var log = tenantlog.open(tiny)
+  var log = tenantlog.open(old_after(100))
   log.checkpoint(1, write(edit log, 1, "quiet one") - 1)
   pass(edit log)
   requests = [CheckpointRequest { tenant: 1, through: 10, reason: :cheaper }]
@@ -210,7 +208,7 @@ test "copies fill one segment after another" {
 }
 
 test "a read that fails holds up only that tenant, and only until the next reclaim" {
-  var log = tenantlog.open(tiny)
+  var log = tenantlog.open(old_after(100))
   _ = log.append(1, "quiet one")
   _ = write(edit log, 2, "quiet two")
   pass(edit log)
@@ -227,11 +225,11 @@ test "a read that fails holds up only that tenant, and only until the next recla
 }
 
 test "a tenant whose records are damaged is asked for a checkpoint, and the others are copied" {
-  var log = tenantlog.open(tiny)
+  var log = tenantlog.open(old_after(100))
   _ = log.append(1, "quiet one")
   _ = write(edit log, 2, "quiet two")
   pass(edit log)
-  Storage.damage(1, Storage.read(1, 0, 999).find_bytes("one") else panic("it's in segment 1"))
+  damage_record("one")
 
   reclaimed = log.reclaim(_ => none)
   reason: tenantlog.Reason = :unreadable("segment 1 is damaged")
@@ -240,7 +238,7 @@ test "a tenant whose records are damaged is asked for a checkpoint, and the othe
 }
 
 test "one damaged record doesn't keep all of its tenant's later segments alive" {
-  var log = tenantlog.open(tiny)
+  var log = tenantlog.open(old_after(100))
   _ = write(edit log, 1, "quiet one")
   damage_record("quiet one")
   for _ in 0..20 {
@@ -255,7 +253,7 @@ test "one damaged record doesn't keep all of its tenant's later segments alive" 
 }
 
 test "with a limit, each old segment is deleted before the next one's records are copied" {
-  var log = tenantlog.open(Options { ..tiny, disk_limit: 1 << 20 })
+  var log = tenantlog.open(Options { ..old_after(100), disk_limit: 1 << 20 })
   for n in 1..=3 {
     _ = log.append(2, "another {n}")
     _ = write(edit log, 1, "scatter {n}")
@@ -287,7 +285,7 @@ test "limit or not, a split record's cost counts before a later record in an old
   log.checkpoint(1, 9)
   pass(edit log)
 
-  log = restart(Options { ..tiny, disk_limit: each(none, 1 << 20) })
+  log = restart(Options { ..old_after(100), disk_limit: each(none, 1 << 20) })
   reclaimed = log.reclaim(_ => 19)
   expect reclaimed.requests == [CheckpointRequest { tenant: 1, through: 20, reason: :cheaper }]
   expect reclaimed.bytes_copied == 0 and log.reclaim(_ => 20).bytes_copied == 20

@@ -6,13 +6,13 @@ import tenantlog {
 }
 import ../simulated_disk { SimulatedDisk }
 import ../storage { Storage }
-import ./helpers { NoRoomForSeal, damage_record, drain, recovered, restart, write }
+import ./helpers {
+  NoRoomForSeal, damage_record, drain, record_of, recovered, recovered_with_lsns, restart, write,
+}
 
 with Storage = SimulatedDisk.new()
 
 const unused = Status { checkpoint: 0, durable: 0, appended: 0 }
-
-fn record_of(tenant: Int, n: Int) -> Text { "<{tenant}.{n}>".pad_end(100, '-') }
 
 // Tenants 1 and 2 each have two durable records, and a third that waits.
 fn two_tenants(options: Options = Options {}) -> SharedLog {
@@ -128,9 +128,7 @@ test "whichever call fails, the tenant has all of its durable records or is remo
       expect recovered(log, 1) == [record_of(1, 1), record_of(1, 2)]
     }
 
-    var records = List<(Int, Text)>()
-    log.recover(2, 0, (lsn, record) => records.push((lsn, record.utf8_lossy())))
-    expect records == [(101, record_of(2, 1)), (202, record_of(2, 2))]
+    expect recovered_with_lsns(log, 2) == [(101, record_of(2, 1)), (202, record_of(2, 2))]
   }
 }
 

@@ -2,16 +2,13 @@ import tenantlog { Damaged, Options, SharedLog }
 import ../core/disk
 import ../simulated_disk { SimulatedDisk, Usage }
 import ../storage { Storage }
-import ./helpers { drain, recovered, restart, write }
+import ./helpers { damage_record, drain, record_of, recovered, restart, segment_per_batch, write }
 
 with Storage = SimulatedDisk.new()
 
-// Every batch gets a segment of its own.
-const tiny = Options { segment_size: 1 }
-
 // Tenant 1 has records in each of segments 1 to 6, and tenant 2 in segments 2 and 4.
 fn six_segments() -> SharedLog {
-  var log = tenantlog.open(tiny)
+  var log = tenantlog.open(segment_per_batch)
   for segment in 1..=6 {
     if segment == 2 or segment == 4 { _ = log.append(2, "quiet {segment}") }
     _ = write(edit log, 1, "busy {segment}")
@@ -25,7 +22,7 @@ test "opening reads one segment, and recovery only those of its tenant" {
   expect Storage.segments() == [1, 2, 3, 4, 5, 6]
 
   Storage.usage = Usage {}
-  log = tenantlog.open(tiny)
+  log = tenantlog.open(segment_per_batch)
   expect Storage.usage.segments_read == Set.of([6])
 
   Storage.usage = Usage {}
@@ -38,7 +35,7 @@ test "opening reads one segment, and recovery only those of its tenant" {
 }
 
 test "recovery skips the other tenants' records in a segment that it reads" {
-  var log = tenantlog.open(tiny)
+  var log = tenantlog.open(segment_per_batch)
   _ = log.append(2, "quiet")
   _ = write(edit log, 1, "x".repeat(10_000))
   _ = write(edit log, 1, "next segment")
@@ -67,15 +64,15 @@ test "a segment's batches may come to its size exactly, and no more, even across
 }
 
 test "a failure at any step of closing a segment loses nothing" {
-  var log = tenantlog.open(tiny)
+  var log = tenantlog.open(segment_per_batch)
   _ = write(edit log, 1, "a")
   Storage.fail_after(each(0..5))
   expect write(edit log, 1, "lost") fails storage.Error { .. }
   if each(true, false) { Storage.cut_power() }
 
-  log = tenantlog.open(each(tiny, Options {}))
+  log = tenantlog.open(each(segment_per_batch, Options {}))
   _ = write(edit log, 1, "b")
-  log = restart(tiny)
+  log = restart(segment_per_batch)
   _ = write(edit log, 1, "c")
   expect recovered(restart(), 1) == ["a", "b", "c"]
 }
@@ -102,7 +99,7 @@ test "any bad byte in a closed segment is harmless, or is reported to a tenant t
 }
 
 test "a bad byte in an index never gives a tenant the records of one that's just like it" {
-  var log = tenantlog.open(tiny)
+  var log = tenantlog.open(segment_per_batch)
   for tenant in [2, 3] { _ = log.append(u32(tenant), "tenant {tenant}") }
   _ = log.flush()
   _ = write(edit log, 1, "next segment")
@@ -118,8 +115,8 @@ test "a bad byte in an index never gives a tenant the records of one that's just
 }
 
 test "a bad bit near the end of an index costs at most ten tenants of 300" {
-  records = List.filled_by(300, tenant => "<{tenant}>".pad_end(100, '-'))
-  var log = tenantlog.open(tiny)
+  records = List.filled_by(300, tenant => record_of(tenant, 1))
+  var log = tenantlog.open(segment_per_batch)
   for tenant, record in records { _ = log.append(u32(tenant), record) }
   expect log.flush().size == 300
   _ = write(edit log, 999, "x")
@@ -180,7 +177,7 @@ test "closing writes what's waiting, and damage to that is reported too" {
   Storage.cut_power()
   expect recovered(tenantlog.open(), 1) == ["first", "last"]
 
-  Storage.damage(1, Storage.read(1, 0, 999).find_bytes("last") else panic("it's in segment 1"))
+  damage_record("last")
   log = tenantlog.open()
   expect recovered(log, 1) fails Damaged { segment: 1 }
 }

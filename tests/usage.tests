@@ -1,15 +1,12 @@
 import tenantlog { Holding, Options, Usage }
 import ../simulated_disk { SimulatedDisk }
 import ../storage { Storage }
-import ./helpers { HidesSize, recovered, restart, write }
+import ./helpers { HidesSize, old_after, recovered, restart, write }
 
 with Storage = SimulatedDisk.new()
 
-// Every batch gets a segment of its own.
-const tiny = Options { segment_size: 1, max_age: 20 }
-
 test "usage lists by id those who hold anything, and doesn't touch the disk" {
-  var log = tenantlog.open(tiny)
+  var log = tenantlog.open(old_after(20))
   _ = write(edit log, 8, "a durable")
   log.checkpoint(5, write(edit log, 5, "all saved"))
   _ = write(edit log, 8, "b durable")
@@ -31,7 +28,7 @@ test "usage lists by id those who hold anything, and doesn't touch the disk" {
 }
 
 test "a tenant's segments are listed once each and ascending, wherever its copies have gone" {
-  var log = tenantlog.open(tiny)
+  var log = tenantlog.open(old_after(20))
   for n in 1..=3 { _ = write(edit log, 1, "scatter {n}") }
 
   // The first record joins the third.
@@ -42,7 +39,7 @@ test "a tenant's segments are listed once each and ascending, wherever its copie
 }
 
 test "a segment whose size is unknown counts as a full one, until it's measured or deleted" {
-  var log = tenantlog.open(tiny)
+  var log = tenantlog.open(old_after(20))
   for tenant in [1, 2] { _ = write(edit log, u32(tenant), "quiet one") }
 
   Storage.kill_program()
