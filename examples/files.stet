@@ -130,6 +130,7 @@ data Truncation { segment: SegmentId, size: Size, appended: List<u8> = [] }
 fn Files.finish_truncation(edit self) {
   cut = @put_off else return
   var bytes = io.read(path(cut.segment))
+  if bytes.size < cut.size { fail io.error(path(cut.segment), :changed) }
   bytes.remove_range(cut.size, bytes.size)
   bytes.extend(cut.appended)
   save_with_reserve(cut.segment, bytes)

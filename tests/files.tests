@@ -160,6 +160,14 @@ test "a disk that refuses every write opens" {
   expect recovered(tenantlog.open(), 2) == ["payroll"]
 }
 
+test "a segment that something else has cut short fails to be truncated, and is left as it is" {
+  io.make_folders("log")
+  left = each("", "hea")
+  io.save("log/1", left)
+  expect disk.truncate(1, 4) fails Error { .. }
+  expect io.read("log/1") == left.bytes
+}
+
 type Tenant = u32 where it < 2
 type Few = Int where 0 <= it < 8
 
