@@ -74,15 +74,14 @@ pub fn stamp_all(edit body: [u8], stamp: Stamp) {
 
 // Returns all of a batch's body but its entries' bytes.
 pub fn bookkeeping(body: [u8]) -> List<u8> {
-  var found = List<u8>(), at: Size = 0
+  var found = List<u8>(), from: Size = 0, at: Size = 0
   while at < body.size {
     placed = read(body, at, stamps.blank) catch _ { break }
-    found.extend(body[at..placed.bytes_at])
-    found.put_le32(placed.crc)
-    at = placed.end
+    found.extend(body[from..placed.bytes_at])
+    (from, at) = (placed.crc_at(), placed.end)
   }
 
-  found.extend(body[at..])
+  found.extend(body[from..])
   found
 }
 

@@ -10,7 +10,7 @@
 //     entry's CRC      none                  plain                    stamped
 //     index            no slots              no slots                 a slot for each bucket
 //     catalog          no formats            no formats               each closed segment's format
-//     seal             none                  its reach                its reach, log's id and digest
+//     seal             none                  its reach                also the log's id and a digest
 
 must only panic explicitly
 
@@ -81,14 +81,20 @@ pub inline fn Format.read_entry(self, body: [u8], at: Size) -> Placed fails Malf
   from body
   require at <= body.size
 
-  match self {
-    :present(preamble) => entries.read(body, at, preamble.stamp)
-    :legacy(LegacyPreamble { version: :second, .. }) => entries.read(body, at, stamps.blank)
-    :legacy(LegacyPreamble { version: :first, .. }) => {
-      (entry, bytes_at) = entries.read_up_to_crc(body, at)
-      Placed { entry, bytes_at, crc: crc.crc32c(0, entry.bytes), end: bytes_at + entry.bytes.size }
-    }
+  stamp = match self {
+    :present(preamble) => preamble.stamp
+    :legacy(LegacyPreamble { version: :second, .. }) => stamps.blank
+    :legacy(LegacyPreamble { version: :first, .. }) => return read_entry_without_crc(body, at)
   }
+
+  entries.read(body, at, stamp)
+}
+
+fn read_entry_without_crc(body: [u8], at: Size) -> Placed fails Malformed {
+  require at <= body.size
+
+  (entry, bytes_at) = entries.read_up_to_crc(body, at)
+  Placed { entry, bytes_at, crc: crc.crc32c(0, entry.bytes), end: bytes_at + entry.bytes.size }
 }
 
 // Whether a batch that has passed its check has damaged records.

@@ -146,7 +146,7 @@ pub fn scan(segment: SegmentId, bytes: [u8], framing: any Framing) -> Scan fails
   }
 
   // Otherwise, only a later head can show that something came after it.
-  for at in size + 1..bytes.size {
+  for at in size + 1..=bytes.size - framing.head_size() {
     if head_at(bytes, framing, segment, at) is not none { fail Damaged { segment } }
   }
 
