@@ -4,61 +4,66 @@
 None.
 
 ## Rules that must always hold
-1. I get back my own records and nobody else's, in order, once each, even after they've been copied forward.
-2. What a flush reported as durable survives a crash or a power cut, until I checkpoint past it or I'm removed.
+1. I get back my own records, in order and once each, even after they've been copied forward. I never get another tenant's, or another log's, whatever my records hold. README.md lists the swaps that nothing shows.
+2. What a flush reported as durable survives a crash, a power cut or a second opening, until I checkpoint past it or I'm removed.
 3. A segment is deleted only when nobody needs it.
 4. A busy tenant can't keep me out of batch after batch.
 5. Recovering me reads only segments that hold records of mine.
 6. If I keep an old segment alive, my records are copied forward or I'm asked for a checkpoint, whichever is cheaper. Only high use, or my quota, overrides the cost.
 7. If my records are damaged, or I've lost anything that a `close` covered, I'm told, and I'm never given a wrong record. The exceptions are a wholly empty disk, and an end that no `close` covered, where a loss can't be told from a crash.
-8. A second opening never costs me an acknowledged record.
-9. Damage to another tenant's records never costs me mine, except in the last batch of a log that wasn't closed.
-10. My append is refused for space exactly when it would pass my quota or the limit, and no refusal costs anyone an accepted record.
-11. On a working disk, if every request is answered, repeated `reclaim` ends with use not high, or with only waiting records and one empty segment.
-12. Once `remove` has returned, no crash, power cut or reopening undoes it.
-13. Removing another tenant costs me no record, and no place in the line for a batch.
-14. I'm never given a record from another log, whatever my records hold. README.md lists the swaps that nothing shows.
-15. Neither a full disk, nor what's in another tenant's torn write, keeps me from my undamaged, acknowledged records.
+8. Neither a full disk, nor what's in another tenant's torn write, keeps me from my undamaged, acknowledged records. Nor does damage to another tenant's records, except in the last batch of a log that wasn't closed.
+9. My append is refused for space exactly when it would pass my quota or the limit, and no refusal costs anyone an accepted record.
+10. On a working disk, if every request is answered, repeated `reclaim` ends with use not high, or with only waiting records and one empty segment.
+11. Once `remove` has returned, no crash, power cut or reopening undoes it. Removing another tenant costs me no record, and no place in the line for a batch.
 
 ## Other rules
-- A batch takes one record from each waiting tenant before it shares out the bytes that are left, so a tenant with large records gets more bytes.
-- "Cheaper" compares bytes written. The host says what a tenant's checkpoint would write. Copying costs the bytes to be copied now, plus those already copied for that tenant since its last checkpoint, and wins a tie.
-- A segment is old once `max_age` bytes of new records have been logged after it. Copies don't count.
-- `reclaim` copies out of an old segment even if another tenant will keep that segment, since rule 6 decides for each tenant alone. Those copies free nothing yet, and may take the disk past the limit.
-- If a tenant ignores a request for a checkpoint, its records are kept, and each `reclaim` asks again. A host whose tenant can't answer gives no cost for it, and its records in old segments are then copied. It may still be asked for `space` or `quota`.
-- `batch_size` counts records and their length prefixes. A record that's larger gets a batch to itself, and one batch may be larger than `segment_size`, which doesn't count a segment's catalog or index.
-- `append` never waits, and only a quota or `disk_limit` limits what's queued. Both count a record with its length prefix.
-- A tenant's own quota replaces the option's, whether it's higher or lower. One that's below what it holds refuses its appends, and drops nothing.
-- `usage` counts a segment until its deletion succeeds, and again if it comes back. If opening can't get a closed segment's size, it counts `segment_size`, and each `reclaim` asks again before it does anything else.
-- `usage` and `set_quota` never fail. After a failed write, `usage` may leave out that write's bytes, until the log is opened again.
-- A queue gives back its memory as it drains, but for some tens of kilobytes. The log keeps one buffer as large as its largest batch.
+A tenant's *live* bytes are those that are durable and after its written checkpoint. The log's *use* is its bytes on the disk plus its waiting records, and is *high* above three quarters of the limit.
+
+### Writing and recovering
+- A batch takes one record from each waiting tenant, and then shares out the rest evenly by bytes. Anyone whose record didn't fit goes ahead of all who were served.
+- Sizes count a record with its length prefix. One that's larger than `batch_size` gets a batch to itself, and a batch may be larger than `segment_size`, which doesn't count a segment's catalog or index.
+- `append` never waits, and only a quota or the limit bounds what's queued. A queue gives back its memory as it drains, but for some tens of kilobytes, and the log keeps one buffer as large as its largest batch.
 - A record that was never acknowledged may survive a crash, but only with all of its tenant's earlier ones. The LSNs of those that were lost are given out again.
-- A checkpoint counts once it's written, by the next `flush`, `reclaim` or `close`, or a `remove` that touches the disk. It covers the records whose LSNs are at or below it. If it falls inside a record, all of that record is kept, and counts toward the cost of copying.
-- `recover` refuses to start before the tenant's checkpoint or after its last durable record.
-- After a failed write, each call that can fail does, until the log is opened again. A failed read or deletion doesn't stop the log.
-- One `reclaim` tries each deletion once. It lists those that failed, oldest first, and the next call tries them again.
-- Damage within a tenant's records, or their length prefixes, costs it its share of that batch. It keeps its LSNs and can append, and `recover` fails with `Damaged` on reaching that share, until it starts or checkpoints past it.
-- A copy has a single CRC, so damage within it costs its tenant all of that copy.
-- If a batch with a damaged share is followed only by a torn write, opening saves the seal to keep the batch. If it can't, it opens and keeps one torn byte, and the next write first saves the seal and cuts that off.
-- Other damage in the newest segment stops the log from opening, as does any damage there if it's in the first format. So does that segment's loss, with two exceptions while no seal covers it: it's a new log's only segment, or a crash or a failed write came just as it was made, and kept the one before from being marked.
-- A damaged or missing seal stops the log from opening, with `Damaged` for segment 0. To start a new log on a disk, remove the seal as well as the segments. An opening that's refused changes nothing.
-- If the newest segment on the disk is another log's, opening fails with `Damaged` for it. One that's older, and has a number that the log doesn't need, is deleted by the next `reclaim`.
-- Damage in a closed segment affects only tenants that have records in it. If `reclaim` can't read some of a tenant's records, whether from damage or a failed read, it copies the rest and asks for a checkpoint that covers those.
-- `reclaim` deletes what it can before it writes a batch, so it frees space on a full disk. Checkpoints and copies still need room, and so does closing a segment, and none is reserved for them. Unless use is high, a cost of 0 gets requests with no copying.
-- `reclaim` saves the seal before it deletes and after it copies, for up to three extra flushes. With a limit, it also writes a batch and saves the seal for each segment that it copies from. What the seal covers is then protected as if by `close`.
-- If `reclaim` can't save the seal, it doesn't fail or stop the log. It deletes what checkpoints alone have freed, and lists the originals of unsealed copies as not deleted. If a crash and a damaged last batch then undo such a checkpoint, its tenant still recovers from the LSN that it saved, but gets an error from any earlier one.
-- One `reclaim` splits its copies into batches of about `segment_size`. It never splits what a tenant has in a row in one segment, so a batch may be larger.
-- With a limit, `reclaim` chooses whom to copy out of old segments just as it does without one, and then takes those segments oldest first.
-- "At most half live" compares a segment's live bytes with the size that `usage` counts for it. Of a record that a checkpoint splits, only the part after the checkpoint is live, though all of it is copied.
-- The excess is use less three quarters of the limit. A tenant with no live bytes is never asked for `space`, and one that's asked for another reason too still takes its turn and counts toward the excess.
-- Making room tries again to read what the same call couldn't copy out of an old segment. The `unreadable` request stands even if that works.
-- Requests are listed in the order that their tenants were first asked: about old segments, then to make room, and then about quotas.
-- One read may take in up to 64 KiB of a tenant's neighboring shares, so if it fails, the first of those counts as unreadable.
-- Nothing is copied or deleted except in `reclaim`. It deletes the open segment only to make room, and starts the next one first.
-- The first batch that's added to a log in an earlier format seals it and closes its segment, so that one batch costs those flushes too.
-- A tenant is remembered until it's removed. Once it has checkpointed everything, it costs a few bytes in each segment's catalog. A segment that `remove` itself has to start still has it, and later ones don't.
-- `remove` doesn't touch the disk if the id has had no durable record since it was last removed. Otherwise it writes one batch, with the other tenants' waiting checkpoints and none of their records, and saves the seal. So damage to that batch stops the log from opening, and doesn't bring the tenant back.
-- A second `remove` of an id doesn't save the seal, even if the first one couldn't.
-- No quota, limit or damaged record stops `remove`. If its batch or the seal can't be written, it fails and stops the log, and the tenant either has all of its durable records or is removed.
-- If opening finds a removal that isn't sealed, it tries to save the seal, and opens even if it can't. Until a seal covers it, `reclaim` and damage treat that removal as they do a checkpoint.
-- A removed tenant's durable records still count toward the age of the segments before them.
+- A checkpoint counts once it's written, by the next `flush`, `reclaim` or `close`, or a `remove` that touches the disk. If it falls inside a record, only the rest is live, but all of the record is kept, is copied, and counts toward the cost of copying.
+- `recover` and `reclaim` read the records that they need, about 25 bytes more for each of a tenant's shares of a batch, and about 100 for each segment. Starting partway still reads the tenant's whole index in that segment, and the whole share or copy that the start falls in.
+- A failed read or deletion doesn't stop the log.
+
+### Quotas and usage
+- A tenant's own quota replaces the option's, whether it's higher or lower. One that's below what it holds refuses its appends, and drops nothing. If an append would pass both a quota and the limit, it fails with `OverQuota`.
+- `usage` and `set_quota` never fail or touch the disk. `usage` counts a segment until its deletion succeeds, and again if it comes back, but may leave out a failed write until the next opening.
+- If opening can't get a closed segment's size, it counts `segment_size`, and each `reclaim` first asks again.
+
+### Reclaiming
+- Only `reclaim` copies or deletes. It deletes what it can before it writes a batch, tries each deletion once, and lists those that failed in `not_deleted`, oldest first. The next call tries them again.
+- Copying costs the bytes to be copied now, plus those already copied for that tenant since its last checkpoint, and wins a tie. Each tenant is decided alone, with or without a limit, so it may be copied out of a segment that another will keep.
+- A tenant that ignores a request keeps its records, and is asked again. One that's given no cost is copied out of old segments, but may still be asked for `space` or `quota`.
+- Copies go in batches of about `segment_size`, but what a tenant has in a row in one segment is never split. With a limit, old segments are taken one at a time, oldest first, and `reclaim` tries to delete each before the next.
+- If use is still high, `reclaim` takes these steps until it isn't:
+  1. It empties segments by copying, whatever their age or the costs, those with the fewest live bytes first. It takes only those that were closed before the call, and are at most half live by the size that `usage` counts.
+  2. If the newest segment has batches and no live bytes, it starts the next, and deletes that one.
+  3. It asks the tenants with the most live bytes for `space`, lowest id first in a tie, until those bytes cover what's over three quarters of the limit. One that's asked for another reason still counts, and one with no live bytes is never asked.
+- It asks each tenant whose live bytes are over three quarters of its quota, for `quota`.
+- If it can't read some of a tenant's records, it copies the rest, and asks for a checkpoint that covers those, as `unreadable`. That stands even if making room then reads them. If a read of neighboring shares fails, which may take in 64 KiB, the first counts as unreadable.
+- A tenant gets one request at most, with the furthest LSN asked of it and the first reason of `unreadable`, `quota`, `space` and `cheaper`. Requests come in the order that their tenants were first asked: about old segments, then to make room, and then about quotas.
+- It saves the seal before it deletes and after it copies, for up to three extra flushes. With a limit, it also writes a batch and a seal for each segment that it copies from. What a seal covers is protected as if by `close`.
+- If it can't save the seal, it carries on, deletes what checkpoints alone have freed, and lists the originals of unsealed copies as not deleted. If a crash and a damaged last batch then undo such a checkpoint, its tenant still recovers from the LSN that it saved, but gets an error from an earlier one.
+
+### Removing
+- No quota, limit or damaged record stops `remove`. If the id has had no durable record since it was last removed, it succeeds without touching the disk, even if that removal isn't sealed.
+- Otherwise it writes one batch, with the others' waiting checkpoints and none of their records, and saves the seal. That's two flushes, or a few more if it starts a segment. If either fails, the tenant has all of its durable records or is removed.
+- Opening tries to seal a removal that isn't sealed, and opens even if it can't. Until a seal covers it, `reclaim` and damage treat it as they do a checkpoint. After that, damage to it stops the log from opening.
+- A tenant costs a few bytes in each new segment until it's removed, including one that `remove` itself starts. Its durable records still count toward the age of the segments before them.
+
+### Damage
+- Damage within a tenant's records, or their length prefixes, costs it its share of that batch. It keeps its LSNs and can append, and `recover` fails on reaching that share, until it starts or checkpoints past it. Other damage to a closed segment affects only the tenants in it.
+- Opening fails with `Damaged`, and changes nothing, if the newest segment has other damage, is lost or is another log's. So it does if the seal is damaged or missing, which is reported as segment 0. To start a new log on a disk, remove the seal as well as the segments.
+- The exceptions are the unsealed losses in README.md, such as that of a new log's only segment, and two more. One is damage that starts in a batch's head and takes every later head. The other is the newest segment's loss, if a crash or a failed write came just as it was made.
+- A batch with a damaged share is kept if even a torn write follows it, and opening then seals it. If it can't, it keeps one torn byte, and the next write first saves the seal and cuts that off.
+- If another log's segment replaces a closed one, or any while the log is open, the tenants that need it get `Damaged`, and nothing is copied from it. The next `reclaim` deletes an earlier one whose number the log doesn't need.
+- Logs that began as copies of one disk can mistake only an unsealed newest segment, or the one that was open during the copy if its records have the same CRCs.
+
+### Earlier formats
+- The first batch that's added to such a log seals it and starts a segment in the present format.
+- Their segments can be replaced unnoticed by others whose records have the same sizes and CRCs. Until this version has sealed the log, any other such segment can pass for its newest.
+- A torn megabyte in one stops the opening up to once in some thousands of times, though never if it's one repeated byte. In the first format, a damaged record in the newest segment counts as other damage.
+- Each tenant that reads from one also reads its whole list of tenants, once in a call.
